@@ -1,0 +1,89 @@
+// Reads a configuration into a tree of lines, nested by their indentation.
+import scan { Position }
+import ./source { Mistake }
+
+pub type LineId = index of Config.lines
+
+pub data Line {
+  words: List<Text>,  // without a leading "no"
+  is_negation: Bool,
+  position: Position,
+  parent: LineId?,
+  children: List<LineId> = [],
+}
+
+// The first line has no words, and stands for the top level of the file.
+pub type Config { pub readonly file: Text, pub readonly lines: List<Line> }
+
+const indentation = ascii_set(" \t")
+
+pub fn Line.text(self) -> Text {
+  if @is_negation { "no {@words.join(" ")}" } else { @words.join(" ") }
+}
+
+pub fn Line.is_heading(self) -> Bool { not @children.is_empty() }
+
+pub fn Config.top(self) -> LineId { LineId.at(@lines, 0) }
+
+// Returns a section and those that enclose it, from the section itself out to the top level.
+pub fn Config.outward_from(self, section: LineId) -> List<LineId> {
+  var sections: List<LineId> = [section], current = section
+  while @lines[current].parent is some(parent) {
+    sections.push(parent)
+    current = parent
+  }
+
+  sections
+}
+
+pub fn parse(file: Str, text: Str) -> Config {
+  start = Position { line: 1, column: 1 }
+  top = Line { words: [], is_negation: false, position: start, parent: none }
+  var config = Config { file, lines: [top] }
+  var open = List<(Str, LineId)>()  // the lines that the next could nest under, with their indents
+  for index, row in text.lines() {
+    content = row.trim_start_chars(indentation)
+    indent = row.first_bytes(row.size - content.size)
+    position = Position { line: index + 1, column: indent.size + 1 }
+    check_spacing(content, position)
+    if content.is_blank() or content.starts_with("!") or content.starts_with("#") { continue }
+
+    while open.last() is some((outer, _)) and not source.is_nested(indent, outer, position) {
+      _ = open.pop()
+    }
+
+    parent = if open.last() is some((_, id)) { id } else { config.top() }
+    open.push((indent, config.add(parent, content, position)))
+  }
+
+  config
+}
+
+// Refuses spacing that looks like a line break or an indent, but would hide a setting from rules.
+fn check_spacing(content: Str, position: Position) {
+  if content.trim_end().has('\r') {
+    fail Mistake { position, message: "lines have to end with LF or CR LF, and not with CR alone" }
+  }
+
+  if not content.is_blank() and content.first_chars(1).char_list().any(c => c.is_space()) {
+    fail Mistake { position, message: "indent with ordinary spaces or tabs" }
+  }
+}
+
+fn Config.add(edit self, parent: LineId, content: Str, position: Position) -> LineId {
+  if @lines[parent].is_negation {
+    fail Mistake { position, message: "this is nested under a \"no\" line, which has no settings" }
+  }
+
+  var words: List<Text> = content.words().map(word => copy word)
+  is_negation = words[0] == "no"
+  if is_negation { _ = words.remove(0) }
+  if words.is_empty() {
+    fail Mistake { position, message: "expected a setting after \"no\"" }
+  }
+
+  @lines.push(Line { words, is_negation, position, parent })
+  id = LineId.at(@lines, @lines.size - 1)
+  @lines[parent].children.push(id)
+  id
+}
