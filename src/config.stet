@@ -1,4 +1,6 @@
-// Reads a configuration into a tree of lines, nested by their indentation.
+// Reads a configuration into a tree of lines, nested by their indentation. Lines take effect in
+// order, as they would on a switch: a repeated heading reopens its section, and a "no" line removes
+// the earlier lines that begin with its words.
 import scan { Position }
 import ./source { Mistake }
 
@@ -9,7 +11,7 @@ pub data Line {
   is_negation: Bool,
   position: Position,
   parent: LineId?,
-  children: List<LineId> = [],
+  children: List<LineId> = [],  // those still in effect, sorted by their words
 }
 
 // The first line has no words, and stands for the top level of the file.
@@ -36,6 +38,15 @@ pub fn Config.outward_from(self, section: LineId) -> List<LineId> {
   sections
 }
 
+// Returns the lines in a section that begin with these words, shortest first.
+pub fn Config.starting_with(self, section: LineId, words: [Text]) -> [LineId] {
+  from self
+
+  children = @lines[section].children
+  rest = children[children.partition_point(id => @lines[id].words[..] < words)..]
+  rest[..rest.partition_point(id => @lines[id].words.starts_with(words))]
+}
+
 pub fn parse(file: Str, text: Str) -> Config {
   start = Position { line: 1, column: 1 }
   top = Line { words: [], is_negation: false, position: start, parent: none }
@@ -55,6 +66,9 @@ pub fn parse(file: Str, text: Str) -> Config {
     parent = if open.last() is some((_, id)) { id } else { config.top() }
     open.push((indent, config.add(parent, content, position)))
   }
+
+  // A heading comes before its lines, so it's merged with its repeats before they're settled.
+  for index in 0..config.lines.size { config.settle(LineId.at(config.lines, index)) }
 
   config
 }
@@ -86,4 +100,39 @@ fn Config.add(edit self, parent: LineId, content: Str, position: Position) -> Li
   id = LineId.at(@lines, @lines.size - 1)
   @lines[parent].children.push(id)
   id
+}
+
+// Sorts a section's lines, drops those that a later "no" removes, and merges repeated ones.
+fn Config.settle(edit self, section: LineId) {
+  var children = replace(edit @lines[section].children, [])
+  children.sort_with((a, b) => @lines[a].words < @lines[b].words)
+
+  var kept = List<LineId>()
+  var negations = List<LineId>()  // the "no" lines whose words begin the current line
+  var rest = children[..]
+  while rest.first() is some(first) {
+    repeats = rest[..rest.find_where(id => @lines[id].words != @lines[first].words) else rest.size]
+    rest = rest[repeats.size..]
+
+    negations.retain(id => @lines[first].words.starts_with(@lines[id].words))
+    if repeats.last_where(id => @lines[id].is_negation) is some(negation) {
+      negations.push(negation)
+      kept.push(negation)
+    }
+
+    // Ids are in the order of the file.
+    live = repeats.filter(id => not @lines[id].is_negation and negations.all(no => no < id))
+    [original, ..] = live else continue
+    kept.push(original)
+    for repeat in live[1..] { @move_children(repeat, original) }
+  }
+
+  @lines[section].children = kept
+}
+
+fn Config.move_children(edit self, repeat: LineId, original: LineId) {
+  for child in replace(edit @lines[repeat].children, []) {
+    @lines[child].parent = original
+    @lines[original].children.push(child)
+  }
 }

@@ -33,6 +33,24 @@ test "comments, blank lines and extra spaces mean nothing" {
   expect outline("a  1 \r\n!\r\n\r\n# x\r\n b\t2 ! y\r\n") == "a 1@1(b 2 ! y@5)"
 }
 
+test "a repeated heading reopens its section" {
+  expect outline("a\n b\n  c\nz\na\n b\n  d\n e") == "a@1(b@2(c@3, d@7), e@8), z@4"
+  expect outline("a\nb\na\n c") == "a@1(c@4), b@2"
+}
+
+test "a no line removes the earlier lines that begin with its words, and no others" {
+  expect outline("a 1\na 2\nab\nno a\na 3") == "no a@4, a 3@5, ab@3"
+  expect outline("a\na 1\nno a 1") == "a@1, no a 1@3"
+  expect outline("a\n b\nno a\na\n c") == "no a@3, a@4(c@5)"
+  expect outline("a\n b\nno b\na\n no c\n c\n no c") == "a@1(b@2, no c@7), no b@3"
+}
+
+test "lines are found by their first words" {
+  config = parse("test.cfg", "ip b 2\nipv6\nip a\nhost\nip b\nip bb")
+  expect config.starting_with(config.top(), ["ip", "b"]).map(id => Int(id)) == [5, 1]
+  expect config.starting_with(config.top(), ["ip", "c"]).is_empty()
+}
+
 test "only the whole word no negates" {
   config = parse("test.cfg", "no  cdp\nnotify\nNo x")
   expect config.lines[1..].map(line => line.is_negation) == [true, false, false]
