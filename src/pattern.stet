@@ -1,0 +1,74 @@
+// Patterns for the words of a line. A pattern matches every line that begins with its words.
+import ./config { Line }
+
+// A pattern for one word: the literal parts, with a wildcard between each and the next.
+pub data Glob { parts: List<Text> } where parts.size > 0
+
+// An exact pattern only matches a line that has no more words.
+pub data Pattern { words: List<Glob>, is_exact: Bool = false }
+
+pub fn Glob.literal(text: Str) -> Glob { Glob { parts: [text] } }
+
+// Reads text in which each star is a wildcard.
+pub fn Glob.parse(text: Str) -> Glob { Glob { parts: text.split('*').map(part => copy part) } }
+
+pub fn Glob.is_wild(self) -> Bool { @parts.size > 1 }
+
+pub fn Glob.text(self) -> Text { @parts.join("*") }
+
+// Returns what each wildcard stands for, or none if the text doesn't match. From the left, each
+// wildcard takes as little as it can.
+pub fn Glob.capture(self, text: Str) -> List<Str>? {
+  from text
+
+  var rest = try text.strip_prefix(@parts[0]), captures = List<Str>()
+  if not @is_wild() {
+    return if rest.is_empty() { captures } else { none }
+  }
+
+  rest = try rest.strip_suffix(@parts[@parts.size - 1])
+  for part in @parts[1..@parts.size - 1] {
+    if part.is_empty() {
+      captures.push("")
+      continue
+    }
+
+    (before, after) = rest.cut_text(part)
+    captures.push(before)
+    rest = try after
+  }
+
+  captures.push(rest)
+  captures
+}
+
+pub fn Glob.matches(self, text: Str) -> Bool { @capture(text) is not none }
+
+pub fn Pattern.text(self) -> Text { @words.map(word => word.text()).join(" ") }
+
+// Returns the words before the first wildcard.
+pub fn Pattern.literal_start(self) -> List<Text> {
+  end = @words.find_where(word => word.is_wild()) else @words.size
+  @words[..end].map(word => word.parts[0])
+}
+
+pub fn Pattern.matches(self, words: [Text]) -> Bool {
+  fits = if @is_exact { words.size == @words.size } else { words.size >= @words.size }
+  fits and @agrees_with(words)
+}
+
+// Returns whether a line turns this setting on or off. A "no" line can have fewer words than the
+// pattern, since `no ntp` turns off `ntp server` too.
+pub fn Pattern.is_mentioned_by(self, line: Line) -> Bool {
+  @matches(line.words)
+    or (line.is_negation and line.words.size < @words.size and @agrees_with(line.words))
+}
+
+// Compares the words that both the pattern and the line have.
+fn Pattern.agrees_with(self, words: [Text]) -> Bool {
+  for index, word in words.first_items(@words.size) {
+    if not @words[index].matches(word) { return false }
+  }
+
+  true
+}
