@@ -38,6 +38,11 @@ pub fn Config.outward_from(self, section: LineId) -> List<LineId> {
   sections
 }
 
+// Returns the words of the headings that lead to a section, from the top level in.
+pub fn Config.headings(self, section: LineId) -> List<[Text]> {
+  @outward_from(section).reversed()[1..].map(id => @lines[id].words[..])
+}
+
 // Returns the lines in a section that begin with these words, shortest first.
 pub fn Config.starting_with(self, section: LineId, words: [Text]) -> [LineId] {
   from self
@@ -47,10 +52,13 @@ pub fn Config.starting_with(self, section: LineId, words: [Text]) -> [LineId] {
   rest[..rest.partition_point(id => @lines[id].words.starts_with(words))]
 }
 
+pub fn empty(file: Str) -> Config {
+  position = Position { line: 1, column: 1 }
+  Config { file, lines: [Line { words: [], is_negation: false, position, parent: none }] }
+}
+
 pub fn parse(file: Str, text: Str) -> Config {
-  start = Position { line: 1, column: 1 }
-  top = Line { words: [], is_negation: false, position: start, parent: none }
-  var config = Config { file, lines: [top] }
+  var config = empty(file)
   var open = List<(Str, LineId)>()  // the lines that the next could nest under, with their indents
   for index, row in text.lines() {
     content = row.trim_start_chars(indentation)

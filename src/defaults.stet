@@ -1,0 +1,58 @@
+// The defaults file. It's written like a configuration, but its headings are patterns that say
+// which sections the lines under them apply to.
+import ./config { Config, LineId }
+import ./pattern { Glob, Pattern }
+import ./source { Mistake }
+
+// A section of the defaults file, with the headings that lead to it from the top level.
+type Scope { section: LineId, headings: List<Pattern> }
+
+// The scopes are in order of precedence.
+pub type Defaults { pub readonly config: Config, scopes: List<Scope> }
+
+pub fn Defaults.empty() -> Defaults { Defaults { config: config.empty(""), scopes: [] } }
+
+pub fn parse(file: Str, text: Str) -> Defaults {
+  tree = config.parse(file, text)
+  var scopes = List<Scope>(), pending: List<Scope> = [Scope { section: tree.top(), headings: [] }]
+  while pending.pop() is some(scope) {
+    for id in tree.lines[scope.section].children {
+      line = tree.lines[id]
+      if line.is_heading() {
+        heading = Pattern { words: line.words.map(word => Glob.parse(word)) }
+        pending.push(Scope { section: id, headings: scope.headings + [heading] })
+      } else if line.words.any(word => word.has('*')) {
+        message = "a wildcard can only be in a heading, and nothing is nested under this line"
+        fail Mistake { position: line.position, message }
+      }
+    }
+
+    scopes.push(scope)
+  }
+
+  scopes.sort_by(scope => scope.specificity())
+  scopes.reverse()
+  Defaults { config: tree, scopes }
+}
+
+// A deeper scope wins, then one whose headings spell out more, and then a later one.
+fn Scope.specificity(self) -> (Int, Int, Int) {
+  spelled_out =
+    @headings.sum(heading => heading.words.sum(word => word.parts.sum(part => part.size)))
+  (@headings.size, spelled_out, Int(@section))
+}
+
+// Returns the sections of the defaults that apply inside these headings, the most specific first.
+// The headings begin at the top level.
+pub fn Defaults.sections_for(self, headings: [[Text]]) -> List<LineId> {
+  @scopes.filter_map(scope => if scope.applies_in(headings) { scope.section } else { none })
+}
+
+fn Scope.applies_in(self, headings: [[Text]]) -> Bool {
+  if @headings.size > headings.size { return false }
+  for depth, heading in @headings {
+    if not heading.matches(headings[depth]) { return false }
+  }
+
+  true
+}
