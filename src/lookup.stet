@@ -1,0 +1,92 @@
+// Finds a setting in a section of a configuration, or wherever it's inherited from.
+import ./config { Config, Line, LineId }
+import ./defaults { Defaults }
+import ./pattern { Pattern }
+import ./precedence { Mention, Resolution }
+
+// A section of a device's configuration, with the defaults that stand behind it.
+pub data Section { config: read Config, defaults: read Defaults, id: LineId }
+
+// A line in either of a section's two files.
+pub data Citation { is_default: Bool, id: LineId }
+
+pub fn Section.find(self, pattern: Pattern) -> Resolution {
+  // Only settings are inherited. A heading belongs to the section that it's written in.
+  precedence.resolve(
+    mention(@config, @id, pattern, with_headings: true),
+    @config.outward_from(@id)[1..].map(id => mention(@config, id, pattern)),
+    @default_sections().map(id => mention(@defaults.config, id, pattern)),
+  )
+}
+
+// Returns the lines that gave a setting its state.
+pub fn citations(resolution: Resolution) -> List<Citation> {
+  resolution.lines().map(id => Citation { is_default: resolution.origin is :defaults, id })
+}
+
+pub fn Section.file_of(self, citation: Citation) -> read Config {
+  if citation.is_default { @defaults.config } else { @config }
+}
+
+pub fn Section.line(self, citation: Citation) -> read Line {
+  from self
+
+  @file_of(citation).lines[citation.id]
+}
+
+fn Section.default_sections(self) -> List<LineId> { @defaults.sections_for(@config.headings(@id)) }
+
+fn mention(
+  config: Config,
+  section: LineId,
+  pattern: Pattern,
+  with_headings: Bool = false,
+) -> Mention {
+  start = pattern.literal_start()
+  var candidates = copy config.starting_with(section, start)
+  for size in 1..start.size {
+    // A "no" line with just these words sorts first among the lines that begin with them.
+    candidates.extend(config.starting_with(section, start[..size])
+      .first_items(1)
+      .filter(id => { config.lines[id].words.size == size }))
+  }
+
+  candidates.sort()
+  var found = Mention {}
+  for id in candidates {
+    line = config.lines[id]
+    if not pattern.is_mentioned_by(line) or (line.is_heading() and not with_headings) { continue }
+    if line.is_negation { found.off.push(id) } else { found.on.push(id) }
+  }
+
+  found
+}
+
+// Returns a nearer line that may replace an inherited setting, though the pattern doesn't match it.
+// Say that the pattern is `duplex half`, which is a default, and the port has `duplex full`. That
+// looks just like `ip routing` beside `ip cef`, where both hold. An exact pattern says that its
+// words are all the setting's name, so nothing rivals it.
+pub fn Section.rival(self, pattern: Pattern, resolution: Resolution) -> Citation? {
+  size = pattern.words.size
+  if resolution.state() is not :inherited or not resolution.is_on() { return none }
+  if pattern.is_exact or size < 2 { return none }
+
+  searched = @config.outward_from(@id).map(id => Citation { is_default: false, id })
+    + @default_sections().map(id => Citation { is_default: true, id })
+  for inherited in citations(resolution) {
+    line = @line(inherited)
+    if line.words.size != size { continue }
+    for nearer in searched {
+      if nearer.is_default == inherited.is_default and line.parent == nearer.id { break }
+      file = @file_of(nearer)
+      for id in file.starting_with(nearer.id, line.words[..size - 1]) {
+        other = file.lines[id]
+        if other.words.size == size and not other.is_negation and not other.is_heading() {
+          return Citation { ..nearer, id }
+        }
+      }
+    }
+  }
+
+  none
+}

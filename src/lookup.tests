@@ -1,0 +1,75 @@
+import ./fixtures { pattern_of }
+
+// Returns the section that's reached by following these headings from the top level.
+fn section_at(tree: Config, standard: Defaults, headings: [Str]) -> Section {
+  var section = Section { config: tree, defaults: standard, id: tree.top() }
+  for heading in headings { section.id = section.find(pattern_of(heading)).lines()[0] }
+  section
+}
+
+fn Section.place_of(self, citation: Citation) -> Text {
+  "{@file_of(citation).file}:{@line(citation).position.line}"
+}
+
+// Describes a setting as its state, whether it's on, the lines that decided, and any rival.
+fn describe(text: Str, default_text: Str, headings: [Str], name: Str) -> Text {
+  tree = config.parse("config", text)
+  standard = defaults.parse("defaults", default_text)
+  section = section_at(tree, standard, headings)
+  found = section.find(pattern_of(name))
+
+  var description = "{found.state().name}"
+  if found.is_on() { description += " on" }
+  if found.is_off() { description += " off" }
+  for citation in citations(found) { description += " {section.place_of(citation)}" }
+  if section.rival(pattern_of(name), found) is some(rival) {
+    description += " rival {section.place_of(rival)}"
+  }
+
+  description
+}
+
+test "a setting is written, negated, inherited or missing" {
+  text = "mtu 1\nport a\n speed 1\n no cdp"
+  expect describe(text, "lldp", ["port a"], "speed") == "written on config:3"
+  expect describe(text, "lldp", ["port a"], "cdp") == "negated off config:4"
+  expect describe(text, "lldp", ["port a"], "mtu") == "inherited on config:1"
+  expect describe(text, "lldp", ["port a"], "lldp") == "inherited on defaults:1"
+  expect describe(text, "lldp", ["port a"], "duplex") == "missing"
+}
+
+test "the nearest section decides" {
+  expect describe("x 1\na\n x 2\n b\n  y", "a\n b\n  x 3", ["a", "b"], "x")
+    == "inherited on config:3"
+  expect describe("no x\na\n x", "", ["a"], "x") == "written on config:3"
+  expect describe("a", "a\n no x\nx", ["a"], "x") == "inherited off defaults:2"
+}
+
+test "a default never overrides a negation, however specific it is" {
+  standard = "port a\n ntp server 1"
+  expect describe("port a\n no ntp server", standard, ["port a"], "ntp server")
+    == "negated off config:2"
+  expect describe("no ntp\nport a", standard, ["port a"], each("ntp", "ntp server", "ntp server 1"))
+    == "inherited off config:1"
+}
+
+test "a later line turns back on only what it names" {
+  text = "ntp server 1\nno ntp\nntp\nntp server 2"
+  expect describe(text, "", [], "ntp server 1") == "negated off config:2"
+  expect describe(text, "", [], "ntp server") == "written on config:4"
+}
+
+test "a heading isn't inherited, and a heading in the defaults creates no section" {
+  expect describe("vrf a\n x\nport a", "", ["port a"], "vrf") == "missing"
+  expect describe("", "port a\n mtu 1", [], "port a") == "missing"
+}
+
+test "a nearer line that differs only in its last word is a rival" {
+  expect describe("a\n duplex full", "duplex half", ["a"], "duplex half")
+    == "inherited on defaults:1 rival config:2"
+  expect describe("a", "duplex half\na\n duplex full", ["a"], "duplex half")
+    == "inherited on defaults:1 rival defaults:3"
+  expect describe("ip cef", "ip routing", [], "ip routing $") == "inherited on defaults:1"
+  expect describe("", "ip routing\nip cef", [], "ip routing") == "inherited on defaults:1"
+  expect describe("ip cef", "ip mtu 9", [], "ip mtu") == "inherited on defaults:1"
+}
