@@ -1,0 +1,152 @@
+// Parses a rules file. README.md has the grammar.
+import ./syntax { Assertion, Condition, Path, Piece, Rule, Statement, Step, Test }
+import ./tokens { Tokens }
+
+// Keeps the parser and the interpreter from running out of stack.
+const max_nesting = 200
+
+type Parser { tokens: Tokens }
+
+pub fn parse(text: Str) -> List<Rule> {
+  var parser = Parser { tokens: Tokens(text) }, rules = List<Rule>()
+  while parser.tokens.next_indent() is some(indent) {
+    if not indent.is_empty() {
+      fail parser.tokens.mistake("a rule starts at the left margin")
+    }
+
+    rules.push(parser.rule() catch TooDeep(_) {
+      fail parser.tokens.mistake("this nests too deeply")
+    })
+  }
+
+  if rules.is_empty() {
+    fail parser.tokens.mistake_at(0, "there are no rules in this file")
+  }
+
+  rules
+}
+
+fn Parser.rule(edit self) -> Rule {
+  start = @tokens.start()
+  @tokens.demand("rule")
+  title = @tokens.quoted()
+  span = @tokens.span_from(start)
+  Rule { title, span, body: @block("") }
+}
+
+// Parses the end of a line, and the statements that are indented under it.
+fn Parser.block(edit self, outer: Str) -> List<Statement> {
+  line_end = @tokens.start()
+  @tokens.end_line()
+  indent = @tokens.next_indent() else ""
+  if indent == outer or not indent.starts_with(outer) {
+    fail @tokens.mistake_at(line_end, "expected an indented statement under this line")
+  }
+
+  var statements: List<Statement> = [@statement()]
+  while @tokens.next_indent() is some(next) and not outer.starts_with(next) {
+    if next != indent {
+      fail @tokens.mistake("this isn't indented like the statements above it")
+    }
+
+    statements.push(@statement())
+  }
+
+  statements
+}
+
+fn Parser.statement(edit self) -> Statement {
+  if @tokens.eat("assert") { return :assertion(@assertion()) }
+  fail @tokens.mistake("expected \"assert\"")
+}
+
+fn Parser.assertion(edit self) -> Assertion {
+  start = @tokens.start()
+  condition = @condition()
+  span = @tokens.span_from(start)
+  message: Text? = if @tokens.eat(",") { @tokens.quoted() } else { none }
+  @tokens.end_line()
+  Assertion { condition, message, span }
+}
+
+fn Parser.condition(edit self) -> Condition {
+  var choices: List<Condition> = [@conjunction()]
+  while @tokens.eat("or") { choices.push(@conjunction()) }
+  if choices.size == 1 { choices.remove(0) } else { :disjunction(choices) }
+}
+
+fn Parser.conjunction(edit self) -> Condition {
+  var parts: List<Condition> = [@simple_condition()]
+  while @tokens.eat("and") { parts.push(@simple_condition()) }
+  if parts.size == 1 { parts.remove(0) } else { :conjunction(parts) }
+}
+
+fn Parser.simple_condition(edit self) -> Condition {
+  max_depth max_nesting
+
+  if @tokens.eat("not") { return :opposite(@simple_condition()) }
+  if @tokens.eat("(") {
+    inner = @condition()
+    @tokens.demand(")")
+    return inner
+  }
+
+  path = @path()
+  @tokens.demand("is")
+  @state_test(path)
+}
+
+fn Parser.state_test(edit self, take path: Path) -> Condition {
+  is_opposite = @tokens.eat("not")
+  start = @tokens.start()
+  wanted = Test.from_name(@tokens.word())
+    else fail @tokens.mistake_at(start, "expected written, negated, inherited, missing, on or off")
+  if is_opposite { :opposite(:test(path, wanted)) } else { :test(path, wanted) }
+}
+
+fn Parser.path(edit self) -> Path {
+  start = @tokens.start()
+  @tokens.demand("device")
+
+  var steps = List<Step>()
+  while @tokens.is_next("[") { steps.push(@step()) }
+  if steps.is_empty() { fail @tokens.mistake("expected a device's name in brackets") }
+  Path { steps, span: @tokens.span_from(start) }
+}
+
+fn Parser.step(edit self) -> Step {
+  start = @tokens.start()
+  @tokens.demand("[")
+  if @tokens.eat_here("no ") {
+    fail @tokens.mistake_at(start, "leave out \"no\", and test the setting with \"is negated\"")
+  }
+
+  var pieces = List<Piece>(), is_exact = false
+  while not @tokens.eat_here("]") {
+    if @tokens.eat_here("$]") {
+      is_exact = true
+      break
+    }
+
+    pieces.push(@piece(start))
+  }
+
+  if pieces.all(piece => piece is :space) {
+    fail @tokens.mistake_at(start, "these brackets are empty")
+  }
+
+  Step { pieces, is_exact, span: @tokens.span_from(start) }
+}
+
+fn Parser.piece(edit self, bracket: Size) -> Piece {
+  start = @tokens.offset()
+  is_escaped = @tokens.eat_here("\\")
+  character =
+    @tokens.char_here() else fail @tokens.mistake_at(bracket, "this \"[\" is never closed")
+  if character is ' ' | '\t' { return :space }
+  if not is_escaped and character is '[' | '<' | '>' | '{' | '}' | '$' | '?' | '"' | '*' {
+    fail @tokens.mistake_at(start, "to match a literal {character}, write \\{character}")
+  }
+
+  :character(character)
+}

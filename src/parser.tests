@@ -1,0 +1,47 @@
+fn mistake_in(text: Str) -> Text {
+  _ = parse(text) catch e { return "{e.position.line}:{e.position.column}: {e.message}" }
+  "none"
+}
+
+// Returns the mistake in a rule with these statements, which start at line 2, column 2.
+fn mistake_in_rule(body: Str) -> Text { mistake_in("rule \"r\"\n {body.replace("\n", "\n ")}") }
+
+test "a file has rules, each with indented statements" {
+  rules = parse("""
+    # Comments can go anywhere.
+    rule "one"  # here too
+      assert device[a] is on
+
+      assert (device[a] is on
+    or device[b] is on), "a message"
+    rule "two"
+    \tassert device[a][description #1 \\* $] is not missing
+    """)
+  expect rules.map(rule => "{rule.title} {rule.body.size}") == ["one 2", "two 1"]
+}
+
+test "a mistake in the layout has a position" {
+  expect mistake_in("# nothing\n") == "1:1: there are no rules in this file"
+  expect mistake_in(" rule \"r\"") == "1:2: a rule starts at the left margin"
+  expect mistake_in("rule \"r\nx\"") == "1:6: this quote is never closed"
+  expect mistake_in("rule \"r\"\nrule \"s\"")
+    == "1:9: expected an indented statement under this line"
+  expect mistake_in_rule("assert device[a] is on\n assert device[a] is on")
+    == "3:3: this isn't indented like the statements above it"
+  expect mistake_in_rule("assert device[a] is on on") == "2:25: expected the end of the line"
+}
+
+test "a mistake in a path or a test has a position" {
+  expect mistake_in_rule("assert device[a") == "2:15: this \"[\" is never closed"
+  expect mistake_in_rule("assert device[ ] is on") == "2:15: these brackets are empty"
+  expect mistake_in_rule("assert device[a?] is on") == "2:17: to match a literal ?, write \\?"
+  expect mistake_in_rule("assert device[a][no cdp] is on")
+    == "2:18: leave out \"no\", and test the setting with \"is negated\""
+  expect mistake_in_rule("assert device[a] is set")
+    == "2:22: expected written, negated, inherited, missing, on or off"
+}
+
+test "endless nesting is a mistake, and not a crash" {
+  expect mistake_in_rule("assert " + each("(", "not ").repeat(100_000))
+    .ends_with("nests too deeply")
+}

@@ -1,0 +1,25 @@
+// The tree of a rules file.
+import ./tokens { Span }
+
+pub data Rule { title: Text, span: Span, body: List<Statement> }
+
+pub type Statement = | assertion(Assertion)
+
+pub data Assertion { condition: Condition, message: Text?, span: Span }
+
+pub type Condition =
+  | test(Path, Test)
+  | opposite(Condition)
+  | conjunction(List<Condition>)
+  | disjunction(List<Condition>)
+
+// What can follow `is`.
+pub type Test = written | negated | inherited | missing | on | off
+
+// The first step of a path names a device.
+pub data Path { steps: List<Step>, span: Span }
+
+// What's inside one pair of brackets.
+pub data Step { pieces: List<Piece>, is_exact: Bool, span: Span }
+
+pub type Piece = character(Char) | space
