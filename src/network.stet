@@ -1,0 +1,124 @@
+// The devices being checked, and the places in them that a path can lead to.
+import ./config { Config, LineId }
+import ./defaults { Defaults }
+import ./lookup { Citation, Section }
+import ./pattern { Pattern }
+import ./precedence { Resolution, State }
+
+pub type DeviceId = index of Network.devices
+pub data Device { name: Text, config: Config }
+
+pub type Network {
+  pub readonly devices: List<Device> = [],
+  by_name: Map<Text, DeviceId> = Map(),
+  defaults: Defaults,
+}
+
+// What a lookup found in one section of one device.
+pub data Setting {
+  device: DeviceId,
+  section: LineId,
+  name: List<Text>,
+  resolution: Resolution,
+  rival: Citation?,
+}
+
+pub type Place = device(DeviceId) | unknown_device(Text) | setting(Setting)
+
+// Two files would give their devices the same name.
+pub data NameClash { name: Text, first_file: Text }
+
+// Why nothing can be looked up inside a place.
+pub table NotASection | message: Str {
+  unknown_device      | "no configuration was given for this device"
+  missing             | "this section is missing, so nothing can be looked up in it"
+  turned_off          | "this section is turned off, so nothing can be looked up in it"
+  inherited           | "this is an inherited setting, and not a section"
+  several             | "this matches several lines, so add more words or end it with $"
+}
+
+pub fn Network.new(take defaults: Defaults) -> Network { Network { defaults } }
+
+// A device is named after its file, without the folder or the last extension.
+fn device_name(file: Str) -> Text {
+  base = file.cut_last('/').1 else file
+  stem = base.cut_last('.').0
+  (if stem.is_blank() { base } else { stem }).words().list().join(" ")
+}
+
+pub fn Network.add(edit self, take config: Config) {
+  name = device_name(config.file)
+  if @by_name.get(name) is some(first) {
+    fail NameClash { name, first_file: @devices[first].config.file }
+  }
+
+  @devices.push(Device { name, config })
+  @by_name[name] = DeviceId.at(@devices, @devices.size - 1)
+}
+
+pub fn Network.find_device(self, name: Str) -> Place {
+  if @by_name.get(name) is some(id) { :device(id) } else { :unknown_device(name) }
+}
+
+pub fn Network.section(self, device: DeviceId, id: LineId) -> Section {
+  Section { config: @devices[device].config, defaults: @defaults, id }
+}
+
+// Returns the section whose lines are nested in a place. One that doesn't exist is refused, or a
+// port that was never configured would seem to have all the defaults.
+fn Network.enter(self, place: Place) -> (DeviceId, LineId) {
+  match place {
+    :device(id) => (id, @devices[id].config.top())
+    :unknown_device(_) => fail NotASection.unknown_device
+    :setting(setting) => {
+      match setting.resolution.state() {
+        :missing => fail NotASection.missing
+        :negated => fail NotASection.turned_off
+        :inherited => fail NotASection.inherited
+        :written => {}
+      }
+
+      [heading] = setting.resolution.lines() else fail NotASection.several
+      (setting.device, heading)
+    }
+  }
+}
+
+pub fn Network.find(self, inside: Place, pattern: Pattern) -> Setting {
+  (device, id) = @enter(inside)
+  section = @section(device, id)
+  resolution = section.find(pattern)
+  name = pattern.words.map(word => word.text())
+  Setting { device, section: id, name, resolution, rival: section.rival(pattern, resolution) }
+}
+
+pub fn Place.state(self) -> State {
+  match self {
+    :device(_) => :written
+    :unknown_device(_) => :missing
+    :setting(setting) => setting.resolution.state()
+  }
+}
+
+pub fn Place.is_on(self) -> Bool {
+  if self is :setting(setting) { setting.resolution.is_on() } else { self is :device(_) }
+}
+
+pub fn Place.is_off(self) -> Bool { self is :setting(setting) and setting.resolution.is_off() }
+
+// Names a place, as in `leaf1 > interface Ethernet1 > mtu`.
+pub fn Network.describe(self, place: Place) -> Text {
+  match place {
+    :device(id) => @devices[id].name
+    :unknown_device(name) => name
+    :setting(setting) => {
+      device = @devices[setting.device]
+      var description = device.name
+      for heading in device.config.headings(setting.section) {
+        description += " > {heading.join(" ")}"
+      }
+
+      "{description} > {setting.name.join(" ")}"
+    }
+  }
+}
