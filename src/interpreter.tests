@@ -1,0 +1,93 @@
+import ./fixtures { network_of }
+import ./parser
+
+const leaf = """
+  mtu 1500
+  interface Ethernet1
+    description to spine:Ethernet7
+    mtu 9000
+    no cdp enable
+  interface Ethernet2
+    description to spine:Ethernet8
+    duplex full
+    trunk vlans 10,20-29
+  ntp server a prefer
+  ntp server b
+  no ntp server c
+  no lldp
+  """
+
+const spine = """
+  interface Ethernet7
+    mtu 9000
+  interface Ethernet8
+    speed auto
+  """
+
+const standard = """
+  lldp
+  interface Ethernet*
+    mtu 9214
+    cdp enable
+    duplex half
+  """
+
+fn rule_text(body: Str) -> Text { "rule \"r\"\n {body.replace("\n", "\n ")}" }
+
+fn outcome_of(body: Str) -> Outcome {
+  network = network_of([("leaf.cfg", leaf), ("spine.cfg", spine)], standard)
+  run(parser.parse(rule_text(body))[0], network)
+}
+
+// Returns each failure of a rule, as the part of the rule that it points to, and its message.
+fn failures(body: Str) -> List<Text> {
+  text = rule_text(body)
+  outcome_of(body).failures.map(failure => {
+    "{text[failure.span.start..failure.span.end]}: {failure.message}"
+  })
+}
+
+// Returns "true", "false", or why the condition has no answer, which has to be so for its opposite.
+fn answer(condition: Str) -> Text {
+  plain = outcome_of("assert {condition}, \"false\"").failures.map(failure => failure.message)
+  opposite =
+    outcome_of("assert not ({condition}), \"true\"").failures.map(failure => failure.message)
+  if plain == opposite { plain.join("; ") } else { (plain + opposite).join(" and ") }
+}
+
+test "each state is told from the others, and from being on or off" {
+  (path, expected) = each(
+    ("device[leaf][interface Ethernet1][mtu]", "written on"),
+    ("device[leaf][interface Ethernet1][cdp enable]", "negated off"),
+    ("device[leaf][interface Ethernet2][mtu]", "inherited on"),
+    ("device[leaf][interface Ethernet2][lldp]", "inherited off"),
+    ("device[spine][interface Ethernet7][lldp]", "inherited on"),
+    ("device[leaf][interface Ethernet1][speed]", "missing"),
+    ("device[leaf]", "written on"),
+    ("device[core]", "missing"),
+  )
+  wanted = each(Test.all).name
+  expect answer("{path} is {wanted}") == "{expected.words().has(wanted)}"
+}
+
+test "and binds more tightly than or, and both stop once they have an answer" {
+  expect answer("device[leaf] is on or device[leaf] is off and device[leaf] is off") == "true"
+  expect answer("device[core] is on and device[core][mtu] is on") == "false"
+  expect answer("device[core] is not on or device[core][mtu] is on") == "true"
+}
+
+test "a path through something that isn't there has no answer" {
+  expect answer("device[core][mtu] is missing") == "no configuration was given for this device"
+  expect failures(
+    "assert device[leaf][interface Ethernet9][mtu] is inherited\nassert device[x] is on"
+  )
+    == [
+      "device[leaf][interface Ethernet9]: this section is missing, so nothing can be looked up in it",
+      "device[x] is on: this is false",
+    ]
+}
+
+test "a default's value isn't taken to be on when the port may have replaced it" {
+  expect answer("device[leaf][interface Ethernet1][duplex half] is on") == "true"
+  expect answer("device[leaf][interface Ethernet2][duplex half] is on").starts_with("a nearer line")
+}
