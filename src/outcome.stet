@@ -21,3 +21,9 @@ pub fn Outcome.verdict(self) -> Verdict {
 
   if @checks > 0 and @failures.is_empty() { :passed } else { :failed }
 }
+
+pub fn exit_code(verdicts: [Verdict]) -> u8 {
+  claim (result == 0) == every verdict in verdicts { verdict is not :failed }
+
+  if verdicts.has(:failed) { 1 } else { 0 }
+}

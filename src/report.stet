@@ -1,0 +1,122 @@
+// Writes the report. Each citation begins with FILE:LINE:COLUMN, which editors can jump to.
+import printf
+import scan { LineIndex }
+import ./config { Config, LineId }
+import ./lookup
+import ./network { Network, Setting }
+import ./outcome { Fact, Failure, Outcome, Verdict }
+import ./precedence { Resolution }
+import ./syntax { Rule }
+import ./tokens { Span }
+
+pub type Report { rules_file: Str, rules_text: Str, rules_index: LineIndex, network: read Network }
+
+pub fn Report.new(rules_file: Str, rules_text: Str, network: Network) -> Report {
+  Report { rules_file, rules_text, rules_index: LineIndex(rules_text), network }
+}
+
+// Every line goes through here, so that no file can send control codes to the terminal.
+fn add_line(edit output: Text, indent: Int, text: Str) {
+  output.add(" ".repeat(indent))
+  output.add(printf.replace_control_chars(text))
+  output.push('\n')
+}
+
+pub fn Report.rule(self, rule: Rule, outcome: Outcome) -> Text {
+  var tally = outcome.checks.with_noun("check", "checks")
+  if not outcome.failures.is_empty() {
+    tally += ", {outcome.failures.size.with_noun("failure", "failures")}"
+  }
+
+  var output = ""
+  add_line(edit output, 0, "{outcome.verdict().label}  {rule.title} ({tally})")
+  for failure in outcome.failures { @add_failure(edit output, failure) }
+  if not outcome.failures.is_empty() { output.push('\n') }
+
+  output
+}
+
+pub fn Report.summary(self, verdicts: [Verdict]) -> Text {
+  counts = Verdict.all
+    .filter(verdict => verdicts.has(verdict))
+    .map(verdict => { "{verdicts.count(other => other == verdict)} {verdict.name}" })
+  devices = @network.devices.size.with_noun("device", "devices")
+  "{verdicts.size.with_noun("rule", "rules")} on {devices}: {counts.join(", ")}\n"
+}
+
+fn Report.position_of(self, span: Span) -> Text {
+  position = @rules_index.position(span.start)
+  "{@rules_file}:{position.line}:{position.column}"
+}
+
+fn Report.add_failure(self, edit output: Text, failure: Failure) {
+  output.push('\n')
+  add_line(edit output, 2, "{@position_of(failure.span)}: {failure.message}")
+  @add_excerpt(edit output, failure.span)
+  for fact in Set.of(failure.facts) { @add_fact(edit output, fact) }
+}
+
+// Quotes each line of the rule that the span touches, and underlines the span.
+fn Report.add_excerpt(self, edit output: Text, span: Span) {
+  var start = if @rules_text[..span.start].find_last('\n') is some(at) { at + 1 } else { 0 }
+  while start < span.end {
+    row = @rules_text[start..].cut('\n').0
+    shown = row.trim()
+    shown_start = start + row.size - row.trim_start().size
+    first = max(span.start, shown_start)
+    last = min(span.end, shown_start + shown.size)
+    if first < last {
+      margin = " ".repeat(@rules_text[shown_start..first].char_count())
+      add_line(edit output, 4, "| {shown.replace("\t", " ")}")
+      add_line(edit output, 4, "| {margin}{"^".repeat(@rules_text[first..last].char_count())}")
+    }
+
+    start += row.size + 1
+  }
+}
+
+fn Report.add_fact(self, edit output: Text, fact: Fact) {
+  label = @rules_text[fact.span.start..fact.span.end].words().list().join(" ")
+  subject = "{label}: {@network.describe(fact.place)}"
+  match fact.place {
+    :device(id) => add_line(edit output, 4, "{subject}, in {@network.devices[id].config.file}")
+    :unknown_device(_) => add_line(edit output, 4, "{subject} has no configuration")
+    :setting(setting) => {
+      add_line(edit output, 4, "{subject} is {describe_state(setting.resolution)}")
+      @add_citations(edit output, setting)
+    }
+  }
+}
+
+fn describe_state(resolution: Resolution) -> Text {
+  switched_off = if resolution.is_off() { ", and turned off" } else { "" }
+  match resolution.origin {
+    :own | :nowhere => resolution.state().name
+    :enclosing => "inherited from an enclosing section{switched_off}"
+    :defaults => "inherited from the defaults{switched_off}"
+  }
+}
+
+// A setting that isn't in its section is cited by that section, and then by where it came from.
+fn Report.add_citations(self, edit output: Text, setting: Setting) {
+  section = @network.section(setting.device, setting.section)
+  is_own = setting.resolution.origin is :own
+  if not is_own {
+    add_line(edit output, 6, "{cite(section.config, section.id)}  (not set here)")
+  }
+
+  for citation in lookup.citations(setting.resolution) {
+    remark = if is_own { "" } else { "  (inherited from here)" }
+    add_line(edit output, 6, cite(section.file_of(citation), citation.id) + remark)
+  }
+
+  if setting.rival is some(rival) {
+    add_line(edit output, 6, "{cite(section.file_of(rival), rival.id)}  (may replace it)")
+  }
+}
+
+fn cite(config: Config, id: LineId) -> Text {
+  line = config.lines[id]
+  text = if id == config.top() { "the top level" } else { line.text() }
+  "{config.file}:{line.position.line}:{line.position.column}: {text}"
+}
