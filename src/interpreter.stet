@@ -1,13 +1,19 @@
 // Runs a rule against the network.
 import ./network { Network, NotASection, Place }
-import ./outcome { Fact, Failure, Outcome }
+import ./outcome { Fact, Failure, Meaning, Outcome }
 import ./pattern { Glob, Pattern }
-import ./syntax { Assertion, Condition, Path, Rule, Statement, Step, Test }
+import ./syntax {
+  Assertion, Comparison, Condition, Expression, Path, Rule, Statement, Step, Term, Test,
+}
 import ./tokens { Span }
+import ./values { NoAnswer, Value }
 
 // Abandons a statement that has no answer. Its failure is already in the outcome, so neither a
 // `not` in the rule nor a `catch` here can turn it into a pass.
 type Undecided {}
+
+// A place, with the part of a path that led to it.
+data Found { span: Span, place: Place }
 
 type Run {
   network: read Network,
@@ -23,6 +29,10 @@ pub fn run(rule: Rule, network: Network) -> Outcome {
 
 fn Run.record_failure(edit self, span: Span, message: Str) {
   @outcome.failures.push(Failure { span, message, facts: @trail })
+}
+
+fn Run.cite(edit self, found: Found) {
+  @trail.push(Fact { span: found.span, meaning: :place(found.place) })
 }
 
 fn Run.give_up(edit self, span: Span, message: Str) -> Undecided {
@@ -51,6 +61,7 @@ fn Run.check_assertion(edit self, assertion: Assertion) {
 fn Run.holds(edit self, condition: Condition) -> Bool {
   match condition {
     :test(path, wanted) => passes(@follow(path), wanted)
+    :comparison(comparison) => @compare(comparison)
     :opposite(inner) => not @holds(inner)
     :conjunction(parts) => parts.all(part => @holds(part))
     :disjunction(choices) => choices.any(choice => @holds(choice))
@@ -68,29 +79,72 @@ fn passes(place: Place, wanted: Test) -> Bool {
   }
 }
 
+fn Run.compare(edit self, comparison: Comparison) -> Bool {
+  left = @value_of(comparison.left)
+  choices = comparison.right.map(expression => @value_of(expression))
+  choices.any(right => values.compare(left, comparison.operator, right)) catch NoAnswer(reason) {
+    fail @give_up(comparison.span, reason.message)
+  }
+}
+
+fn Run.evaluate(edit self, expression: Expression) -> Meaning {
+  match expression {
+    :literal(value) => :value(value)
+    :path(path) => :place(@follow(path))
+    :sum(terms, span) => @cite_number(span, @add_up(terms, span))
+  }
+}
+
+fn Run.value_of(edit self, expression: Expression) -> Value {
+  match @evaluate(expression) {
+    :place(place) => @network.value_of(place)
+    :value(value) => value
+  }
+}
+
+fn Run.cite_number(edit self, span: Span, number: Int) -> Meaning {
+  meaning = Meaning.value(:number(number))
+  @trail.push(Fact { span, meaning })
+  meaning
+}
+
+fn Run.add_up(edit self, terms: [Term], span: Span) -> Int {
+  var total = 0
+  for term in terms {
+    number = @value_of(term.expression).to_number() catch NoAnswer(reason) {
+      fail @give_up(span, reason.message)
+    }
+
+    next = if term.is_subtracted { total.checked_sub(number) } else { total.checked_add(number) }
+    total = next else fail @give_up(span, "this sum doesn't fit in 64 bits")
+  }
+
+  total
+}
+
 // Returns where a path leads, and adds that to the trail.
 fn Run.follow(edit self, path: Path) -> Place {
-  var found = Fact {
+  var found = Found {
     span: Span { ..path.span, end: path.steps[0].span.end },
     place: @network.find_device(pattern_for(path.steps[0]).text()),
   }
 
   for step in path.steps[1..] { found = @look_inside(found, step, pattern_for(step)) }
 
-  @trail.push(found)
+  @cite(found)
   found.place
 }
 
 // Takes one step along a path.
-fn Run.look_inside(edit self, outer: Fact, step: Step, pattern: Pattern) -> Fact {
+fn Run.look_inside(edit self, outer: Found, step: Step, pattern: Pattern) -> Found {
   setting = @network.find(outer.place, pattern) catch NotASection(reason) {
-    @trail.push(outer)
+    @cite(outer)
     fail @give_up(outer.span, reason.message)
   }
 
-  found = Fact { span: Span { ..outer.span, end: step.span.end }, place: :setting(setting) }
+  found = Found { span: Span { ..outer.span, end: step.span.end }, place: :setting(setting) }
   if setting.rival is not none {
-    @trail.push(found)
+    @cite(found)
     fail @give_up(step.span, rival_advice(pattern))
   }
 

@@ -91,3 +91,22 @@ test "a default's value isn't taken to be on when the port may have replaced it"
   expect answer("device[leaf][interface Ethernet1][duplex half] is on") == "true"
   expect answer("device[leaf][interface Ethernet2][duplex half] is on").starts_with("a nearer line")
 }
+
+test "values are compared within a device and across devices" {
+  port = "device[leaf][interface Ethernet1]"
+  expect answer("{port}[mtu] == device[spine][interface Ethernet7][mtu]") == "true"
+  expect answer("{port}[mtu] == device[spine][interface Ethernet8][mtu]") == "false"
+  expect answer("{port}[mtu] - 7000 + -500 <= device[leaf][mtu]") == "true"
+  expect answer("{port}[mtu] in (1500, 9000)") == "true"
+  expect answer("{port}[description] matches \"to *:*\"") == "true"
+  expect answer("{port}[cdp enable] == device[spine][interface Ethernet7][cdp enable]") == "false"
+  expect answer("device[leaf][interface Ethernet2][trunk vlans] contains 25") == "true"
+  expect answer("device[leaf] == \"leaf\"") == "true"
+}
+
+test "a value that's missing, on several lines or out of range has no answer" {
+  expect answer("device[leaf][speed] == device[spine][speed]") == NoAnswer.missing.message
+  expect answer("device[leaf][ntp server] != \"x\"") == NoAnswer.ambiguous.message
+  expect answer("device[leaf][lldp] + 1 > 0") == NoAnswer.turned_off.message
+  expect answer("9223372036854775807 + 1 > 0") == "this sum doesn't fit in 64 bits"
+}

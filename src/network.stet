@@ -4,6 +4,7 @@ import ./defaults { Defaults }
 import ./lookup { Citation, Section }
 import ./pattern { Pattern }
 import ./precedence { Resolution, State }
+import ./values { Value }
 
 pub type DeviceId = index of Network.devices
 pub data Device { name: Text, config: Config }
@@ -105,6 +106,23 @@ pub fn Place.is_on(self) -> Bool {
 }
 
 pub fn Place.is_off(self) -> Bool { self is :setting(setting) and setting.resolution.is_off() }
+
+// A device's value is its name, and a setting's is the words that follow its name.
+pub fn Network.value_of(self, place: Place) -> Value {
+  match place {
+    :device(id) => :text(@devices[id].name)
+    :unknown_device(_) => :missing
+    :setting(setting) => match lookup.citations(setting.resolution) {
+      [] => :missing
+      _ if setting.resolution.is_off() => :off
+      [citation] => {
+        line = @section(setting.device, setting.section).line(citation)
+        :text(line.words[setting.name.size..].join(" "))
+      }
+      else => :ambiguous
+    }
+  }
+}
 
 // Names a place, as in `leaf1 > interface Ethernet1 > mtu`.
 pub fn Network.describe(self, place: Place) -> Text {

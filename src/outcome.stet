@@ -1,9 +1,13 @@
 // What came of running one rule.
 import ./network { Place }
 import ./tokens { Span }
+import ./values { Value }
+
+// What an expression stands for.
+pub type Meaning = place(Place) | value(Value)
 
 // What a part of the rule stood for.
-pub data Fact { span: Span, place: Place }
+pub data Fact { span: Span, meaning: Meaning }
 
 pub data Failure { span: Span, message: Text, facts: List<Fact> }
 

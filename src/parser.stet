@@ -1,6 +1,9 @@
 // Parses a rules file. README.md has the grammar.
-import ./syntax { Assertion, Condition, Path, Piece, Rule, Statement, Step, Test }
+import ./syntax {
+  Assertion, Comparison, Condition, Expression, Path, Piece, Rule, Statement, Step, Term, Test,
+}
 import ./tokens { Tokens }
+import ./values { Operator }
 
 // Keeps the parser and the interpreter from running out of stack.
 const max_nesting = 200
@@ -91,9 +94,57 @@ fn Parser.simple_condition(edit self) -> Condition {
     return inner
   }
 
-  path = @path()
-  @tokens.demand("is")
+  start = @tokens.start()
+  left = @expression()
+  if not @tokens.eat("is") { return :comparison(@comparison(left, start)) }
+  :path(path) = left else fail @tokens.mistake_at(start, "only a setting or a device has a state")
   @state_test(path)
+}
+
+fn Parser.comparison(edit self, take left: Expression, start: Size) -> Comparison {
+  if @tokens.eat("in") {
+    right = @list()
+    return Comparison { left, operator: :equal, right, span: @tokens.span_from(start) }
+  }
+
+  operator = Operator.all.first_where(each => @tokens.eat(each.symbol))
+    else fail @tokens.mistake("expected is, ==, !=, <, <=, >, >=, in, matches or contains")
+
+  // Only the rule's own text is a pattern, so a star in a configuration is never a wildcard.
+  right: Expression = if operator is :matches {
+    :literal(:text(@tokens.quoted()))
+  } else {
+    @expression()
+  }
+
+  Comparison { left, operator, right: [right], span: @tokens.span_from(start) }
+}
+
+fn Parser.list(edit self) -> List<Expression> {
+  @tokens.demand("(")
+  var items: List<Expression> = [@expression()]
+  while @tokens.eat(",") { items.push(@expression()) }
+  @tokens.demand(")")
+  items
+}
+
+fn Parser.expression(edit self) -> Expression {
+  start = @tokens.start()
+  first = @operand()
+  if not @tokens.is_next("+") and not @tokens.is_next("-") { return first }
+
+  var terms: List<Term> = [Term { is_subtracted: false, expression: first }]
+  loop {
+    is_subtracted = @tokens.eat("-")
+    if not is_subtracted and not @tokens.eat("+") { return :sum(terms, @tokens.span_from(start)) }
+    terms.push(Term { is_subtracted, expression: @operand() })
+  }
+}
+
+fn Parser.operand(edit self) -> Expression {
+  if @tokens.is_next("\"") { return :literal(:text(@tokens.quoted())) }
+  if @tokens.number() is some(number) { return :literal(:number(number)) }
+  :path(@path())
 }
 
 fn Parser.state_test(edit self, take path: Path) -> Condition {
@@ -106,7 +157,9 @@ fn Parser.state_test(edit self, take path: Path) -> Condition {
 
 fn Parser.path(edit self) -> Path {
   start = @tokens.start()
-  @tokens.demand("device")
+  if not @tokens.eat("device") {
+    fail @tokens.mistake("expected a path, a number or quoted text")
+  }
 
   var steps = List<Step>()
   while @tokens.is_next("[") { steps.push(@step()) }

@@ -45,3 +45,14 @@ test "endless nesting is a mistake, and not a crash" {
   expect mistake_in_rule("assert " + each("(", "not ").repeat(100_000))
     .ends_with("nests too deeply")
 }
+
+test "a mistake in a comparison has a position" {
+  expect mistake_in_rule("assert device[a] = 1")
+    == "2:19: expected is, ==, !=, <, <=, >, >=, in, matches or contains"
+  expect mistake_in_rule("assert 1 == {each("10.0.0.1", "10G", "9".repeat(20))}")
+    == "2:14: this isn't a whole number of at most 64 bits, so put it in quotes"
+  expect mistake_in_rule("assert 1 + 1 is on") == "2:9: only a setting or a device has a state"
+  expect mistake_in_rule("assert 1 matches device[a]") == "2:19: expected text in double quotes"
+  expect mistake_in_rule(`assert 1 matches "\*"`)
+    == "2:20: a backslash here has to come before a quote or a backslash"
+}

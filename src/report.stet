@@ -3,7 +3,7 @@ import printf
 import scan { LineIndex }
 import ./config { Config, LineId }
 import ./lookup
-import ./network { Network, Setting }
+import ./network { Network, Place, Setting }
 import ./outcome { Fact, Failure, Outcome, Verdict }
 import ./precedence { Resolution }
 import ./syntax { Rule }
@@ -77,8 +77,15 @@ fn Report.add_excerpt(self, edit output: Text, span: Span) {
 
 fn Report.add_fact(self, edit output: Text, fact: Fact) {
   label = @rules_text[fact.span.start..fact.span.end].words().list().join(" ")
-  subject = "{label}: {@network.describe(fact.place)}"
-  match fact.place {
+  match fact.meaning {
+    :place(place) => @add_place(edit output, label, place)
+    :value(value) => add_line(edit output, 4, "{label}: {value.describe()}")
+  }
+}
+
+fn Report.add_place(self, edit output: Text, label: Str, place: Place) {
+  subject = "{label}: {@network.describe(place)}"
+  match place {
     :device(id) => add_line(edit output, 4, "{subject}, in {@network.devices[id].config.file}")
     :unknown_device(_) => add_line(edit output, 4, "{subject} has no configuration")
     :setting(setting) => {

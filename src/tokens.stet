@@ -79,14 +79,32 @@ pub fn Tokens.word(edit self) -> Text {
   word
 }
 
-// Consumes text in double quotes, in which a backslash makes the next character literal.
+// Consumes a whole number if one comes next.
+pub fn Tokens.number(edit self) -> Int? {
+  start = @start()
+  if not (try @input.rest.trim_prefix("-").get(0)).is_digit() { return none }
+
+  _ = @input.eat("-")
+  _ = @word()
+  number = @input.text_since(start).to_int()
+  if number is none or @input.peek() is some('.' | '/' | ':') {
+    fail @mistake_at(start, "this isn't a whole number of at most 64 bits, so put it in quotes")
+  }
+
+  number
+}
+
+// Consumes text in double quotes, in which a backslash escapes a quote or another backslash.
 pub fn Tokens.quoted(edit self) -> Text {
   start = @start()
   if not @eat("\"") { fail @mistake("expected text in double quotes") }
 
   var text = ""
   while not @eat_here("\"") {
-    _ = @eat_here("\\")
+    if @eat_here("\\") and @input.peek() is not some('"' | '\\') {
+      fail @mistake_at(@offset() - 1, "a backslash here has to come before a quote or a backslash")
+    }
+
     text.push_char(@char_here() else fail @mistake_at(start, "this quote is never closed"))
   }
 

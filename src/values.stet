@@ -40,6 +40,16 @@ pub fn Value.to_text(self) -> Text {
   }
 }
 
+pub fn Value.describe(self) -> Text {
+  match self {
+    :text(text) => "\"{text}\""
+    :number(number) => "{number}"
+    :off => "off"
+    :missing => "missing"
+    :ambiguous => "several values"
+  }
+}
+
 pub fn Value.to_number(self) -> Int {
   if self is :number(number) { return number }
   @to_text().to_int() else fail NoAnswer.not_a_number
