@@ -3,9 +3,10 @@ import ./network { Network, NotASection, Place }
 import ./outcome { Fact, Failure, Meaning, Outcome }
 import ./pattern { Glob, Pattern }
 import ./syntax {
-  Assertion, Comparison, Condition, Expression, Path, Rule, Statement, Step, Term, Test,
+  Assertion, Branch, Comparison, Condition, Expression, Path, Rule, Statement, Step, Term, Test,
 }
 import ./tokens { Span }
+import ./trail { Trail }
 import ./values { NoAnswer, Value }
 
 // Abandons a statement that has no answer. Its failure is already in the outcome, so neither a
@@ -13,26 +14,39 @@ import ./values { NoAnswer, Value }
 type Undecided {}
 
 // A place, with the part of a path that led to it.
-data Found { span: Span, place: Place }
+// `is_named` says that the part is just a name, whose facts are already on the trail.
+data Found { span: Span, place: Place, is_named: Bool = false }
 
 type Run {
   network: read Network,
   outcome: Outcome = Outcome {},
-  trail: List<Fact> = [],  // all that was read on the way to here, which a failure cites
+  trail: Trail = Trail.new(),
+  untested: Set<Fact> = Set(),  // what the branches read, as long as no assertion has been reached
 }
 
 pub fn run(rule: Rule, network: Network) -> Outcome {
   var running = Run { network }
   running.block(rule.body)
+  if running.outcome.checks == 0 and running.outcome.failures.is_empty() {
+    message = "no assertion was reached, so this rule checked nothing"
+    running.outcome.failures.push(Failure {
+      span: rule.span,
+      message,
+      facts: running.untested.keys(),
+    })
+  }
+
   take running.outcome
 }
 
 fn Run.record_failure(edit self, span: Span, message: Str) {
-  @outcome.failures.push(Failure { span, message, facts: @trail })
+  @outcome.failures.push(Failure { span, message, facts: @trail.facts() })
 }
 
 fn Run.cite(edit self, found: Found) {
-  @trail.push(Fact { span: found.span, meaning: :place(found.place) })
+  if not found.is_named {
+    @trail.cite(Fact { span: found.span, meaning: :place(found.place) })
+  }
 }
 
 fn Run.give_up(edit self, span: Span, message: Str) -> Undecided {
@@ -41,14 +55,31 @@ fn Run.give_up(edit self, span: Span, message: Str) -> Undecided {
 }
 
 fn Run.block(edit self, statements: [Statement]) {
+  start = @trail.mark()
   for statement in statements {
-    trail_size = @trail.size
+    mark = @trail.mark()
     match statement {
       :assertion(assertion) => @check_assertion(assertion) catch Undecided(_) {}
+      :branch(branch) => @branch(branch) catch Undecided(_) {}
+      :binding(expression) => {
+        // The rest of the block can't run without the name.
+        meaning = @evaluate(expression) catch Undecided(_) { break }
+        @trail.bind(meaning, since: mark)
+        continue
+      }
     }
 
-    @trail.truncate(trail_size)
+    @trail.go_back(mark)
   }
+
+  @trail.go_back(start)
+}
+
+// The condition's facts stay on the trail, since they're why the statements apply.
+fn Run.branch(edit self, branch: Branch) {
+  is_true = @holds(branch.condition)
+  if @outcome.checks == 0 { @untested.extend(@trail.facts()) }
+  @block(if is_true { branch.then } else { branch.otherwise })
 }
 
 fn Run.check_assertion(edit self, assertion: Assertion) {
@@ -90,6 +121,7 @@ fn Run.compare(edit self, comparison: Comparison) -> Bool {
 fn Run.evaluate(edit self, expression: Expression) -> Meaning {
   match expression {
     :literal(value) => :value(value)
+    :name(slot) => @trail.use_name(slot)
     :path(path) => :place(@follow(path))
     :sum(terms, span) => @cite_number(span, @add_up(terms, span))
   }
@@ -104,7 +136,7 @@ fn Run.value_of(edit self, expression: Expression) -> Value {
 
 fn Run.cite_number(edit self, span: Span, number: Int) -> Meaning {
   meaning = Meaning.value(:number(number))
-  @trail.push(Fact { span, meaning })
+  @trail.cite(Fact { span, meaning })
   meaning
 }
 
@@ -124,15 +156,23 @@ fn Run.add_up(edit self, terms: [Term], span: Span) -> Int {
 
 // Returns where a path leads, and adds that to the trail.
 fn Run.follow(edit self, path: Path) -> Place {
-  var found = Found {
-    span: Span { ..path.span, end: path.steps[0].span.end },
-    place: @network.find_device(pattern_for(path.steps[0]).text()),
+  var found = match path.root {
+    :device(step) => {
+      name = @pattern_for(step).text()
+      Found { span: Span { ..path.span, end: step.span.end }, place: @network.find_device(name) }
+    }
+    :name(slot, span) => Found { span, place: @named_place(slot), is_named: true }
   }
 
-  for step in path.steps[1..] { found = @look_inside(found, step, pattern_for(step)) }
+  for step in path.steps { found = @look_inside(found, step, @pattern_for(step)) }
 
   @cite(found)
   found.place
+}
+
+fn Run.named_place(edit self, slot: Size) -> Place {
+  :place(place) = @trail.use_name(slot) else panic("the parser only starts a path at a place")
+  place
 }
 
 // Takes one step along a path.
@@ -157,14 +197,24 @@ fn rival_advice(pattern: Pattern) -> Text {
     + "and if it doesn't, write [{pattern.text()} $]"
 }
 
-fn pattern_for(step: Step) -> Pattern {
+fn Run.pattern_for(edit self, step: Step) -> Pattern {
   var text = ""
   for piece in step.pieces {
     match piece {
       :character(character) => text.push_char(character)
       :space => text.push(' ')
+      :insertion(expression) => text.add(@text_to_insert(expression, step.span))
     }
   }
 
   Pattern { words: text.words().map(word => Glob.literal(word)), is_exact: step.is_exact }
+}
+
+fn Run.text_to_insert(edit self, expression: Expression, span: Span) -> Text {
+  text = @value_of(expression).to_text() catch NoAnswer(reason) {
+    fail @give_up(span, reason.message)
+  }
+
+  if text.is_blank() { fail @give_up(span, "the value in braces is empty") }
+  text
 }

@@ -110,3 +110,49 @@ test "a value that's missing, on several lines or out of range has no answer" {
   expect answer("device[leaf][lldp] + 1 > 0") == NoAnswer.turned_off.message
   expect answer("9223372036854775807 + 1 > 0") == "this sum doesn't fit in 64 bits"
 }
+
+// Returns the parts of the rule that its first failure cites.
+fn cited(body: Str) -> List<Text> {
+  text = rule_text(body)
+  outcome_of(body).failures[0].facts.map(fact => copy text[fact.span.start..fact.span.end])
+}
+
+test "a name stands for a place or a value, and braces put it in a path" {
+  expect failures("""
+    let number = 3 + 4
+    let port = device[spine][interface Ethernet\{number}]
+    let mtu = port[mtu]
+    assert mtu is written and mtu == 9000
+    assert device[leaf][mtu \{"*"}] is missing and device[leaf][\{"ntp server"} b] is on
+    """)
+    .is_empty()
+  expect answer(`device[leaf][vlan {device[leaf][speed]}] is on`) == NoAnswer.missing.message
+  expect answer(`device[leaf][mtu {" "}] is on`) == "the value in braces is empty"
+}
+
+test "a failure cites the names that it used and the conditions that led to it, and no others" {
+  expect cited("""
+    let unused = device[leaf][lldp]
+    let mtu = device[leaf][mtu]
+    let twice = mtu + mtu
+    assert device[spine] is on
+    if device[spine][lldp] is off
+      assert 1 == 1
+    else
+      assert twice == mtu
+    """)
+    == ["device[spine][lldp]", "device[leaf][mtu]", "mtu + mtu"]
+}
+
+test "a name or a condition with no answer fails, and stops what depends on it" {
+  expect outcome_of("let x = device[core][mtu]\nassert 1 == 2").failures.size == 1
+  expect failures(
+    "if device[leaf][speed] == 1\n assert 1 == 2\nelse\n assert 1 == 3\nassert 1 == 4"
+  ) == ["device[leaf][speed] == 1: {NoAnswer.missing.message}", "1 == 4: this is false"]
+}
+
+test "a rule that reaches no assertion fails" {
+  body = "if device[leaf][lldp] is on\n assert 1 == 1"
+  expect failures(body) == ["rule \"r\": no assertion was reached, so this rule checked nothing"]
+  expect cited(body) == ["device[leaf][lldp]"]
+}

@@ -1,6 +1,7 @@
 // Parses a rules file. README.md has the grammar.
 import ./syntax {
-  Assertion, Comparison, Condition, Expression, Path, Piece, Rule, Statement, Step, Term, Test,
+  Assertion, Branch, Comparison, Condition, Expression, Path, Piece, Root, Rule, Statement, Step,
+  Term, Test,
 }
 import ./tokens { Tokens }
 import ./values { Operator }
@@ -8,7 +9,15 @@ import ./values { Operator }
 // Keeps the parser and the interpreter from running out of stack.
 const max_nesting = 200
 
-type Parser { tokens: Tokens }
+const keywords: List<Text> = [
+  "rule", "assert", "let", "if", "else", "and", "or", "not", "is", "in", "matches", "contains",
+  "device",
+]
+
+// A place is a device or a setting, as opposed to text or a number.
+data Name { text: Text, is_place: Bool }
+
+type Parser { tokens: Tokens, names: List<Name> = [] }
 
 pub fn parse(text: Str) -> List<Rule> {
   var parser = Parser { tokens: Tokens(text) }, rules = List<Rule>()
@@ -39,6 +48,8 @@ fn Parser.rule(edit self) -> Rule {
 
 // Parses the end of a line, and the statements that are indented under it.
 fn Parser.block(edit self, outer: Str) -> List<Statement> {
+  max_depth max_nesting
+
   line_end = @tokens.start()
   @tokens.end_line()
   indent = @tokens.next_indent() else ""
@@ -46,21 +57,57 @@ fn Parser.block(edit self, outer: Str) -> List<Statement> {
     fail @tokens.mistake_at(line_end, "expected an indented statement under this line")
   }
 
-  var statements: List<Statement> = [@statement()]
+  names_outside = @names.size
+  var statements: List<Statement> = [@statement(indent)]
   while @tokens.next_indent() is some(next) and not outer.starts_with(next) {
     if next != indent {
       fail @tokens.mistake("this isn't indented like the statements above it")
     }
 
-    statements.push(@statement())
+    statements.push(@statement(indent))
   }
 
+  @names.truncate(names_outside)
   statements
 }
 
-fn Parser.statement(edit self) -> Statement {
+fn Parser.statement(edit self, indent: Str) -> Statement {
   if @tokens.eat("assert") { return :assertion(@assertion()) }
-  fail @tokens.mistake("expected \"assert\"")
+  if @tokens.eat("let") { return :binding(@binding()) }
+  if @tokens.eat("if") { return :branch(@branch(indent)) }
+  fail @tokens.mistake("expected assert, let or if")
+}
+
+fn Parser.binding(edit self) -> Expression {
+  text = @new_name()
+  @tokens.demand("=")
+  expression = @expression()
+  @tokens.end_line()
+  @names.push(Name { text, is_place: expression is :path(_) })
+  expression
+}
+
+fn Parser.new_name(edit self) -> Text {
+  start = @tokens.start()
+  text = @tokens.word()
+  if text.is_empty() or text[0].is_digit() { fail @tokens.mistake_at(start, "expected a name") }
+  if keywords.has(text) { fail @tokens.mistake_at(start, "\"{text}\" is a keyword") }
+  if @names.any(name => name.text == text) {
+    fail @tokens.mistake_at(start, "the name \"{text}\" is already in use")
+  }
+
+  text
+}
+
+fn Parser.branch(edit self, indent: Str) -> Branch {
+  var branch = Branch { condition: @condition(), then: @block(indent), otherwise: [] }
+  var ahead = @tokens
+  if ahead.next_indent() == indent and ahead.eat("else") {
+    @tokens = ahead
+    branch.otherwise = @block(indent)
+  }
+
+  branch
 }
 
 fn Parser.assertion(edit self) -> Assertion {
@@ -129,6 +176,8 @@ fn Parser.list(edit self) -> List<Expression> {
 }
 
 fn Parser.expression(edit self) -> Expression {
+  max_depth max_nesting
+
   start = @tokens.start()
   first = @operand()
   if not @tokens.is_next("+") and not @tokens.is_next("-") { return first }
@@ -144,7 +193,31 @@ fn Parser.expression(edit self) -> Expression {
 fn Parser.operand(edit self) -> Expression {
   if @tokens.is_next("\"") { return :literal(:text(@tokens.quoted())) }
   if @tokens.number() is some(number) { return :literal(:number(number)) }
-  :path(@path())
+
+  start = @tokens.start()
+  if @tokens.eat("device") { return :path(@path(:device(@device_step()), start)) }
+
+  slot = @known_name()
+  if @names[slot].is_place {
+    return :path(@path(:name(slot, @tokens.span_from(start)), start))
+  }
+
+  if @tokens.is_next("[") {
+    fail @tokens.mistake("only a section or a device has settings inside it")
+  }
+
+  :name(slot)
+}
+
+fn Parser.known_name(edit self) -> Size {
+  start = @tokens.start()
+  text = @tokens.word()
+  if @names.find_where(name => name.text == text) is some(slot) { return slot }
+  if text.is_empty() or keywords.has(text) {
+    fail @tokens.mistake_at(start, "expected a path, a name, a number or quoted text")
+  }
+
+  fail @tokens.mistake_at(start, "nothing is named \"{text}\" here (text goes in double quotes)")
 }
 
 fn Parser.state_test(edit self, take path: Path) -> Condition {
@@ -155,16 +228,15 @@ fn Parser.state_test(edit self, take path: Path) -> Condition {
   if is_opposite { :opposite(:test(path, wanted)) } else { :test(path, wanted) }
 }
 
-fn Parser.path(edit self) -> Path {
-  start = @tokens.start()
-  if not @tokens.eat("device") {
-    fail @tokens.mistake("expected a path, a number or quoted text")
-  }
-
+fn Parser.path(edit self, take root: Root, start: Size) -> Path {
   var steps = List<Step>()
   while @tokens.is_next("[") { steps.push(@step()) }
-  if steps.is_empty() { fail @tokens.mistake("expected a device's name in brackets") }
-  Path { steps, span: @tokens.span_from(start) }
+  Path { root, steps, span: @tokens.span_from(start) }
+}
+
+fn Parser.device_step(edit self) -> Step {
+  if not @tokens.is_next("[") { fail @tokens.mistake("expected a device's name in brackets") }
+  @step()
 }
 
 fn Parser.step(edit self) -> Step {
@@ -193,11 +265,17 @@ fn Parser.step(edit self) -> Step {
 
 fn Parser.piece(edit self, bracket: Size) -> Piece {
   start = @tokens.offset()
+  if @tokens.eat_here("\{") {
+    inserted = @expression()
+    @tokens.demand("}")
+    return :insertion(inserted)
+  }
+
   is_escaped = @tokens.eat_here("\\")
   character =
     @tokens.char_here() else fail @tokens.mistake_at(bracket, "this \"[\" is never closed")
   if character is ' ' | '\t' { return :space }
-  if not is_escaped and character is '[' | '<' | '>' | '{' | '}' | '$' | '?' | '"' | '*' {
+  if not is_escaped and character is '[' | '<' | '>' | '}' | '$' | '?' | '"' | '*' {
     fail @tokens.mistake_at(start, "to match a literal {character}, write \\{character}")
   }
 

@@ -56,3 +56,13 @@ test "a mistake in a comparison has a position" {
   expect mistake_in_rule(`assert 1 matches "\*"`)
     == "2:20: a backslash here has to come before a quote or a backslash"
 }
+
+test "a name has to be new where it's bound, and in scope where it's used" {
+  expect mistake_in_rule("let a = 1\nlet a = 2") == "3:6: the name \"a\" is already in use"
+  expect mistake_in_rule("let device = 1") == "2:6: \"device\" is a keyword"
+  expect mistake_in_rule("if 1 == 1\n let a = 1\nassert a == 1")
+    == "4:9: nothing is named \"a\" here (text goes in double quotes)"
+  expect mistake_in_rule("let a = 1\nassert a[mtu] == 1")
+    == "3:10: only a section or a device has settings inside it"
+  expect mistake_in_rule("assert " + "device[\{".repeat(100_000)).ends_with("nests too deeply")
+}

@@ -53,7 +53,7 @@ fn Report.add_failure(self, edit output: Text, failure: Failure) {
   output.push('\n')
   add_line(edit output, 2, "{@position_of(failure.span)}: {failure.message}")
   @add_excerpt(edit output, failure.span)
-  for fact in Set.of(failure.facts) { @add_fact(edit output, fact) }
+  for fact in failure.facts { @add_fact(edit output, fact) }
 }
 
 // Quotes each line of the rule that the span touches, and underlines the span.

@@ -4,7 +4,9 @@ import ./values { Operator, Value }
 
 pub data Rule { title: Text, span: Span, body: List<Statement> }
 
-pub type Statement = | assertion(Assertion)
+pub type Statement = assertion(Assertion) | binding(Expression) | branch(Branch)
+
+pub data Branch { condition: Condition, then: List<Statement>, otherwise: List<Statement> }
 
 pub data Assertion { condition: Condition, message: Text?, span: Span }
 
@@ -21,14 +23,22 @@ pub type Test = written | negated | inherited | missing | on | off
 // It holds if it does for any of `right`, of which only `in` has more than one.
 pub data Comparison { left: Expression, operator: Operator, right: List<Expression>, span: Span }
 
-pub type Expression = literal(Value) | path(Path) | sum(List<Term>, Span)
+pub type Expression =
+  | literal(Value)
+  | name(Slot)  // one that stands for text or a number
+  | path(Path)
+  | sum(List<Term>, Span)
 
 pub data Term { is_subtracted: Bool, expression: Expression }
 
-// The first step of a path names a device.
-pub data Path { steps: List<Step>, span: Span }
+// How many names were in scope when this one was bound.
+pub type Slot = Size
+
+pub data Path { root: Root, steps: List<Step>, span: Span }
+
+pub type Root = device(Step) | name(Slot, Span)
 
 // What's inside one pair of brackets.
 pub data Step { pieces: List<Piece>, is_exact: Bool, span: Span }
 
-pub type Piece = character(Char) | space
+pub type Piece = character(Char) | space | insertion(Expression)

@@ -1,0 +1,47 @@
+// The names that are in scope as a rule runs, and all that it read on the way to where it is.
+// A failure cites the whole trail, so no expression has to say what it depends on.
+import ./outcome { Fact, Meaning }
+
+// A use of a name stands for the clues behind that name's value, which saves copying them.
+type Clue = fact(Fact) | name(Size)
+type Binding { meaning: Meaning, clues: List<Clue> }
+
+// A name's slot is its position among the bindings.
+pub type Trail { bindings: List<Binding> = [], clues: List<Clue> = [] }
+
+// A point that the trail can go back to.
+pub type Mark { bindings: Size, clues: Size }
+
+pub fn Trail.new() -> Trail { Trail {} }
+
+pub fn Trail.mark(self) -> Mark { Mark { bindings: @bindings.size, clues: @clues.size } }
+
+pub fn Trail.go_back(edit self, mark: Mark) {
+  @bindings.truncate(mark.bindings)
+  @clues.truncate(mark.clues)
+}
+
+pub fn Trail.cite(edit self, take fact: Fact) { @clues.push(:fact(fact)) }
+
+// Binds the next name. What was read since the mark is then only cited where the name is used.
+pub fn Trail.bind(edit self, take meaning: Meaning, since: Mark) {
+  @bindings.push(Binding { meaning, clues: @clues.split_off(since.clues) })
+}
+
+pub fn Trail.use_name(edit self, slot: Size) -> Meaning {
+  @clues.push(:name(slot))
+  @bindings[slot].meaning
+}
+
+// Returns each fact once, with a name's facts before those that were found through it.
+pub fn Trail.facts(self) -> List<Fact> {
+  var facts = Set<Fact>(), expanded = Set<Size>(), pending = @clues.reversed()
+  while pending.pop() is some(clue) {
+    match clue {
+      :fact(fact) => _ = facts.add(fact)
+      :name(slot) => if expanded.add(slot) { pending.append(@bindings[slot].clues.reversed()) }
+    }
+  }
+
+  facts.keys()
+}
