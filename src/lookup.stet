@@ -34,6 +34,31 @@ pub fn Section.line(self, citation: Citation) -> read Line {
   @file_of(citation).lines[citation.id]
 }
 
+// Splits what a wildcard found into one setting for each name, which is a line's first `size`
+// words. It returns those that are on, or else those that are off, in the order of the file.
+pub fn Section.split_by_name(
+  self,
+  found: Resolution,
+  size: Size,
+  wants_off: Bool,
+) -> Map<List<Text>, Resolution> {
+  var settings = Map<List<Text>, Resolution>()
+  for id in (found.mention.on + found.mention.off).sorted() {
+    line = @line(Citation { is_default: found.origin is :defaults, id })
+    if line.words.size < size { continue }  // A broad "no" line has no name for the wildcard.
+
+    edit setting = settings.get_or_insert(copy line.words[..size], Resolution {
+      origin: found.origin,
+      mention: Mention {},
+    })
+
+    if line.is_negation { setting.mention.off.push(id) } else { setting.mention.on.push(id) }
+  }
+
+  settings.retain((_, setting) => setting.is_off() == wants_off)
+  settings
+}
+
 fn Section.default_sections(self) -> List<LineId> { @defaults.sections_for(@config.headings(@id)) }
 
 fn mention(

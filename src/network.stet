@@ -21,10 +21,14 @@ pub data Setting {
   section: LineId,
   name: List<Text>,
   resolution: Resolution,
-  rival: Citation?,
+  rival: Citation? = none,
+  selected_as: Text? = none,  // the words that a wildcard matched, if one chose this setting
 }
 
 pub type Place = device(DeviceId) | unknown_device(Text) | setting(Setting)
+
+// A place that a wildcard matched, with what each of its wildcards stood for.
+pub data Match { place: Place, captures: List<Text> }
 
 // Two files would give their devices the same name.
 pub data NameClash { name: Text, first_file: Text }
@@ -61,6 +65,18 @@ pub fn Network.find_device(self, name: Str) -> Place {
   if @by_name.get(name) is some(id) { :device(id) } else { :unknown_device(name) }
 }
 
+pub fn Network.matching_devices(self, pattern: Pattern) -> List<Match> {
+  var matches = List<Match>()
+  for id: DeviceId, device in @devices {
+    words: List<Text> = device.name.words().map(word => copy word)
+    if words.size == pattern.words.size and pattern.matches(words) {
+      matches.push(Match { place: :device(id), captures: pattern.captures(words) })
+    }
+  }
+
+  matches
+}
+
 pub fn Network.section(self, device: DeviceId, id: LineId) -> Section {
   Section { config: @devices[device].config, defaults: @defaults, id }
 }
@@ -93,6 +109,28 @@ pub fn Network.find(self, inside: Place, pattern: Pattern) -> Setting {
   Setting { device, section: id, name, resolution, rival: section.rival(pattern, resolution) }
 }
 
+// Returns the separate settings in what `find` found for a pattern with wildcards.
+pub fn Network.matching_settings(
+  self,
+  found: Setting,
+  pattern: Pattern,
+  wants_off: Bool,
+) -> List<Match> {
+  section = @section(found.device, found.section)
+  section.split_by_name(found.resolution, pattern.words.size, wants_off).map((name, resolution) => {
+    selected_as = pattern.wild_words(name)
+    setting = Setting {
+      device: found.device,
+      section: found.section,
+      name,
+      resolution,
+      selected_as,
+    }
+
+    Match { place: :setting(setting), captures: pattern.captures(name) }
+  })
+}
+
 pub fn Place.state(self) -> State {
   match self {
     :device(_) => :written
@@ -107,11 +145,13 @@ pub fn Place.is_on(self) -> Bool {
 
 pub fn Place.is_off(self) -> Bool { self is :setting(setting) and setting.resolution.is_off() }
 
-// A device's value is its name, and a setting's is the words that follow its name.
+// A device's value is its name, and a setting's is the words that follow its name. But a
+// setting that a wildcard chose stands for the words that the wildcard matched.
 pub fn Network.value_of(self, place: Place) -> Value {
   match place {
     :device(id) => :text(@devices[id].name)
     :unknown_device(_) => :missing
+    :setting(Setting { selected_as: some(words), .. }) => :text(words)
     :setting(setting) => match lookup.citations(setting.resolution) {
       [] => :missing
       _ if setting.resolution.is_off() => :off

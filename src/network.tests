@@ -32,3 +32,36 @@ test "only a section that exists has settings, whatever the defaults say" {
   expect network.follow("a", ["port 4", "mtu"]) fails :missing
   expect network.follow("a", ["port 5", "mtu"]) fails :inherited
 }
+
+// Returns the value and the captures of each setting that a wildcard matches at the top level.
+fn selected(text: Str, default_text: Str, wildcard: Str, wants_off: Bool = false) -> Text {
+  network = network_of([("a", text)], default_text)
+  found = network.find(network.find_device("a"), pattern_of(wildcard))
+  network.matching_settings(found, pattern_of(wildcard), wants_off)
+    .map(each => {
+      "{network.value_of(each.place).to_text()}={each.captures.join("+")}"
+    })
+    .join(", ")
+}
+
+test "a wildcard selects each name once, in the order of the file" {
+  expect selected("ntp b\nntp a\nntp b prefer\nntp", "", "ntp *") == "b=b, a=a"
+  expect selected("port e1/2 to x\nport lo to y", "", "port e*/* to *") == "e1/2 x=1+2+x"
+}
+
+test "a wildcard selects what's on, or else what's off" {
+  text = "no ntp\nntp a\nno ntp b\nno ntp c\nntp c"
+  expect selected(text, "", "ntp *") == "a=a, c=c"
+  expect selected(text, "", "ntp *", wants_off: true) == "b=b"
+}
+
+test "a wildcard inherits only if the section doesn't mention the setting" {
+  expect selected("x", "ntp a\nntp b", "ntp *") == "a=a, b=b"
+  expect selected("ntp c", "ntp a", "ntp *") == "c=c"
+  expect selected(each("no ntp", "no ntp a"), "ntp a", "ntp *") == ""
+}
+
+test "a wildcard selects devices by their whole names" {
+  network = network_of([("leaf2", ""), ("spine", ""), ("leaf1", ""), ("leaf3 old", "")])
+  expect network.matching_devices(pattern_of("leaf*")).flat_map(each => each.captures) == ["2", "1"]
+}

@@ -57,6 +57,26 @@ pub fn Pattern.matches(self, words: [Text]) -> Bool {
   fits and @agrees_with(words)
 }
 
+// Returns what each wildcard stands for in words that match.
+pub fn Pattern.captures(self, words: [Text]) -> List<Text> {
+  var captures = List<Text>()
+  for index, word in @words {
+    for text in word.capture(words[index]) else panic("the words match") { captures.push(text) }
+  }
+
+  captures
+}
+
+// Returns the whole words that have wildcards in them, out of words that match.
+pub fn Pattern.wild_words(self, words: [Text]) -> Text {
+  var wild = List<Text>()
+  for index, word in @words {
+    if word.is_wild() { wild.push(words[index]) }
+  }
+
+  wild.join(" ")
+}
+
 // Returns whether a line turns this setting on or off. A "no" line can have fewer words than the
 // pattern, since `no ntp` turns off `ntp server` too.
 pub fn Pattern.is_mentioned_by(self, line: Line) -> Bool {
