@@ -1,4 +1,6 @@
 // Runs a rule against the network.
+part interpreter_paths
+
 import ./network { Network, NotASection, Place }
 import ./outcome { Fact, Failure, Meaning, Outcome }
 import ./pattern { Glob, Pattern }
@@ -12,10 +14,6 @@ import ./values { NoAnswer, Value }
 // Abandons a statement that has no answer. Its failure is already in the outcome, so neither a
 // `not` in the rule nor a `catch` here can turn it into a pass.
 type Undecided {}
-
-// A place, with the part of a path that led to it.
-// `is_named` says that the part is just a name, whose facts are already on the trail.
-data Found { span: Span, place: Place, is_named: Bool = false }
 
 type Run {
   network: read Network,
@@ -41,12 +39,6 @@ pub fn run(rule: Rule, network: Network) -> Outcome {
 
 fn Run.record_failure(edit self, span: Span, message: Str) {
   @outcome.failures.push(Failure { span, message, facts: @trail.facts() })
-}
-
-fn Run.cite(edit self, found: Found) {
-  if not found.is_named {
-    @trail.cite(Fact { span: found.span, meaning: :place(found.place) })
-  }
 }
 
 fn Run.give_up(edit self, span: Span, message: Str) -> Undecided {
@@ -152,69 +144,4 @@ fn Run.add_up(edit self, terms: [Term], span: Span) -> Int {
   }
 
   total
-}
-
-// Returns where a path leads, and adds that to the trail.
-fn Run.follow(edit self, path: Path) -> Place {
-  var found = match path.root {
-    :device(step) => {
-      name = @pattern_for(step).text()
-      Found { span: Span { ..path.span, end: step.span.end }, place: @network.find_device(name) }
-    }
-    :name(slot, span) => Found { span, place: @named_place(slot), is_named: true }
-  }
-
-  for step in path.steps { found = @look_inside(found, step, @pattern_for(step)) }
-
-  @cite(found)
-  found.place
-}
-
-fn Run.named_place(edit self, slot: Size) -> Place {
-  :place(place) = @trail.use_name(slot) else panic("the parser only starts a path at a place")
-  place
-}
-
-// Takes one step along a path.
-fn Run.look_inside(edit self, outer: Found, step: Step, pattern: Pattern) -> Found {
-  setting = @network.find(outer.place, pattern) catch NotASection(reason) {
-    @cite(outer)
-    fail @give_up(outer.span, reason.message)
-  }
-
-  found = Found { span: Span { ..outer.span, end: step.span.end }, place: :setting(setting) }
-  if setting.rival is not none {
-    @cite(found)
-    fail @give_up(step.span, rival_advice(pattern))
-  }
-
-  found
-}
-
-fn rival_advice(pattern: Pattern) -> Text {
-  name = Pattern { words: pattern.words[..pattern.words.size - 1] }
-  "a nearer line may replace the inherited one: if it does, compare the value of [{name.text()}], "
-    + "and if it doesn't, write [{pattern.text()} $]"
-}
-
-fn Run.pattern_for(edit self, step: Step) -> Pattern {
-  var text = ""
-  for piece in step.pieces {
-    match piece {
-      :character(character) => text.push_char(character)
-      :space => text.push(' ')
-      :insertion(expression) => text.add(@text_to_insert(expression, step.span))
-    }
-  }
-
-  Pattern { words: text.words().map(word => Glob.literal(word)), is_exact: step.is_exact }
-}
-
-fn Run.text_to_insert(edit self, expression: Expression, span: Span) -> Text {
-  text = @value_of(expression).to_text() catch NoAnswer(reason) {
-    fail @give_up(span, reason.message)
-  }
-
-  if text.is_blank() { fail @give_up(span, "the value in braces is empty") }
-  text
 }
