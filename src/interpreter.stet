@@ -1,14 +1,15 @@
 // Runs a rule against the network.
-part interpreter_paths
+part interpreter_paths, interpreter_selections
 
-import ./network { Network, NotASection, Place }
+import ./network { Match, Network, NotASection, Place }
 import ./outcome { Fact, Failure, Meaning, Outcome }
-import ./pattern { Glob, Pattern }
+import ./pattern { Builder, Pattern }
 import ./syntax {
-  Assertion, Branch, Comparison, Condition, Expression, Path, Rule, Statement, Step, Term, Test,
+  Assertion, Branch, Comparison, Condition, Expression, Path, Rule, Selection, Statement, Step,
+  Term, Test,
 }
 import ./tokens { Span }
-import ./trail { Trail }
+import ./trail { Clues, Trail }
 import ./values { NoAnswer, Value }
 
 // Abandons a statement that has no answer. Its failure is already in the outcome, so neither a
@@ -53,6 +54,7 @@ fn Run.block(edit self, statements: [Statement]) {
     match statement {
       :assertion(assertion) => @check_assertion(assertion) catch Undecided(_) {}
       :branch(branch) => @branch(branch) catch Undecided(_) {}
+      :repetition(selection, body) => @repeat(selection, body) catch Undecided(_) {}
       :binding(expression) => {
         // The rest of the block can't run without the name.
         meaning = @evaluate(expression) catch Undecided(_) { break }

@@ -156,3 +156,32 @@ test "a rule that reaches no assertion fails" {
   expect failures(body) == ["rule \"r\": no assertion was reached, so this rule checked nothing"]
   expect cited(body) == ["device[leaf][lldp]"]
 }
+
+test "a loop binds each match, and the names in its wildcards" {
+  outcome = outcome_of("""
+    for port in device[leaf][interface *]
+      for link in port[description to <peer>:*net<number>]
+        let far = device[\{peer}][interface Ethernet\{number}]
+        assert link == "spine:Ethernet7" or port == "Ethernet2"
+        assert port[mtu] == far[mtu]
+    """)
+  expect outcome.checks == 4 and outcome.failures.size == 1
+  expect failures(
+    "for server in device[leaf][no ntp server *]\n assert server == \"c\" and server is negated"
+  ).is_empty()
+}
+
+test "a loop goes over a list" {
+  body = "for size in (1500, device[spine][interface Ethernet7][mtu])\n assert size > 2000"
+  expect outcome_of(body).checks == 2 and cited(body) == ["size"]
+  expect failures("for end in (device[leaf], device[spine])\n assert end[lldp] is on").size == 1
+}
+
+test "a wildcard that matches nothing fails, even if it matches on other devices" {
+  expect failures("for x in device[core*]\n assert 1 == 1")
+    == ["[core*]: no device's name matches this wildcard"]
+
+  body = "for x in device[*][ntp server *]\n assert 1 == 1"
+  expect failures(body) == ["[ntp server *]: this wildcard matches nothing"]
+  expect outcome_of(body).checks == 2 and cited(body) == ["device[*][ntp server *]"]
+}

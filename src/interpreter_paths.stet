@@ -13,18 +13,21 @@ fn Run.cite(edit self, found: Found) {
 
 // Returns where a path leads, and adds that to the trail.
 fn Run.follow(edit self, path: Path) -> Place {
-  var found = match path.root {
+  var found = @start_of(path)
+  for step in path.steps { found = @look_inside(found, step, @pattern_for(step)) }
+
+  @cite(found)
+  found.place
+}
+
+fn Run.start_of(edit self, path: Path) -> Found {
+  match path.root {
     :device(step) => {
       name = @pattern_for(step).text()
       Found { span: Span { ..path.span, end: step.span.end }, place: @network.find_device(name) }
     }
     :name(slot, span) => Found { span, place: @named_place(slot), is_named: true }
   }
-
-  for step in path.steps { found = @look_inside(found, step, @pattern_for(step)) }
-
-  @cite(found)
-  found.place
 }
 
 fn Run.named_place(edit self, slot: Size) -> Place {
@@ -55,16 +58,19 @@ fn rival_advice(pattern: Pattern) -> Text {
 }
 
 fn Run.pattern_for(edit self, step: Step) -> Pattern {
-  var text = ""
+  var builder = Builder.new()
   for piece in step.pieces {
     match piece {
-      :character(character) => text.push_char(character)
-      :space => text.push(' ')
-      :insertion(expression) => text.add(@text_to_insert(expression, step.span))
+      :character(character) => builder.add_char(character)
+      :space => builder.add_char(' ')
+      :insertion(expression) => for character in @text_to_insert(expression, step.span).chars {
+        builder.add_char(character)
+      }
+      :wildcard(_) => builder.add_wildcard()
     }
   }
 
-  Pattern { words: text.words().map(word => Glob.literal(word)), is_exact: step.is_exact }
+  builder.finish(is_exact: step.is_exact)
 }
 
 fn Run.text_to_insert(edit self, expression: Expression, span: Span) -> Text {

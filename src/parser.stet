@@ -1,9 +1,9 @@
 // Parses a rules file. README.md has the grammar.
-part parser_paths
+part parser_paths, parser_selections
 
 import ./syntax {
-  Assertion, Branch, Comparison, Condition, Expression, Path, Piece, Root, Rule, Statement, Step,
-  Term, Test,
+  Assertion, Branch, Comparison, Condition, Expression, Path, Piece, Root, Rule, Selection,
+  Statement, Step, Term, Test,
 }
 import ./tokens { Tokens }
 import ./values { Operator }
@@ -13,7 +13,7 @@ const max_nesting = 200
 
 const keywords: List<Text> = [
   "rule", "assert", "let", "if", "else", "and", "or", "not", "is", "in", "matches", "contains",
-  "device",
+  "device", "for",
 ]
 
 // A place is a device or a setting, as opposed to text or a number.
@@ -77,15 +77,25 @@ fn Parser.statement(edit self, indent: Str) -> Statement {
   if @tokens.eat("assert") { return :assertion(@assertion()) }
   if @tokens.eat("let") { return :binding(@binding()) }
   if @tokens.eat("if") { return :branch(@branch(indent)) }
-  fail @tokens.mistake("expected assert, let or if")
+  if @tokens.eat("for") { return @repetition(indent) }
+  fail @tokens.mistake("expected assert, let, if or for")
+}
+
+fn Parser.repetition(edit self, indent: Str) -> Statement {
+  names_outside = @names.size
+  selection = @selection()
+  body = @block(indent)
+  @names.truncate(names_outside)
+  :repetition(selection, body)
 }
 
 fn Parser.binding(edit self) -> Expression {
+  start = @tokens.start()
   text = @new_name()
   @tokens.demand("=")
   expression = @expression()
   @tokens.end_line()
-  @names.push(Name { text, is_place: expression is :path(_) })
+  @declare(text, start, is_place: expression is :path(_))
   expression
 }
 
@@ -94,11 +104,15 @@ fn Parser.new_name(edit self) -> Text {
   text = @tokens.word()
   if text.is_empty() or text[0].is_digit() { fail @tokens.mistake_at(start, "expected a name") }
   if keywords.has(text) { fail @tokens.mistake_at(start, "\"{text}\" is a keyword") }
+  text
+}
+
+fn Parser.declare(edit self, text: Str, offset: Size, is_place: Bool) {
   if @names.any(name => name.text == text) {
-    fail @tokens.mistake_at(start, "the name \"{text}\" is already in use")
+    fail @tokens.mistake_at(offset, "the name \"{text}\" is already in use")
   }
 
-  text
+  @names.push(Name { text, is_place })
 }
 
 fn Parser.branch(edit self, indent: Str) -> Branch {
@@ -193,6 +207,18 @@ fn Parser.expression(edit self) -> Expression {
 }
 
 fn Parser.operand(edit self) -> Expression {
+  operand = @any_operand()
+  if operand is :path(path) and path.all_steps().first_where(step => step.is_wild()) is some(step) {
+    fail @tokens.mistake_at(
+      step.span.start,
+      "a wildcard can match many things, so select them with for",
+    )
+  }
+
+  operand
+}
+
+fn Parser.any_operand(edit self) -> Expression {
   if @tokens.is_next("\"") { return :literal(:text(@tokens.quoted())) }
   if @tokens.number() is some(number) { return :literal(:number(number)) }
 

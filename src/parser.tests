@@ -66,3 +66,13 @@ test "a name has to be new where it's bound, and in scope where it's used" {
     == "3:10: only a section or a device has settings inside it"
   expect mistake_in_rule("assert " + "device[\{".repeat(100_000)).ends_with("nests too deeply")
 }
+
+test "wildcards are for selections, and a selection ends with one" {
+  expect mistake_in_rule("assert device[a][port *][mtu] == 1")
+    == "2:18: a wildcard can match many things, so select them with for"
+  expect mistake_in_rule("for x in device[*][mtu]")
+    == "2:11: a selection's last brackets need a wildcard: * or <name>"
+  expect mistake_in_rule("for x in device[<a>][b <a>]") == "2:22: the name \"a\" is already in use"
+  expect mistake_in_rule("for x in device[no *]") == "2:17: a device can't be turned off"
+  expect mistake_in_rule("assert device[a][ no cdp] is on").contains("leave out \"no\"")
+}

@@ -7,8 +7,6 @@ pub data Glob { parts: List<Text> } where parts.size > 0
 // An exact pattern only matches a line that has no more words.
 pub data Pattern { words: List<Glob>, is_exact: Bool = false }
 
-pub fn Glob.literal(text: Str) -> Glob { Glob { parts: [text] } }
-
 // Reads text in which each star is a wildcard.
 pub fn Glob.parse(text: Str) -> Glob { Glob { parts: text.split('*').map(part => copy part) } }
 
@@ -91,4 +89,27 @@ fn Pattern.agrees_with(self, words: [Text]) -> Bool {
   }
 
   true
+}
+
+// Builds a pattern from left to right. Only `add_wildcard` adds a wildcard, so text that comes from
+// a configuration is always literal.
+pub type Builder { words: List<Glob> = [], parts: List<Text> = [], part: Text = "" }
+
+pub fn Builder.new() -> Builder { Builder {} }
+
+pub fn Builder.add_char(edit self, character: Char) {
+  if character is ' ' | '\t' { @end_word() } else { @part.push_char(character) }
+}
+
+pub fn Builder.add_wildcard(edit self) { @parts.push(replace(edit @part, "")) }
+
+pub fn Builder.finish(edit self, is_exact: Bool) -> Pattern {
+  @end_word()
+  Pattern { words: replace(edit @words, []), is_exact }
+}
+
+fn Builder.end_word(edit self) {
+  if @parts.is_empty() and @part.is_empty() { return }
+  @parts.push(replace(edit @part, ""))
+  @words.push(Glob { parts: replace(edit @parts, []) })
 }

@@ -6,7 +6,14 @@ test "wildcards capture, from the left, as little as they can" {
   expect Glob.parse("Ethernet*/*").capture("Ethernet1/2/3") == ["1", "2/3"]
   expect Glob.parse("a**b").capture("axb") == ["", "x"]
   expect Glob.parse("ab*bc").capture("abc") is none
-  expect not Glob.literal("a*").matches("ab")
+}
+
+test "a star that's added as a character is literal" {
+  var builder = Builder.new()
+  for character in " a*  b".chars { builder.add_char(character) }
+  builder.add_wildcard()
+  built = builder.finish(is_exact: false)
+  expect built.matches(["a*", "bc"]) and not built.matches(["ab", "bc"])
 }
 
 type Letter = a | b | star

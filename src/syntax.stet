@@ -4,7 +4,16 @@ import ./values { Operator, Value }
 
 pub data Rule { title: Text, span: Span, body: List<Statement> }
 
-pub type Statement = assertion(Assertion) | binding(Expression) | branch(Branch)
+pub type Statement =
+  | assertion(Assertion)
+  | binding(Expression)
+  | branch(Branch)
+  | repetition(Selection, List<Statement>)
+
+// It binds the names of its path's wildcards, from left to right, and then its own.
+pub data Selection { name: Span, source: Source }
+
+pub type Source = path(Path) | list(List<Expression>)
 
 pub data Branch { condition: Condition, then: List<Statement>, otherwise: List<Statement> }
 
@@ -39,6 +48,17 @@ pub data Path { root: Root, steps: List<Step>, span: Span }
 pub type Root = device(Step) | name(Slot, Span)
 
 // What's inside one pair of brackets.
-pub data Step { pieces: List<Piece>, is_exact: Bool, span: Span }
+pub data Step {
+  pieces: List<Piece>,
+  wants_off: Bool,  // it begins with "no"
+  is_exact: Bool,   // it ends with "$"
+  span: Span,
+}
 
-pub type Piece = character(Char) | space | insertion(Expression)
+pub type Piece = character(Char) | space | insertion(Expression) | wildcard(name: Text?)
+
+pub fn Step.is_wild(self) -> Bool { @pieces.any(piece => piece is :wildcard(_)) }
+
+pub fn Path.all_steps(self) -> List<Step> {
+  if @root is :device(step) { [step] + @steps } else { @steps }
+}

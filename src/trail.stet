@@ -12,6 +12,11 @@ pub type Trail { bindings: List<Binding> = [], clues: List<Clue> = [] }
 // A point that the trail can go back to.
 pub type Mark { bindings: Size, clues: Size }
 
+// Clues that were taken off the trail, to be put back later.
+pub type Clues { clues: List<Clue> }
+
+pub fn Clues.new() -> Clues { Clues { clues: [] } }
+
 pub fn Trail.new() -> Trail { Trail {} }
 
 pub fn Trail.mark(self) -> Mark { Mark { bindings: @bindings.size, clues: @clues.size } }
@@ -20,6 +25,17 @@ pub fn Trail.go_back(edit self, mark: Mark) {
   @bindings.truncate(mark.bindings)
   @clues.truncate(mark.clues)
 }
+
+// Goes back to a mark, and returns the clues since then. A name that was bound since then has to
+// have no clues of its own, as a selection's names don't.
+pub fn Trail.detach(edit self, since: Mark) -> Clues {
+  var clues = @clues.split_off(since.clues)
+  clues.retain(clue => not (clue is :name(slot) and slot >= since.bindings))
+  @go_back(since)
+  Clues { clues }
+}
+
+pub fn Trail.restore(edit self, detached: Clues) { @clues.extend(detached.clues) }
 
 pub fn Trail.cite(edit self, take fact: Fact) { @clues.push(:fact(fact)) }
 
