@@ -2,7 +2,7 @@
 part interpreter_paths, interpreter_selections
 
 import ./network { Match, Network, NotASection, Place }
-import ./outcome { Fact, Failure, Meaning, Outcome }
+import ./outcome { Fact, Failure, Meaning, Note, Outcome }
 import ./pattern { Builder, Pattern }
 import ./syntax {
   Assertion, Branch, Comparison, Condition, Expression, Path, Rule, Selection, Statement, Step,
@@ -26,7 +26,7 @@ type Run {
 pub fn run(rule: Rule, network: Network) -> Outcome {
   var running = Run { network }
   running.block(rule.body)
-  if running.outcome.checks == 0 and running.outcome.failures.is_empty() {
+  if running.outcome.verdict() is :failed and running.outcome.failures.is_empty() {
     message = "no assertion was reached, so this rule checked nothing"
     running.outcome.failures.push(Failure {
       span: rule.span,

@@ -177,11 +177,43 @@ test "a loop goes over a list" {
   expect failures("for end in (device[leaf], device[spine])\n assert end[lldp] is on").size == 1
 }
 
+const advice = " (write \"optional\" if that's allowed)"
+
 test "a wildcard that matches nothing fails, even if it matches on other devices" {
   expect failures("for x in device[core*]\n assert 1 == 1")
-    == ["[core*]: no device's name matches this wildcard"]
+    == ["[core*]: this wildcard matches no device{advice}"]
 
   body = "for x in device[*][ntp server *]\n assert 1 == 1"
-  expect failures(body) == ["[ntp server *]: this wildcard matches nothing"]
+  expect failures(body) == ["[ntp server *]: this wildcard matches nothing{advice}"]
   expect outcome_of(body).checks == 2 and cited(body) == ["device[*][ntp server *]"]
+}
+
+test "a filter chooses members, and a failure cites why" {
+  body =
+    "for port in device[*][interface Ethernet<n>] where port[mtu] is inherited\n assert port == n"
+  expect outcome_of(body).checks == 2 and cited(body) == ["port", "port[mtu]"]
+}
+
+test "a filter that leaves nothing fails, and so does one with no answer" {
+  body = "for port in device[spine][interface *] where port[lldp] is off\n assert 1 == 1"
+  expect failures(body) == ["where port[lldp] is off: this filter leaves nothing{advice}"]
+  expect cited(body) == ["port", "port[lldp]", "port", "port[lldp]"]
+  expect failures("for port in device[spine][interface *] where port[speed] == 1\n assert 1 == 1")
+    == ["port[speed] == 1: {NoAnswer.missing.message}"]
+}
+
+test "an optional selection leaves a note where it would have failed" {
+  (source, verdict) = each(
+    ("device[*][ntp server *]", "passed"),
+    ("device[spine][ntp server *]", "skipped"),
+    ("device[core*]", "skipped"),
+    ("device[*] where x is off", "skipped"),
+  )
+  outcome = outcome_of("for x in optional {source}\n assert 1 == 1")
+  expect outcome.verdict().name == verdict and outcome.notes.size == 1
+}
+
+test "optional doesn't excuse a section that's missing" {
+  expect failures("for x in optional device[leaf][router bgp][neighbor *]\n assert 1 == 1")
+    == ["device[leaf][router bgp]: {NotASection.missing.message}"]
 }

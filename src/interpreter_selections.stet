@@ -7,8 +7,13 @@ data Reached { found: Found, captures: List<Text> }
 // One selected thing, with the clues that led to it alone.
 data Member { meaning: Meaning, captures: List<Text> = [], clues: Clues = Clues.new() }
 
+// `rejected` has the clues of each member that the filter left out.
+data Selected { members: List<Member>, rejected: List<Clues> = [], has_failed: Bool }
+
 fn Run.repeat(edit self, selection: Selection, body: [Statement]) {
-  for member in @select(selection) {
+  selected = @select(selection)
+  @demand_members(selection, selected)
+  for member in selected.members {
     mark = @trail.mark()
     @enter(selection, member)
     @block(body)
@@ -24,23 +29,63 @@ fn Run.enter(edit self, selection: Selection, member: Member) {
   @trail.restore(member.clues)
 }
 
-fn Run.select(edit self, selection: Selection) -> List<Member> {
+// A member that can't be reached or filtered is reported, and the others are still selected.
+fn Run.select(edit self, selection: Selection) -> Selected {
+  failures_before = @outcome.failures.size
+  var members = List<Member>(), rejected = List<Clues>()
+  for member in take @candidates(selection) {
+    filter = selection.filter else {
+      members.push(member)
+      continue
+    }
+
+    mark = @trail.mark()
+    @enter(selection, member)
+    is_kept = @holds(filter.condition) catch Undecided(_) { false }
+    clues = @trail.detach(since: mark)
+    if is_kept { members.push(Member { ..member, clues }) } else { rejected.push(clues) }
+  }
+
+  Selected { members, rejected, has_failed: @outcome.failures.size > failures_before }
+}
+
+// A filter that leaves nothing would let anything pass, just as an empty wildcard would.
+fn Run.demand_members(edit self, selection: Selection, selected: Selected) {
+  filter = selection.filter else return
+  if not selected.members.is_empty() or selected.rejected.is_empty() or selected.has_failed {
+    return
+  }
+
+  for clues in selected.rejected { @trail.restore(clues) }
+  @found_nothing(filter.span, "this filter leaves nothing", none, selection.is_optional)
+}
+
+fn Run.found_nothing(edit self, span: Span, message: Str, place: Place?, is_optional: Bool) {
+  if not is_optional {
+    fail @give_up(span, "{message} (write \"optional\" if that's allowed)")
+  }
+
+  first_place = place.map(inside => @network.describe(inside))
+  @outcome.notes.get_or_insert(span, Note { message, times: 0, first_place }).times += 1
+}
+
+fn Run.candidates(edit self, selection: Selection) -> List<Member> {
   match selection.source {
     :list(items) => items.map(item => {
       mark = @trail.mark()
       meaning = @evaluate(item)
       Member { meaning, clues: @trail.detach(since: mark) }
     })
-    :path(path) => @expand(path).map(reached => {
+    :path(path) => @expand(path, selection.is_optional).map(reached => {
       Member { meaning: :place(reached.found.place), captures: reached.captures }
     })
   }
 }
 
 // A step that fails in one place is reported, and the path goes on in the others.
-fn Run.expand(edit self, path: Path) -> List<Reached> {
+fn Run.expand(edit self, path: Path, is_optional: Bool) -> List<Reached> {
   var frontier: List<Reached> = if path.root is :device(step) and step.is_wild() {
-    @expand_devices(Span { ..path.span, end: step.span.end }, step, @pattern_for(step))
+    @expand_devices(Span { ..path.span, end: step.span.end }, step, @pattern_for(step), is_optional)
   } else {
     [Reached { found: @start_of(path), captures: [] }]
   }
@@ -50,7 +95,7 @@ fn Run.expand(edit self, path: Path) -> List<Reached> {
     var next = List<Reached>()
     for outer in frontier {
       mark = @trail.mark()
-      next.append(@expand_step(outer, step, pattern) catch Undecided(_) { [] })
+      next.append(@expand_step(outer, step, pattern, is_optional) catch Undecided(_) { [] })
       @trail.go_back(mark)
     }
 
@@ -60,16 +105,28 @@ fn Run.expand(edit self, path: Path) -> List<Reached> {
   frontier
 }
 
-fn Run.expand_devices(edit self, span: Span, step: Step, pattern: Pattern) -> List<Reached> {
+fn Run.expand_devices(
+  edit self,
+  span: Span,
+  step: Step,
+  pattern: Pattern,
+  is_optional: Bool,
+) -> List<Reached> {
   matches = @network.matching_devices(pattern)
   if matches.is_empty() {
-    fail @give_up(step.span, "no device's name matches this wildcard")
+    @found_nothing(step.span, "this wildcard matches no device", none, is_optional)
   }
 
   matches.map(each => reach(each, span, step, []))
 }
 
-fn Run.expand_step(edit self, outer: Reached, step: Step, pattern: Pattern) -> List<Reached> {
+fn Run.expand_step(
+  edit self,
+  outer: Reached,
+  step: Step,
+  pattern: Pattern,
+  is_optional: Bool,
+) -> List<Reached> {
   found = @look_inside(outer.found, step, pattern)
   if not step.is_wild() { return [Reached { found, captures: outer.captures }] }
 
@@ -77,7 +134,7 @@ fn Run.expand_step(edit self, outer: Reached, step: Step, pattern: Pattern) -> L
   matches = @network.matching_settings(setting, pattern, wants_off: step.wants_off)
   if matches.is_empty() {
     @cite(found)
-    fail @give_up(step.span, "this wildcard matches nothing")
+    @found_nothing(step.span, "this wildcard matches nothing", outer.found.place, is_optional)
   }
 
   matches.map(each => reach(each, found.span, step, outer.captures))

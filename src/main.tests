@@ -85,6 +85,53 @@ test "a failure cites the rule, and the line behind each state" with scenarios {
     """)
 }
 
+test "a failure across devices cites both, and where a value was inherited from" with scenarios {
+  rules = """
+    rule "cable"
+      for port in device[leaf*][interface *]
+        for link in port[description to <peer> <far>]
+          assert port[mtu] == device[\{peer}][interface \{far}][mtu]
+    """
+  expect_report(rules, 1, """
+    FAIL  cable (1 check, 1 failure)
+
+      r:4:14: this is false
+        | assert port[mtu] == device[\{peer}][interface \{far}][mtu]
+        |        ^^^^^^^^^^^^^^^^^^^^^^^^^^^^^^^^^^^^^^^^^^^^^^^^^
+        port: leaf > interface Ethernet1 is written
+          leaf.cfg:2:1: interface Ethernet1
+        link: leaf > interface Ethernet1 > description to spine Ethernet7 is written
+          leaf.cfg:3:3: description to spine Ethernet7
+        port[mtu]: leaf > interface Ethernet1 > mtu is written
+          leaf.cfg:4:3: mtu 9000
+        device[\{peer}][interface \{far}][mtu]: spine > interface Ethernet7 > mtu is inherited from the defaults
+          spine.cfg:2:1: interface Ethernet7  (not set here)
+          std:3:3: mtu 1500  (inherited from here)
+
+    1 rule on 2 devices: 1 failed
+    """)
+}
+
+test "a wildcard that matches nothing is always in the report" with scenarios {
+  rules = "rule \"ntp\"\n for server in optional device[*][ntp server *]\n  assert server != \"x\""
+  expect_report(rules, 0, """
+    SKIP  ntp (0 checks)
+      r:2:34: note: this wildcard matches nothing in leaf, and in 1 other place
+    1 rule on 2 devices: 1 skipped
+    """)
+  expect_report("rule \"lldp\"\n for x in device[leaf][lldp *]\n  assert x is on", 1, """
+    FAIL  lldp (0 checks, 1 failure)
+
+      r:2:23: this wildcard matches nothing (write "optional" if that's allowed)
+        | for x in device[leaf][lldp *]
+        |                      ^^^^^^^^
+        device[leaf][lldp *]: leaf > lldp * is negated
+          leaf.cfg:1:1: no lldp
+
+    1 rule on 2 devices: 1 failed
+    """)
+}
+
 fn refusal(message: Str) -> CommandResult {
   CommandResult { exit_code: 2, stderr: "netassert: {message}\n" }
 }

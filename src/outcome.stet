@@ -11,11 +11,18 @@ pub data Fact { span: Span, meaning: Meaning }
 
 pub data Failure { span: Span, message: Text, facts: List<Fact> }
 
-// `checks` counts the assertions that were reached.
-pub data Outcome { checks: Size = 0, failures: List<Failure> = [] }
+// An optional selection found nothing. `first_place` is where it first did, if that's one place.
+pub data Note { message: Text, times: Size, first_place: Text? }
+
+pub data Outcome {
+  checks: Size = 0,  // how many times an assertion was reached
+  failures: List<Failure> = [],
+  notes: Map<Span, Note> = Map(),
+}
 
 pub table Verdict | label: Str {
   passed          | "PASS"
+  skipped         | "SKIP"
   failed          | "FAIL"
 }
 
@@ -23,7 +30,11 @@ pub fn Outcome.verdict(self) -> Verdict {
   // A rule passes just when it checked something, and nothing failed.
   claim (result is :passed) == (@checks > 0 and @failures.size == 0)
 
-  if @checks > 0 and @failures.is_empty() { :passed } else { :failed }
+  // It's only excused from checking anything if a note says why.
+  claim (result is :skipped) == (@checks == 0 and @failures.size == 0 and @notes.size > 0)
+
+  if not @failures.is_empty() { return :failed }
+  if @checks > 0 { :passed } else if @notes.is_empty() { :failed } else { :skipped }
 }
 
 pub fn exit_code(verdicts: [Verdict]) -> u8 {

@@ -2,8 +2,8 @@
 part parser_paths, parser_selections
 
 import ./syntax {
-  Assertion, Branch, Comparison, Condition, Expression, Path, Piece, Root, Rule, Selection,
-  Statement, Step, Term, Test,
+  Assertion, Branch, Comparison, Condition, Expression, Filter, Path, Piece, Root, Rule, Selection,
+  Source, Statement, Step, Term, Test,
 }
 import ./tokens { Tokens }
 import ./values { Operator }
@@ -13,7 +13,7 @@ const max_nesting = 200
 
 const keywords: List<Text> = [
   "rule", "assert", "let", "if", "else", "and", "or", "not", "is", "in", "matches", "contains",
-  "device", "for",
+  "device", "for", "where", "optional",
 ]
 
 // A place is a device or a setting, as opposed to text or a number.

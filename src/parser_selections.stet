@@ -7,22 +7,33 @@ fn Parser.selection(edit self) -> Selection {
   text = @new_name()
   name = @tokens.span_from(start)
   @tokens.demand("in")
+  is_optional = @tokens.eat("optional")
 
-  if @tokens.is_next("(") {
-    items = @list()
-    @declare(text, start, is_place: items.all(item => item is :path(_)))
-    return Selection { name, source: :list(items) }
-  }
-
-  path = @wildcard_path()
-  for step in path.all_steps() {
-    for piece in step.pieces {
-      if piece is :wildcard(some(capture)) { @declare(capture, step.span.start, is_place: false) }
+  source: Source = if @tokens.is_next("(") { :list(@list()) } else { :path(@wildcard_path()) }
+  match source {
+    :list(items) => @declare(text, start, is_place: items.all(item => item is :path(_)))
+    :path(path) => {
+      @declare_captures(path)
+      @declare(text, start, is_place: true)
     }
   }
 
-  @declare(text, start, is_place: true)
-  Selection { name, source: :path(path) }
+  Selection { name, source, filter: @filter(), is_optional }
+}
+
+fn Parser.declare_captures(edit self, path: Path) {
+  for step in path.all_steps() {
+    for piece in step.pieces {
+      if piece is :wildcard(some(name)) { @declare(name, step.span.start, is_place: false) }
+    }
+  }
+}
+
+fn Parser.filter(edit self) -> Filter? {
+  start = @tokens.start()
+  if not @tokens.eat("where") { return none }
+  condition = @condition()
+  Filter { condition, span: @tokens.span_from(start) }
 }
 
 // A path that ends with a wildcard only selects things that exist, so it's safe to count them.

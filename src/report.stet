@@ -4,7 +4,7 @@ import scan { LineIndex }
 import ./config { Config, LineId }
 import ./lookup
 import ./network { Network, Place, Setting }
-import ./outcome { Fact, Failure, Outcome, Verdict }
+import ./outcome { Fact, Failure, Note, Outcome, Verdict }
 import ./precedence { Resolution }
 import ./syntax { Rule }
 import ./tokens { Span }
@@ -30,6 +30,7 @@ pub fn Report.rule(self, rule: Rule, outcome: Outcome) -> Text {
 
   var output = ""
   add_line(edit output, 0, "{outcome.verdict().label}  {rule.title} ({tally})")
+  for span, note in outcome.notes { add_line(edit output, 2, @note(span, note)) }
   for failure in outcome.failures { @add_failure(edit output, failure) }
   if not outcome.failures.is_empty() { output.push('\n') }
 
@@ -47,6 +48,16 @@ pub fn Report.summary(self, verdicts: [Verdict]) -> Text {
 fn Report.position_of(self, span: Span) -> Text {
   position = @rules_index.position(span.start)
   "{@rules_file}:{position.line}:{position.column}"
+}
+
+fn Report.note(self, span: Span, note: Note) -> Text {
+  remark = match note.first_place {
+    some(place) if note.times == 1 => " in {place}"
+    some(place) => " in {place}, and in {(note.times - 1).with_noun("other place", "other places")}"
+    none => if note.times == 1 { "" } else { ", {note.times} times" }
+  }
+
+  "{@position_of(span)}: note: {note.message}{remark}"
 }
 
 fn Report.add_failure(self, edit output: Text, failure: Failure) {

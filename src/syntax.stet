@@ -11,7 +11,14 @@ pub type Statement =
   | repetition(Selection, List<Statement>)
 
 // It binds the names of its path's wildcards, from left to right, and then its own.
-pub data Selection { name: Span, source: Source }
+pub data Selection {
+  name: Span,
+  source: Source,
+  filter: Filter?,
+  is_optional: Bool,  // selecting nothing gets a note, and not a failure
+}
+
+pub data Filter { condition: Condition, span: Span }
 
 pub type Source = path(Path) | list(List<Expression>)
 
