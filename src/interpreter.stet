@@ -87,6 +87,8 @@ fn Run.holds(edit self, condition: Condition) -> Bool {
   match condition {
     :test(path, wanted) => passes(@follow(path), wanted)
     :comparison(comparison) => @compare(comparison)
+    :for_any(selection, inner) => @finds_example(selection, inner, wanted: true)
+    :for_all(selection, inner) => not @finds_example(selection, inner, wanted: false)
     :opposite(inner) => not @holds(inner)
     :conjunction(parts) => parts.all(part => @holds(part))
     :disjunction(choices) => choices.any(choice => @holds(choice))
@@ -117,6 +119,7 @@ fn Run.evaluate(edit self, expression: Expression) -> Meaning {
     :literal(value) => :value(value)
     :name(slot) => @trail.use_name(slot)
     :path(path) => :place(@follow(path))
+    :count(selection, span) => @cite_number(span, @count(selection))
     :sum(terms, span) => @cite_number(span, @add_up(terms, span))
   }
 }

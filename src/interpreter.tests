@@ -217,3 +217,38 @@ test "optional doesn't excuse a section that's missing" {
   expect failures("for x in optional device[leaf][router bgp][neighbor *]\n assert 1 == 1")
     == ["device[leaf][router bgp]: {NotASection.missing.message}"]
 }
+
+test "any, all and count ask about a selection" {
+  ports = "port in device[*][interface *]"
+  expect answer("any({ports}: port[mtu] == 1500)") == "true"
+  expect answer("any({ports} where port[mtu] is written: port[mtu] == 1500)") == "false"
+  expect answer("all({ports}: port[mtu] >= 1500)") == "true"
+  expect answer("all({ports}: port[mtu] == 9000)") == "false"
+  expect answer("count({ports} where port[mtu] == 9000) == 2") == "true"
+  expect answer("count({ports} where port[mtu] == 1) == 0") == "true"
+  expect answer("count(server in device[leaf][ntp server *]) == 2") == "true"
+}
+
+test "a question about an empty wildcard has no answer, unless it's optional" {
+  (before, after, if_optional) = each(
+    ("any(", ": 1 == 1)", "false"),
+    ("all(", ": 1 == 2)", "true"),
+    ("count(", ") == 0", "true"),
+  )
+  expect answer("{before}x in device[*][snmp *]{after}")
+    .starts_with("this wildcard matches nothing")
+  expect answer("{before}x in optional device[*][snmp *]{after}") == if_optional
+  expect outcome_of("assert {before}x in optional device[*][snmp *]{after}").notes.size == 1
+}
+
+test "one member with no answer leaves the question with none" {
+  expect answer("any(port in device[leaf][interface *]: port[mtu] == 9000 or port[speed] == 1)")
+    == NoAnswer.missing.message
+}
+
+test "all cites its counterexamples, and count what it counted" {
+  expect cited("assert all(port in device[leaf][interface *]: port[mtu] == 9000)")
+    == ["port", "port[mtu]"]
+  counted = "count(x in device[leaf][ntp server *])"
+  expect cited("assert {counted} > 2") == ["x", "x", counted]
+}

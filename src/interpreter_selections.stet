@@ -21,10 +21,48 @@ fn Run.repeat(edit self, selection: Selection, body: [Statement]) {
   }
 }
 
+// Returns whether the condition is as wanted for any member. It tries them all, so that their order
+// can't hide one that has no answer. It cites the examples, or everything if there are none.
+fn Run.finds_example(edit self, selection: Selection, condition: Condition, wanted: Bool) -> Bool {
+  selected = @select(selection)
+  if selected.has_failed { fail Undecided {} }
+  @demand_members(selection, selected)
+
+  var examples = List<Clues>(), others = List<Clues>()
+  for member in selected.members {
+    mark = @trail.mark()
+    @enter(selection, member)
+    is_example = @holds(condition) == wanted
+    clues = @trail.detach(since: mark)
+    if is_example { examples.push(clues) } else { others.push(clues) }
+  }
+
+  has_example = not examples.is_empty()
+  for clues in (if has_example { examples } else { others + selected.rejected }) {
+    @trail.restore(clues)
+  }
+
+  has_example
+}
+
+// Here a filter may leave nothing, since how much it leaves is the question.
+fn Run.count(edit self, selection: Selection) -> Int {
+  selected = @select(selection)
+  if selected.has_failed { fail Undecided {} }
+
+  for member in selected.members { @cite_member(selection, member) }
+  for clues in selected.rejected { @trail.restore(clues) }
+  selected.members.size
+}
+
 // Binds a member's names, in the order that the parser declared them.
 fn Run.enter(edit self, selection: Selection, member: Member) {
   for text in member.captures { @trail.bind(:value(:text(text)), since: @trail.mark()) }
   @trail.bind(member.meaning, since: @trail.mark())
+  @cite_member(selection, member)
+}
+
+fn Run.cite_member(edit self, selection: Selection, member: Member) {
   @trail.cite(Fact { span: selection.name, meaning: member.meaning })
   @trail.restore(member.clues)
 }

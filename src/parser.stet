@@ -13,7 +13,7 @@ const max_nesting = 200
 
 const keywords: List<Text> = [
   "rule", "assert", "let", "if", "else", "and", "or", "not", "is", "in", "matches", "contains",
-  "device", "for", "where", "optional",
+  "device", "for", "where", "optional", "any", "all", "count",
 ]
 
 // A place is a device or a setting, as opposed to text or a number.
@@ -151,6 +151,8 @@ fn Parser.simple_condition(edit self) -> Condition {
   max_depth max_nesting
 
   if @tokens.eat("not") { return :opposite(@simple_condition()) }
+  if @tokens.eat("any") { return @quantified(is_any: true) }
+  if @tokens.eat("all") { return @quantified(is_any: false) }
   if @tokens.eat("(") {
     inner = @condition()
     @tokens.demand(")")
@@ -192,8 +194,6 @@ fn Parser.list(edit self) -> List<Expression> {
 }
 
 fn Parser.expression(edit self) -> Expression {
-  max_depth max_nesting
-
   start = @tokens.start()
   first = @operand()
   if not @tokens.is_next("+") and not @tokens.is_next("-") { return first }
@@ -211,7 +211,7 @@ fn Parser.operand(edit self) -> Expression {
   if operand is :path(path) and path.all_steps().first_where(step => step.is_wild()) is some(step) {
     fail @tokens.mistake_at(
       step.span.start,
-      "a wildcard can match many things, so select them with for",
+      "a wildcard can match many things, so use for, any, all or count",
     )
   }
 
@@ -219,10 +219,13 @@ fn Parser.operand(edit self) -> Expression {
 }
 
 fn Parser.any_operand(edit self) -> Expression {
+  max_depth max_nesting
+
   if @tokens.is_next("\"") { return :literal(:text(@tokens.quoted())) }
   if @tokens.number() is some(number) { return :literal(:number(number)) }
 
   start = @tokens.start()
+  if @tokens.eat("count") { return @counted(start) }
   if @tokens.eat("device") { return :path(@path(:device(@device_step()), start)) }
 
   slot = @known_name()

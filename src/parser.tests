@@ -69,10 +69,16 @@ test "a name has to be new where it's bound, and in scope where it's used" {
 
 test "wildcards are for selections, and a selection ends with one" {
   expect mistake_in_rule("assert device[a][port *][mtu] == 1")
-    == "2:18: a wildcard can match many things, so select them with for"
+    == "2:18: a wildcard can match many things, so use for, any, all or count"
   expect mistake_in_rule("for x in device[*][mtu]")
     == "2:11: a selection's last brackets need a wildcard: * or <name>"
   expect mistake_in_rule("for x in device[<a>][b <a>]") == "2:22: the name \"a\" is already in use"
   expect mistake_in_rule("for x in device[no *]") == "2:17: a device can't be turned off"
   expect mistake_in_rule("assert device[a][ no cdp] is on").contains("leave out \"no\"")
+}
+
+test "a question's names end with it, and its nesting is limited" {
+  expect mistake_in_rule("assert any(x in (1): x == 1) and x == 1")
+    .starts_with("2:35: nothing is named")
+  expect mistake_in_rule("assert " + "count(x in ".repeat(100_000)).ends_with("nests too deeply")
 }

@@ -1,6 +1,26 @@
 // Parses selections, as in `port in device[*][interface *]`.
 part of parser
 
+fn Parser.quantified(edit self, is_any: Bool) -> Condition {
+  names_outside = @names.size
+  @tokens.demand("(")
+  selection = @selection()
+  @tokens.demand(":")
+  condition = @condition()
+  @tokens.demand(")")
+  @names.truncate(names_outside)
+  if is_any { :for_any(selection, condition) } else { :for_all(selection, condition) }
+}
+
+fn Parser.counted(edit self, start: Size) -> Expression {
+  names_outside = @names.size
+  @tokens.demand("(")
+  selection = @selection()
+  @tokens.demand(")")
+  @names.truncate(names_outside)
+  :count(selection, @tokens.span_from(start))
+}
+
 // Brings the selection's names into scope, so the caller has to drop them when it ends.
 fn Parser.selection(edit self) -> Selection {
   start = @tokens.start()

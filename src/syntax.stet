@@ -29,6 +29,8 @@ pub data Assertion { condition: Condition, message: Text?, span: Span }
 pub type Condition =
   | test(Path, Test)
   | comparison(Comparison)
+  | for_any(Selection, Condition)
+  | for_all(Selection, Condition)
   | opposite(Condition)
   | conjunction(List<Condition>)
   | disjunction(List<Condition>)
@@ -44,6 +46,7 @@ pub type Expression =
   | name(Slot)  // one that stands for text or a number
   | path(Path)
   | sum(List<Term>, Span)
+  | count(Selection, Span)
 
 pub data Term { is_subtracted: Bool, expression: Expression }
 

@@ -87,7 +87,7 @@ pub fn Tokens.number(edit self) -> Int? {
   _ = @input.eat("-")
   _ = @word()
   number = @input.text_since(start).to_int()
-  if number is none or @input.peek() is some('.' | '/' | ':') {
+  if number is none or @input.peek() is some('.' | '/') {
     fail @mistake_at(start, "this isn't a whole number of at most 64 bits, so put it in quotes")
   }
 
