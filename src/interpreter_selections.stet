@@ -150,6 +150,10 @@ fn Run.expand_devices(
   pattern: Pattern,
   is_optional: Bool,
 ) -> List<Reached> {
+  // A wildcard that matches no device fails the rule, or leaves a note if it's optional.
+  claim if fails { @outcome.failures.size > old @outcome.failures.size }
+  claim if succeeds and result.is_empty() { is_optional and @outcome.notes.has(step.span) }
+
   matches = @network.matching_devices(pattern)
   if matches.is_empty() {
     @found_nothing(step.span, "this wildcard matches no device", none, is_optional)
@@ -165,6 +169,10 @@ fn Run.expand_step(
   pattern: Pattern,
   is_optional: Bool,
 ) -> List<Reached> {
+  // So does one that matches nothing in any one section.
+  claim if fails { @outcome.failures.size > old @outcome.failures.size }
+  claim if succeeds and result.is_empty() { is_optional and @outcome.notes.has(step.span) }
+
   found = @look_inside(outer.found, step, pattern)
   if not step.is_wild() { return [Reached { found, captures: outer.captures }] }
 

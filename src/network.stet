@@ -84,6 +84,8 @@ pub fn Network.section(self, device: DeviceId, id: LineId) -> Section {
 // Returns the section whose lines are nested in a place. One that doesn't exist is refused, or a
 // port that was never configured would seem to have all the defaults.
 fn Network.enter(self, place: Place) -> (DeviceId, LineId) {
+  claim if place.state() is not :written { fails }
+
   match place {
     :device(id) => (id, @devices[id].config.top())
     :unknown_device(_) => fail NotASection.unknown_device
