@@ -164,3 +164,24 @@ test "a reader that goes away ends the tool with 141" with scenarios {
     expect process.wait_for_exit(1m) == 141
   })
 }
+
+const example_rules: [u8] = embed "../example/network.rules"
+const example_defaults: [u8] = embed "../example/defaults.cfg"
+const example_configs = embed "../example/configs/"
+
+test "the example's two mistakes are found" with scenarios {
+  var files: List<(Str, [u8])> = [("rules", example_rules), ("defaults", example_defaults)]
+  for (name, contents) in example_configs { files.push((name, contents)) }
+  scenarios.run(main, autostart: false, files: files, () => {
+    ran = run_command("rules leaf1.cfg leaf2.cfg spine1.cfg -d defaults")
+    expect ran.exit_code == 1
+    expect ran.stdout.lines().filter(line => not line.is_empty() and not line.starts_with(" ")) == [
+      "FAIL  Both ends of a cable agree on packet size (2 checks, 1 failure)",
+      "FAIL  LLDP is running (3 checks, 1 failure)",
+      "PASS  Each switch has its own name and two time servers (6 checks)",
+      "PASS  Trunks carry the management VLAN, and say where they go (8 checks)",
+      "SKIP  No SNMP community has a well-known name (0 checks)",
+      "5 rules on 3 devices: 2 passed, 1 skipped, 2 failed",
+    ]
+  })
+}

@@ -1,0 +1,12 @@
+hostname leaf1
+ntp server 192.0.2.1 prefer
+ntp server 192.0.2.2
+!
+interface Ethernet1
+  description to spine1:Ethernet1
+  mtu 9000
+  switchport mode trunk
+  switchport trunk allowed vlan 10,20
+interface Ethernet2
+  description printer
+  switchport access vlan 20
