@@ -1,0 +1,49 @@
+#!/bin/sh
+# Checks every cable of a large fleet, and of two huge switches, and runs the deepest rule allowed.
+set -eu
+
+cat > rules <<'END'
+rule "cables"
+  for near in device[*][interface *]
+    for link in near[description to <peer> <port>]
+      assert near[mtu] == device[{peer}][interface {port}][mtu]
+END
+printf 'interface Ethernet*\n  mtu 9000\n' > defaults
+
+# Cables the switches in a ring. Only the first port of the first switch has another size, which
+# fails two checks.
+check_ring() {
+  switches=$1
+  ports=$2
+  mkdir "ring$switches"
+  awk -v switches="$switches" -v ports="$ports" 'BEGIN {
+    for (s = 0; s < switches; s++) {
+      file = "ring" switches "/s" s ".cfg"
+      for (p = 0; p < ports; p++) {
+        print "no ip route " p "\ninterface Ethernet" p > file
+        print " description to s" (s + 1) % switches " Ethernet" p > file
+        if (s == 0 && p == 0) print " mtu 1500" > file
+      }
+      close(file)
+    }
+  }'
+
+  code=0
+  "$PROGRAM" rules "ring$switches"/*.cfg --defaults defaults > out || code=$?
+  [ "$code" = 1 ]
+  grep -qxF 'FAIL  cables (100,000 checks, 2 failures)' out
+}
+
+check_ring 1000 100
+check_ring 2 50000
+
+awk 'BEGIN {
+  print "rule \"deep\""
+  for (i = 0; i < 195; i++) { indent = indent " "; print indent "for a" i " in (1)" }
+  printf "%s assert ", indent
+  for (i = 0; i < 195; i++) printf "any(b%d in (1): ", i
+  printf "1 == 1"
+  for (i = 0; i < 195; i++) printf ")"
+}' > deep
+"$PROGRAM" deep defaults > out
+grep -qxF 'PASS  deep (1 check)' out
