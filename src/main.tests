@@ -132,6 +132,15 @@ test "a wildcard that matches nothing is always in the report" with scenarios {
     """)
 }
 
+test "a path that's written twice is cited once" with scenarios {
+  with_rules(
+    "rule \"r\"\n assert device[leaf][lldp] is on or device[leaf][lldp] is missing",
+    () => {
+      expect run_command("r leaf.cfg").stdout.count("leaf.cfg:1:1: no lldp") == 1
+    },
+  )
+}
+
 fn refusal(message: Str) -> CommandResult {
   CommandResult { exit_code: 2, stderr: "netassert: {message}\n" }
 }

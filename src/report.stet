@@ -64,7 +64,14 @@ fn Report.add_failure(self, edit output: Text, failure: Failure) {
   output.push('\n')
   add_line(edit output, 2, "{@position_of(failure.span)}: {failure.message}")
   @add_excerpt(edit output, failure.span)
-  for fact in failure.facts { @add_fact(edit output, fact) }
+
+  // The same path may be written twice, as in a filter and then in the assertion.
+  var shown = Set<Text>()
+  for fact in failure.facts {
+    var entry = ""
+    @add_fact(edit entry, fact)
+    if shown.add(entry) { output.add(entry) }
+  }
 }
 
 // Quotes each line of the rule that the span touches, and underlines the span.
