@@ -21,3 +21,22 @@
 5. Every failure shows me the line of the rule, the line in each configuration involved, and the
    line that any inherited value came from.
 6. The exit code is 0 only if no rule failed.
+
+## Other rules that a user would notice
+- Matching is by exact words and case. Abbreviations such as `int Eth1` and ranges of interfaces
+  aren't expanded, and the text of a multi-line banner is read as ordinary lines.
+- `mtu 1500` followed by `mtu 9000` in one section is two lines with no single value, since it looks
+  just like two NTP servers. Comparing `[mtu]` then fails, and cites both.
+- Lists aren't merged across sections. If a device has any `ntp server` line, even a `no` line, then
+  `[ntp server *]` selects none from the defaults. `[ntp server 192.0.2.1]` can still inherit one.
+- If `[duplex half]` is inherited, and a nearer line differs only in its last word, the check fails.
+  Write `[duplex] == "half"` if that word is a value, or `[ip routing $]` if it's part of the name.
+- A line with others nested under it is never inherited, and a heading in the defaults never creates
+  a section. Nothing can be looked up inside an inherited setting.
+- A wildcard selects each name once, so `[neighbor *]` gives one member for all of a neighbor's lines.
+- `any` and `all` have no answer if any one member has none.
+- If a `let` has no answer, the rest of its block is skipped. Other failures don't stop a rule.
+- These are refused, with exit code 2: a file that isn't UTF-8; indentation that mixes tabs and
+  spaces inconsistently; a bare `no`, or lines nested under a `no`; a `*` in the defaults outside a
+  heading; two files with the same device name; a rules file with no rules; and blocks or conditions
+  nested more than 200 deep.
