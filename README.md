@@ -119,7 +119,8 @@ and `or` stop as soon as they know, so guard with `port[speed] is on and port[sp
     path       = ("device" BRACKETS | NAME) {BRACKETS}
     list       = "(" expression {"," expression} ")"
 
-Only a selection's path can have wildcards, and its last brackets must have one.
+`not` binds more tightly than `and`, and `and` more tightly than `or`. Only a selection's path can
+have wildcards, and its last brackets must have one.
 
 ## What's proved, and what's tested
 
