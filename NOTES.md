@@ -1,15 +1,7 @@
 # Notes
 
 ## Open questions about the spec
-- **Is a setting "negated" when the `no` line is in an enclosing section?** We call it `inherited`
-  and `off`, so that a setting is always in exactly one of the four states.
-- **May one default override a `no` line in the defaults file itself?** We say yes, if its heading
-  is more specific. A `no` line in a device's configuration is never overridden by a default.
-- **Where does a setting's name end, and its value begin?** The text doesn't say: `duplex full` has
-  a value, and `ip routing` doesn't. So the rule says, by what it puts in brackets. Where that
-  leaves two readings, the check fails and shows both lines.
-- **May a rule allow a wildcard to match nothing?** We say yes, if it says `optional`. The report
-  then has a note, so it's still not silent.
+None.
 
 ## Rules that must always hold
 1. A default never turns on something that my configuration turned off.
@@ -21,6 +13,12 @@
 5. Every failure shows me the line of the rule, the line in each configuration involved, and the
    line that any inherited value came from.
 6. The exit code is 0 only if no rule failed.
+7. A setting whose `no` line is in an enclosing section is `inherited` and `off`, and not `negated`.
+8. A default may override a `no` line in the defaults file itself, if its heading is more specific.
+9. My brackets say where a setting's name ends and its value begins, since the text doesn't:
+   `duplex full` has a value, and `ip routing` doesn't. Where that leaves two readings, the check
+   fails and shows both lines.
+10. A wildcard may match nothing only if my rule says `optional`, and the report then has a note.
 
 ## Other rules that a user would notice
 - Matching is by exact words and case. Abbreviations such as `int Eth1` and ranges of interfaces
