@@ -141,6 +141,170 @@ test "a path that's written twice is cited once" with scenarios {
   )
 }
 
+// Checks one switch, leaf1, and expects the whole report.
+fn expect_leaf1_report(rules: Str, text: Str, default_text: Str, exit_code: u8, expected: Str) {
+  files: List<(Str, [u8])> = [
+    ("rules", rules.bytes),
+    ("leaf1.cfg", text.bytes),
+    ("defaults", default_text.bytes),
+  ]
+  scenarios.run(main, autostart: false, files: files, () => {
+    expect run_command("rules leaf1.cfg --defaults defaults")
+      == CommandResult { exit_code, stdout: "{expected}\n" }
+  })
+}
+
+test "a default doesn't pass where the port has a longer value" with scenarios {
+  rules = """
+    rule "auto"
+      assert device[leaf1][interface Ethernet1][speed auto] is on
+    """
+  text = "interface Ethernet1\n  speed forced 100gfull\n"
+  default_text = "interface Ethernet*\n  speed auto\n"
+  expect_leaf1_report(rules, text, default_text, 1, """
+    FAIL  auto (1 check, 1 failure)
+
+      rules:2:44: a nearer line may replace the inherited one: if it does, compare the value of [speed], and if it doesn't, write [speed auto $]
+        | assert device[leaf1][interface Ethernet1][speed auto] is on
+        |                                          ^^^^^^^^^^^^
+        device[leaf1][interface Ethernet1][speed auto]: leaf1 > interface Ethernet1 > speed auto is inherited from the defaults
+          leaf1.cfg:1:1: interface Ethernet1  (not set here)
+          defaults:2:3: speed auto  (inherited from here)
+          leaf1.cfg:2:3: speed forced 100gfull  (may replace it)
+
+    1 rule on 1 device: 1 failed
+    """)
+}
+
+test "a filter has no answer where the port has a longer value" with scenarios {
+  rules = """
+    rule "access ports"
+      for port in device[*][interface *] where port[switchport mode access] is on
+        assert port[description] is written
+    """
+  text = """
+    interface Ethernet1
+      description printer
+    interface Ethernet2
+      description spare
+      switchport mode dynamic desirable
+    """
+  default_text = "interface Ethernet*\n  switchport mode access\n"
+  expect_leaf1_report(rules, text, default_text, 1, """
+    FAIL  access ports (1 check, 1 failure)
+
+      rules:2:48: a nearer line may replace the inherited one: if it does, compare the value of [switchport mode], and if it doesn't, write [switchport mode access $]
+        | for port in device[*][interface *] where port[switchport mode access] is on
+        |                                              ^^^^^^^^^^^^^^^^^^^^^^^^
+        port: leaf1 > interface Ethernet2 is written
+          leaf1.cfg:3:1: interface Ethernet2
+        port[switchport mode access]: leaf1 > interface Ethernet2 > switchport mode access is inherited from the defaults
+          leaf1.cfg:3:1: interface Ethernet2  (not set here)
+          defaults:2:3: switchport mode access  (inherited from here)
+          leaf1.cfg:5:3: switchport mode dynamic desirable  (may replace it)
+
+    1 rule on 1 device: 1 failed
+    """)
+}
+
+test "not doesn't hide a longer value that replaces an enclosing section's" with scenarios {
+  rules = """
+    rule "ssh"
+      assert not device[leaf1][line vty][transport input ssh] is off
+    """
+  text = "transport input ssh\nline vty\n  transport input telnet ssh\n"
+  default_text = ""
+  expect_leaf1_report(rules, text, default_text, 1, """
+    FAIL  ssh (1 check, 1 failure)
+
+      rules:2:37: a nearer line may replace the inherited one: if it does, compare the value of [transport input], and if it doesn't, write [transport input ssh $]
+        | assert not device[leaf1][line vty][transport input ssh] is off
+        |                                   ^^^^^^^^^^^^^^^^^^^^^
+        device[leaf1][line vty][transport input ssh]: leaf1 > line vty > transport input ssh is inherited from an enclosing section
+          leaf1.cfg:2:1: line vty  (not set here)
+          leaf1.cfg:1:1: transport input ssh  (inherited from here)
+          leaf1.cfg:3:3: transport input telnet ssh  (may replace it)
+
+    1 rule on 1 device: 1 failed
+    """)
+}
+
+test "a more specific default with a longer value may replace a general one" with scenarios {
+  rules = """
+    rule "auto"
+      assert device[leaf1][interface Ethernet1][speed auto] is on
+    """
+  text = "interface Ethernet1\n"
+  default_text = "speed auto\ninterface Ethernet*\n  speed forced 100gfull\n"
+  expect_leaf1_report(rules, text, default_text, 1, """
+    FAIL  auto (1 check, 1 failure)
+
+      rules:2:44: a nearer line may replace the inherited one: if it does, compare the value of [speed], and if it doesn't, write [speed auto $]
+        | assert device[leaf1][interface Ethernet1][speed auto] is on
+        |                                          ^^^^^^^^^^^^
+        device[leaf1][interface Ethernet1][speed auto]: leaf1 > interface Ethernet1 > speed auto is inherited from the defaults
+          leaf1.cfg:1:1: interface Ethernet1  (not set here)
+          defaults:1:1: speed auto  (inherited from here)
+          defaults:3:3: speed forced 100gfull  (may replace it)
+
+    1 rule on 1 device: 1 failed
+    """)
+}
+
+test "a value outside the brackets, or a name that ends with $, has an answer" with scenarios {
+  rules = """
+    rule "value"
+      assert device[leaf1][interface Ethernet1][speed] == "forced 100gfull"
+      assert device[leaf1][interface Ethernet2][speed] == "auto"
+      assert device[leaf1][interface Ethernet2][switchport mode] == "access"
+    rule "name"
+      assert device[leaf1][lldp run $] is on
+    """
+  text = """
+    lldp timer 30
+    interface Ethernet1
+      speed forced 100gfull
+    interface Ethernet2
+      switchport access vlan 20
+    """
+  default_text = "lldp run\ninterface Ethernet*\n  speed auto\n  switchport mode access\n"
+  expect_leaf1_report(rules, text, default_text, 0, """
+    PASS  value (3 checks)
+    PASS  name (1 check)
+    2 rules on 1 device: 2 passed
+    """)
+}
+
+test "a no line, a heading, a shorter line and a line beside the default replace nothing"
+    with scenarios {
+  rules = """
+    rule "not replaced"
+      assert device[leaf1][lldp run] is on
+      assert device[leaf1][ip routing] is on
+      assert device[leaf1][interface Ethernet1][switchport nonegotiate] is on
+      assert device[leaf1][cdp run] is on
+    """
+  text = """
+    no lldp tlv-select port-vlan
+    ip access-list standard MGMT
+      permit any
+    interface Ethernet1
+      switchport
+    """
+  default_text = """
+    lldp run
+    ip routing
+    cdp run
+    cdp timer 60
+    interface Ethernet*
+      switchport nonegotiate
+    """
+  expect_leaf1_report(rules, text, default_text, 0, """
+    PASS  not replaced (4 checks)
+    1 rule on 1 device: 1 passed
+    """)
+}
+
 fn refusal(message: Str) -> CommandResult {
   CommandResult { exit_code: 2, stderr: "netassert: {message}\n" }
 }
