@@ -48,16 +48,21 @@ data Entry { is_no: Bool, words: Words }
 data ModelLine { headings: Text, is_no: Bool, words: List<Text>, number: Int }
 data ModelFile { name: Text, text: Text = "", lines: List<ModelLine> = [] }
 
-// Writes a line under a fresh copy of its headings, and applies it.
-fn ModelFile.write(edit self, headings: Str, entry: Entry) {
+// Adds a line to the text, under a fresh copy of its headings.
+fn ModelFile.add_text(edit self, headings: Str, line: Str) {
   var indent = ""
   for heading in headings.split('/').filter(part => not part.is_empty()) {
     @text += "{indent}{heading}\n"
     indent += " "
   }
 
+  @text += "{indent}{line}\n"
+}
+
+// Writes a line, and applies it.
+fn ModelFile.write(edit self, headings: Str, entry: Entry) {
   words = entry.words.list()
-  @text += "{indent}{if entry.is_no { "no " } else { "" }}{words.join(" ")}\n"
+  @add_text(headings, "{if entry.is_no { "no " } else { "" }}{words.join(" ")}")
   if entry.is_no {
     @lines.retain(line => {
       is_covered = if line.is_no { line.words == words } else { line.words.starts_with(words) }
@@ -83,6 +88,15 @@ fn ModelFile.deciding(self, headings: Str, name: [Text], is_exact: Bool) -> List
   if relevant.all(line => line.is_no) { relevant } else { relevant.filter(line => not line.is_no) }
 }
 
+// Returns where a setting is looked for, nearest first, as a file, its headings and what it's
+// called.
+fn searched(device: ModelFile, standard: ModelFile, spot: Spot) -> List<(ModelFile, Text, Text)> {
+  var places = List<(ModelFile, Text, Text)>()
+  for each in enclosing(spot) { places.push((device, each.headings, "an enclosing section")) }
+  for each in applicable(spot) { places.push((standard, each.headings, "the defaults")) }
+  places
+}
+
 // Returns the state, and then the lines that it came from.
 fn modeled(
   device: ModelFile,
@@ -91,9 +105,7 @@ fn modeled(
   name: [Text],
   is_exact: Bool,
 ) -> List<Text> {
-  var searched = enclosing(spot).map(each => (device, copy each.headings, "an enclosing section"))
-  searched.append(applicable(spot).map(each => (standard, copy each.headings, "the defaults")))
-  for index, (file, headings, origin) in searched {
+  for index, (file, headings, origin) in searched(device, standard, spot) {
     lines = file.deciding(headings, name, is_exact)
     is_off = (lines.first() else continue).is_no
     state = match (index, is_off) {
@@ -109,23 +121,74 @@ fn modeled(
   ["missing"]
 }
 
-// Returns the same from the report of a rule that always fails.
-fn reported(device: ModelFile, standard: ModelFile, path: Str) -> List<Text> {
-  network = network_of([(device.name, device.text)], standard.text)
-  text = "rule \"r\"\n assert {path} is on and 1 == 2"
-  rule = parser.parse(text)[0]
-  output = Report("r", text, network).rule(rule, interpreter.run(rule, network))
+// Returns the lines that may replace an inherited one, from the nearest section that has any.
+fn modeled_rivals(
+  device: ModelFile,
+  standard: ModelFile,
+  spot: Spot,
+  name: [Text],
+  is_exact: Bool,
+) -> List<Text> {
+  if name.size < 2 or is_exact { return [] }
+  places = searched(device, standard, spot)
+  source = places.find_where(((file, headings, _)) => {
+    not file.deciding(headings, name, is_exact).is_empty()
+  }) else return []
 
+  inherited = places[source].0.deciding(places[source].1, name, is_exact)
+    .filter(line => not line.is_no and line.words.size == name.size)
+  for (file, headings, _) in places[..source] {
+    rivals = file.lines.filter(line => {
+      line.headings == headings and not line.is_no and inherited.any(whole => {
+        kept = whole.words[..whole.words.size - 1]
+        line.words.starts_with(kept) and line.words.size > kept.size
+      })
+    })
+
+    if not rivals.is_empty() { return rivals.map(line => "{file.name}:{line.number}") }
+  }
+
+  []
+}
+
+fn report_of(device: ModelFile, standard: ModelFile, body: Str) -> Text {
+  network = network_of([(device.name, device.text)], standard.text)
+  text = "rule \"r\"\n {body}"
+  rule = parser.parse(text)[0]
+  Report("r", text, network).rule(rule, interpreter.run(rule, network))
+}
+
+fn file_and_line(citation: Str) -> Text { citation.trim().split(':').list()[..2].join(":") }
+
+fn cited_as(output: Str, remark: Str) -> List<Text> {
+  output.lines().filter(line => line.ends_with("({remark})")).map(line => file_and_line(line))
+}
+
+// Returns the state that a report gives for a path, and then the lines that it came from.
+fn reported(output: Str, path: Str) -> List<Text> {
   var found = List<Text>()
   for line in output.lines() {
     if line.starts_with("    {path}: ") { found.push(line.cut_text(" is ").1 else "") }
     is_context = line.ends_with("(not set here)") or line.ends_with("(may replace it)")
-    if line.starts_with("      ") and not is_context {
-      found.push(line.trim().split(':').list()[..2].join(":"))
-    }
+    if line.starts_with("      ") and not is_context { found.push(file_and_line(line)) }
   }
 
   found
+}
+
+// The check has no answer just if there are rivals, and then the report cites one of them.
+fn expect_rivals(output: Str, rivals: [Text]) {
+  expect output.contains("a nearer line may replace") == not rivals.is_empty()
+  cited = cited_as(output, "may replace it")
+  expect cited.size == min(rivals.size, 1) and cited.all(line => rivals.has(line))
+}
+
+fn files_of(written: [(Spot, Entry)], offered: [(DefaultSpot, Entry)]) -> (ModelFile, ModelFile) {
+  var device = ModelFile { name: "a.cfg", text: "port a\n queue 1\nport b\n" }
+  for (spot, entry) in written { device.write(spot.headings, entry) }
+  var standard = ModelFile { name: "defaults.cfg" }
+  for (spot, entry) in offered { standard.write(spot.headings, entry) }
+  (device, standard)
 }
 
 test "each setting's state and citations match the model" (
@@ -133,16 +196,58 @@ test "each setting's state and citations match the model" (
   offered: List<(DefaultSpot, Entry)>,
   asked: Words,
 ) {
-  var device = ModelFile { name: "a.cfg", text: "port a\n queue 1\nport b\n" }
-  for (spot, entry) in written { device.write(spot.headings, entry) }
-  var standard = ModelFile { name: "defaults.cfg" }
-  for (spot, entry) in offered { standard.write(spot.headings, entry) }
+  (device, standard) = files_of(written, offered)
 
-  for spot in Spot.all {
-    for is_exact in [false, true] {
-      path = "device[a]{spot.path}[{asked.list().join(" ")}{if is_exact { " $" } else { "" }}]"
-      expect reported(device, standard, path)
-        == modeled(device, standard, spot, asked.list(), is_exact)
+  // A drawn name seldom matches the whole of an inherited line, so ask about each line too.
+  var names = Set.of((device.lines + standard.lines).map(line => line.words))
+  _ = names.add(asked.list())
+  for name in names {
+    for spot in Spot.all {
+      for is_exact in [false, true] {
+        path = "device[a]{spot.path}[{name.join(" ")}{if is_exact { " $" } else { "" }}]"
+        output = report_of(device, standard, "assert {path} is on and 1 == 2")
+        expect reported(output, path) == modeled(device, standard, spot, name, is_exact)
+        expect_rivals(output, modeled_rivals(device, standard, spot, name, is_exact))
+      }
+    }
+  }
+}
+
+// Writes a line in one of the places that a queue inherits from, where 0 is the queue itself.
+// Returns where the line is.
+fn write_at(edit device: ModelFile, edit standard: ModelFile, distance: Int, line: Str) -> Text {
+  (owner, headings, _) = searched(device, standard, :queue)[distance]
+  edit file = if owner.name == device.name { device } else { standard }
+  file.add_text(headings, line)
+  "{file.name}:{file.text.count("\n")}"
+}
+
+// This is the harm, and it doesn't use the model's rule.
+test "a line whose last word is replaced never passes as on, and both lines are shown" (
+  start: Words,
+  more: List<Word>,
+) {
+  kept = start.list().join(" ")
+  replacement = "{kept} new {more.map(word => word.name).join(" ")}"
+  queue = "device[a]{Spot.queue.path}"
+  bodies = [
+    "assert {queue}[{kept} old] is on",
+    "assert not {queue}[{kept} old] is off",
+    "if {queue}[{kept} old] is on\n  assert 1 == 1",
+    "assert count(line in optional {queue}[{kept} o*]) == 1",
+  ]
+
+  for far in 1..enclosing(:queue).size + applicable(:queue).size {
+    for near in 0..far {
+      var (device, standard) = files_of([], [])
+      inherited = write_at(edit device, edit standard, far, "{kept} old")
+      nearer = write_at(edit device, edit standard, near, replacement)
+      for body in bodies {
+        output = report_of(device, standard, body)
+        expect output.starts_with("FAIL")
+        expect cited_as(output, "inherited from here") == [inherited]
+        expect cited_as(output, "may replace it") == [nearer]
+      }
     }
   }
 }
