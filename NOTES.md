@@ -19,6 +19,9 @@ None.
    `duplex full` has a value, and `ip routing` doesn't. Where that leaves two readings, the check
    fails and shows both lines.
 10. A wildcard may match nothing only if my rule says `optional`, and the report then has a note.
+11. If a nearer setting puts other words in place of an inherited line's last word, that line never
+    passes as on, unless my brackets end in `$` or leave that word out. Such a failure shows me both
+    lines. README.md gives the exact rule, and its limit.
 
 ## Other rules that a user would notice
 - Matching is by exact words and case. Abbreviations such as `int Eth1` and ranges of interfaces
@@ -27,8 +30,6 @@ None.
   just like two NTP servers. Comparing `[mtu]` then fails, and cites both.
 - Lists aren't merged across sections. If a device has any `ntp server` line, even a `no` line, then
   `[ntp server *]` selects none from the defaults. `[ntp server 192.0.2.1]` can still inherit one.
-- If `[duplex half]` is inherited, and a nearer line differs only in its last word, the check fails.
-  Write `[duplex] == "half"` if that word is a value, or `[ip routing $]` if it's part of the name.
 - A line with others nested under it is never inherited, and a heading in the defaults never creates
   a section. Nothing can be looked up inside an inherited setting.
 - A wildcard selects each name once, so `[neighbor *]` gives one member for all of a neighbor's lines.

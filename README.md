@@ -99,6 +99,18 @@ that's off equals only another that's off.
 missing or on several lines, and for a path through a device or a section that isn't there. `and`
 and `or` stop as soon as they know, so guard with `port[speed] is on and port[speed] == 1000`.
 
+**A nearer line may replace an inherited one,** and the text can't tell a value from a name. Suppose
+that the brackets have two or more words and no `$`, and match the whole of an inherited line that's
+on. The check has no answer if a nearer section has a line that begins with all of that line's words
+but the last, and goes on with one or more words. A `no` line or a heading doesn't count. So an
+inherited `[speed auto]` has no answer on a port with `speed 1000` or `speed forced 100gfull`, and
+the report shows both lines. If the last word is part of the name, end with `$`, as `[lldp run $]`
+has to beside `lldp timer 30`.
+
+This misses a replacement that differs earlier: an inherited `[switchport mode dynamic auto]` is
+still on for a port with `switchport mode access`. So put a value outside the brackets, as in
+`[switchport mode] == "dynamic auto"`.
+
 **The grammar.** `#` starts a comment, and a line goes on while a parenthesis is open.
 
     rule       = "rule" TEXT block
@@ -138,3 +150,4 @@ Proved, for every input:
 
 The rest is tested: the parsers, the other comparisons and the report by examples, each setting's
 state and cited lines against a plain model on generated files, and 100,000 cables by a script.
+That a replaced line has no answer, and that both lines are shown, is tested on generated files too.

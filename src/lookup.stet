@@ -88,9 +88,10 @@ fn mention(
 }
 
 // Returns a nearer line that may replace an inherited setting, though the pattern doesn't match it.
-// Say that the pattern is `duplex half`, which is a default, and the port has `duplex full`. That
-// looks just like `ip routing` beside `ip cef`, where both hold. An exact pattern says that its
-// words are all the setting's name, so nothing rivals it.
+// Such a line has one or more words in place of the inherited line's last. Say that the pattern is
+// `speed auto`, which is a default, and the port has `speed forced 100gfull`. That looks just like
+// `lldp run` beside `lldp timer 30`, where both hold. An exact pattern says that its words are all
+// the setting's name, so nothing rivals it.
 pub fn Section.rival(self, pattern: Pattern, resolution: Resolution) -> Citation? {
   size = pattern.words.size
   if resolution.state() is not :inherited or not resolution.is_on() { return none }
@@ -106,7 +107,7 @@ pub fn Section.rival(self, pattern: Pattern, resolution: Resolution) -> Citation
       file = @file_of(nearer)
       for id in file.starting_with(nearer.id, line.words[..size - 1]) {
         other = file.lines[id]
-        if other.words.size == size and not other.is_negation and not other.is_heading() {
+        if other.words.size >= size and not other.is_negation and not other.is_heading() {
           return Citation { ..nearer, id }
         }
       }

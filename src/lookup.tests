@@ -64,7 +64,9 @@ test "a heading isn't inherited, and a heading in the defaults creates no sectio
   expect describe("", "port a\n mtu 1", [], "port a") == "missing"
 }
 
-test "a nearer line that differs only in its last word is a rival" {
+test "a nearer line with other words in place of the last is a rival" {
+  expect describe("lldp timer 30", "lldp run", [], "lldp run")
+    == "inherited on defaults:1 rival config:1"
   expect describe("a\n duplex full", "duplex half", ["a"], "duplex half")
     == "inherited on defaults:1 rival config:2"
   expect describe("a", "duplex half\na\n duplex full", ["a"], "duplex half")
