@@ -75,3 +75,9 @@ test "a nearer line with other words in place of the last is a rival" {
   expect describe("", "ip routing\nip cef", [], "ip routing") == "inherited on defaults:1"
   expect describe("ip cef", "ip mtu 9", [], "ip mtu") == "inherited on defaults:1"
 }
+
+test "the rival is from the nearest section, whichever inherited line it may replace" {
+  standard = each("duplex auto\nspeed auto", "speed auto\nduplex auto")
+  expect describe("duplex full\na\n speed 1000", standard, ["a"], "* auto")
+    == "inherited on defaults:1 defaults:2 rival config:3"
+}
