@@ -60,10 +60,9 @@ fn ModelFile.add_text(edit self, headings: Str, line: Str) {
 }
 
 // Writes a line, and applies it.
-fn ModelFile.write(edit self, headings: Str, entry: Entry) {
-  words = entry.words.list()
-  @add_text(headings, "{if entry.is_no { "no " } else { "" }}{words.join(" ")}")
-  if entry.is_no {
+fn ModelFile.write(edit self, headings: Str, words: [Text], is_no: Bool = false) {
+  @add_text(headings, "{if is_no { "no " } else { "" }}{words.join(" ")}")
+  if is_no {
     @lines.retain(line => {
       is_covered = if line.is_no { line.words == words } else { line.words.starts_with(words) }
       not (line.headings == headings and is_covered)
@@ -73,16 +72,24 @@ fn ModelFile.write(edit self, headings: Str, entry: Entry) {
   is_repeat =
     @lines.any(line => line.headings == headings and line.words == words and not line.is_no)
   number = @text.count("\n")
-  if not is_repeat {
-    @lines.push(ModelLine { headings, is_no: entry.is_no, words, number })
+  if not is_repeat { @lines.push(ModelLine { headings, is_no, words, number }) }
+}
+
+// Compares the words that both have. A star in the name stands for any word.
+fn agrees(name: [Text], words: [Text]) -> Bool {
+  for index, word in words.first_items(name.size) {
+    if name[index] != "*" and name[index] != word { return false }
   }
+
+  true
 }
 
 // Returns the lines under some headings that set a name, or else those that turn it off.
 fn ModelFile.deciding(self, headings: Str, name: [Text], is_exact: Bool) -> List<ModelLine> {
   relevant = @lines.filter(line => {
-    is_named = if is_exact { line.words == name } else { line.words.starts_with(name) }
-    line.headings == headings and (is_named or (line.is_no and name.starts_with(line.words)))
+    is_named = if is_exact { line.words.size == name.size } else { line.words.size >= name.size }
+    is_broad = line.is_no and line.words.size < name.size
+    line.headings == headings and (is_named or is_broad) and agrees(name, line.words)
   })
 
   if relevant.all(line => line.is_no) { relevant } else { relevant.filter(line => not line.is_no) }
@@ -185,9 +192,12 @@ fn expect_rivals(output: Str, rivals: [Text]) {
 
 fn files_of(written: [(Spot, Entry)], offered: [(DefaultSpot, Entry)]) -> (ModelFile, ModelFile) {
   var device = ModelFile { name: "a.cfg", text: "port a\n queue 1\nport b\n" }
-  for (spot, entry) in written { device.write(spot.headings, entry) }
+  for (spot, entry) in written { device.write(spot.headings, entry.words.list(), entry.is_no) }
   var standard = ModelFile { name: "defaults.cfg" }
-  for (spot, entry) in offered { standard.write(spot.headings, entry) }
+  for (spot, entry) in offered {
+    standard.write(spot.headings, entry.words.list(), entry.is_no)
+  }
+
   (device, standard)
 }
 
@@ -210,6 +220,20 @@ test "each setting's state and citations match the model" (
         expect_rivals(output, modeled_rivals(device, standard, spot, name, is_exact))
       }
     }
+  }
+}
+
+// The wildcard inherits several lines, and no nearer line ends in `old` to stop it.
+test "a wildcard's rival is from the nearest section that has one" (
+  written: List<(Spot, Entry)>,
+  offered: List<(DefaultSpot, Entry)>,
+  source: DefaultSpot,
+) {
+  var (device, standard) = files_of(written, offered)
+  for word in Word.all { standard.write(source.headings, [word.name, "old"]) }
+  for spot in Spot.all {
+    output = report_of(device, standard, "for line in device[a]{spot.path}[* old]\n  assert 1 == 1")
+    expect_rivals(output, modeled_rivals(device, standard, spot, ["*", "old"], is_exact: false))
   }
 }
 
