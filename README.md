@@ -104,8 +104,9 @@ that the brackets have two or more words and no `$`, and match the whole of an i
 on. The check has no answer if a nearer section has a line that begins with all of that line's words
 but the last, and goes on with one or more words. A `no` line or a heading doesn't count. So an
 inherited `[speed auto]` has no answer on a port with `speed 1000` or `speed forced 100gfull`, and
-the report shows both lines. If the last word is part of the name, end with `$`, as `[lldp run $]`
-has to beside `lldp timer 30`.
+the report shows both lines. Of several such lines, it cites one from the nearest section. If the
+last word is part of the name, end the brackets with `$`: beside `lldp timer 30`, write
+`[lldp run $]`.
 
 This misses a replacement that differs earlier: an inherited `[switchport mode dynamic auto]` is
 still on for a port with `switchport mode access`. So put a value outside the brackets, as in

@@ -87,7 +87,7 @@ fn mention(
   found
 }
 
-// Returns a nearer line that may replace an inherited setting, though the pattern doesn't match it.
+// Returns the nearest line that may replace an inherited one, though the pattern doesn't match it.
 // Such a line has one or more words in place of the inherited line's last. Say that the pattern is
 // `speed auto`, which is a default, and the port has `speed forced 100gfull`. That looks just like
 // `lldp run` beside `lldp timer 30`, where both hold. An exact pattern says that its words are all
@@ -99,12 +99,13 @@ pub fn Section.rival(self, pattern: Pattern, resolution: Resolution) -> Citation
 
   searched = @config.outward_from(@id).map(id => Citation { is_default: false, id })
     + @default_sections().map(id => Citation { is_default: true, id })
-  for inherited in citations(resolution) {
-    line = @line(inherited)
-    if line.words.size != size { continue }
-    for nearer in searched {
-      if nearer.is_default == inherited.is_default and line.parent == nearer.id { break }
-      file = @file_of(nearer)
+  whole_matches = citations(resolution).filter(each => @line(each).words.size == size)
+  for nearer in searched {
+    file = @file_of(nearer)
+    for inherited in whole_matches {
+      // The inherited lines are all in one section, and the search ends there.
+      line = @line(inherited)
+      if nearer.is_default == inherited.is_default and line.parent == nearer.id { return none }
       for id in file.starting_with(nearer.id, line.words[..size - 1]) {
         other = file.lines[id]
         if other.words.size >= size and not other.is_negation and not other.is_heading() {
