@@ -252,3 +252,11 @@ test "all cites its counterexamples, and count what it counted" {
   counted = "count(x in device[leaf][ntp server *])"
   expect cited("assert {counted} > 2") == ["x", "x", counted]
 }
+
+test "a place with no match is cited only if the answer rests on it" {
+  servers = "x in optional device[*][ntp server *]"
+  expect cited("assert any({servers}: x == 1)") == ["x", "x", "device[*][ntp server *]"]
+  expect cited("assert not all({servers}: x != 1)") == ["x", "x", "device[*][ntp server *]"]
+  expect cited("assert all({servers}: x == \"a\")") == ["x"]
+  expect cited("for {servers}\n assert x == 1") == ["x"]
+}

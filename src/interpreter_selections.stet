@@ -7,8 +7,12 @@ data Reached { found: Found, captures: List<Text> }
 // One selected thing, with the clues that led to it alone.
 data Member { meaning: Meaning, captures: List<Text> = [], clues: Clues = Clues.new() }
 
-// `rejected` has the clues of each member that the filter left out.
-data Selected { members: List<Member>, rejected: List<Clues> = [], has_failed: Bool }
+data Selected {
+  members: List<Member>,
+  rejected: List<Clues>,   // for each member that the filter left out
+  unmatched: List<Clues>,  // for each place where an optional wildcard matched nothing
+  has_failed: Bool,
+}
 
 fn Run.repeat(edit self, selection: Selection, body: [Statement]) {
   selected = @select(selection)
@@ -38,9 +42,8 @@ fn Run.finds_example(edit self, selection: Selection, condition: Condition, want
   }
 
   has_example = not examples.is_empty()
-  for clues in (if has_example { examples } else { others + selected.rejected }) {
-    @trail.restore(clues)
-  }
+  for clues in (if has_example { examples } else { others }) { @trail.restore(clues) }
+  if not has_example { @cite_left_out(selected) }
 
   has_example
 }
@@ -51,8 +54,14 @@ fn Run.count(edit self, selection: Selection) -> Int {
   if selected.has_failed { fail Undecided {} }
 
   for member in selected.members { @cite_member(selection, member) }
-  for clues in selected.rejected { @trail.restore(clues) }
+  @cite_left_out(selected)
   selected.members.size
+}
+
+// Cites why a selection has no more members than it does.
+fn Run.cite_left_out(edit self, selected: Selected) {
+  for clues in selected.rejected { @trail.restore(clues) }
+  for clues in selected.unmatched { @trail.restore(clues) }
 }
 
 // Binds a member's names, in the order that the parser declared them.
@@ -70,8 +79,8 @@ fn Run.cite_member(edit self, selection: Selection, member: Member) {
 // A member that can't be reached or filtered is reported, and the others are still selected.
 fn Run.select(edit self, selection: Selection) -> Selected {
   failures_before = @outcome.failures.size
-  var members = List<Member>(), rejected = List<Clues>()
-  for member in take @candidates(selection) {
+  var members = List<Member>(), rejected = List<Clues>(), unmatched = List<Clues>()
+  for member in take @candidates(selection, edit unmatched) {
     filter = selection.filter else {
       members.push(member)
       continue
@@ -84,7 +93,7 @@ fn Run.select(edit self, selection: Selection) -> Selected {
     if is_kept { members.push(Member { ..member, clues }) } else { rejected.push(clues) }
   }
 
-  Selected { members, rejected, has_failed: @outcome.failures.size > failures_before }
+  Selected { members, rejected, unmatched, has_failed: @outcome.failures.size > failures_before }
 }
 
 // A filter that leaves nothing would let anything pass, just as an empty wildcard would.
@@ -107,21 +116,26 @@ fn Run.found_nothing(edit self, span: Span, message: Str, place: Place?, is_opti
   @outcome.notes.get_or_insert(span, Note { message, times: 0, first_place }).times += 1
 }
 
-fn Run.candidates(edit self, selection: Selection) -> List<Member> {
+fn Run.candidates(edit self, selection: Selection, edit unmatched: List<Clues>) -> List<Member> {
   match selection.source {
     :list(items) => items.map(item => {
       mark = @trail.mark()
       meaning = @evaluate(item)
       Member { meaning, clues: @trail.detach(since: mark) }
     })
-    :path(path) => @expand(path, selection.is_optional).map(reached => {
+    :path(path) => @expand(path, selection.is_optional, edit unmatched).map(reached => {
       Member { meaning: :place(reached.found.place), captures: reached.captures }
     })
   }
 }
 
 // A step that fails in one place is reported, and the path goes on in the others.
-fn Run.expand(edit self, path: Path, is_optional: Bool) -> List<Reached> {
+fn Run.expand(
+  edit self,
+  path: Path,
+  is_optional: Bool,
+  edit unmatched: List<Clues>,
+) -> List<Reached> {
   var frontier: List<Reached> = if path.root is :device(step) and step.is_wild() {
     @expand_devices(Span { ..path.span, end: step.span.end }, step, @pattern_for(step), is_optional)
   } else {
@@ -133,8 +147,13 @@ fn Run.expand(edit self, path: Path, is_optional: Bool) -> List<Reached> {
     var next = List<Reached>()
     for outer in frontier {
       mark = @trail.mark()
-      next.append(@expand_step(outer, step, pattern, is_optional) catch Undecided(_) { [] })
-      @trail.go_back(mark)
+      inside = @expand_step(outer, step, pattern, is_optional) catch Undecided(_) {
+        @trail.go_back(mark)
+        continue
+      }
+
+      if inside.is_empty() { unmatched.push(@trail.detach(since: mark)) }
+      next.append(inside)
     }
 
     frontier = next

@@ -132,6 +132,25 @@ test "a wildcard that matches nothing is always in the report" with scenarios {
     """)
 }
 
+test "a failure cites where an optional wildcard matched nothing" with scenarios {
+  rules = "rule \"lldp\"\n assert count(x in optional device[*][lldp *]) > 0"
+  expect_report(rules, 1, """
+    FAIL  lldp (1 check, 1 failure)
+      r:2:38: note: this wildcard matches nothing in leaf, and in 1 other place
+
+      r:2:9: this is false
+        | assert count(x in optional device[*][lldp *]) > 0
+        |        ^^^^^^^^^^^^^^^^^^^^^^^^^^^^^^^^^^^^^^^^^^
+        device[*][lldp *]: leaf > lldp * is negated
+          leaf.cfg:1:1: no lldp
+        device[*][lldp *]: spine > lldp * is missing
+          spine.cfg:1:1: the top level  (not set here)
+        count(x in optional device[*][lldp *]): 0
+
+    1 rule on 2 devices: 1 failed
+    """)
+}
+
 test "a path that's written twice is cited once" with scenarios {
   with_rules(
     "rule \"r\"\n assert device[leaf][lldp] is on or device[leaf][lldp] is missing",
