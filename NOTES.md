@@ -33,7 +33,8 @@ None.
 - A line with others nested under it is never inherited, and a heading in the defaults never creates
   a section. Nothing can be looked up inside an inherited setting.
 - A wildcard selects each name once, so `[neighbor *]` gives one member for all of a neighbor's lines.
-- `any` and `all` have no answer if any one member has none.
+- `any` and `all` have no answer if any one member has none, and `in` has none if any one item is
+  missing or on several lines, even if another item is equal.
 - If a `let` has no answer, the rest of its block is skipped. Other failures don't stop a rule.
 - These are refused, with exit code 2: a file that isn't UTF-8; indentation that mixes tabs and
   spaces inconsistently; a bare `no`, or lines nested under a `no`; a `*` in the defaults outside a

@@ -106,12 +106,20 @@ fn passes(place: Place, wanted: Test) -> Bool {
   }
 }
 
+// It tries every choice, so that their order can't hide one that has no answer.
 fn Run.compare(edit self, comparison: Comparison) -> Bool {
   left = @value_of(comparison.left)
   choices = comparison.right.map(expression => @value_of(expression))
-  choices.any(right => values.compare(left, comparison.operator, right)) catch NoAnswer(reason) {
-    fail @give_up(comparison.span, reason.message)
+  var is_true = false
+  for right in choices {
+    is_match = values.compare(left, comparison.operator, right) catch NoAnswer(reason) {
+      fail @give_up(comparison.span, reason.message)
+    }
+
+    if is_match { is_true = true }
   }
+
+  is_true
 }
 
 fn Run.evaluate(edit self, expression: Expression) -> Meaning {

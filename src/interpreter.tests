@@ -111,6 +111,11 @@ test "a value that's missing, on several lines or out of range has no answer" {
   expect answer("9223372036854775807 + 1 > 0") == "this sum doesn't fit in 64 bits"
 }
 
+test "a missing item leaves in with no answer, wherever it is in the list" {
+  list = each("(1500, device[leaf][speed])", "(device[leaf][speed], 1500)")
+  expect answer("device[leaf][mtu] in {list}") == NoAnswer.missing.message
+}
+
 // Returns the parts of the rule that its first failure cites.
 fn cited(body: Str) -> List<Text> {
   text = rule_text(body)
