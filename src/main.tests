@@ -1,5 +1,8 @@
 // These tests run the real main on a simulated machine.
+import random
 import server/scenarios { CommandResult, run_command, start_command, write_file }
+import ./drawn_networks { DrawnNetwork, draw_network }
+import ./drawn_rules { draw_condition, draw_rules }
 
 const leaf = """
   no lldp
@@ -375,5 +378,31 @@ test "the example's two mistakes are found" with scenarios {
       "SKIP  No SNMP community has a well-known name (0 checks)",
       "5 rules on 3 devices: 2 passed, 1 skipped, 2 failed",
     ]
+  })
+}
+
+fn check_drawn(rules: Str, drawn: DrawnNetwork) -> CommandResult {
+  write_file("rules", rules)
+  for file in drawn.devices + [drawn.defaults] { write_file(file.name, file.text()) }
+  run_command("rules a b --defaults defaults")
+}
+
+// This is the harm, and it needs no model.
+test "of a condition and its opposite, one passes, or both fail in the same way" (seed: u64)
+    with scenarios {
+  var rng = random.new(seed)
+  drawn = draw_network(edit rng)
+  scenarios.run(main, autostart: false, () => {
+    for _ in 0..10 {
+      condition = draw_condition(edit rng).text()
+      plain = check_drawn("rule \"r\"\n assert (\n{condition}\n)", drawn)
+      opposite = check_drawn("rule \"r\"\n assert not (\n{condition}\n)", drawn)
+      if plain.exit_code + opposite.exit_code == 1 {
+        expect (plain.stdout + opposite.stdout).count("this is false") == 1
+      } else {
+        expect plain == opposite and plain.exit_code == 1
+        expect not plain.stdout.contains("this is false")
+      }
+    }
   })
 }

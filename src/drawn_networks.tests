@@ -1,0 +1,63 @@
+// Draws small networks for tests. With so few names and values, rules often meet the same lines.
+import random { Rng }
+
+// `section` is the heading that the line is under, or is empty at the top level.
+pub data Line { section: Text, is_no: Bool, words: List<Text>, number: Int }
+
+// No line overrides another, so all of them are in effect.
+pub data File { name: Text, lines: List<Line> = [] }
+
+// The devices are a and b. Rules and `peer` lines also name c, which has no configuration.
+pub data DrawnNetwork { devices: List<File>, defaults: File }
+
+pub fn pick(edit rng: Rng, choices: [Str]) -> Text { choices[rng.below(choices.size)] }
+
+pub fn draw_network(edit rng: Rng) -> DrawnNetwork {
+  var defaults = File { name: "defaults" }
+  defaults.add("", pick(edit rng, ["mtu 1", "mtu 1", "mtu 2", "no mtu", ""]))
+  defaults.add("", pick(edit rng, ["vlan 1", "peer a", ""]))
+  defaults.add("", "port *")
+  defaults.add("port *", pick(edit rng, ["mtu 2", "no mtu", "vlan 2"]))
+  defaults.add("port *", pick(edit rng, ["peer b", ""]))
+  DrawnNetwork { devices: [draw_device(edit rng, "a"), draw_device(edit rng, "b")], defaults }
+}
+
+fn draw_device(edit rng: Rng, name: Str) -> File {
+  var file = File { name }
+  file.draw_settings(edit rng, "")
+  for heading in ["port 1", pick(edit rng, ["port 2", "port 2", "port 2", "no port 2", ""])[..]] {
+    file.add("", heading)
+    if heading.starts_with("port") { file.draw_settings(edit rng, heading) }
+  }
+
+  file
+}
+
+fn File.draw_settings(edit self, edit rng: Rng, section: Str) {
+  @add(section, pick(edit rng, ["", "", "", "mtu 1", "mtu 2", "mtu 2", "no mtu", "mtu 1,mtu 2"]))
+  @add(section, pick(edit rng, ["", "", "peer a", "peer b", "peer b", "peer c", "no peer"]))
+  @add(section, pick(edit rng, [
+    "", "", "vlan 1", "vlan 2", "vlan 2,vlan 1", "no vlan", "no vlan 2", "no vlan 1,vlan 2",
+  ]))
+}
+
+// Adds the lines that are between commas.
+fn File.add(edit self, section: Str, lines: Str) {
+  for text in lines.split(',').filter(part => not part.is_empty()) {
+    words: List<Text> = text.trim_prefix("no ").words().map(word => copy word)
+    @lines.push(Line { section, is_no: text.starts_with("no "), words, number: @lines.size + 1 })
+  }
+}
+
+// Each line goes at its own number, so leaving one out doesn't move the others.
+pub fn File.text(self) -> Text {
+  var text = ""
+  for line in @lines {
+    text += "\n".repeat(line.number - 1 - text.count("\n"))
+    if not line.section.is_empty() { text += " " }
+    if line.is_no { text += "no " }
+    text += "{line.words.join(" ")}\n"
+  }
+
+  text
+}
