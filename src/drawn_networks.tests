@@ -61,3 +61,30 @@ pub fn File.text(self) -> Text {
 
   text
 }
+
+// Returns each network that has one setting's line removed, or one packet size changed, along with
+// where that line is.
+pub fn DrawnNetwork.edits(self) -> List<(Text, DrawnNetwork)> {
+  var edits = List<(Text, DrawnNetwork)>()
+  for file in @devices + [@defaults] {
+    for index, line in file.lines {
+      if line.words[0] == "port" { continue }
+      var edited = copy file
+      _ = edited.lines.remove(index)
+      edits.push(("{file.name}:{line.number}", @with_file(edited)))
+
+      if line.words[0] != "mtu" or line.is_no { continue }
+      edited.lines.insert(index, Line { ..line, words: ["mtu", "0"] })
+      edits.push(("{file.name}:{line.number}", @with_file(edited)))
+    }
+  }
+
+  edits
+}
+
+fn DrawnNetwork.with_file(self, edited: File) -> DrawnNetwork {
+  DrawnNetwork {
+    devices: @devices.map(file => if file.name == edited.name { edited } else { file }),
+    defaults: if @defaults.name == edited.name { edited } else { @defaults },
+  }
+}

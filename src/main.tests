@@ -406,3 +406,34 @@ test "of a condition and its opposite, one passes, or both fail in the same way"
     }
   })
 }
+
+// So is this: a line that could mend a failure is one that the engineer has to be shown.
+test "a failure isn't mended by removing or changing a line that it doesn't cite" (seed: u64)
+    with scenarios {
+  var rng = random.new(seed)
+  drawn = draw_network(edit rng)
+  (rules, _) = draw_rules(edit rng, 8)
+  scenarios.run(main, autostart: false, () => {
+    reports = split_by_rule(check_drawn(rules, drawn).stdout)
+    for (citation, edited) in drawn.edits() {
+      for index, after in split_by_rule(check_drawn(rules, edited).stdout) {
+        report = reports[index]
+        if report.starts_with("FAIL") and not report.contains(" {citation}:") {
+          // A rule that checks nothing is at fault itself, and an empty wildcard may excuse it.
+          is_excused = report.contains("checked nothing") and after.starts_with("SKIP")
+          expect after.starts_with("FAIL") or is_excused
+        }
+      }
+    }
+  })
+}
+
+fn split_by_rule(output: Str) -> List<Text> {
+  var reports = List<Text>()
+  for line in output.lines() {
+    if Verdict.all.any(verdict => line.starts_with(verdict.label)) { reports.push("") }
+    reports[reports.size - 1] += "{line}\n"
+  }
+
+  reports
+}
