@@ -12,33 +12,44 @@ pub data DrawnNetwork { devices: List<File>, defaults: File }
 
 pub fn pick(edit rng: Rng, choices: [Str]) -> Text { choices[rng.below(choices.size)] }
 
+// Most networks are tidy: each port exists and has one packet size and one peer. Otherwise nearly
+// every rule would stop at its first check with no answer.
 pub fn draw_network(edit rng: Rng) -> DrawnNetwork {
+  is_tidy = rng.below(3) > 0
   var defaults = File { name: "defaults" }
-  defaults.add("", pick(edit rng, ["mtu 1", "mtu 1", "mtu 2", "no mtu", ""]))
-  defaults.add("", pick(edit rng, ["vlan 1", "peer a", ""]))
+  defaults.draw(edit rng, is_tidy, "", ["mtu 1", "mtu 2"], ["no mtu", ""])
+  defaults.draw(edit rng, is_tidy, "", ["peer a", "peer a,vlan 1"], ["vlan 1", ""])
   defaults.add("", "port *")
-  defaults.add("port *", pick(edit rng, ["mtu 2", "no mtu", "vlan 2"]))
-  defaults.add("port *", pick(edit rng, ["peer b", ""]))
-  DrawnNetwork { devices: [draw_device(edit rng, "a"), draw_device(edit rng, "b")], defaults }
+  defaults.draw(edit rng, is_tidy, "port *", ["mtu 2", "peer b", "vlan 2"], ["no mtu"])
+  devices = [draw_device(edit rng, is_tidy, "a"), draw_device(edit rng, is_tidy, "b")]
+  DrawnNetwork { devices, defaults }
 }
 
-fn draw_device(edit rng: Rng, name: Str) -> File {
+fn draw_device(edit rng: Rng, is_tidy: Bool, name: Str) -> File {
   var file = File { name }
-  file.draw_settings(edit rng, "")
-  for heading in ["port 1", pick(edit rng, ["port 2", "port 2", "port 2", "no port 2", ""])[..]] {
-    file.add("", heading)
-    if heading.starts_with("port") { file.draw_settings(edit rng, heading) }
+  file.draw_settings(edit rng, is_tidy, "")
+  file.add("", "port 1")
+  file.draw_settings(edit rng, is_tidy, "port 1")
+  if is_tidy or rng.below(2) == 0 {
+    file.add("", "port 2")
+    file.draw_settings(edit rng, is_tidy, "port 2")
+  } else {
+    file.add("", pick(edit rng, ["no port 2", ""]))
   }
 
   file
 }
 
-fn File.draw_settings(edit self, edit rng: Rng, section: Str) {
-  @add(section, pick(edit rng, ["", "", "", "mtu 1", "mtu 2", "mtu 2", "no mtu", "mtu 1,mtu 2"]))
-  @add(section, pick(edit rng, ["", "", "peer a", "peer b", "peer b", "peer c", "no peer"]))
+fn File.draw_settings(edit self, edit rng: Rng, is_tidy: Bool, section: Str) {
+  @draw(edit rng, is_tidy, section, ["", "", "mtu 1", "mtu 2"], ["no mtu", "mtu 1,mtu 2"])
+  @draw(edit rng, is_tidy, section, ["", "", "peer a", "peer b"], ["no peer", "peer c"])
   @add(section, pick(edit rng, [
     "", "", "vlan 1", "vlan 2", "vlan 2,vlan 1", "no vlan", "no vlan 2", "no vlan 1,vlan 2",
   ]))
+}
+
+fn File.draw(edit self, edit rng: Rng, is_tidy: Bool, section: Str, usual: [Str], odd: [Str]) {
+  @add(section, pick(edit rng, if is_tidy or rng.below(3) > 0 { usual } else { odd }))
 }
 
 // Adds the lines that are between commas.

@@ -214,7 +214,9 @@ fn Writer.operand(edit self, depth: Int) -> Expression {
   }
 
   if @known_name(:value) is some(path) { return :path(path) }
-  if @one_in(2) { :number(@rng.between(0, 2)) } else { :path(@path_to(:setting, depth)) }
+  if @one_in(2) { return :number(@rng.between(0, 2)) }
+  if @one_in(3) and @known_name(:setting) is some(path) { return :path(path) }
+  :path(if @one_in(10) { @path_to(:setting, depth) } else { @port_setting("mtu", depth) })
 }
 
 // Usually returns a name of this kind, if there's one in scope.
@@ -226,7 +228,7 @@ fn Writer.known_name(edit self, kind: Kind) -> Path? {
 fn Writer.path_to(edit self, kind: Kind, depth: Int) -> Path {
   if @known_name(kind) is some(path) { return path }
   if kind is :device {
-    device = @word(["a", "a", "a", "a", "b", "b", "b", "b", "c"], "peer", depth)
+    device = @word(if @one_in(30) { ["c"][..] } else { ["a", "b"][..] }, "peer", depth)
     return Path { root: "device", steps: [Step { first: "", second: device }] }
   }
 
@@ -247,13 +249,17 @@ fn Writer.path_to(edit self, kind: Kind, depth: Int) -> Path {
 // Draws one of some words, or braces with a name or a setting that's likely to hold one.
 fn Writer.word(edit self, words: [Str], setting: Str, depth: Int) -> Word {
   if depth == 0 or not @one_in(4) { return :literal(pick(edit @rng, words)) }
-  if @known_name(if @one_in(2) { :value } else { :setting }) is some(path) {
+  if @one_in(2) and @known_name(if @one_in(2) { :value } else { :setting }) is some(path) {
     return :braces(:path(path))
   }
 
-  var path = @path_to(:port, depth - 1)
+  :braces(:path(@port_setting(setting, depth - 1)))
+}
+
+fn Writer.port_setting(edit self, setting: Str, depth: Int) -> Path {
+  var path = @path_to(:port, depth)
   path.steps.push(Step { first: setting, second: none })
-  :braces(:path(path))
+  path
 }
 
 // Brings the selection's names into scope, so the caller has to drop them when it ends.

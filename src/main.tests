@@ -3,6 +3,7 @@ import random
 import server/scenarios { CommandResult, run_command, start_command, write_file }
 import ./drawn_networks { DrawnNetwork, draw_network }
 import ./drawn_rules { draw_condition, draw_rules }
+import ./model { Findings, Problem }
 
 const leaf = """
   no lldp
@@ -436,4 +437,90 @@ fn split_by_rule(output: Str) -> List<Text> {
   }
 
   reports
+}
+
+test "each verdict, failure, citation and note matches the model, and so does the exit code" (
+  seed: u64,
+) with scenarios {
+  var rng = random.new(seed)
+  drawn = draw_network(edit rng)
+  scenarios.run(main, autostart: false, () => {
+    for count in [1, 1, 2, 8] {
+      (text, rules) = draw_rules(edit rng, count)
+      modeled = rules.map(rule => model.findings(rule, drawn))
+      ran = check_drawn(text, drawn)
+      reports = split_by_rule(ran.stdout)
+      expect reports.map(report => read_findings(report, text)) == modeled
+      expect reports.map(report => report[..4]) == modeled.map(each => each.label())
+      expect ran.exit_code == if modeled.all(each => each.failures.is_empty()) { 0 } else { 1 }
+    }
+  })
+}
+
+// A change to how they're drawn could otherwise leave the tests above with little to check.
+test "drawn rules end in every way, and often" {
+  var rng = random.new(1), endings = Map<Text, Int>()
+  for _ in 0..50 {
+    drawn = draw_network(edit rng)
+    for rule in draw_rules(edit rng, 10).1 {
+      found = model.findings(rule, drawn)
+      endings.increment(found.label())
+      for problem in Set.of(found.failures.map(failure => failure.problem)) {
+        endings.increment(problem.name)
+      }
+    }
+  }
+
+  expect endings.size == Verdict.all.size + Problem.all.size
+  expect endings.all((_, count) => count >= 10)
+}
+
+// Reads back what the report says about one rule.
+fn read_findings(report: Str, rules: Str) -> Findings {
+  rows = report.lines()
+  var found = Findings { checks: number_after(rows[0], "(") }
+  for index, row in rows {
+    if not row.starts_with("  rules:") {
+      if citation_in(row) is some(citation) {
+        _ = found.failures[found.failures.size - 1].citations.add(citation)
+      }
+
+      continue
+    }
+
+    line = number_after(row, "rules:")
+    if row.contains(": note: ") {
+      found.notes.get_or_insert(line, 0) += times_noted(row)
+      continue
+    }
+
+    start = number_after(row, "rules:{line}:") - 1
+    part = rules.lines()[line - 1][start..start + rows[index + 2].count("^")]
+    found.failures.push(model.Failure { line, part, problem: problem_in(row), citations: Set() })
+  }
+
+  found
+}
+
+fn number_after(row: Str, marker: Str) -> Int {
+  rest = row.cut_text(marker).1 else panic("the row has the marker")
+  rest[..rest.bytes.skip(0, ascii_set("0123456789"))].to_int() else panic("a number follows it")
+}
+
+fn times_noted(row: Str) -> Int {
+  if row.contains(", and in ") { return 1 + number_after(row, ", and in ") }
+  if row.ends_with(" times") { number_after(row, ", ") } else { 1 }
+}
+
+fn problem_in(row: Str) -> Problem {
+  if row.ends_with("this is false") { return :is_false }
+  if row.ends_with("checked nothing") { return :checked_nothing }
+  if row.contains("write \"optional\"") { :found_nothing } else { :no_answer }
+}
+
+fn citation_in(row: Str) -> Text? {
+  if row.ends_with("has no configuration") { return row.cut_last(':').1?.trim() }
+  if not row.starts_with("      ") { return row.cut_text(", in ").1 }
+  remark = if row.cut_text("  (").1 is some(rest) { " ({rest}" } else { "" }
+  row.trim().split(':').list()[..2].join(":") + remark
 }
