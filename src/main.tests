@@ -413,20 +413,30 @@ test "a failure isn't mended by removing or changing a line that it doesn't cite
     with scenarios {
   var rng = random.new(seed)
   drawn = draw_network(edit rng)
-  (rules, _) = draw_rules(edit rng, 8)
+  (rules, _) = draw_rules(edit rng, 12)
   scenarios.run(main, autostart: false, () => {
-    reports = split_by_rule(check_drawn(rules, drawn).stdout)
+    unedited = findings_of(rules, drawn)
     for (citation, edited) in drawn.edits() {
-      for index, after in split_by_rule(check_drawn(rules, edited).stdout) {
-        report = reports[index]
-        if report.starts_with("FAIL") and not report.contains(" {citation}:") {
+      for index, after in findings_of(rules, edited) {
+        before = unedited[index]
+
+        // A new failure may stop the rule before it gets to an old one.
+        if after.failures.any(failure => not before.failures.has(failure)) { continue }
+
+        for failure in before.failures {
+          is_cited = failure.citations.any(cited => cited.cut(' ').0 == citation)
+
           // A rule that checks nothing is at fault itself, and an empty wildcard may excuse it.
-          is_excused = report.contains("checked nothing") and after.starts_with("SKIP")
-          expect after.starts_with("FAIL") or is_excused
+          is_excused = failure.problem is :checked_nothing and after.label() == "SKIP"
+          expect is_cited or is_excused or after.failures.has(failure)
         }
       }
     }
   })
+}
+
+fn findings_of(rules: Str, drawn: DrawnNetwork) -> List<Findings> {
+  split_by_rule(check_drawn(rules, drawn).stdout).map(report => read_findings(report, rules))
 }
 
 fn split_by_rule(output: Str) -> List<Text> {
