@@ -22,6 +22,8 @@ type Run {
   trail: Trail = Trail.new(),
   untested: Set<Fact> = Set(),  // what the branches read, as long as no assertion has been reached
 }
+  // Once a failure or a note is recorded, nothing that the rule goes on to do removes it.
+  claim every method { @outcome.keeps(old @outcome) }
 
 pub fn run(rule: Rule, network: Network) -> Outcome {
   var running = Run { network }

@@ -20,6 +20,11 @@ pub data Outcome {
   notes: Map<Span, Note> = Map(),
 }
 
+// True if every failure and note in an earlier outcome is still in this one.
+pub spec fn Outcome.keeps(self, earlier: Outcome) -> Bool {
+  earlier.failures.is_prefix_of(@failures) and every span, _ in earlier.notes { @notes.has(span) }
+}
+
 pub table Verdict | label: Str {
   passed          | "PASS"
   skipped         | "SKIP"
