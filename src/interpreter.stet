@@ -25,7 +25,32 @@ type Run {
   // Once a failure or a note is recorded, nothing that the rule goes on to do removes it.
   claim every method { @outcome.keeps(old @outcome) }
 
+  // A check with no answer records a failure, whatever it's nested in, and nothing is abandoned
+  // without one.
+  claim every method {
+    if met_no_answer() or fails { @has_failed_since(old self) }
+  }
+
+spec fn Run.has_failed_since(self, earlier: Run) -> Bool {
+  @outcome.failures.size > earlier.outcome.failures.size
+}
+
+// True if a value couldn't be compared, added or put in a path, or a path went through something
+// that isn't a section, or led to a line that may have been replaced.
+spec fn met_no_answer() -> Bool {
+  values.compare failed _
+    or Value.to_number failed _
+    or Value.to_text failed _
+    or Network.find failed _
+    or any Network.find(_, _, _) returned setting { setting.rival is not none }
+}
+
 pub fn run(rule: Rule, network: Network) -> Outcome {
+  claim if met_no_answer() { result.verdict() is :failed }
+
+  // A FAIL always has a failure to show.
+  claim (result.verdict() is :failed) == (result.failures.size > 0)
+
   var running = Run { network }
   running.block(rule.body)
   if running.outcome.verdict() is :failed and running.outcome.failures.is_empty() {
@@ -86,6 +111,10 @@ fn Run.check_assertion(edit self, assertion: Assertion) {
 }
 
 fn Run.holds(edit self, condition: Condition) -> Bool {
+  // A condition has no answer if any part that it tried had none, so `not`, `or` and the rest can't
+  // turn that into true or false. The same goes for each function below that has this claim.
+  claim fails == @has_failed_since(old self)
+
   match condition {
     :test(path, wanted) => passes(@follow(path), wanted)
     :comparison(comparison) => @compare(comparison)
@@ -110,6 +139,8 @@ fn passes(place: Place, wanted: Test) -> Bool {
 
 // It tries every choice, so that their order can't hide one that has no answer.
 fn Run.compare(edit self, comparison: Comparison) -> Bool {
+  claim fails == @has_failed_since(old self)
+
   left = @value_of(comparison.left)
   choices = comparison.right.map(expression => @value_of(expression))
   var is_true = false
@@ -125,6 +156,8 @@ fn Run.compare(edit self, comparison: Comparison) -> Bool {
 }
 
 fn Run.evaluate(edit self, expression: Expression) -> Meaning {
+  claim fails == @has_failed_since(old self)
+
   match expression {
     :literal(value) => :value(value)
     :name(slot) => @trail.use_name(slot)
@@ -135,6 +168,8 @@ fn Run.evaluate(edit self, expression: Expression) -> Meaning {
 }
 
 fn Run.value_of(edit self, expression: Expression) -> Value {
+  claim fails == @has_failed_since(old self)
+
   match @evaluate(expression) {
     :place(place) => @network.value_of(place)
     :value(value) => value
@@ -148,6 +183,8 @@ fn Run.cite_number(edit self, span: Span, number: Int) -> Meaning {
 }
 
 fn Run.add_up(edit self, terms: [Term], span: Span) -> Int {
+  claim fails == @has_failed_since(old self)
+
   var total = 0
   for term in terms {
     number = @value_of(term.expression).to_number() catch NoAnswer(reason) {

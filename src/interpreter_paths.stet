@@ -13,6 +13,8 @@ fn Run.cite(edit self, found: Found) {
 
 // Returns where a path leads, and adds that to the trail.
 fn Run.follow(edit self, path: Path) -> Place {
+  claim fails == @has_failed_since(old self)
+
   var found = @start_of(path)
   for step in path.steps { found = @look_inside(found, step, @pattern_for(step)) }
 
@@ -21,6 +23,8 @@ fn Run.follow(edit self, path: Path) -> Place {
 }
 
 fn Run.start_of(edit self, path: Path) -> Found {
+  claim fails == @has_failed_since(old self)
+
   match path.root {
     :device(step) => {
       name = @pattern_for(step).text()
@@ -58,6 +62,8 @@ fn rival_advice(pattern: Pattern) -> Text {
 }
 
 fn Run.pattern_for(edit self, step: Step) -> Pattern {
+  claim fails == @has_failed_since(old self)
+
   var builder = Builder.new()
   for piece in step.pieces {
     match piece {
@@ -74,6 +80,8 @@ fn Run.pattern_for(edit self, step: Step) -> Pattern {
 }
 
 fn Run.text_to_insert(edit self, expression: Expression, span: Span) -> Text {
+  claim fails == @has_failed_since(old self)
+
   text = @value_of(expression).to_text() catch NoAnswer(reason) {
     fail @give_up(span, reason.message)
   }

@@ -28,6 +28,8 @@ fn Run.repeat(edit self, selection: Selection, body: [Statement]) {
 // Returns whether the condition is as wanted for any member. It tries them all, so that their order
 // can't hide one that has no answer. It cites the examples, or everything if there are none.
 fn Run.finds_example(edit self, selection: Selection, condition: Condition, wanted: Bool) -> Bool {
+  claim fails == @has_failed_since(old self)
+
   selected = @select(selection)
   if selected.has_failed { fail Undecided {} }
   @demand_members(selection, selected)
@@ -50,6 +52,8 @@ fn Run.finds_example(edit self, selection: Selection, condition: Condition, want
 
 // Here a filter may leave nothing, since how much it leaves is the question.
 fn Run.count(edit self, selection: Selection) -> Int {
+  claim fails == @has_failed_since(old self)
+
   selected = @select(selection)
   if selected.has_failed { fail Undecided {} }
 
@@ -78,6 +82,8 @@ fn Run.cite_member(edit self, selection: Selection, member: Member) {
 
 // A member that can't be reached or filtered is reported, and the others are still selected.
 fn Run.select(edit self, selection: Selection) -> Selected {
+  claim if succeeds { result.has_failed == @has_failed_since(old self) }
+
   failures_before = @outcome.failures.size
   var members = List<Member>(), rejected = List<Clues>(), unmatched = List<Clues>()
   for member in take @candidates(selection, edit unmatched) {
