@@ -31,6 +31,11 @@ type Run {
     if met_no_answer() or fails { @has_failed_since(old self) }
   }
 
+  // Whoever asks for a value has to use it in a way that fails if there's none.
+  claim every method except [value_of] {
+    if read_unknown_value() { @has_failed_since(old self) }
+  }
+
 spec fn Run.has_failed_since(self, earlier: Run) -> Bool {
   @outcome.failures.size > earlier.outcome.failures.size
 }
@@ -45,8 +50,15 @@ spec fn met_no_answer() -> Bool {
     or any Network.find(_, _, _) returned setting { setting.rival is not none }
 }
 
+spec fn read_unknown_value() -> Bool {
+  any Network.value_of(_, _) returned value { value.is_unknown() }
+}
+
 pub fn run(rule: Rule, network: Network) -> Outcome {
   claim if met_no_answer() { result.verdict() is :failed }
+
+  // The harm: no rule passes on the strength of a value that's missing or on several lines.
+  claim if read_unknown_value() { result.verdict() is :failed }
 
   // A FAIL always has a failure to show.
   claim (result.verdict() is :failed) == (result.failures.size > 0)
@@ -142,9 +154,20 @@ fn Run.compare(edit self, comparison: Comparison) -> Bool {
   claim fails == @has_failed_since(old self)
 
   left = @value_of(comparison.left)
-  choices = comparison.right.map(expression => @value_of(expression))
+  var choices = List<Value>()
+  for at, expression in comparison.right {
+    invariant choices.size == at
+    invariant if read_unknown_value() {
+      left.is_unknown() or any right in choices { right.is_unknown() }
+    }
+
+    choices.push(@value_of(expression))
+  }
+
   var is_true = false
-  for right in choices {
+  for at, right in choices {
+    invariant every i in 0..at { not left.is_unknown() and not choices[i].is_unknown() }
+
     is_match = values.compare(left, comparison.operator, right) catch NoAnswer(reason) {
       fail @give_up(comparison.span, reason.message)
     }
@@ -169,6 +192,7 @@ fn Run.evaluate(edit self, expression: Expression) -> Meaning {
 
 fn Run.value_of(edit self, expression: Expression) -> Value {
   claim fails == @has_failed_since(old self)
+  claim if succeeds and read_unknown_value() { result.is_unknown() }
 
   match @evaluate(expression) {
     :place(place) => @network.value_of(place)

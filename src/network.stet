@@ -104,6 +104,9 @@ fn Network.enter(self, place: Place) -> (DeviceId, LineId) {
 }
 
 pub fn Network.find(self, inside: Place, pattern: Pattern) -> Setting {
+  // Nothing is looked up in a device or a section that isn't there.
+  claim if inside.state() is not :written { fails }
+
   (device, id) = @enter(inside)
   section = @section(device, id)
   resolution = section.find(pattern)
@@ -150,6 +153,14 @@ pub fn Place.is_off(self) -> Bool { self is :setting(setting) and setting.resolu
 // A device's value is its name, and a setting's is the words that follow its name. But a
 // setting that a wildcard chose stands for the words that the wildcard matched.
 pub fn Network.value_of(self, place: Place) -> Value {
+  // A setting that nothing mentions has no value, and nor has one that's on several lines.
+  claim if place is :unknown_device(_) { result is :missing }
+  claim if place is :setting(setting) and setting.selected_as is none {
+    (result is :missing) == setting.resolution.mention.is_silent()
+      and (result is :ambiguous) == (setting.resolution.mention.on.size > 1)
+      and (result is :off) == place.is_off()
+  }
+
   match place {
     :device(id) => :text(@devices[id].name)
     :unknown_device(_) => :missing

@@ -40,6 +40,7 @@ pub type Test = written | negated | inherited | missing | on | off
 
 // It holds if it does for any of `right`, of which only `in` has more than one.
 pub data Comparison { left: Expression, operator: Operator, right: List<Expression>, span: Span }
+  where right.size > 0
 
 pub type Expression =
   | literal(Value)

@@ -28,6 +28,8 @@ pub table NoAnswer | message: Str {
   nothing_to_find  | "the value to look for is empty"
 }
 
+pub spec fn Value.is_unknown(self) -> Bool { self is :missing | :ambiguous }
+
 pub fn Value.to_text(self) -> Text {
   claim succeeds == (self is :text(_) | :number(_))
 
