@@ -31,6 +31,11 @@ type Run {
     if met_no_answer() or fails { @has_failed_since(old self) }
   }
 
+  // A wildcard that matches nothing records a failure or a note, whatever it's nested in.
+  claim every method {
+    if matched_nothing() { @has_failed_since(old self) or @outcome.notes.size > 0 }
+  }
+
   // Whoever asks for a value has to use it in a way that fails if there's none.
   claim every method except [value_of] {
     if read_unknown_value() { @has_failed_since(old self) }
@@ -50,6 +55,11 @@ spec fn met_no_answer() -> Bool {
     or any Network.find(_, _, _) returned setting { setting.rival is not none }
 }
 
+spec fn matched_nothing() -> Bool {
+  any Network.matching_devices(_, _) returned matches { matches.is_empty() }
+    or any Network.matching_settings(_, _, _, _) returned matches { matches.is_empty() }
+}
+
 spec fn read_unknown_value() -> Bool {
   any Network.value_of(_, _) returned value { value.is_unknown() }
 }
@@ -59,6 +69,8 @@ pub fn run(rule: Rule, network: Network) -> Outcome {
 
   // The harm: no rule passes on the strength of a value that's missing or on several lines.
   claim if read_unknown_value() { result.verdict() is :failed }
+
+  claim if matched_nothing() { result.verdict() is :failed or result.notes.size > 0 }
 
   // A FAIL always has a failure to show.
   claim (result.verdict() is :failed) == (result.failures.size > 0)
@@ -116,6 +128,9 @@ fn Run.branch(edit self, branch: Branch) {
 }
 
 fn Run.check_assertion(edit self, assertion: Assertion) {
+  // An assertion that leaves no failure was found to be true.
+  claim @has_failed_since(old self) or Run.holds(_, assertion.condition) returned true
+
   @outcome.checks += 1
   if not @holds(assertion.condition) {
     @record_failure(assertion.span, assertion.message else "this is false")

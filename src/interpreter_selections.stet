@@ -15,9 +15,10 @@ data Selected {
 }
 
 fn Run.repeat(edit self, selection: Selection, body: [Statement]) {
-  selected = @select(selection)
-  @demand_members(selection, selected)
-  for member in selected.members {
+  // A loop never runs zero times in silence.
+  claim Run.block called or @has_owned_up(old self, selection.is_optional)
+
+  for member in @select_some(selection).members {
     mark = @trail.mark()
     @enter(selection, member)
     @block(body)
@@ -29,10 +30,10 @@ fn Run.repeat(edit self, selection: Selection, body: [Statement]) {
 // can't hide one that has no answer. It cites the examples, or everything if there are none.
 fn Run.finds_example(edit self, selection: Selection, condition: Condition, wanted: Bool) -> Bool {
   claim fails == @has_failed_since(old self)
+  claim Run.holds(_, condition) called or @has_owned_up(old self, selection.is_optional)
 
-  selected = @select(selection)
+  selected = @select_some(selection)
   if selected.has_failed { fail Undecided {} }
-  @demand_members(selection, selected)
 
   var examples = List<Clues>(), others = List<Clues>()
   for member in selected.members {
@@ -53,6 +54,9 @@ fn Run.finds_example(edit self, selection: Selection, condition: Condition, want
 // Here a filter may leave nothing, since how much it leaves is the question.
 fn Run.count(edit self, selection: Selection) -> Int {
   claim fails == @has_failed_since(old self)
+  claim if succeeds and result == 0 and selection.filter is none {
+    selection.is_optional and @outcome.notes.size > 0
+  }
 
   selected = @select(selection)
   if selected.has_failed { fail Undecided {} }
@@ -83,6 +87,10 @@ fn Run.cite_member(edit self, selection: Selection, member: Member) {
 // A member that can't be reached or filtered is reported, and the others are still selected.
 fn Run.select(edit self, selection: Selection) -> Selected {
   claim if succeeds { result.has_failed == @has_failed_since(old self) }
+  claim if succeeds and selection.filter is none { result.rejected.is_empty() }
+  claim if succeeds and result.members.is_empty() and result.rejected.is_empty() {
+    @has_owned_up(old self, selection.is_optional)
+  }
 
   failures_before = @outcome.failures.size
   var members = List<Member>(), rejected = List<Clues>(), unmatched = List<Clues>()
@@ -103,14 +111,29 @@ fn Run.select(edit self, selection: Selection) -> Selected {
 }
 
 // A filter that leaves nothing would let anything pass, just as an empty wildcard would.
-fn Run.demand_members(edit self, selection: Selection, selected: Selected) {
-  filter = selection.filter else return
-  if not selected.members.is_empty() or selected.rejected.is_empty() or selected.has_failed {
-    return
+fn Run.select_some(edit self, selection: Selection) -> Selected {
+  claim if succeeds { result.has_failed == @has_failed_since(old self) }
+
+  // However it comes to have no members, the rule fails, or else it's optional and there's a note.
+  claim if succeeds and result.members.is_empty() { @has_owned_up(old self, selection.is_optional) }
+
+  // If it's the filter that left nothing, the note is at the filter.
+  claim if succeeds and result.members.is_empty() and not result.rejected.is_empty() {
+    result.has_failed or (selection.filter is some(filter) and @outcome.notes.has(filter.span))
   }
 
-  for clues in selected.rejected { @trail.restore(clues) }
-  @found_nothing(filter.span, "this filter leaves nothing", none, selection.is_optional)
+  selected = @select(selection)
+  filter = selection.filter else return selected
+  if selected.members.is_empty() and not selected.rejected.is_empty() and not selected.has_failed {
+    for clues in selected.rejected { @trail.restore(clues) }
+    @found_nothing(filter.span, "this filter leaves nothing", none, selection.is_optional)
+  }
+
+  selected
+}
+
+spec fn Run.has_owned_up(self, earlier: Run, is_optional: Bool) -> Bool {
+  @has_failed_since(earlier) or (is_optional and @outcome.notes.size > 0)
 }
 
 fn Run.found_nothing(edit self, span: Span, message: Str, place: Place?, is_optional: Bool) {
@@ -123,6 +146,8 @@ fn Run.found_nothing(edit self, span: Span, message: Str, place: Place?, is_opti
 }
 
 fn Run.candidates(edit self, selection: Selection, edit unmatched: List<Clues>) -> List<Member> {
+  claim if succeeds and result.is_empty() { @has_owned_up(old self, selection.is_optional) }
+
   match selection.source {
     :list(items) => items.map(item => {
       mark = @trail.mark()
@@ -142,6 +167,8 @@ fn Run.expand(
   is_optional: Bool,
   edit unmatched: List<Clues>,
 ) -> List<Reached> {
+  claim if succeeds and result.is_empty() { @has_owned_up(old self, is_optional) }
+
   var frontier: List<Reached> = if path.root is :device(step) and step.is_wild() {
     @expand_devices(Span { ..path.span, end: step.span.end }, step, @pattern_for(step), is_optional)
   } else {
@@ -149,9 +176,17 @@ fn Run.expand(
   }
 
   for step in path.steps {
+    invariant @outcome.keeps(old @outcome)
+    invariant if frontier.is_empty() { @has_owned_up(old self, is_optional) }
+
     pattern = @pattern_for(step)
     var next = List<Reached>()
-    for outer in frontier {
+    for at, outer in frontier {
+      invariant @outcome.keeps(old @outcome)
+      invariant if frontier.is_empty() or (at > 0 and next.is_empty()) {
+        @has_owned_up(old self, is_optional)
+      }
+
       mark = @trail.mark()
       inside = @expand_step(outer, step, pattern, is_optional) catch Undecided(_) {
         @trail.go_back(mark)

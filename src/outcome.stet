@@ -22,7 +22,9 @@ pub data Outcome {
 
 // True if every failure and note in an earlier outcome is still in this one.
 pub spec fn Outcome.keeps(self, earlier: Outcome) -> Bool {
-  earlier.failures.is_prefix_of(@failures) and every span, _ in earlier.notes { @notes.has(span) }
+  earlier.failures.is_prefix_of(@failures)
+    and every span, _ in earlier.notes { @notes.has(span) }
+    and @notes.size >= earlier.notes.size
 }
 
 pub table Verdict | label: Str {

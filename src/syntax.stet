@@ -20,7 +20,8 @@ pub data Selection {
 
 pub data Filter { condition: Condition, span: Span }
 
-pub type Source = path(Path) | list(List<Expression>)
+pub type Source = path(Path) | list(Items)
+pub type Items = List<Expression> where it.size > 0
 
 pub data Branch { condition: Condition, then: List<Statement>, otherwise: List<Statement> }
 
@@ -39,8 +40,7 @@ pub type Condition =
 pub type Test = written | negated | inherited | missing | on | off
 
 // It holds if it does for any of `right`, of which only `in` has more than one.
-pub data Comparison { left: Expression, operator: Operator, right: List<Expression>, span: Span }
-  where right.size > 0
+pub data Comparison { left: Expression, operator: Operator, right: Items, span: Span }
 
 pub type Expression =
   | literal(Value)
