@@ -12,6 +12,7 @@ import ./outcome { Verdict }
 import ./parser
 import ./report { Report }
 import ./source { Mistake }
+import ./syntax { Rule }
 
 // Checks switch configurations against rules. Exits with 0 if no rule fails, with 1 if one does,
 // and with 2 if a file can't be read or has a mistake.
@@ -58,7 +59,21 @@ fn load_network(options: Options) -> Network {
 fn check_files(options: Options) -> u8 {
   (rules_text, rules) = load(options.rules, text => (copy text, parser.parse(text)))
   devices = load_network(options)
-  writer = Report(options.rules.text(), rules_text, devices)
+  check_rules(rules, devices, Report(options.rules.text(), rules_text, devices))
+}
+
+fn check_rules(rules: [Rule], devices: Network, writer: Report) -> u8 {
+  // The exit code is 0 just when no rule has a failure.
+  claim if succeeds {
+    (result == 0) == every rule in rules { interpreter.run(rule, devices).failures.is_empty() }
+  }
+
+  // Each rule's report is printed whole.
+  claim if succeeds {
+    io.printed() is some(out) and every rule in rules {
+      out.contains(writer.rule(rule, interpreter.run(rule, devices)))
+    }
+  }
 
   var verdicts = List<Verdict>()
   io.with_stdout(print => {
@@ -75,6 +90,12 @@ fn check_files(options: Options) -> u8 {
 }
 
 fn main() -> u8 {
+  // Apart from --help, the only way to exit with 0 is to check all the rules that were parsed.
+  claim result != 0 or check_rules returned 0 or cli.read<Options> failed _
+  claim before check_rules(rules, _, _) {
+    any parser.parse(_) returned parsed { parsed == rules }
+  }
+
   options = cli.read<Options>("netassert") catch e { return cli.report(e) }
   check_files(options) catch e {
     match e {

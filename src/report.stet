@@ -16,24 +16,40 @@ pub fn Report.new(rules_file: Str, rules_text: Str, network: Network) -> Report 
 }
 
 // Every line goes through here, so that no file can send control codes to the terminal.
-fn add_line(edit output: Text, indent: Int, text: Str) {
-  output.add(" ".repeat(indent))
-  output.add(printf.replace_control_chars(text))
-  output.push('\n')
+fn line_of(indent: Int, text: Str) -> Text {
+  "{" ".repeat(indent)}{printf.replace_control_chars(text)}\n"
 }
 
+fn add_line(edit output: Text, indent: Int, text: Str) { output.add(line_of(indent, text)) }
+
 pub fn Report.rule(self, rule: Rule, outcome: Outcome) -> Text {
+  // No failure or note is left out.
+  claim every failure in outcome.failures { result.contains(@failure(failure)) }
+  claim every span, note in outcome.notes { result.contains(line_of(2, @note(span, note))) }
+
   var tally = outcome.checks.with_noun("check", "checks")
   if not outcome.failures.is_empty() {
     tally += ", {outcome.failures.size.with_noun("failure", "failures")}"
   }
 
-  var output = ""
-  add_line(edit output, 0, "{outcome.verdict().label}  {rule.title} ({tally})")
-  for span, note in outcome.notes { add_line(edit output, 2, @note(span, note)) }
-  for failure in outcome.failures { @add_failure(edit output, failure) }
-  if not outcome.failures.is_empty() { output.push('\n') }
+  heading = line_of(0, "{outcome.verdict().label}  {rule.title} ({tally})")
+  ending = if outcome.failures.is_empty() { "" } else { "\n" }
+  heading + @notes(outcome.notes) + @failures(outcome.failures) + ending
+}
 
+fn Report.notes(self, notes: Map<Span, Note>) -> Text {
+  claim every span, note in notes { result.contains(line_of(2, @note(span, note))) }
+
+  var output = ""
+  for span, note in notes { output.add(line_of(2, @note(span, note))) }
+  output
+}
+
+fn Report.failures(self, failures: [Failure]) -> Text {
+  claim every failure in failures { result.contains(@failure(failure)) }
+
+  var output = ""
+  for failure in failures { output.add(@failure(failure)) }
   output
 }
 
@@ -60,9 +76,11 @@ fn Report.note(self, span: Span, note: Note) -> Text {
   "{@position_of(span)}: note: {note.message}{remark}"
 }
 
-fn Report.add_failure(self, edit output: Text, failure: Failure) {
-  output.push('\n')
-  add_line(edit output, 2, "{@position_of(failure.span)}: {failure.message}")
+fn Report.failure(self, failure: Failure) -> Text {
+  claim result.contains(line_of(2, @headline(failure)))
+
+  var output = "\n"
+  add_line(edit output, 2, @headline(failure))
   @add_excerpt(edit output, failure.span)
 
   // The same path may be written twice, as in a filter and then in the assertion.
@@ -72,6 +90,12 @@ fn Report.add_failure(self, edit output: Text, failure: Failure) {
     @add_fact(edit entry, fact)
     if shown.add(entry) { output.add(entry) }
   }
+
+  output
+}
+
+fn Report.headline(self, failure: Failure) -> Text {
+  "{@position_of(failure.span)}: {failure.message}"
 }
 
 // Quotes each line of the rule that the span touches, and underlines the span.

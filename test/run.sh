@@ -28,6 +28,15 @@ printf 'no ntp\n' >> leaf.cfg
 expect_exit 1 "$PROGRAM" rules leaf.cfg --defaults defaults
 expect_text out 'leaf.cfg:2:1: no ntp'
 
+# A report that's lost never looks like a pass.
+printf 'hostname spine\n' > spine.cfg
+printf 'rule "named"\n  assert device[spine][hostname] is on\n' > passing
+expect_exit 0 "$PROGRAM" passing spine.cfg
+if [ -w /dev/full ]; then
+  expect_exit 3 sh -c '"$PROGRAM" passing spine.cfg > /dev/full'
+  expect_text err 'the report is incomplete'
+fi
+
 expect_exit 2 "$PROGRAM" rules missing
 expect_text err 'no such file or folder'
 
