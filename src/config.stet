@@ -16,6 +16,19 @@ pub data Line {
 
 // The first line has no words, and stands for the top level of the file.
 pub type Config { pub readonly file: Text, pub readonly lines: List<Line> }
+  // Lookups search a section's lines by halves, and would miss one that's out of order.
+  claim every line in @lines { are_sorted(@lines, line.children) }
+
+spec fn are_sorted(lines: [Line], ids: [LineId]) -> Bool {
+  (every id in ids { Int(id) < lines.size }) and every j in 0..ids.size {
+    every i in 0..j { lines[Int(ids[i])].words <= lines[Int(ids[j])].words }
+  }
+}
+
+// True if a line is in effect directly under a heading.
+pub spec fn Config.holds(self, section: LineId, id: LineId) -> Bool {
+  Int(section) < @lines.size and Int(id) < @lines.size and @lines[section].children.has(id)
+}
 
 const indentation = ascii_set(" \t")
 
@@ -46,10 +59,25 @@ pub fn Config.headings(self, section: LineId) -> List<[Text]> {
 // Returns the lines in a section that begin with these words, shortest first.
 pub fn Config.starting_with(self, section: LineId, words: [Text]) -> [LineId] {
   from self
+  claim every id: LineId {
+    result.has(id) == (@holds(section, id) and @lines[id].words.starts_with(words))
+  }
 
   children = @lines[section].children
   rest = children[children.partition_point(id => @lines[id].words[..] < words)..]
   rest[..rest.partition_point(id => @lines[id].words.starts_with(words))]
+}
+
+// Returns the lines in a section that have just these words.
+pub fn Config.spelled(self, section: LineId, words: [Text]) -> [LineId] {
+  from self
+  claim every id: LineId {
+    result.has(id) == (@holds(section, id) and @lines[id].words == words)
+  }
+
+  children = @lines[section].children
+  rest = children[children.partition_point(id => @lines[id].words[..] < words)..]
+  rest[..rest.partition_point(id => @lines[id].words[..] <= words)]
 }
 
 pub fn empty(file: Str) -> Config {
@@ -57,8 +85,12 @@ pub fn empty(file: Str) -> Config {
   Config { file, lines: [Line { words: [], is_negation: false, position, parent: none }] }
 }
 
+// For each line, those that are nested under it and aren't settled yet, in the order of the file.
+type Nested = List<List<LineId>>
+
 pub fn parse(file: Str, text: Str) -> Config {
   var config = empty(file)
+  var nested: Nested = [[]]
   var open = List<(Str, LineId)>()  // the lines that the next could nest under, with their indents
   for index, row in text.lines() {
     content = row.trim_start_chars(indentation)
@@ -72,11 +104,14 @@ pub fn parse(file: Str, text: Str) -> Config {
     }
 
     parent = if open.last() is some((_, id)) { id } else { config.top() }
-    open.push((indent, config.add(parent, content, position)))
+    id = config.add(parent, content, position)
+    nested.push([])
+    nested[Int(parent)].push(id)
+    open.push((indent, id))
   }
 
   // A heading comes before its lines, so it's merged with its repeats before they're settled.
-  for index in 0..config.lines.size { config.settle(LineId.at(config.lines, index)) }
+  for index in 0..config.lines.size { config.settle(LineId.at(config.lines, index), edit nested) }
 
   config
 }
@@ -105,24 +140,51 @@ fn Config.add(edit self, parent: LineId, content: Str, position: Position) -> Li
   }
 
   @lines.push(Line { words, is_negation, position, parent })
-  id = LineId.at(@lines, @lines.size - 1)
-  @lines[parent].children.push(id)
-  id
+  LineId.at(@lines, @lines.size - 1)
 }
 
 // Sorts a section's lines, drops those that a later "no" removes, and merges repeated ones.
-fn Config.settle(edit self, section: LineId) {
-  var children = replace(edit @lines[section].children, [])
-  children.sort_with((a, b) => @lines[a].words < @lines[b].words)
+fn Config.settle(edit self, section: LineId, edit nested: Nested) {
+  children = @sorted(replace(edit nested[Int(section)], []))
+  var merges = List<(LineId, LineId)>()
+  @lines[section].children = @in_effect(children, edit merges)
+  for (repeat, original) in merges { @move_children(repeat, original, edit nested) }
+}
+
+fn Config.sorted(self, take ids: List<LineId>) -> List<LineId> {
+  require ids.all(id => Int(id) < @lines.size)
+  claim are_sorted(@lines, result) and is_permutation(result, old ids)
+
+  ids.sort_with((a, b) => @lines[a].words < @lines[b].words)
+  ids
+}
+
+// Returns the lines that stay. Each that only repeats one of them is paired with it in `merges`.
+fn Config.in_effect(self, ids: [LineId], edit merges: List<(LineId, LineId)>) -> List<LineId> {
+  proved require are_sorted(@lines, ids)
+  claim are_sorted(@lines, result)
+
+  // A "no" line is only ever dropped for another with the same words.
+  claim every id in ids {
+    if @lines[id].is_negation { @has_negation(result, @lines[id].words) }
+  }
 
   var kept = List<LineId>()
   var negations = List<LineId>()  // the "no" lines whose words begin the current line
-  var rest = children[..]
-  while rest.first() is some(first) {
-    repeats = rest[..rest.find_where(id => @lines[id].words != @lines[first].words) else rest.size]
-    rest = rest[repeats.size..]
+  var start = 0
+  while start < ids.size {
+    invariant 0 <= start <= ids.size and are_sorted(@lines, kept)
+    invariant start == ids.size or every id in kept { @lines[id].words <= @lines[ids[start]].words }
+    invariant every i in 0..start {
+      if @lines[ids[i]].is_negation { @has_negation(kept, @lines[ids[i]].words) }
+    }
 
-    negations.retain(id => @lines[first].words.starts_with(@lines[id].words))
+    words = @lines[ids[start]].words
+    rest = ids[start..]
+    repeats = rest[..rest.find_where(id => @lines[id].words != words) else rest.size]
+    start += repeats.size
+
+    negations.retain(id => words.starts_with(@lines[id].words))
     if repeats.last_where(id => @lines[id].is_negation) is some(negation) {
       negations.push(negation)
       kept.push(negation)
@@ -132,15 +194,21 @@ fn Config.settle(edit self, section: LineId) {
     live = repeats.filter(id => not @lines[id].is_negation and negations.all(no => no < id))
     [original, ..] = live else continue
     kept.push(original)
-    for repeat in live[1..] { @move_children(repeat, original) }
+    for repeat in live[1..] { merges.push((repeat, original)) }
   }
 
-  @lines[section].children = kept
+  kept
 }
 
-fn Config.move_children(edit self, repeat: LineId, original: LineId) {
-  for child in replace(edit @lines[repeat].children, []) {
+spec fn Config.has_negation(self, ids: [LineId], words: [Text]) -> Bool {
+  any id in ids {
+    Int(id) < @lines.size and @lines[id].is_negation and @lines[id].words == words
+  }
+}
+
+fn Config.move_children(edit self, repeat: LineId, original: LineId, edit nested: Nested) {
+  for child in replace(edit nested[Int(repeat)], []) {
     @lines[child].parent = original
-    @lines[original].children.push(child)
+    nested[Int(original)].push(child)
   }
 }

@@ -69,12 +69,9 @@ fn mention(
 ) -> Mention {
   start = pattern.literal_start()
   var candidates = copy config.starting_with(section, start)
-  for size in 1..start.size {
-    // A "no" line with just these words sorts first among the lines that begin with them.
-    candidates.extend(config.starting_with(section, start[..size])
-      .first_items(1)
-      .filter(id => { config.lines[id].words.size == size }))
-  }
+
+  // A shorter line counts if it's a "no".
+  for size in 1..start.size { candidates.extend(config.spelled(section, start[..size])) }
 
   candidates.sort()
   var found = Mention {}
