@@ -18,6 +18,9 @@ pub data Line {
 pub type Config { pub readonly file: Text, pub readonly lines: List<Line> }
   // Lookups search a section's lines by halves, and would miss one that's out of order.
   claim every line in @lines { are_sorted(@lines, line.children) }
+  claim every line in @lines {
+    if line.is_negation { line.words.size > 0 }
+  }
 
 spec fn are_sorted(lines: [Line], ids: [LineId]) -> Bool {
   (every id in ids { Int(id) < lines.size }) and every j in 0..ids.size {

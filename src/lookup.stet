@@ -61,27 +61,86 @@ pub fn Section.split_by_name(
 
 fn Section.default_sections(self) -> List<LineId> { @defaults.sections_for(@config.headings(@id)) }
 
+// True if a line is in a section, and sets a setting or turns it off.
+spec fn is_about(config: Config, section: LineId, id: LineId, pattern: Pattern) -> Bool {
+  config.holds(section, id) and pattern.is_about(config.lines[id])
+}
+
+// True if a mention has every line in a section that's about a setting, and no others.
+spec fn is_whole(
+  found: Mention,
+  config: Config,
+  section: LineId,
+  pattern: Pattern,
+  with_headings: Bool,
+) -> Bool {
+  every id: LineId {
+    found.off.has(id) == (is_about(config, section, id, pattern) and config.lines[id].is_negation)
+      and found.on.has(id)
+        == (is_about(config, section, id, pattern)
+          and not config.lines[id].is_negation
+          and (with_headings or config.lines[id].children.is_empty()))
+  }
+}
+
 fn mention(
   config: Config,
   section: LineId,
   pattern: Pattern,
   with_headings: Bool = false,
 ) -> Mention {
-  start = pattern.literal_start()
-  var candidates = copy config.starting_with(section, start)
+  claim is_whole(result, config, section, pattern, with_headings)
 
-  // A shorter line counts if it's a "no".
-  for size in 1..start.size { candidates.extend(config.spelled(section, start[..size])) }
+  lines = lines_about(config, section, pattern)
+  Mention {
+    on: lines.filter(id => {
+      line = config.lines[id]
+      not line.is_negation and (with_headings or not line.is_heading())
+    }),
+    off: lines.filter(id => config.lines[id].is_negation),
+  }
+}
 
-  candidates.sort()
-  var found = Mention {}
-  for id in candidates {
-    line = config.lines[id]
-    if not pattern.is_mentioned_by(line) or (line.is_heading() and not with_headings) { continue }
-    if line.is_negation { found.off.push(id) } else { found.on.push(id) }
+// Returns them in the order of the file.
+fn lines_about(config: Config, section: LineId, pattern: Pattern) -> List<LineId> {
+  claim every id: LineId { result.has(id) == is_about(config, section, id, pattern) }
+
+  var lines = candidates(config, section, pattern.literal_start())
+  lines.retain(id => pattern.is_mentioned_by(config.lines[id]))
+  lines.sort()
+  lines
+}
+
+// Returns the lines that begin with some words, and the shorter ones that those words begin with.
+fn candidates(config: Config, section: LineId, start: [Text]) -> List<LineId> {
+  claim every id in result { config.holds(section, id) }
+  claim every id: LineId {
+    if config.holds(section, id)
+        and config.lines[id].words.size > 0
+        and is_alike(config.lines[id].words, start) {
+      result.has(id)
+    }
+  }
+
+  var found = copy config.starting_with(section, start)
+  for size in 1..start.size {
+    invariant every id in found { config.holds(section, id) }
+    invariant every id: LineId {
+      if config.holds(section, id) and is_alike(config.lines[id].words, start) {
+        found.has(id)
+          or not 0 < config.lines[id].words.size
+          or size <= config.lines[id].words.size < start.size
+      }
+    }
+
+    found.extend(config.spelled(section, start[..size]))
   }
 
   found
+}
+
+spec fn is_alike(a: [Text], b: [Text]) -> Bool {
+  every i in 0..min(a.size, b.size) { a[i] == b[i] }
 }
 
 // Returns the nearest line that may replace an inherited one, though the pattern doesn't match it.

@@ -40,12 +40,18 @@ pub fn Glob.capture(self, text: Str) -> List<Str>? {
   captures
 }
 
-pub fn Glob.matches(self, text: Str) -> Bool { @capture(text) is not none }
+pub fn Glob.matches(self, text: Str) -> Bool {
+  claim if not @is_wild() { result == (text == @parts[0]) }
+
+  @capture(text) is not none
+}
 
 pub fn Pattern.text(self) -> Text { @words.map(word => word.text()).join(" ") }
 
 // Returns the words before the first wildcard.
 pub fn Pattern.literal_start(self) -> List<Text> {
+  claim result.size <= @words.size and every i, word in result { @words[i].parts == [word] }
+
   end = @words.find_where(word => word.is_wild()) else @words.size
   @words[..end].map(word => word.parts[0])
 }
@@ -78,12 +84,24 @@ pub fn Pattern.wild_words(self, words: [Text]) -> Text {
 // Returns whether a line turns this setting on or off. A "no" line can have fewer words than the
 // pattern, since `no ntp` turns off `ntp server` too.
 pub fn Pattern.is_mentioned_by(self, line: Line) -> Bool {
+  claim result == @is_about(line)
+
   @matches(line.words)
     or (line.is_negation and line.words.size < @words.size and @agrees_with(line.words))
 }
 
+// The same, for claims. A line that's longer than the pattern has a value, unless the pattern is
+// exact, and a line that's shorter only counts if it's a "no".
+pub spec fn Pattern.is_about(self, line: Line) -> Bool {
+  (line.words.size <= @words.size or not @is_exact)
+    and (line.words.size >= @words.size or line.is_negation)
+    and every i in 0..min(@words.size, line.words.size) { @words[i].matches(line.words[i]) }
+}
+
 // Compares the words that both the pattern and the line have.
 fn Pattern.agrees_with(self, words: [Text]) -> Bool {
+  claim result == every i in 0..min(@words.size, words.size) { @words[i].matches(words[i]) }
+
   for index, word in words.first_items(@words.size) {
     if not @words[index].matches(word) { return false }
   }
