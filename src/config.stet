@@ -45,8 +45,18 @@ pub fn Config.top(self) -> LineId { LineId.at(@lines, 0) }
 
 // Returns a section and those that enclose it, from the section itself out to the top level.
 pub fn Config.outward_from(self, section: LineId) -> List<LineId> {
+  claim result.first() == section
+  claim every i, id in result {
+    Int(id) < @lines.size and @lines[id].parent == result.get(i + 1)
+  }
+
   var sections: List<LineId> = [section], current = section
   while @lines[current].parent is some(parent) {
+    invariant sections.first() == section and sections.last() == current
+    invariant every i in 0..sections.size - 1 {
+      Int(sections[i]) < @lines.size and @lines[sections[i]].parent == sections[i + 1]
+    }
+
     sections.push(parent)
     current = parent
   }

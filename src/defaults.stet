@@ -9,6 +9,15 @@ type Scope { section: LineId, headings: List<Pattern> }
 
 // The scopes are in order of precedence.
 pub type Defaults { pub readonly config: Config, scopes: List<Scope> }
+  claim every j in 0..@scopes.size {
+    every i in 0..j { @scopes[i].is_at_least(@scopes[j]) }
+  }
+
+spec fn Scope.is_at_least(self, other: Scope) -> Bool {
+  if @headings.size != other.headings.size { return @headings.size > other.headings.size }
+  if @spelled_out() != other.spelled_out() { return @spelled_out() > other.spelled_out() }
+  @section >= other.section
+}
 
 pub fn Defaults.empty() -> Defaults { Defaults { config: config.empty(""), scopes: [] } }
 
@@ -36,19 +45,25 @@ pub fn parse(file: Str, text: Str) -> Defaults {
 }
 
 // A deeper scope wins, then one whose headings spell out more, and then a later one.
-fn Scope.specificity(self) -> (Int, Int, Int) {
-  spelled_out =
-    @headings.sum(heading => heading.words.sum(word => word.parts.sum(part => part.size)))
-  (@headings.size, spelled_out, Int(@section))
+fn Scope.specificity(self) -> (Int, Int, Int) { (@headings.size, @spelled_out(), Int(@section)) }
+
+fn Scope.spelled_out(self) -> Int {
+  @headings.sum(heading => heading.words.sum(word => word.parts.sum(part => part.size)))
 }
 
 // Returns the sections of the defaults that apply inside these headings, the most specific first.
 // The headings begin at the top level.
 pub fn Defaults.sections_for(self, headings: [[Text]]) -> List<LineId> {
+  claim result == @scopes.filter(scope => scope.applies_in(headings)).map(scope => scope.section)
+
   @scopes.filter_map(scope => if scope.applies_in(headings) { scope.section } else { none })
 }
 
 fn Scope.applies_in(self, headings: [[Text]]) -> Bool {
+  claim result
+    == (@headings.size <= headings.size
+      and every depth, heading in @headings { heading.matches(headings[depth]) })
+
   if @headings.size > headings.size { return false }
   for depth, heading in @headings {
     if not heading.matches(headings[depth]) { return false }

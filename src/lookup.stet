@@ -11,6 +11,35 @@ pub data Section { config: read Config, defaults: read Defaults, id: LineId }
 pub data Citation { is_default: Bool, id: LineId }
 
 pub fn Section.find(self, pattern: Pattern) -> Resolution {
+  spec enclosing = @config.outward_from(@id)[1..]
+  spec is_own = not is_silent(@config, @id, pattern, with_headings: true)
+  spec is_enclosed = any id in enclosing { not is_silent(@config, id, pattern, false) }
+
+  // The nearest section that has a line about the setting decides, with all of its lines.
+  claim match result.origin {
+    :own => is_own and is_whole(result.mention, @config, @id, pattern, with_headings: true)
+    :enclosing => not is_own and is_from_nearest(result.mention, @config, enclosing, pattern)
+    :defaults => not is_own
+      and not is_enclosed
+      and is_from_nearest(result.mention, @defaults.config, @default_sections(), pattern)
+    :nowhere => not is_own
+      and not is_enclosed
+      and result.mention.is_silent()
+      and every id in @default_sections() { is_silent(@defaults.config, id, pattern, false) }
+  }
+
+  // The harm: the defaults have no say in a setting that begins with the words of a "no" line, if
+  // that's in its section or in any around it.
+  claim every section in @config.outward_from(@id) {
+    every no: LineId {
+      if @config.holds(section, no)
+          and @config.lines[no].is_negation
+          and pattern.literal_start().starts_with(@config.lines[no].words) {
+        result.origin is :own | :enclosing
+      }
+    }
+  }
+
   // Only settings are inherited. A heading belongs to the section that it's written in.
   precedence.resolve(
     mention(@config, @id, pattern, with_headings: true),
@@ -83,6 +112,29 @@ spec fn is_whole(
   }
 }
 
+spec fn is_silent(config: Config, section: LineId, pattern: Pattern, with_headings: Bool) -> Bool {
+  every id: LineId {
+    if is_about(config, section, id, pattern) {
+      not with_headings
+        and not config.lines[id].is_negation
+        and not config.lines[id].children.is_empty()
+    }
+  }
+}
+
+spec fn is_from_nearest(
+  found: Mention,
+  config: Config,
+  sections: [LineId],
+  pattern: Pattern,
+) -> Bool {
+  any i in 0..sections.size {
+    not is_silent(config, sections[i], pattern, false)
+      and is_whole(found, config, sections[i], pattern, false)
+      and every j in 0..i { is_silent(config, sections[j], pattern, false) }
+  }
+}
+
 fn mention(
   config: Config,
   section: LineId,
@@ -90,6 +142,7 @@ fn mention(
   with_headings: Bool = false,
 ) -> Mention {
   claim is_whole(result, config, section, pattern, with_headings)
+  claim result.is_silent() == is_silent(config, section, pattern, with_headings)
 
   lines = lines_about(config, section, pattern)
   Mention {
