@@ -53,6 +53,8 @@ pub fn Config.outward_from(self, section: LineId) -> List<LineId> {
   var sections: List<LineId> = [section], current = section
   while @lines[current].parent is some(parent) {
     invariant sections.first() == section and sections.last() == current
+
+    // Each section but the last is followed by its parent.
     invariant every i in 0..sections.size - 1 {
       Int(sections[i]) < @lines.size and @lines[sections[i]].parent == sections[i + 1]
     }
@@ -188,6 +190,8 @@ fn Config.in_effect(self, ids: [LineId], edit merges: List<(LineId, LineId)>) ->
   while start < ids.size {
     invariant 0 <= start <= ids.size and are_sorted(@lines, kept)
     invariant start == ids.size or every id in kept { @lines[id].words <= @lines[ids[start]].words }
+
+    // Each "no" line so far has been kept, or another with its words has.
     invariant every i in 0..start {
       if @lines[ids[i]].is_negation { @has_negation(kept, @lines[ids[i]].words) }
     }

@@ -15,8 +15,12 @@ pub type Defaults { pub readonly config: Config, scopes: List<Scope> }
 
 spec fn Scope.is_at_least(self, other: Scope) -> Bool {
   if @headings.size != other.headings.size { return @headings.size > other.headings.size }
-  if @spelled_out() != other.spelled_out() { return @spelled_out() > other.spelled_out() }
+  if @literal_size() != other.literal_size() { return @literal_size() > other.literal_size() }
   @section >= other.section
+}
+
+spec fn Scope.literal_size(self) -> Int {
+  @headings.sum(heading => heading.words.sum(word => word.parts.sum(part => part.size)))
 }
 
 pub fn Defaults.empty() -> Defaults { Defaults { config: config.empty(""), scopes: [] } }
@@ -45,10 +49,12 @@ pub fn parse(file: Str, text: Str) -> Defaults {
 }
 
 // A deeper scope wins, then one whose headings spell out more, and then a later one.
-fn Scope.specificity(self) -> (Int, Int, Int) { (@headings.size, @spelled_out(), Int(@section)) }
+fn Scope.specificity(self) -> (Int, Int, Int) {
+  claim result.0 == @headings.size and result.1 == @literal_size() and result.2 == Int(@section)
 
-fn Scope.spelled_out(self) -> Int {
-  @headings.sum(heading => heading.words.sum(word => word.parts.sum(part => part.size)))
+  spelled_out =
+    @headings.sum(heading => heading.words.sum(word => word.parts.sum(part => part.size)))
+  (@headings.size, spelled_out, Int(@section))
 }
 
 // Returns the sections of the defaults that apply inside these headings, the most specific first.

@@ -176,13 +176,12 @@ fn Run.expand(
   }
 
   for step in path.steps {
-    invariant @outcome.keeps(old @outcome)
+    // A path only dies out at a step that reports it.
     invariant if frontier.is_empty() { @has_owned_up(old self, is_optional) }
 
     pattern = @pattern_for(step)
     var next = List<Reached>()
     for at, outer in frontier {
-      invariant @outcome.keeps(old @outcome)
       invariant if frontier.is_empty() or (at > 0 and next.is_empty()) {
         @has_owned_up(old self, is_optional)
       }

@@ -34,7 +34,7 @@ pub fn Section.find(self, pattern: Pattern) -> Resolution {
     every no: LineId {
       if @config.holds(section, no)
           and @config.lines[no].is_negation
-          and pattern.literal_start().starts_with(@config.lines[no].words) {
+          and pattern.begins_with(@config.lines[no].words) {
         result.origin is :own | :enclosing
       }
     }

@@ -48,9 +48,13 @@ pub fn Glob.matches(self, text: Str) -> Bool {
 
 pub fn Pattern.text(self) -> Text { @words.map(word => word.text()).join(" ") }
 
+pub spec fn Pattern.begins_with(self, words: [Text]) -> Bool {
+  words.size <= @words.size and every i, word in words { @words[i].parts == [word] }
+}
+
 // Returns the words before the first wildcard.
 pub fn Pattern.literal_start(self) -> List<Text> {
-  claim result.size <= @words.size and every i, word in result { @words[i].parts == [word] }
+  claim @begins_with(result)
 
   end = @words.find_where(word => word.is_wild()) else @words.size
   @words[..end].map(word => word.parts[0])
