@@ -33,8 +33,9 @@ pub fn Report.rule(self, rule: Rule, outcome: Outcome) -> Text {
   }
 
   heading = line_of(0, "{outcome.verdict().label}  {rule.title} ({tally})")
-  ending = if outcome.failures.is_empty() { "" } else { "\n" }
-  heading + @notes(outcome.notes) + @failures(outcome.failures) + ending
+  var output = heading + @notes(outcome.notes)
+  @add_failures(edit output, outcome.failures)
+  output
 }
 
 fn Report.notes(self, notes: Map<Span, Note>) -> Text {
@@ -45,12 +46,27 @@ fn Report.notes(self, notes: Map<Span, Note>) -> Text {
   output
 }
 
-fn Report.failures(self, failures: [Failure]) -> Text {
-  claim every failure in failures { result.contains(@failure(failure)) }
+fn Report.add_failures(self, edit output: Text, failures: [Failure]) {
+  claim output.starts_with(old output)
+  claim every failure in failures { output.contains(@failure(failure)) }
 
-  var output = ""
-  for failure in failures { output.add(@failure(failure)) }
-  output
+  for at, failure in failures {
+    invariant output.starts_with(old output)
+    invariant every i in 0..at { output.contains(@failure(failures[i])) }
+
+    add_text(edit output, @failure(failure))
+  }
+
+  if not failures.is_empty() { add_text(edit output, "\n") }
+}
+
+fn add_text(edit output: Text, text: Str) {
+  claim output == old output + text and output.contains(text)
+  claim every part: Text {
+    if (old output).contains(part) { output.contains(part) }
+  }
+
+  output.add(text)
 }
 
 pub fn Report.summary(self, verdicts: [Verdict]) -> Text {
