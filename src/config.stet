@@ -188,6 +188,7 @@ fn Config.in_effect(self, ids: [LineId], edit merges: List<(LineId, LineId)>) ->
   var negations = List<LineId>()  // the "no" lines whose words begin the current line
   var start = 0
   while start < ids.size {
+    // What's kept is in order, and comes before all that's left.
     invariant 0 <= start <= ids.size and are_sorted(@lines, kept)
     invariant start == ids.size or every id in kept { @lines[id].words <= @lines[ids[start]].words }
 

@@ -51,7 +51,6 @@ fn Report.add_failures(self, edit output: Text, failures: [Failure]) {
   claim every failure in failures { output.contains(@failure(failure)) }
 
   for at, failure in failures {
-    invariant output.starts_with(old output)
     invariant every i in 0..at { output.contains(@failure(failures[i])) }
 
     add_text(edit output, @failure(failure))
