@@ -35,6 +35,10 @@ None.
 - A wildcard selects each name once, so `[neighbor *]` gives one member for all of a neighbor's lines.
 - `any` and `all` have no answer if any one member has none, and `in` has none if any one item is
   missing or on several lines, even if another item is equal.
+- A failure cites the names that it used, and the `for` and `if` lines' settings that led to it. An
+  `any` that's true, or an `all` that's false, cites just the members that made it so. Otherwise
+  they cite every member, what a `where` left out, and each place where an `optional` wildcard
+  matched nothing, as a `count` always does.
 - If a `let` has no answer, the rest of its block is skipped. Other failures don't stop a rule.
 - These are refused, with exit code 2: a file that isn't UTF-8; indentation that mixes tabs and
   spaces inconsistently; a bare `no`, or lines nested under a `no`; a `*` in the defaults outside a

@@ -137,18 +137,41 @@ have wildcards, and its last brackets must have one.
 
 ## What's proved, and what's tested
 
-Proved, for every input:
+The proofs hold for every input, in runs that don't crash. They begin once the files have been read
+into sections and rules.
 
-- Given the lines that mention a setting in each section, it gets the right one of the four states,
-  the nearest section decides, and no default overrides a `no`. Finding those lines, and putting the
-  sections in order, is only tested.
-- When one wildcard comes up empty in one place, a failure is recorded, or a note if it's optional.
-  That these reach the report is only tested, and so is the same rule for `where`.
-- Comparing a value that's missing or ambiguous has no answer. Working out a setting's value, and
-  failing the rule when there's no answer, are only tested.
-- A rule's verdict is PASS just when it has a check and no failure on record, and the exit code
-  that's worked out from the verdicts is 0 just when none is FAIL.
+**A setting's state.** A lookup finds every line in a section that's about the setting, including
+each shorter `no` line that covers it. It tries the setting's own section, then each enclosing one,
+and then the defaults that apply, the most specific first. The first of them with such a line
+decides which of the four states it has. So the defaults have no say in a setting that a `no` line
+covers, in its section or in one around it. Only tested: how a file's lines nest, which of them a
+later `no` removes, how the defaults' headings are read and matched, how `*` matches a word, and how
+a wildcard's lines are split into its members.
 
-The rest is tested: the parsers, the other comparisons and the report by examples, each setting's
-state and cited lines against a plain model on generated files, and 100,000 cables by a script.
-That a replaced line has no answer, and that both lines are shown, is tested on generated files too.
+**A wildcard that matches nothing,** in any one place, fails the rule or leaves a note. A `for`,
+`any` or `all` that has no members, because of its wildcards or its `where`, fails the rule, unless
+it's `optional` and the rule has a note. So does a `count` of nothing that has no `where`. That a
+wildcard selects the right members is only tested.
+
+**A check with no answer** fails the rule, whatever it's nested in. That covers reading a value
+that's missing or on several lines, a path through a device or a section that isn't there, and a
+line that was found to be replaced. A condition that has such a part is neither true nor false,
+unless `and` or `or` stopped before it. Finding a replacement is only tested.
+
+**The report and the exit code.** An assertion that's reached leaves a failure unless its condition
+came out true, and no failure or note is ever removed. Each is printed, a failure with its position
+in the rule and its message. A rule's verdict is PASS just when it has a check and no failure. If
+the report can be written, the exit code is 0 just when no rule has a failure. Only tested: that the
+right statements are reached, and that a condition with an answer gets the right one.
+
+**The configuration lines that a failure cites** are only tested, in three ways, on generated files:
+
+- Each setting's state and lines, and any line that may replace it, match a plain model.
+- On generated rules for two devices, each verdict, failure, cited line and note, and the exit code,
+  match a model of the language. Those rules nest `let`, `for`, `if`, `where`, `any`, `all`, `count`
+  and `{}`. They use `==`, `<`, `in` and `+`, and settings of one or two words.
+- Without a model: removing a setting that a failure doesn't cite, or changing such a packet size,
+  never mends that failure.
+
+The parsers' messages, the other comparisons and the report's wording are tested by examples, and
+100,000 cables by a script.
