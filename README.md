@@ -141,12 +141,12 @@ The proofs hold for every input, in runs that don't crash. They begin once the f
 into sections and rules.
 
 **A setting's state.** A lookup finds every line in a section that's about the setting, including
-each shorter `no` line that covers it. It tries the setting's own section, then each enclosing one,
-and then the defaults that apply, the most specific first. The first of them with such a line
-decides which of the four states it has. So the defaults have no say in a setting that a `no` line
-covers, in its section or in one around it. Only tested: how a file's lines nest, which of them a
-later `no` removes, how the defaults' headings are read and matched, how `*` matches a word, and how
-a wildcard's lines are split into its members.
+each shorter `no` line that covers it, though a heading only counts in the setting's own section. It
+tries that section, then each enclosing one, and then the defaults that apply, the most specific
+first. The first of them with such a line decides which of the four states it has. So the defaults
+have no say in a setting that a `no` line covers, in its section or in one around it. Only tested:
+how a file's lines nest, which of them a later `no` removes, how the defaults' headings are read and
+matched, how `*` matches a word, and how a wildcard's lines are split into its members.
 
 **A wildcard that matches nothing,** in any one place, fails the rule or leaves a note. A `for`,
 `any` or `all` that has no members, because of its wildcards or its `where`, fails the rule, unless
@@ -170,8 +170,9 @@ right statements are reached, and that a condition with an answer gets the right
 - On generated rules for two devices, each verdict, failure, cited line and note, and the exit code,
   match a model of the language. Those rules nest `let`, `for`, `if`, `where`, `any`, `all`, `count`
   and `{}`. They use `==`, `<`, `in` and `+`, and settings of one or two words.
-- Without a model: removing a setting that a failure doesn't cite, or changing such a packet size,
-  never mends that failure.
+- Without a model: if a failure doesn't cite a setting's line, then removing that line, or changing
+  its packet size, leaves the failure as it was or causes a new one. A rule that checked nothing may
+  instead become a SKIP.
 
 The parsers' messages, the other comparisons and the report's wording are tested by examples, and
 100,000 cables by a script.
