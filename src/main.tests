@@ -328,6 +328,14 @@ test "a no line, a heading, a shorter line and a line beside the default replace
     """)
 }
 
+test "a device with a space in its name is checked with the rest" with scenarios {
+  with_rules("rule \"r\"\n for switch in device[*]\n  assert switch[lldp] is off", () => {
+    write_file("core switch.cfg", "lldp")
+    ran = run_command(`r leaf.cfg "core switch.cfg"`)
+    expect ran.exit_code == 1 and ran.stdout.contains("core switch.cfg:1:1: lldp")
+  })
+}
+
 fn refusal(message: Str) -> CommandResult {
   CommandResult { exit_code: 2, stderr: "netassert: {message}\n" }
 }
