@@ -1,3 +1,4 @@
+import glob
 import ./fixtures { network_of, pattern_of }
 
 fn Network.follow(self, device: Str, steps: [Str]) -> Place {
@@ -64,4 +65,28 @@ test "a wildcard inherits only if the section doesn't mention the setting" {
 test "a wildcard selects devices by their whole names" {
   network = network_of([("leaf2", ""), ("spine", ""), ("leaf1", ""), ("leaf3 old", "")])
   expect network.matching_devices(pattern_of("leaf*")).flat_map(each => each.captures) == ["2", "1"]
+}
+
+table Symbol | text: Str {
+  letter     | "a"
+  dot        | "."
+  space      | " "
+  tab        | "\t"
+  star       | "*"
+}
+
+fn spell(symbols: [Symbol]) -> Text { symbols.map(symbol => symbol.text).join("") }
+
+// This is the harm: a device that a rule was meant for goes unchecked.
+test "a wildcard selects a device just if a shell's would, whatever its file is called" (
+  file: List<Symbol>,
+  before: List<Symbol>,
+  after: List<Symbol>,
+) {
+  network = network_of([("configs/{spell(file)}.cfg", "")])
+  expect network.matching_devices(pattern_of("*")).size == 1
+
+  wildcard = pattern_of("{spell(before)}*{spell(after)}")
+  expect network.matching_devices(wildcard).is_empty()
+    != glob.matches_wildcard(wildcard.text(), network.devices[0].name)
 }
