@@ -68,7 +68,7 @@ line is its *value*.
 
 | In brackets | Means |
 |-|-|
-| `*` | A wildcard: any part of one word, as in `[interface Ethernet*]`. |
+| `*` | A wildcard: any part of one word, as in `[interface Ethernet*]`, or of a device's name. |
 | `<peer>` | A wildcard that also names what it matched. |
 | `{peer}` | A value, put in literally, as in `[interface Vlan{id}]`. |
 | `$` at the end | The line has no more words: `[ip routing $]` ignores `ip routing vrf red`. |

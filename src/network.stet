@@ -65,13 +65,13 @@ pub fn Network.find_device(self, name: Str) -> Place {
   if @by_name.get(name) is some(id) { :device(id) } else { :unknown_device(name) }
 }
 
+// A name is matched whole, so that a space in it can't hide a device from a wildcard.
 pub fn Network.matching_devices(self, pattern: Pattern) -> List<Match> {
+  whole = pattern.joined()
   var matches = List<Match>()
   for id: DeviceId, device in @devices {
-    words: List<Text> = device.name.words().map(word => copy word)
-    if words.size == pattern.words.size and pattern.matches(words) {
-      matches.push(Match { place: :device(id), captures: pattern.captures(words) })
-    }
+    captures = whole.capture(device.name) else continue
+    matches.push(Match { place: :device(id), captures: captures.map(text => copy text) })
   }
 
   matches

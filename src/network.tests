@@ -64,7 +64,11 @@ test "a wildcard inherits only if the section doesn't mention the setting" {
 
 test "a wildcard selects devices by their whole names" {
   network = network_of([("leaf2", ""), ("spine", ""), ("leaf1", ""), ("leaf3 old", "")])
-  expect network.matching_devices(pattern_of("leaf*")).flat_map(each => each.captures) == ["2", "1"]
+  expect network.matching_devices(pattern_of("leaf*")).flat_map(each => each.captures)
+    == ["2", "1", "3 old"]
+  expect network.matching_devices(pattern_of("leaf* *")).flat_map(each => each.captures)
+    == ["3", "old"]
+  expect network.matching_devices(pattern_of("*3")).is_empty()
 }
 
 table Symbol | text: Str {

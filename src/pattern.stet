@@ -48,6 +48,18 @@ pub fn Glob.matches(self, text: Str) -> Bool {
 
 pub fn Pattern.text(self) -> Text { @words.map(word => word.text()).join(" ") }
 
+// Returns one glob for all the words, in which a wildcard can match spaces too.
+pub fn Pattern.joined(self) -> Glob {
+  var parts = List<Text>()
+  for word in @words {
+    start = if parts.pop() is some(end) { "{end} " } else { "" }
+    parts.push(start + word.parts[0])
+    parts.extend(word.parts[1..])
+  }
+
+  Glob { parts }
+}
+
 pub spec fn Pattern.begins_with(self, words: [Text]) -> Bool {
   words.size <= @words.size and every i, word in words { @words[i].parts == [word] }
 }
