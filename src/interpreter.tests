@@ -135,6 +135,13 @@ test "a name stands for a place or a value, and braces put it in a path" {
   expect answer(`device[leaf][mtu {" "}] is on`) == "the value in braces is empty"
 }
 
+test "a no that braces put first has no answer, as a written one is refused" {
+  expect failures("for line in (\"no lldp\")\n assert device[leaf][\{line}] is missing")
+    == ["[\{line}]: leave out \"no\", and test the setting with \"is negated\""]
+  expect cited(`assert device[leaf][{"no lldp"}] is missing`) == ["device[leaf]"]
+  expect answer(`device[leaf][description {"no lldp"}] is missing`) == "true"
+}
+
 test "a failure cites the names that it used and the conditions that led to it, and no others" {
   expect cited("""
     let unused = device[leaf][lldp]
