@@ -223,6 +223,25 @@ test "each setting's state and citations match the model" (
   }
 }
 
+// This is the harm, and it needs no model: a rule that forbids a line passes though it's there.
+test "a line that's in the file is never missing, however its text gets into the brackets" (
+  written: List<(Spot, Entry)>,
+) {
+  (device, standard) = files_of(written, [])
+  for (spot, entry) in written {
+    text = "{if entry.is_no { "no " } else { "" }}{entry.words.list().join(" ")}"
+    section = "device[a]{spot.path}"
+    bodies = [
+      "assert {section}[\{\"{text}\"}] is missing",
+      "assert {section}[\{\" {text.replace(" ", "\t")}\"} $] is missing",
+      "assert {section}[\\{text}] is missing",
+      "assert {section}[\{\"{text[..1]}\"}{text[1..]}] is missing",
+    ]
+
+    for body in bodies { expect report_of(device, standard, body).starts_with("FAIL") }
+  }
+}
+
 // The wildcard inherits several lines, and no nearer line ends in `old` to stop it.
 test "a wildcard's rival is from the nearest section that has one" (
   written: List<(Spot, Entry)>,
