@@ -39,6 +39,7 @@ None.
   `any` that's true, or an `all` that's false, cites just the members that made it so. Otherwise
   they cite every member, what a `where` left out, and each place where an `optional` wildcard
   matched nothing, as a `count` always does.
+- Brackets have no answer if braces or a `\` make `no` their first word, as in `[{"no lldp run"}]`.
 - If a `let` has no answer, the rest of its block is skipped. Other failures don't stop a rule.
 - These are refused, with exit code 2: a file that isn't UTF-8; indentation that mixes tabs and
   spaces inconsistently; a bare `no`, or lines nested under a `no`; a `*` in the defaults outside a

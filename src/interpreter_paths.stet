@@ -41,6 +41,12 @@ fn Run.named_place(edit self, slot: Size) -> Place {
 
 // Takes one step along a path.
 fn Run.look_inside(edit self, outer: Found, step: Step, pattern: Pattern) -> Found {
+  // "no" is never a part of a setting's name, so the lookup would miss the very line that's meant.
+  if pattern.words[0].parts == ["no"] {
+    @cite(outer)
+    fail @give_up(step.span, syntax.negation_advice)
+  }
+
   setting = @network.find(outer.place, pattern) catch NotASection(reason) {
     @cite(outer)
     fail @give_up(outer.span, reason.message)

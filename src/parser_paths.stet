@@ -38,9 +38,7 @@ fn Parser.step(edit self) -> Step {
   }
 
   step = Step { pieces, wants_off, is_exact, span: @tokens.span_from(start) }
-  if wants_off and not step.is_wild() {
-    fail @tokens.mistake_at(start, "leave out \"no\", and test the setting with \"is negated\"")
-  }
+  if wants_off and not step.is_wild() { fail @tokens.mistake_at(start, syntax.negation_advice) }
 
   step
 }

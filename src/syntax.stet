@@ -66,6 +66,9 @@ pub data Step {
   span: Span,
 }
 
+// For brackets that name a "no" line as if it were a setting.
+pub const negation_advice = "leave out \"no\", and test the setting with \"is negated\""
+
 pub type Piece = character(Char) | space | insertion(Expression) | wildcard(name: Text?)
 
 pub fn Step.is_wild(self) -> Bool { @pieces.any(piece => piece is :wildcard(_)) }
