@@ -64,6 +64,18 @@ test "a heading isn't inherited, and a heading in the defaults creates no sectio
   expect describe("", "port a\n mtu 1", [], "port a") == "missing"
 }
 
+test "a no line in the defaults doesn't remove a heading" {
+  standard = "transport ssh\nline vty *\n transport telnet\nno line vty"
+  expect describe("line vty 0", standard, ["line vty"], "transport") == "inherited on defaults:3"
+  expect describe("", standard, [], "line vty") == "inherited off defaults:4"
+}
+
+test "a heading in the defaults doesn't hide a setting with the same words" {
+  standard = "telnet\ntelnet\n timeout 0"
+  expect describe("", standard, [], "telnet") == "inherited on defaults:1"
+  expect describe("telnet", standard, ["telnet"], "timeout") == "inherited on defaults:3"
+}
+
 test "a nearer line with other words in place of the last is a rival" {
   expect describe("lldp timer 30", "lldp run", [], "lldp run")
     == "inherited on defaults:1 rival config:1"
