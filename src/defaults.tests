@@ -27,3 +27,47 @@ test "a wildcard in a default's own line is refused" {
     ..,
   }
 }
+
+type Word = x | y
+data Words { first: Word, second: Word? }
+data Entry { outer: Words?, inner: Words?, is_no: Bool, words: Words }
+
+fn Words.list(self) -> List<Text> {
+  if @second is some(word) { [@first.name, word.name] } else { [@first.name] }
+}
+
+fn spell_heading(words: Words, in_capitals: Bool) -> List<Text> {
+  words.list().map(word => if in_capitals { word.upper_ascii() } else { copy word })
+}
+
+fn Entry.headings(self, in_capitals: Bool) -> List<List<Text>> {
+  [@outer, @inner].filter_map(each => each.map(words => spell_heading(words, in_capitals)))
+}
+
+// For each entry, returns the line number of each default that's offered under its headings.
+fn offered(entries: [Entry], in_capitals: Bool) -> List<List<Int>> {
+  var text = ""
+  for entry in entries {
+    headings = entry.headings(in_capitals)
+    for depth, heading in headings { text += "{" ".repeat(depth)}{heading.join(" ")}\n" }
+    text += " ".repeat(headings.size)
+    text += "{if entry.is_no { "no " } else { "" }}{entry.words.list().join(" ")}\n"
+  }
+
+  defaults = parse("defaults.cfg", text)
+  tree = defaults.config
+  entries.map(entry => {
+    headings = entry.headings(in_capitals)
+    defaults.sections_for(headings.map(heading => heading[..]))
+      .flat_map(section => copy tree.lines[section].children)
+      .filter(id => not tree.lines[id].is_heading())
+      .map(id => Int(tree.lines[id].position.line))
+  })
+}
+
+// In capitals, a heading has nothing in common with any setting.
+test "no default is lost because a heading and a setting have words in common" (
+  entries: List<Entry>,
+) {
+  expect offered(entries, in_capitals: false) == offered(entries, in_capitals: true)
+}
