@@ -52,8 +52,9 @@ The first of those that mentions it decides, so a default never overrides a `no`
 | `is on`, `is off` | It's set, or turned off, wherever that was done. A missing setting is neither. |
 
 **The defaults file** is written like a configuration, but its headings may have `*`, and only say
-where the lines under them apply. A deeper heading wins, then one that spells out more characters,
-and then a later one.
+where the lines under them apply, so a `no` line doesn't remove one. A deeper heading wins, then one
+that spells out more characters, and then a later one. A repeated heading counts where it first
+appears.
 
     lldp run
     interface Ethernet*

@@ -103,7 +103,12 @@ pub fn empty(file: Str) -> Config {
 // For each line, those that are nested under it and aren't settled yet, in the order of the file.
 type Nested = List<List<LineId>>
 
-pub fn parse(file: Str, text: Str) -> Config {
+// What a file's headings are.
+pub type Headings =
+  | settings  // like any other line, so a "no" removes one
+  | scopes    // only places for the lines under them, apart from any setting with the same words
+
+pub fn parse(file: Str, text: Str, headings: Headings = :settings) -> Config {
   var config = empty(file)
   var nested: Nested = [[]]
   var open = List<(Str, LineId)>()  // the lines that the next could nest under, with their indents
@@ -126,7 +131,9 @@ pub fn parse(file: Str, text: Str) -> Config {
   }
 
   // A heading comes before its lines, so it's merged with its repeats before they're settled.
-  for index in 0..config.lines.size { config.settle(LineId.at(config.lines, index), edit nested) }
+  for index in 0..config.lines.size {
+    config.settle(LineId.at(config.lines, index), edit nested, headings)
+  }
 
   config
 }
@@ -159,10 +166,17 @@ fn Config.add(edit self, parent: LineId, content: Str, position: Position) -> Li
 }
 
 // Sorts a section's lines, drops those that a later "no" removes, and merges repeated ones.
-fn Config.settle(edit self, section: LineId, edit nested: Nested) {
-  children = @sorted(replace(edit nested[Int(section)], []))
+fn Config.settle(edit self, section: LineId, edit nested: Nested, headings: Headings) {
+  var settings = List<LineId>(), scopes = List<LineId>()
+  for id in replace(edit nested[Int(section)], []) {
+    is_scope = headings is :scopes and not nested[Int(id)].is_empty()
+    if is_scope { scopes.push(id) } else { settings.push(id) }
+  }
+
   var merges = List<(LineId, LineId)>()
-  @lines[section].children = @in_effect(children, edit merges)
+  var kept = @in_effect(@sorted(settings), edit merges)
+  kept.append(@in_effect(@sorted(scopes), edit merges))
+  @lines[section].children = @sorted(kept)
   for (repeat, original) in merges { @move_children(repeat, original, edit nested) }
 }
 

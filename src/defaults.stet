@@ -26,7 +26,7 @@ spec fn Scope.literal_size(self) -> Int {
 pub fn Defaults.empty() -> Defaults { Defaults { config: config.empty(""), scopes: [] } }
 
 pub fn parse(file: Str, text: Str) -> Defaults {
-  tree = config.parse(file, text)
+  tree = config.parse(file, text, headings: :scopes)
   var scopes = List<Scope>(), pending: List<Scope> = [Scope { section: tree.top(), headings: [] }]
   while pending.pop() is some(scope) {
     for id in tree.lines[scope.section].children {
