@@ -354,6 +354,14 @@ test "bad input exits with 2, and no rule is run" with scenarios {
   })
 }
 
+test "a second defaults file is refused, and doesn't replace the first" with scenarios {
+  with_rules(passing_rule, () => {
+    write_file("site", "")
+    ran = run_command("r leaf.cfg --defaults std {each("--defaults", "-d")} site")
+    expect ran.exit_code == 2 and ran.stdout.is_empty() and ran.stderr.contains("was given twice")
+  })
+}
+
 test "a configuration can't send control codes to the terminal" with scenarios {
   with_rules(passing_rule, () => {
     write_file("leaf.cfg", "lldp \u{1b}[2J")
