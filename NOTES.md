@@ -43,5 +43,5 @@ None.
 - If a `let` has no answer, the rest of its block is skipped. Other failures don't stop a rule.
 - These are refused, with exit code 2: a file that isn't UTF-8; indentation that mixes tabs and
   spaces inconsistently; a bare `no`, or lines nested under a `no`; a `*` in the defaults outside a
-  heading; two files with the same device name; a rules file with no rules; and blocks or conditions
-  nested more than 200 deep.
+  heading; a second defaults file; two files with the same device name; a rules file with no rules;
+  and blocks or conditions nested more than 200 deep.

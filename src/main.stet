@@ -96,7 +96,7 @@ fn main() -> u8 {
     any parser.parse(_) returned parsed { parsed == rules }
   }
 
-  options = cli.read<Options>("netassert") catch e { return cli.report(e) }
+  options = cli.read<Options>("netassert", reject_repeats: true) catch e { return cli.report(e) }
   check_files(options) catch e {
     match e {
       BadInput(bad) => io.report(2, "netassert: {system.unquoted_line(bad.message)}")
