@@ -354,6 +354,28 @@ test "bad input exits with 2, and no rule is run" with scenarios {
   })
 }
 
+test "a change that's joined on with its byte-order mark takes effect" with scenarios {
+  with_rules(passing_rule, () => {
+    write_file("leaf.cfg", "no lldp\n\u{feff}lldp\n")
+    ran = run_command("r leaf.cfg")
+    expect ran.exit_code == 1 and ran.stdout.contains("leaf.cfg:2:1: lldp")
+  })
+}
+
+test "UTF-16 is refused even without a byte-order mark" with scenarios {
+  with_rules("rule \"r\"\n assert device[leaf][cdp] is missing", () => {
+    write_file("leaf.cfg", "c\u{0}d\u{0}p\u{0}\n\u{0}")
+    expect run_command("r leaf.cfg") == refusal("leaf.cfg:1:2: this isn't UTF-8 text")
+  })
+}
+
+test "a lone CR can't hide an assertion in a comment" with scenarios {
+  with_rules("rule \"r\"\n assert 1 == 1\n # why\r assert 1 == 2\n", () => {
+    expect run_command("r leaf.cfg")
+      == refusal("r:3:1: lines have to end with LF or CR LF, and not with CR alone")
+  })
+}
+
 test "a second defaults file is refused, and doesn't replace the first" with scenarios {
   with_rules(passing_rule, () => {
     write_file("site", "")
