@@ -26,6 +26,8 @@ None.
 ## Other rules that a user would notice
 - Matching is by exact words and case. Abbreviations such as `int Eth1` and ranges of interfaces
   aren't expanded, and the text of a multi-line banner is read as ordinary lines.
+- A byte-order mark at the start of any line is ignored, so files can be joined with `cat`.
+- The spaces between a line's words count as one, so quoted text with two in a row equals no value.
 - `mtu 1500` followed by `mtu 9000` in one section is two lines with no single value, since it looks
   just like two NTP servers. Comparing `[mtu]` then fails, and cites both.
 - Lists aren't merged across sections. If a device has any `ntp server` line, even a `no` line, then
@@ -41,7 +43,7 @@ None.
   matched nothing, as a `count` always does.
 - Brackets have no answer if braces or a `\` make `no` their first word, as in `[{"no lldp run"}]`.
 - If a `let` has no answer, the rest of its block is skipped. Other failures don't stop a rule.
-- These are refused, with exit code 2: a file that isn't UTF-8; indentation that mixes tabs and
-  spaces inconsistently; a bare `no`, or lines nested under a `no`; a `*` in the defaults outside a
-  heading; a second defaults file; two files with the same device name; a rules file with no rules;
-  and blocks or conditions nested more than 200 deep.
+- These are refused, with exit code 2: a file that isn't UTF-8, has a NUL or ends a line with CR
+  alone; indentation that mixes tabs and spaces inconsistently; a bare `no`, or lines nested under a
+  `no`; a `*` in the defaults outside a heading; a second defaults file; two files with the same
+  device name; a rules file with no rules; and blocks or conditions nested more than 200 deep.

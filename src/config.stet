@@ -138,12 +138,8 @@ pub fn parse(file: Str, text: Str, headings: Headings = :settings) -> Config {
   config
 }
 
-// Refuses spacing that looks like a line break or an indent, but would hide a setting from rules.
+// Refuses spacing that looks like an indent, but would hide a setting from rules.
 fn check_spacing(content: Str, position: Position) {
-  if content.trim_end().has('\r') {
-    fail Mistake { position, message: "lines have to end with LF or CR LF, and not with CR alone" }
-  }
-
   if not content.is_blank() and content.first_chars(1).char_list().any(c => c.is_space()) {
     fail Mistake { position, message: "indent with ordinary spaces or tabs" }
   }

@@ -15,7 +15,7 @@ fn outline(text: Str) -> Text {
 }
 
 fn mistake_in(text: Str) -> Text {
-  _ = parse("test.cfg", text) catch e {
+  _ = parse("test.cfg", source.decode(text)) catch e {
     return "{e.position.line}:{e.position.column}: {e.message}"
   }
 

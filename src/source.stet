@@ -4,16 +4,43 @@ import scan { Position }
 // Something in an input file that stops it from being read.
 pub data Mistake { position: Position, message: Text }
 
-// Returns a file's text, without any byte-order mark. Other encodings are refused, since replacing
-// their bytes could make two different values compare as equal.
+// Returns a file's text, in which each line reads as it does in an editor.
 pub fn decode(contents: [u8]) -> Text {
-  bytes = contents.strip_prefix("\u{feff}") else contents
-  if bytes.utf8() is some(text) { return text }
+  var text = "", number = 0
+  for bytes in contents.split('\n') {
+    if number > 0 { text.push('\n') }
+    number += 1
+    line = decode_line(without_marks(bytes), number)
+    if line.trim_end().has('\r') {
+      message = "lines have to end with LF or CR LF, and not with CR alone"
+      fail Mistake { position: Position { line: number, column: 1 }, message }
+    }
 
-  var at = 0
-  while bytes.decode_char(at) is some((_, size)) { at += size }
-  position = scan.position(bytes[..at].utf8_lossy(), at)
-  fail Mistake { position, message: "this isn't UTF-8 text" }
+    text.add(line)
+  }
+
+  text
+}
+
+// Where files were joined, any line may begin with their byte-order marks.
+fn without_marks(line: [u8]) -> [u8] {
+  var rest = line
+  while rest.strip_prefix("\u{feff}") is some(after) { rest = after }
+  rest
+}
+
+// Other encodings are refused, since replacing their bytes could make two different values compare
+// as equal. UTF-16 can be valid UTF-8, but its NULs give it away.
+fn decode_line(bytes: [u8], number: Int) -> Str {
+  if bytes.utf8() is some(line) and not line.has(0) { return line }
+
+  var at = 0, column = 1
+  while bytes.decode_char(at) is some((character, size)) and Int(character) != 0 {
+    at += size
+    column += 1
+  }
+
+  fail Mistake { position: Position { line: number, column }, message: "this isn't UTF-8 text" }
 }
 
 // Returns whether a line is nested under an earlier one, given the indentation of each. A tab has
@@ -25,6 +52,8 @@ pub fn is_nested(indent: Str, outer: Str, position: Position) -> Bool {
 }
 
 expect decode("\u{feff}mtu 1500") == "mtu 1500"
+
+expect decode("a\u{0}\r\u{0}\n\u{0}") fails Mistake { message: "this isn't UTF-8 text", .. }
 
 expect decode(concat(["a\né", [0xff]])) fails Mistake {
   position: Position { line: 2, column: 2 },
