@@ -37,6 +37,11 @@ check_ring() {
 check_ring 1000 100
 check_ring 2 50000
 
+# This takes about a second, and minutes if each port's lookup reads the whole top level too.
+printf 'rule "lines"\n for line in device[*][interface *][*]\n  assert line != "shutdown"\n' > lines
+timeout 60 "$PROGRAM" lines ring2/*.cfg > out
+grep -qxF 'PASS  lines (100,001 checks)' out
+
 awk 'BEGIN {
   print "rule \"deep\""
   for (i = 0; i < 195; i++) { indent = indent " "; print indent "for a" i " in (1)" }
