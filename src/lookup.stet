@@ -40,6 +40,11 @@ pub fn Section.find(self, pattern: Pattern) -> Resolution {
     }
   }
 
+  // No section is searched once one has decided, since the top level can be very large.
+  claim before mention(_, _, _, _) {
+    every mention(_, _, _, _) returned earlier { earlier.is_silent() }
+  }
+
   // Only settings are inherited. A heading belongs to the section that it's written in.
   precedence.resolve(
     mention(@config, @id, pattern, with_headings: true),
