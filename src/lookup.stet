@@ -46,11 +46,16 @@ pub fn Section.find(self, pattern: Pattern) -> Resolution {
   }
 
   // Only settings are inherited. A heading belongs to the section that it's written in.
-  precedence.resolve(
-    mention(@config, @id, pattern, with_headings: true),
-    @config.outward_from(@id)[1..].map(id => mention(@config, id, pattern)),
-    @default_sections().map(id => mention(@defaults.config, id, pattern)),
-  )
+  own = mention(@config, @id, pattern, with_headings: true)
+  var outer = Mention {}, default = Mention {}
+  if own.is_silent() {
+    outer = nearest_mention(@config, @config.outward_from(@id)[1..], pattern)
+    if outer.is_silent() {
+      default = nearest_mention(@defaults.config, @default_sections(), pattern)
+    }
+  }
+
+  precedence.resolve(own, outer, default)
 }
 
 // Returns the lines that gave a setting its state.
@@ -138,6 +143,19 @@ spec fn is_from_nearest(
       and is_whole(found, config, sections[i], pattern, false)
       and every j in 0..i { is_silent(config, sections[j], pattern, false) }
   }
+}
+
+// Returns what's said by the first of some sections to say anything.
+fn nearest_mention(config: Config, sections: [LineId], pattern: Pattern) -> Mention {
+  claim result.is_silent() == every id in sections { is_silent(config, id, pattern, false) }
+  claim result.is_silent() or is_from_nearest(result, config, sections, pattern)
+
+  for section in sections {
+    found = mention(config, section, pattern)
+    if not found.is_silent() { return found }
+  }
+
+  Mention {}
 }
 
 fn mention(
