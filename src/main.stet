@@ -92,6 +92,7 @@ fn check_rules(rules: [Rule], devices: Network, writer: Report) -> u8 {
 fn main() -> u8 {
   // Apart from --help, the only way to exit with 0 is to check all the rules that were parsed.
   claim result != 0 or check_rules returned 0 or cli.read<Options> failed _
+  claim if check_rules returned 0 { result == 0 }
   claim before check_rules(rules, _, _) {
     any parser.parse(_) returned parsed { parsed == rules }
   }
