@@ -1,7 +1,28 @@
 # Notes
 
 ## Open questions about the spec
-None.
+In each of the first eight, a rule passes today where an engineer might expect it to fail.
+1. Should a wildcard also select the defaults that a device hasn't turned off? If the device has
+   `snmp-server community s3cret`, `[snmp-server community *]` skips a default `public`. Merging
+   would catch that, but would count a default NTP server that the device's own list replaces.
+2. Should a longer `no` line turn off a shorter name? `no cdp advertise-v2` makes `[cdp] is off`
+   true, though the default `cdp run` is still on. The check could have no answer instead.
+3. Should a later line in the same section count as a replacement? After `switchport mode access`
+   and then `switchport mode trunk`, both are on. Giving no answer would also affect every list,
+   such as two NTP servers, unless its brackets end in `$`.
+4. Should a banner's text be skipped? A line of it that begins with `no` turns real settings off.
+   Skipping it means knowing each vendor's delimiters.
+5. Should `interface range Ethernet1-4` and `int Eth1` be expanded, or refused? A `shutdown` under
+   either isn't seen on Ethernet1.
+6. Should `contains` know a switch's own words? `except 10` contains 10, and `all` doesn't.
+7. Should looking inside a plain line fail? On `neighbor 192.0.2.1 shutdown`, a member of
+   `[neighbor *]` has no `[shutdown]`. But such a line looks just like an empty `router bgp 1`.
+8. Should a heading in the defaults that applies nowhere get a note? A misspelled
+   `interface Ethernt*` is ignored in silence. A shared defaults file would get many such notes.
+9. Should `switchport` after `no switchport` bring back the defaults that begin with that word?
+   `[switchport mode]` stays negated, since a default never overrides a `no`.
+10. Should an exact heading in the defaults beat a wildcard that spells out as much? Today a later
+    `interface Ethernet1*` wins over `interface Ethernet1`.
 
 ## Rules that must always hold
 1. A default never turns on something that my configuration turned off.
@@ -42,6 +63,7 @@ None.
   they cite every member, what a `where` left out, and each place where an `optional` wildcard
   matched nothing, as a `count` always does.
 - Brackets have no answer if braces or a `\` make `no` their first word, as in `[{"no lldp run"}]`.
+- Text that isn't a number is unequal to every number, so `mtu 1500 bytes` passes `!= 1500`.
 - If a `let` has no answer, the rest of its block is skipped. Other failures don't stop a rule.
 - These are refused, with exit code 2: a file that isn't UTF-8, has a NUL or ends a line with CR
   alone; indentation that mixes tabs and spaces inconsistently; a bare `no`, or lines nested under a

@@ -147,12 +147,13 @@ tries that section, then each enclosing one, and then the defaults that apply, t
 first. The first of them with such a line decides which of the four states it has. So the defaults
 have no say in a setting that a `no` line covers, in its section or in one around it. Only tested:
 how a file's lines nest, which of them a later `no` removes, how the defaults' headings are read and
-matched, how `*` matches a word, and how a wildcard's lines are split into its members.
+matched, which section and words a path asks for, how `*` matches a word, and how a wildcard's lines
+are split into its members.
 
 **A wildcard that matches nothing,** in any one place, fails the rule or leaves a note. A `for`,
 `any` or `all` that has no members, because of its wildcards or its `where`, fails the rule, unless
 it's `optional` and the rule has a note. So does a `count` of nothing that has no `where`. That a
-wildcard selects the right members is only tested.
+wildcard selects the right members, and misses no device, is only tested.
 
 **A check with no answer** fails the rule, whatever it's nested in. That covers reading a value
 that's missing or on several lines, a path through a device or a section that isn't there, and a
@@ -160,10 +161,10 @@ line that was found to be replaced. A condition that has such a part is neither 
 unless `and` or `or` stopped before it. Finding a replacement is only tested.
 
 **The report and the exit code.** An assertion that's reached leaves a failure unless its condition
-came out true, and no failure or note is ever removed. Each is printed, a failure with its position
-in the rule and its message. A rule's verdict is PASS just when it has a check and no failure. If
-the report can be written, the exit code is 0 just when no rule has a failure. Only tested: that the
-right statements are reached, and that a condition with an answer gets the right one.
+came out true, and no failure or note is ever removed. Each gets a line in the report. A rule passes
+just when it has a check and no failure. If the report can be written, the exit code is 0 just when
+no rule has a failure. Only tested: that the right statements are reached, that a condition with an
+answer gets the right one, and that the report gives the right verdict, position and message.
 
 **The configuration lines that a failure cites** are only tested, in three ways, on generated files:
 
@@ -175,5 +176,6 @@ right statements are reached, and that a condition with an answer gets the right
   its packet size, leaves the failure as it was or causes a new one. A rule that checked nothing may
   instead become a SKIP.
 
-The parsers' messages, the other comparisons and the report's wording are tested by examples, and
-100,000 cables by a script.
+Generated files also test that no encoding or line ending hides a line, and that a line that's in a
+file is never `missing`. The parsers' messages, the other comparisons and the report's wording are
+tested by examples, and 100,000 cables by a script.
