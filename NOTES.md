@@ -48,7 +48,7 @@ In each of the first eight, a rule passes today where an engineer might expect i
 - Matching is by exact words and case. Abbreviations such as `int Eth1` and ranges of interfaces
   aren't expanded, and the text of a multi-line banner is read as ordinary lines.
 - A byte-order mark at the start of any line is ignored, so files can be joined with `cat`.
-- The spaces between a line's words count as one, so quoted text with two in a row equals no value.
+- Spaces between a line's words count as one, so no setting equals quoted text with two in a row.
 - `mtu 1500` followed by `mtu 9000` in one section is two lines with no single value, since it looks
   just like two NTP servers. Comparing `[mtu]` then fails, and cites both.
 - Lists aren't merged across sections. If a device has any `ntp server` line, even a `no` line, then
