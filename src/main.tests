@@ -328,6 +328,30 @@ test "a no line, a heading, a shorter line and a line beside the default replace
     """)
 }
 
+test "a port's own heading in the defaults beats a later one that adds a star" with scenarios {
+  rules = """
+    rule "packet size"
+      for port in device[*][interface *]
+        assert port[mtu] == 1500
+    """
+  text = "interface Ethernet1\ninterface Ethernet10\n"
+  default_text = "interface Ethernet1\n  mtu 9000\ninterface Ethernet1*\n  mtu 1500\n"
+  expect_leaf1_report(rules, text, default_text, 1, """
+    FAIL  packet size (2 checks, 1 failure)
+
+      rules:3:12: this is false
+        | assert port[mtu] == 1500
+        |        ^^^^^^^^^^^^^^^^^
+        port: leaf1 > interface Ethernet1 is written
+          leaf1.cfg:1:1: interface Ethernet1
+        port[mtu]: leaf1 > interface Ethernet1 > mtu is inherited from the defaults
+          leaf1.cfg:1:1: interface Ethernet1  (not set here)
+          defaults:2:3: mtu 9000  (inherited from here)
+
+    1 rule on 1 device: 1 failed
+    """)
+}
+
 test "a device with a space in its name is checked with the rest" with scenarios {
   with_rules("rule \"r\"\n for switch in device[*]\n  assert switch[lldp] is off", () => {
     write_file("core switch.cfg", "lldp")
