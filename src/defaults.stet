@@ -16,11 +16,16 @@ pub type Defaults { pub readonly config: Config, scopes: List<Scope> }
 spec fn Scope.is_at_least(self, other: Scope) -> Bool {
   if @headings.size != other.headings.size { return @headings.size > other.headings.size }
   if @literal_size() != other.literal_size() { return @literal_size() > other.literal_size() }
+  if @star_count() != other.star_count() { return @star_count() < other.star_count() }
   @section >= other.section
 }
 
 spec fn Scope.literal_size(self) -> Int {
   @headings.sum(heading => heading.words.sum(word => word.parts.sum(part => part.size)))
+}
+
+spec fn Scope.star_count(self) -> Int {
+  @headings.sum(heading => heading.words.sum(word => word.parts.size - 1))
 }
 
 pub fn Defaults.empty() -> Defaults { Defaults { config: config.empty(""), scopes: [] } }

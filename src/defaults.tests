@@ -28,6 +28,36 @@ test "a wildcard in a default's own line is refused" {
   }
 }
 
+// What a wildcard heading does with one character of a section's heading.
+type Blur = keep | star_before | star_after | star_instead
+
+fn blurred(heading: Str, blurs: [Blur]) -> Text {
+  var text = ""
+  for at, character in heading.char_list() {
+    text += match blurs.get(at) {
+      _ if character == ' ' => " "
+      some(:keep) | none => "{character}"
+      some(:star_before) => "*{character}"
+      some(:star_after) => "{character}*"
+      some(:star_instead) => "*"
+    }
+  }
+
+  text
+}
+
+// This is the harm: the defaults that were written for one section lose to those for many.
+test "headings that spell out a section beat any with stars, wherever they are in the file" (
+  outer: List<Blur>,
+  inner: List<Blur>,
+) {
+  exact = "p 1\n q 2\n  a\n"
+  wild = "{blurred("p 1", outer)}\n {blurred("q 2", inner)}\n  a\n"
+  if wild == exact { return }
+  expect applying(exact + wild, ["p 1", "q 2"])[..2] == [2, 5]
+  expect applying(wild + exact, ["p 1", "q 2"])[..2] == [5, 2]
+}
+
 type Word = x | y
 data Words { first: Word, second: Word? }
 data Entry { outer: Words?, inner: Words?, is_no: Bool, words: Words }
