@@ -21,8 +21,6 @@ In each of the first eight, a rule passes today where an engineer might expect i
    `interface Ethernt*` is ignored in silence. A shared defaults file would get many such notes.
 9. Should `switchport` after `no switchport` bring back the defaults that begin with that word?
    `[switchport mode]` stays negated, since a default never overrides a `no`.
-10. Should an exact heading in the defaults beat a wildcard that spells out as much? Today a later
-    `interface Ethernet1*` wins over `interface Ethernet1`.
 
 ## Rules that must always hold
 1. A default never turns on something that my configuration turned off.

@@ -53,8 +53,8 @@ The first of those that mentions it decides, so a default never overrides a `no`
 
 **The defaults file** is written like a configuration, but its headings may have `*`, and only say
 where the lines under them apply, so a `no` line doesn't remove one. A deeper heading wins, then one
-that spells out more characters, and then a later one. A repeated heading counts where it first
-appears.
+that spells out more characters, then one with fewer `*`s, and then a later one. Characters and `*`s
+are counted in the enclosing headings too. A repeated heading counts where it first appears.
 
     lldp run
     interface Ethernet*

@@ -53,13 +53,16 @@ pub fn parse(file: Str, text: Str) -> Defaults {
   Defaults { config: tree, scopes }
 }
 
-// A deeper scope wins, then one whose headings spell out more, and then a later one.
-fn Scope.specificity(self) -> (Int, Int, Int) {
-  claim result.0 == @headings.size and result.1 == @literal_size() and result.2 == Int(@section)
+// A deeper scope wins, then one whose headings spell out more, then one with fewer stars, and then
+// a later one.
+fn Scope.specificity(self) -> (Int, Int, Int, Int) {
+  claim result.0 == @headings.size and result.1 == @literal_size()
+  claim result.2 == -@star_count() and result.3 == Int(@section)
 
   spelled_out =
     @headings.sum(heading => heading.words.sum(word => word.parts.sum(part => part.size)))
-  (@headings.size, spelled_out, Int(@section))
+  stars = @headings.sum(heading => heading.words.sum(word => word.parts.size - 1))
+  (@headings.size, spelled_out, -stars, Int(@section))
 }
 
 // Returns the sections of the defaults that apply inside these headings, the most specific first.

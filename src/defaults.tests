@@ -16,6 +16,11 @@ test "the heading that spells out more comes first, and then the later one" {
   expect applying(text, []) == [0]
 }
 
+test "of headings that spell out as much, the one with fewer stars comes first" {
+  text = "port e*\n a\nport *1\n a\nport *e*\n a\nport *e*1*\n a"
+  expect applying(text, ["port e1"]) == [7, 3, 1, 5, 0]
+}
+
 test "headings match from the top level, and deeper ones come first" {
   text = "router bgp\n vrf *\n  a\nvrf *\n a"
   expect applying(text, ["router bgp 1", "vrf red", "neighbor x"]) == [2, 1, 0]
