@@ -21,6 +21,10 @@ test "of headings that spell out as much, the one with fewer stars comes first" 
   expect applying(text, ["port e1"]) == [7, 3, 1, 5, 0]
 }
 
+test "a character counts once, however many bytes it has" {
+  expect applying("vrf caf*\n a\nvrf *af*é\n a", ["vrf café"]) == [1, 3, 0]
+}
+
 test "headings match from the top level, and deeper ones come first" {
   text = "router bgp\n vrf *\n  a\nvrf *\n a"
   expect applying(text, ["router bgp 1", "vrf red", "neighbor x"]) == [2, 1, 0]
