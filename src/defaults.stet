@@ -21,7 +21,7 @@ spec fn Scope.is_at_least(self, other: Scope) -> Bool {
 }
 
 spec fn Scope.literal_size(self) -> Int {
-  @headings.sum(heading => heading.words.sum(word => word.parts.sum(part => part.size)))
+  @headings.sum(heading => heading.words.sum(word => word.parts.sum(part => part.char_count())))
 }
 
 spec fn Scope.star_count(self) -> Int {
@@ -60,7 +60,7 @@ fn Scope.specificity(self) -> (Int, Int, Int, Int) {
   claim result.2 == -@star_count() and result.3 == Int(@section)
 
   spelled_out =
-    @headings.sum(heading => heading.words.sum(word => word.parts.sum(part => part.size)))
+    @headings.sum(heading => heading.words.sum(word => word.parts.sum(part => part.char_count())))
   stars = @headings.sum(heading => heading.words.sum(word => word.parts.size - 1))
   (@headings.size, spelled_out, -stars, Int(@section))
 }
