@@ -352,6 +352,34 @@ test "a port's own heading in the defaults beats a later one that adds a star" w
     """)
 }
 
+test "looking inside a line for the words that follow its name has no answer" with scenarios {
+  rules = """
+    rule "read only"
+      for community in device[*][snmp-server community *]
+        assert community[rw] is not on
+    rule "empty section"
+      assert device[leaf1][line vty][transport input] == "ssh"
+    """
+  text = """
+    snmp-server community s3cret rw
+    snmp-server community watch ro
+    line vty 0 4
+    """
+  default_text = "line vty\n  transport input ssh\n"
+  expect_leaf1_report(rules, text, default_text, 1, """
+    FAIL  read only (2 checks, 1 failure)
+
+      rules:3:12: the next words are on this line, and not nested under it, so put them in the same brackets
+        | assert community[rw] is not on
+        |        ^^^^^^^^^
+        community: leaf1 > snmp-server community s3cret is written
+          leaf1.cfg:1:1: snmp-server community s3cret rw
+
+    PASS  empty section (1 check)
+    2 rules on 1 device: 1 passed, 1 failed
+    """)
+}
+
 test "a device with a space in its name is checked with the rest" with scenarios {
   with_rules("rule \"r\"\n for switch in device[*]\n  assert switch[lldp] is off", () => {
     write_file("core switch.cfg", "lldp")
