@@ -242,6 +242,42 @@ test "a line that's in the file is never missing, however its text gets into the
   }
 }
 
+// So is this: a rule that forbids some words passes, because they're in a second pair of brackets.
+test "a line is an empty section, unless the inner brackets are about the rest of it" (
+  name: Words,
+  rest: Entry,
+  other: Words,
+  spot: Spot,
+) {
+  words = rest.words.list()
+  var (plain, standard) = files_of([], [])
+  named = "group {name.list().join(" ")}"  // The inner brackets can't inherit this line itself.
+  line = "{named} {if rest.is_no { "no " } else { "" }}{words.join(" ")}"
+  plain.add_text(spot.headings, line)
+  var heading = copy plain
+  heading.add_text("{spot.headings}{line}/", "nested")
+
+  outer = "device[a]{spot.path}[{named}"
+  for inner in List.filled_by(words.size, last => copy words[..last + 1]) + [other.list()] {
+    for is_exact in [false, true] {
+      is_on_the_line = if is_exact { words == inner } else { words.starts_with(inner) }
+      (start, end) = ("[{inner.join(" ")}", if is_exact { " $]" } else { "]" })
+      bodies = [
+        "assert {outer}]{start}{end} is missing",
+        "for line in {outer}*]\n  assert line{start}{end} is not on",
+        "assert count(line in optional {outer}*]{start}*{end}) == 0",
+      ]
+
+      for body in bodies {
+        output = report_of(plain, standard, body)
+        expect output.starts_with(if is_on_the_line { "FAIL" } else { "PASS" })
+        expect output.contains("the next words are on this line") == is_on_the_line
+        expect report_of(heading, standard, body).starts_with("PASS")
+      }
+    }
+  }
+}
+
 // The wildcard inherits several lines, and no nearer line ends in `old` to stop it.
 test "a wildcard's rival is from the nearest section that has one" (
   written: List<(Spot, Entry)>,
