@@ -15,8 +15,6 @@ In each of the first eight, a rule passes today where an engineer might expect i
 5. Should `interface range Ethernet1-4` and `int Eth1` be expanded, or refused? A `shutdown` under
    either isn't seen on Ethernet1.
 6. Should `contains` know a switch's own words? `except 10` contains 10, and `all` doesn't.
-7. Should looking inside a plain line fail? On `neighbor 192.0.2.1 shutdown`, a member of
-   `[neighbor *]` has no `[shutdown]`. But such a line looks just like an empty `router bgp 1`.
 8. Should a heading in the defaults that applies nowhere get a note? A misspelled
    `interface Ethernt*` is ignored in silence. A shared defaults file would get many such notes.
 9. Should `switchport` after `no switchport` bring back the defaults that begin with that word?
@@ -53,6 +51,8 @@ In each of the first eight, a rule passes today where an engineer might expect i
   `[ntp server *]` selects none from the defaults. `[ntp server 192.0.2.1]` can still inherit one.
 - A line with others nested under it is never inherited, and a heading in the defaults never creates
   a section. Nothing can be looked up inside an inherited setting.
+- Inner brackets match the rest of a plain line with or without a `no` that begins it. So on
+  `neighbor 192.0.2.1 no shutdown`, `[shutdown]` has no answer in a member of `[neighbor *]`.
 - A wildcard selects each name once, so `[neighbor *]` gives one member for all of a neighbor's lines.
 - `any` and `all` have no answer if any one member has none, and `in` has none if any one item is
   missing or on several lines, even if another item is equal.

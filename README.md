@@ -113,6 +113,12 @@ This misses a replacement that differs earlier: an inherited `[switchport mode d
 still on for a port with `switchport mode access`. So put a value outside the brackets, as in
 `[switchport mode] == "dynamic auto"`.
 
+**A line with nothing nested under it** is an empty section. But looking inside it has no answer if
+the inner brackets match the words after its name, as they'd match a line. On
+`snmp-server community s3cret rw`, a member of `[snmp-server community *]` has no answer for `[rw]`,
+so write `[snmp-server community * rw]`. This misses words that come later in the line: on
+`snmp-server community s3cret view all rw`, `[rw]` is still missing.
+
 **The grammar.** `#` starts a comment, and a line goes on while a parenthesis is open.
 
     rule       = "rule" TEXT block

@@ -40,7 +40,11 @@ pub table NotASection | message: Str {
   turned_off          | "this section is turned off, so nothing can be looked up in it"
   inherited           | "this is an inherited setting, and not a section"
   several             | "this matches several lines, so add more words or end it with $"
+  same_line           | same_line_advice
 }
+
+const same_line_advice =
+  "the next words are on this line, and not nested under it, so put them in the same brackets"
 
 pub fn Network.new(take defaults: Defaults) -> Network { Network { defaults } }
 
@@ -82,8 +86,9 @@ pub fn Network.section(self, device: DeviceId, id: LineId) -> Section {
 }
 
 // Returns the section whose lines are nested in a place. One that doesn't exist is refused, or a
-// port that was never configured would seem to have all the defaults.
-fn Network.enter(self, place: Place) -> (DeviceId, LineId) {
+// port that was never configured would seem to have all the defaults. So is a plain line that goes
+// on with the words that are wanted, or they'd seem to be missing.
+fn Network.enter(self, place: Place, wanted: Pattern) -> (DeviceId, LineId) {
   claim if place.state() is not :written { fails }
 
   match place {
@@ -98,6 +103,11 @@ fn Network.enter(self, place: Place) -> (DeviceId, LineId) {
       }
 
       [heading] = setting.resolution.lines() else fail NotASection.several
+      line = @devices[setting.device].config.lines[heading]
+      if not line.is_heading() and wanted.matches_as_line(line.words[setting.name.size..]) {
+        fail NotASection.same_line
+      }
+
       (setting.device, heading)
     }
   }
@@ -107,7 +117,7 @@ pub fn Network.find(self, inside: Place, pattern: Pattern) -> Setting {
   // Nothing is looked up in a device or a section that isn't there.
   claim if inside.state() is not :written { fails }
 
-  (device, id) = @enter(inside)
+  (device, id) = @enter(inside, pattern)
   section = @section(device, id)
   resolution = section.find(pattern)
   name = pattern.words.map(word => word.text())

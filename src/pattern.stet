@@ -77,6 +77,11 @@ pub fn Pattern.matches(self, words: [Text]) -> Bool {
   fits and @agrees_with(words)
 }
 
+// Returns whether the pattern would match these words if they were a line, which may be a "no".
+pub fn Pattern.matches_as_line(self, words: [Text]) -> Bool {
+  @matches(words) or (words is ["no", ..] and @matches(words[1..]))
+}
+
 // Returns what each wildcard stands for in words that match.
 pub fn Pattern.captures(self, words: [Text]) -> List<Text> {
   var captures = List<Text>()
