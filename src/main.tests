@@ -380,6 +380,67 @@ test "looking inside a line for the words that follow its name has no answer" wi
     """)
 }
 
+test "a longer no line doesn't turn off a default" with scenarios {
+  rules = """
+    rule "no routing"
+      assert device[leaf1][ip routing] is off
+    rule "exactly"
+      assert device[leaf1][ip routing $] is on
+      assert device[leaf1][ip routing vrf MGMT] is negated
+    """
+  text = "no ip routing vrf MGMT\n"
+  default_text = "ip routing\n"
+  expect_leaf1_report(rules, text, default_text, 1, """
+    FAIL  no routing (1 check, 1 failure)
+
+      rules:2:23: a "no" line turns off only a part of this, so add more words or end it with $
+        | assert device[leaf1][ip routing] is off
+        |                     ^^^^^^^^^^^^
+        device[leaf1][ip routing]: leaf1 > ip routing is negated
+          leaf1.cfg:1:1: no ip routing vrf MGMT
+          defaults:1:1: ip routing  (isn't turned off)
+
+    PASS  exactly (2 checks)
+    2 rules on 1 device: 1 passed, 1 failed
+    """)
+}
+
+test "a name is off only if no lines cover all that it would inherit" with scenarios {
+  rules = """
+    rule "partly off"
+      assert not device[leaf1][interface Ethernet1][lldp] is on
+    rule "wholly off"
+      assert device[leaf1][interface Ethernet1][cdp] is negated
+      assert device[leaf1][ip http] is off
+      assert device[leaf1][interface Ethernet2][lldp] is off
+    """
+  text = """
+    no cdp run
+    no ip http server
+    lldp transmit
+    lldp receive
+    interface Ethernet1
+      no lldp transmit
+      no cdp enable
+    interface Ethernet2
+      no lldp
+    """
+  default_text = "cdp run\nlldp run\nip http server\n"
+  expect_leaf1_report(rules, text, default_text, 1, """
+    FAIL  partly off (1 check, 1 failure)
+
+      rules:2:48: a "no" line turns off only a part of this, so add more words or end it with $
+        | assert not device[leaf1][interface Ethernet1][lldp] is on
+        |                                              ^^^^^^
+        device[leaf1][interface Ethernet1][lldp]: leaf1 > interface Ethernet1 > lldp is negated
+          leaf1.cfg:6:3: no lldp transmit
+          leaf1.cfg:4:1: lldp receive  (isn't turned off)
+
+    PASS  wholly off (3 checks)
+    2 rules on 1 device: 1 passed, 1 failed
+    """)
+}
+
 test "a device with a space in its name is checked with the rest" with scenarios {
   with_rules("rule \"r\"\n for switch in device[*]\n  assert switch[lldp] is off", () => {
     write_file("core switch.cfg", "lldp")
