@@ -212,11 +212,13 @@ fn Model.step_into(
     else fail @report(scope.citing(outer), Path { ..path, steps: path.steps[..index] }.text())
 
   thing = @setting(file, section, name)
-  if thing.citations.any(citation => citation.ends_with("(may replace it)")) {
-    fail @report(scope.citing(thing), path.steps[index].text())
-  }
+  if thing.is_in_doubt() { fail @report(scope.citing(thing), path.steps[index].text()) }
 
   thing
+}
+
+fn Thing.is_in_doubt(self) -> Bool {
+  @citations.any(each => each.ends_with("(may replace it)") or each.ends_with("(isn't turned off)"))
 }
 
 fn mentions(line: Line, name: [Text]) -> Bool {
@@ -260,11 +262,13 @@ fn Model.setting(self, file: File, section: Str, name: [Text], only: Line? = non
     else => :unknown
   }
 
+  is_partial = is_off and lines.all(line => line.words.size > name.size)
+  left_on: List<Text> = if is_partial { first_left_on(searched, name) } else { [] }
   switch = if is_off { "off" } else { "on" }
   if distance == 0 {
     return Thing {
       value,
-      citations: lines.map(line => "{source}:{line.number}"),
+      citations: lines.map(line => "{source}:{line.number}") + left_on,
       states: [if is_off { "negated" } else { "written" }, switch],
       inside: if name[0] == "port" and not is_off {
         (file, lines[0].words.join(" "))
@@ -281,7 +285,24 @@ fn Model.setting(self, file: File, section: Str, name: [Text], only: Line? = non
     break
   }
 
-  Thing { value, citations, states: ["inherited", switch] }
+  Thing { value, citations: citations + left_on, states: ["inherited", switch] }
+}
+
+// Cites the first line that sets a name, of those that no nearer "no" line covers.
+fn first_left_on(searched: [(Text, List<Line>)], name: [Text]) -> List<Text> {
+  var nearer = List<Line>()
+  for (source, lines) in searched {
+    for line in lines {
+      is_covered = nearer.any(other => other.is_no and line.words.starts_with(other.words))
+      if mentions(line, name) and not line.is_no and not is_covered {
+        return ["{source}:{line.number} (isn't turned off)"]
+      }
+    }
+
+    nearer.extend(lines)
+  }
+
+  []
 }
 
 // Returns what a wildcard matches. Each stands for the word that it matched.

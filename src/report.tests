@@ -158,6 +158,32 @@ fn modeled_rivals(
   []
 }
 
+// Returns the inherited line, if there is one, that a name's longer "no" lines leave on.
+fn modeled_remnant(
+  device: ModelFile,
+  standard: ModelFile,
+  spot: Spot,
+  name: [Text],
+  is_exact: Bool,
+) -> List<Text> {
+  var nearer = List<ModelLine>()
+  for (file, headings, _) in searched(device, standard, spot) {
+    lines = file.deciding(headings, name, is_exact)
+    if lines.is_empty() { continue }
+    is_partial = lines.all(line => line.is_no and line.words.size > name.size)
+    if nearer.is_empty() and not is_partial { return [] }
+
+    for line in lines {
+      is_covered = nearer.any(no => line.words.starts_with(no.words))
+      if not line.is_no and not is_covered { return ["{file.name}:{line.number}"] }
+    }
+
+    nearer.append(file.lines.filter(line => line.headings == headings and line.is_no))
+  }
+
+  []
+}
+
 fn report_of(device: ModelFile, standard: ModelFile, body: Str) -> Text {
   network = network_of([(device.name, device.text)], standard.text)
   text = "rule \"r\"\n {body}"
@@ -176,7 +202,7 @@ fn reported(output: Str, path: Str) -> List<Text> {
   var found = List<Text>()
   for line in output.lines() {
     if line.starts_with("    {path}: ") { found.push(line.cut_text(" is ").1 else "") }
-    is_context = line.ends_with("(not set here)") or line.ends_with("(may replace it)")
+    is_context = line.ends_with(")") and not line.ends_with("(inherited from here)")
     if line.starts_with("      ") and not is_context { found.push(file_and_line(line)) }
   }
 
@@ -218,6 +244,31 @@ test "each setting's state and citations match the model" (
         output = report_of(device, standard, "assert {path} is on and 1 == 2")
         expect reported(output, path) == modeled(device, standard, spot, name, is_exact)
         expect_rivals(output, modeled_rivals(device, standard, spot, name, is_exact))
+        remnant = modeled_remnant(device, standard, spot, name, is_exact)
+        expect cited_as(output, "isn't turned off") == remnant
+        expect output.contains("turns off only a part") == not remnant.is_empty()
+      }
+    }
+  }
+}
+
+fn passes(device: ModelFile, standard: ModelFile, condition: Str) -> Bool {
+  report_of(device, standard, "assert {condition}").starts_with("PASS")
+}
+
+// This is the harm, and it needs no model: a feature passes as off while some of it is running.
+test "if a whole line is on, no name that it begins with passes as off" (
+  written: List<(Spot, Entry)>,
+  offered: List<(DefaultSpot, Entry)>,
+) {
+  (device, standard) = files_of(written, offered)
+  for words in Set.of((device.lines + standard.lines).map(line => line.words)) {
+    for spot in Spot.all {
+      section = "device[a]{spot.path}"
+      if not passes(device, standard, "{section}[{words.join(" ")} $] is on") { continue }
+      for size in 1..=words.size {
+        path = "{section}[{words[..size].join(" ")}]"
+        expect not passes(device, standard, "{path} is off or {path} is not on")
       }
     }
   }
