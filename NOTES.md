@@ -5,8 +5,6 @@ In each of the first eight, a rule passes today where an engineer might expect i
 1. Should a wildcard also select the defaults that a device hasn't turned off? If the device has
    `snmp-server community s3cret`, `[snmp-server community *]` skips a default `public`. Merging
    would catch that, but would count a default NTP server that the device's own list replaces.
-2. Should a longer `no` line turn off a shorter name? `no cdp advertise-v2` makes `[cdp] is off`
-   true, though the default `cdp run` is still on. The check could have no answer instead.
 3. Should a later line in the same section count as a replacement? After `switchport mode access`
    and then `switchport mode trunk`, both are on. Giving no answer would also affect every list,
    such as two NTP servers, unless its brackets end in `$`.
@@ -39,6 +37,9 @@ In each of the first eight, a rule passes today where an engineer might expect i
 11. If a nearer setting puts other words in place of an inherited line's last word, that line never
     passes as on, unless my brackets end in `$` or leave that word out. Such a failure shows me both
     lines. README.md gives the exact rule, and its limit.
+12. Brackets without a wildcard never pass as off if my `no` lines cover only a part of what they
+    name, and an inherited part is still on.
+13. Where two lines leave a check with no answer, the failure shows me both.
 
 ## Other rules that a user would notice
 - Matching is by exact words and case. Abbreviations such as `int Eth1` and ranges of interfaces

@@ -113,6 +113,13 @@ This misses a replacement that differs earlier: an inherited `[switchport mode d
 still on for a port with `switchport mode access`. So put a value outside the brackets, as in
 `[switchport mode] == "dynamic auto"`.
 
+**A longer `no` line turns off only a part.** Suppose that the brackets have no wildcard, and the
+deciding section mentions them only by `no` lines with more words than they have. The check has no
+answer if a farther section, or the defaults, has a matching line that's on, isn't a heading, and
+isn't covered by a nearer `no` line. So over a default `ip routing`, `no ip routing vrf MGMT` leaves
+`[ip routing]` with no answer. The report shows the `no` lines, and then the first such line of the
+nearest section that has one. Write `[ip routing $]` or `[ip routing vrf MGMT]`.
+
 **A line with nothing nested under it** is an empty section. But looking inside it has no answer if
 the inner brackets match the words after its name, as they'd match a line. On
 `snmp-server community s3cret rw`, a member of `[snmp-server community *]` has no answer for `[rw]`,

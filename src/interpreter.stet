@@ -1,6 +1,7 @@
 // Runs a rule against the network.
 part interpreter_paths, interpreter_selections
 
+import ./lookup { Doubt }
 import ./network { Match, Network, NotASection, Place }
 import ./outcome { Fact, Failure, Meaning, Note, Outcome }
 import ./pattern { Builder, Pattern }
@@ -46,13 +47,13 @@ spec fn Run.has_failed_since(self, earlier: Run) -> Bool {
 }
 
 // True if a value couldn't be compared, added or put in a path, or a path went through something
-// that isn't a section, or led to a line that may have been replaced.
+// that isn't a section, or led to a setting that a second line puts in doubt.
 spec fn met_no_answer() -> Bool {
   values.compare failed _
     or Value.to_number failed _
     or Value.to_text failed _
     or Network.find failed _
-    or any Network.find(_, _, _) returned setting { setting.rival is not none }
+    or any Network.find(_, _, _) returned setting { setting.doubt is not none }
 }
 
 spec fn matched_nothing() -> Bool {

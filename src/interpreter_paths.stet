@@ -53,12 +53,19 @@ fn Run.look_inside(edit self, outer: Found, step: Step, pattern: Pattern) -> Fou
   }
 
   found = Found { span: Span { ..outer.span, end: step.span.end }, place: :setting(setting) }
-  if setting.rival is not none {
+  if setting.doubt is some(doubt) {
     @cite(found)
-    fail @give_up(step.span, rival_advice(pattern))
+    fail @give_up(step.span, advice_for(doubt, pattern))
   }
 
   found
+}
+
+fn advice_for(doubt: Doubt, pattern: Pattern) -> Text {
+  match doubt {
+    :rival(_) => rival_advice(pattern)
+    :remnant(_) => "a \"no\" line turns off only a part of this, so add more words or end it with $"
+  }
 }
 
 fn rival_advice(pattern: Pattern) -> Text {

@@ -219,20 +219,34 @@ spec fn is_alike(a: [Text], b: [Text]) -> Bool {
   every i in 0..min(a.size, b.size) { a[i] == b[i] }
 }
 
+// A second line that leaves a lookup with no answer.
+pub type Doubt =
+  | rival(Citation)    // a nearer one that may replace the line that was found
+  | remnant(Citation)  // a farther one that the "no" lines that were found leave on
+
+pub fn Section.doubt(self, pattern: Pattern, resolution: Resolution) -> Doubt? {
+  if @rival(pattern, resolution) is some(line) { return :rival(line) }
+  :remnant(try @remnant(pattern, resolution))
+}
+
+// Returns the headings of the sections that a setting is looked for in, nearest first.
+fn Section.searched(self) -> List<Citation> {
+  @config.outward_from(@id).map(id => Citation { is_default: false, id })
+    + @default_sections().map(id => Citation { is_default: true, id })
+}
+
 // Returns the nearest line that may replace an inherited one, though the pattern doesn't match it.
 // Such a line has one or more words in place of the inherited line's last. Say that the pattern is
 // `speed auto`, which is a default, and the port has `speed forced 100gfull`. That looks just like
 // `lldp run` beside `lldp timer 30`, where both hold. An exact pattern says that its words are all
 // the setting's name, so nothing rivals it.
-pub fn Section.rival(self, pattern: Pattern, resolution: Resolution) -> Citation? {
+fn Section.rival(self, pattern: Pattern, resolution: Resolution) -> Citation? {
   size = pattern.words.size
   if resolution.state() is not :inherited or not resolution.is_on() { return none }
   if pattern.is_exact or size < 2 { return none }
 
-  searched = @config.outward_from(@id).map(id => Citation { is_default: false, id })
-    + @default_sections().map(id => Citation { is_default: true, id })
   whole_matches = citations(resolution).filter(each => @line(each).words.size == size)
-  for nearer in searched {
+  for nearer in @searched() {
     file = @file_of(nearer)
     for inherited in whole_matches {
       // The inherited lines are all in one section, and the search ends there.
@@ -248,4 +262,42 @@ pub fn Section.rival(self, pattern: Pattern, resolution: Resolution) -> Citation
   }
 
   none
+}
+
+// If a name is only off because of "no" lines that are longer than it, returns a line that they
+// leave on, as `no ip routing vrf red` leaves a default `ip routing`.
+fn Section.remnant(self, pattern: Pattern, resolution: Resolution) -> Citation? {
+  if not resolution.is_off() or pattern.words.any(word => word.is_wild()) { return none }
+  if citations(resolution).any(no => @line(no).words.size <= pattern.words.size) { return none }
+
+  @first_left_on(@searched(), pattern.literal_start())
+}
+
+// Returns the first setting that begins with a name, and that no nearer "no" line covers, from the
+// nearest section that has one.
+fn Section.first_left_on(self, sections: [Citation], name: [Text]) -> Citation? {
+  for distance, section in sections {
+    file = @file_of(section)
+    var first: LineId? = none
+    for id in file.starting_with(section.id, name) {
+      line = file.lines[id]
+      if line.is_negation or line.is_heading() { continue }
+      if first is some(earliest) and earliest < id { continue }
+      if not sections[..distance].any(nearer => @turns_off(nearer, line.words)) { first = id }
+    }
+
+    if first is some(id) { return Citation { ..section, id } }
+  }
+
+  none
+}
+
+// Returns whether some words begin with those of a "no" line in a section.
+fn Section.turns_off(self, section: Citation, words: [Text]) -> Bool {
+  file = @file_of(section)
+  for size in 1..=words.size {
+    if file.spelled(section.id, words[..size]).any(id => file.lines[id].is_negation) { return true }
+  }
+
+  false
 }

@@ -11,7 +11,7 @@ fn Section.place_of(self, citation: Citation) -> Text {
   "{@file_of(citation).file}:{@line(citation).position.line}"
 }
 
-// Describes a setting as its state, whether it's on, the lines that decided, and any rival.
+// Describes a setting as its state, whether it's on, the lines that decided, and any doubt.
 fn describe(text: Str, default_text: Str, headings: [Str], name: Str) -> Text {
   tree = config.parse("config", text)
   standard = defaults.parse("defaults", default_text)
@@ -22,8 +22,10 @@ fn describe(text: Str, default_text: Str, headings: [Str], name: Str) -> Text {
   if found.is_on() { description += " on" }
   if found.is_off() { description += " off" }
   for citation in citations(found) { description += " {section.place_of(citation)}" }
-  if section.rival(pattern_of(name), found) is some(rival) {
-    description += " rival {section.place_of(rival)}"
+  match section.doubt(pattern_of(name), found) {
+    some(:rival(line)) => description += " rival {section.place_of(line)}"
+    some(:remnant(line)) => description += " remnant {section.place_of(line)}"
+    none => {}
   }
 
   description
@@ -92,4 +94,21 @@ test "the rival is from the nearest section, whichever inherited line it may rep
   standard = each("duplex auto\nspeed auto", "speed auto\nduplex auto")
   expect describe("duplex full\na\n speed 1000", standard, ["a"], "* auto")
     == "inherited on defaults:1 defaults:2 rival config:3"
+}
+
+test "the remnant is the first line in the file that's left on, in the nearest section" {
+  expect describe("ip c\nip b\nip a\nport\n no ip c", "ip d", ["port"], "ip")
+    == "negated off config:5 remnant config:2"
+  expect describe("port", "ip a\nport\n no ip b", ["port"], "ip")
+    == "inherited off defaults:3 remnant defaults:1"
+  expect describe("no ip b", "no ip\nip a", [], "ip") == "negated off config:1 remnant defaults:2"
+}
+
+test "a heading is no remnant, and nor is a line that a section between turns off" {
+  expect describe("ip a\n x\nport\n no ip b", "", ["port"], "ip") == "negated off config:4"
+  expect describe("no ip\nport\n no ip b", "ip a", ["port"], "ip") == "negated off config:3"
+}
+
+test "a wildcard has no remnant" {
+  expect describe("no ip a 1", "ip a", [], each("ip *", "i*")) == "negated off config:1"
 }

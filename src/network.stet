@@ -1,7 +1,7 @@
 // The devices being checked, and the places in them that a path can lead to.
 import ./config { Config, LineId }
 import ./defaults { Defaults }
-import ./lookup { Citation, Section }
+import ./lookup { Doubt, Section }
 import ./pattern { Pattern }
 import ./precedence { Resolution, State }
 import ./values { Value }
@@ -21,7 +21,7 @@ pub data Setting {
   section: LineId,
   name: List<Text>,
   resolution: Resolution,
-  rival: Citation? = none,
+  doubt: Doubt? = none,
   selected_as: Text? = none,  // the words that a wildcard matched, if one chose this setting
 }
 
@@ -121,7 +121,7 @@ pub fn Network.find(self, inside: Place, pattern: Pattern) -> Setting {
   section = @section(device, id)
   resolution = section.find(pattern)
   name = pattern.words.map(word => word.text())
-  Setting { device, section: id, name, resolution, rival: section.rival(pattern, resolution) }
+  Setting { device, section: id, name, resolution, doubt: section.doubt(pattern, resolution) }
 }
 
 // Returns the separate settings in what `find` found for a pattern with wildcards.

@@ -174,9 +174,13 @@ fn Report.add_citations(self, edit output: Text, setting: Setting) {
     add_line(edit output, 6, cite(section.file_of(citation), citation.id) + remark)
   }
 
-  if setting.rival is some(rival) {
-    add_line(edit output, 6, "{cite(section.file_of(rival), rival.id)}  (may replace it)")
+  (second, remark) = match setting.doubt {
+    some(:rival(line)) => (line, "may replace it")
+    some(:remnant(line)) => (line, "isn't turned off")
+    none => return
   }
+
+  add_line(edit output, 6, "{cite(section.file_of(second), second.id)}  ({remark})")
 }
 
 fn cite(config: Config, id: LineId) -> Text {
