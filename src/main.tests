@@ -164,17 +164,19 @@ test "a path that's written twice is cited once" with scenarios {
   )
 }
 
-// Checks one switch, leaf1, and expects the whole report.
-fn expect_leaf1_report(rules: Str, text: Str, default_text: Str, exit_code: u8, expected: Str) {
-  files: List<(Str, [u8])> = [
-    ("rules", rules.bytes),
-    ("leaf1.cfg", text.bytes),
-    ("defaults", default_text.bytes),
-  ]
+// Checks the switches leaf1, leaf2 and so on, and expects the whole report.
+fn expect_leaves_report(rules: Str, texts: [Str], default_text: Str, exit_code: u8, expected: Str) {
+  names = List.filled_by(texts.size, index => "leaf{index + 1}.cfg")
+  var files: List<(Str, [u8])> = [("rules", rules.bytes), ("defaults", default_text.bytes)]
+  for index, text in texts { files.push((names[index], text.bytes)) }
   scenarios.run(main, autostart: false, files: files, () => {
-    expect run_command("rules leaf1.cfg --defaults defaults")
+    expect run_command("rules {names.join(" ")} --defaults defaults")
       == CommandResult { exit_code, stdout: "{expected}\n" }
   })
+}
+
+fn expect_leaf1_report(rules: Str, text: Str, default_text: Str, exit_code: u8, expected: Str) {
+  expect_leaves_report(rules, [text], default_text, exit_code, expected)
 }
 
 test "a default doesn't pass where the port has a longer value" with scenarios {
@@ -438,6 +440,82 @@ test "a name is off only if no lines cover all that it would inherit" with scena
 
     PASS  wholly off (3 checks)
     2 rules on 1 device: 1 passed, 1 failed
+    """)
+}
+
+test "a switch's own community doesn't hide a default one from a wildcard" with scenarios {
+  rules = """
+    rule "well-known names"
+      for community in device[*][snmp-server community *]
+        assert not community in ("public", "private")
+    """
+  text = "snmp-server community s3cret ro\nno snmp-server community private\n"
+  default_text = "snmp-server community public ro\nsnmp-server community private rw\n"
+  expect_leaf1_report(rules, text, default_text, 1, """
+    FAIL  well-known names (2 checks, 1 failure)
+
+      rules:3:12: this is false
+        | assert not community in ("public", "private")
+        |        ^^^^^^^^^^^^^^^^^^^^^^^^^^^^^^^^^^^^^^
+        community: leaf1 > snmp-server community public is inherited from the defaults
+          leaf1.cfg:1:1: the top level  (not set here)
+          defaults:1:1: snmp-server community public ro  (inherited from here)
+
+    1 rule on 1 device: 1 failed
+    """)
+}
+
+test "a wildcard adds each default once, as on or as off, and no enclosing section's list"
+    with scenarios {
+  rules = """
+    rule "turned off"
+      assert count(each in device[leaf1][snmp-server community *]) == 1
+      assert count(each in device[leaf1][no snmp-server community *]) == 2
+    rule "each name once"
+      assert count(each in device[leaf2][snmp-server community *]) == 2
+    rule "enclosing lists"
+      assert count(each in device[leaf2][interface Vlan10][ip helper-address *]) == 1
+    """
+  leaf1 = "no snmp-server\nsnmp-server community s3cret ro\n"
+  leaf2 = """
+    snmp-server community public rw
+    ip helper-address 192.0.2.1
+    interface Vlan10
+      ip helper-address 192.0.2.2
+    """
+  default_text = "snmp-server community public ro\nsnmp-server community private rw\n"
+  expect_leaves_report(rules, [leaf1, leaf2], default_text, 0, """
+    PASS  turned off (2 checks)
+    PASS  each name once (1 check)
+    PASS  enclosing lists (1 check)
+    3 rules on 2 devices: 3 passed
+    """)
+}
+
+test "a wildcard has no answer if a default that it matches has none" with scenarios {
+  rules = """
+    rule "two readings"
+      for community in optional device[*][snmp-server community *]
+        assert community != "public"
+    rule "whole names"
+      assert count(each in device[leaf1][snmp-server community * $]) == 3
+    """
+  leaf1 = "hostname leaf1\nsnmp-server community s3cret\n"
+  leaf2 = "no snmp-server community\nsnmp-server community s3cret\n"
+  default_text = "snmp-server community public\nsnmp-server community private\n"
+  expect_leaves_report(rules, [leaf1, leaf2], default_text, 1, """
+    FAIL  two readings (1 check, 1 failure)
+
+      rules:2:38: this wildcard matches a default that may no longer hold: compare a value instead, or write or negate that line
+        | for community in optional device[*][snmp-server community *]
+        |                                    ^^^^^^^^^^^^^^^^^^^^^^^^^
+        device[*][snmp-server community *]: leaf1 > snmp-server community public is inherited from the defaults
+          leaf1.cfg:1:1: the top level  (not set here)
+          defaults:1:1: snmp-server community public  (inherited from here)
+          leaf1.cfg:2:1: snmp-server community s3cret  (may replace it)
+
+    PASS  whole names (1 check)
+    2 rules on 2 devices: 1 passed, 1 failed
     """)
 }
 
