@@ -306,14 +306,26 @@ fn first_left_on(searched: [(Text, List<Line>)], name: [Text]) -> List<Text> {
 }
 
 // Returns what a wildcard matches. Each stands for the word that it matched.
-fn Model.matches(self, outer: Thing, step: Step) -> List<Thing> {
+fn Model.matches(edit self, outer: Thing, step: Step, scope: Scope) -> List<Thing> {
   (file, section) = outer.inside else return @network.devices.map(file => @device(file.name))
   name: List<Text> = [step.first, "*"]
-  place = @searched(file, section).first_where(place => place.1.any(line => mentions(line, name)))
-    else return []
-  place.1
+  searched = @searched(file, section)
+  place = searched.first_where(place => place.1.any(line => mentions(line, name))) else return []
+  var matches = place.1
     .filter(line => mentions(line, name) and line.words.size == 2 and line.is_no == step.wants_off)
     .map(line => Thing { ..@setting(file, section, name, line), value: :text(line.words[1]) })
+
+  defaults = searched.filter(each => each.0 == @network.defaults.name).flat_map(each => each.1)
+  for line in defaults.sorted_by(each => each.number) {
+    if not mentions(line, name) or line.words.size < 2 { continue }
+    spelled = Thing { ..@setting(file, section, line.words), value: :text(line.words[1]) }
+    if spelled.is_in_doubt() { fail @report(scope.citing(spelled), step.text()) }
+
+    is_wanted = spelled.states.has(if step.wants_off { "off" } else { "on" })
+    if is_wanted and matches.all(other => other.value != spelled.value) { matches.push(spelled) }
+  }
+
+  matches
 }
 
 fn Model.select(
@@ -371,7 +383,7 @@ fn Model.candidates(
             continue
           }
 
-          matches = @matches(outer, step)
+          matches = @matches(outer, step, scope) catch _ { continue }
           if matches.is_empty() {
             @found_nothing(scope.citing(thing), step.text(), selection.is_optional) catch _ {}
             left_out.extend(thing.citations)

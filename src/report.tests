@@ -329,6 +329,83 @@ test "a line is an empty section, unless the inner brackets are about the rest o
   }
 }
 
+// Returns the name of each member of a selection, or none if a wildcard has no answer.
+fn members(device: ModelFile, standard: ModelFile, path: Str) -> List<Text>? {
+  output = report_of(device, standard, "for member in optional {path}\n  assert 1 == 2")
+  if output.starts_with("FAIL") and not output.contains("this is false") { return none }
+  output.lines()
+    .filter(line => line.starts_with("    member: "))
+    .filter_map(line => line.cut_text(" is ").0.cut_last('>').1.map(name => copy name.trim()))
+}
+
+// Returns each way to put a star in place of one word, in the start of a line of a file.
+fn wildcards_for(file: ModelFile) -> Set<List<Text>> {
+  var wildcards = Set<List<Text>>()
+  for line in file.lines {
+    for size in 1..=line.words.size {
+      for star in 0..size {
+        var words = copy line.words[..size]
+        words[star] = "*"
+        _ = wildcards.add(words)
+      }
+    }
+  }
+
+  wildcards
+}
+
+// Returns the names that a wildcard matches in some lines, in their order.
+fn names_in(lines: [ModelLine], wildcard: [Text], is_exact: Bool) -> List<Text> {
+  size = wildcard.size
+  lines
+    .filter(line => if is_exact { line.words.size == size } else { line.words.size >= size })
+    .filter(line => agrees(wildcard, line.words))
+    .map(line => line.words[..size].join(" "))
+}
+
+// This is the harm: a wildcard skips a default that's on, or selects one that was turned off.
+test "a wildcard agrees with each default's name when that's spelled out" (
+  written: List<(Spot, Entry)>,
+  offered: List<(DefaultSpot, Entry)>,
+  spot: Spot,
+  is_exact: Bool,
+) {
+  var (device, standard) = files_of(written, offered)
+
+  // A lone star matches headings too, so the model needs them. A line in each keeps it a heading.
+  port = ModelLine { headings: "", is_no: false, words: ["port", "a"], number: 1 }
+  queue = ModelLine { headings: "port a/", is_no: false, words: ["queue", "1"], number: 2 }
+  device.lines = [port, queue] + device.lines
+  for each in Spot.all { device.write(each.headings, ["description"]) }
+
+  applying = standard.lines.filter(line => applicable(spot).any(at => at.headings == line.headings))
+  (start, end) = ("device[a]{spot.path}[", if is_exact { " $]" } else { "]" })
+  for wildcard in wildcards_for(standard) {
+    defaults = names_in(applying, wildcard, is_exact)
+    has_answer = modeled_rivals(device, standard, spot, wildcard, is_exact).is_empty()
+      and defaults.all(name => passes(device, standard, "{start}{name}{end} is not missing"))
+
+    // Besides the defaults, only the nearest section that mentions the wildcard gives it names.
+    places = searched(device, standard, spot)
+    (file, headings, _) = places.first_where(
+      place => not place.0.deciding(place.1, wildcard, is_exact).is_empty()
+    ) else continue
+    nearest = file.lines.filter(line => line.headings == headings)
+    nearest_on = names_in(nearest.filter(line => not line.is_no), wildcard, is_exact)
+
+    for (no, state) in [("", "on"), ("no ", "off")] {
+      selected = members(device, standard, "{start}{no}{wildcard.join(" ")}{end}")
+      expect (selected is not none) == has_answer
+      if not has_answer { continue }
+
+      first = names_in(nearest, wildcard, is_exact)
+        .filter(name => nearest_on.has(name) == (state == "on"))
+      added = defaults.filter(name => passes(device, standard, "{start}{name}{end} is {state}"))
+      expect selected == Set.of(first + added).keys()
+    }
+  }
+}
+
 // The wildcard inherits several lines, and no nearer line ends in `old` to stop it.
 test "a wildcard's rival is from the nearest section that has one" (
   written: List<(Spot, Entry)>,
