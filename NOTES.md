@@ -2,9 +2,6 @@
 
 ## Open questions about the spec
 In each of the first eight, a rule passes today where an engineer might expect it to fail.
-1. Should a wildcard also select the defaults that a device hasn't turned off? If the device has
-   `snmp-server community s3cret`, `[snmp-server community *]` skips a default `public`. Merging
-   would catch that, but would count a default NTP server that the device's own list replaces.
 3. Should a later line in the same section count as a replacement? After `switchport mode access`
    and then `switchport mode trunk`, both are on. Giving no answer would also affect every list,
    such as two NTP servers, unless its brackets end in `$`.
@@ -40,6 +37,8 @@ In each of the first eight, a rule passes today where an engineer might expect i
 12. Brackets without a wildcard never pass as off if my `no` lines cover only a part of what they
     name, and an inherited part is still on.
 13. Where two lines leave a check with no answer, the failure shows me both.
+14. If a default is on when I spell out its name, a wildcard that matches that name selects it or
+    fails. It never selects as on what I turned off.
 
 ## Other rules that a user would notice
 - Matching is by exact words and case. Abbreviations such as `int Eth1` and ranges of interfaces
@@ -48,8 +47,8 @@ In each of the first eight, a rule passes today where an engineer might expect i
 - Spaces between a line's words count as one, so no setting equals quoted text with two in a row.
 - `mtu 1500` followed by `mtu 9000` in one section is two lines with no single value, since it looks
   just like two NTP servers. Comparing `[mtu]` then fails, and cites both.
-- Lists aren't merged across sections. If a device has any `ntp server` line, even a `no` line, then
-  `[ntp server *]` selects none from the defaults. `[ntp server 192.0.2.1]` can still inherit one.
+- A `no` line in the defaults gives a wildcard a name to try, as any other default does. A `$` in
+  the wildcard's brackets stays when a name is tried.
 - A line with others nested under it is never inherited, and a heading in the defaults never creates
   a section. Nothing can be looked up inside an inherited setting.
 - Inner brackets match the rest of a plain line with or without a `no` that begins it. So on

@@ -87,6 +87,13 @@ value, the name stands for the words that its last brackets' wildcards matched, 
           for vlan in (10, 20)
             assert port[switchport trunk allowed vlan] contains vlan
 
+A wildcard selects from the nearest section that mentions it, so lists from enclosing sections
+aren't merged. Then it tries each name that it matches among the default settings that apply, in
+that file's order, as if you'd spelled it out. Each that's on, or off for `[no ...]`, is added
+unless it's already selected. If one has no answer, the wildcard has none in that place, even with
+`optional`, and the failure cites the first such name. So `[speed *]` fails on `speed 1000` over a
+default `speed auto`: compare `[speed]`.
+
 A wildcard fails the rule in each place where it matches nothing, and so does a `where` that leaves
 nothing, except in a `count`. With `in optional`, the report has a note instead. A rule that reaches
 no assertion fails too, or shows as SKIP if it has such a note.

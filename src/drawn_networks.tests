@@ -93,6 +93,24 @@ pub fn DrawnNetwork.edits(self) -> List<(Text, DrawnNetwork)> {
   edits
 }
 
+// Returns where each of a setting's defaults is, if another line sets that very name or turns it
+// off, and where those other lines are.
+pub fn DrawnNetwork.overlaps(self, setting: Str) -> List<Text> {
+  var places = List<Text>()
+  for default in @defaults.lines.filter(line => line.words.size == 2 and line.words[0] == setting) {
+    for file in @devices + [@defaults] {
+      for line in file.lines {
+        if file == @defaults and line == default { continue }
+        if default.words.starts_with(line.words) {
+          places.extend(["{@defaults.name}:{default.number}", "{file.name}:{line.number}"])
+        }
+      }
+    }
+  }
+
+  places
+}
+
 fn DrawnNetwork.with_file(self, edited: File) -> DrawnNetwork {
   DrawnNetwork {
     devices: @devices.map(file => if file.name == edited.name { edited } else { file }),

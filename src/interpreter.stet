@@ -2,7 +2,7 @@
 part interpreter_paths, interpreter_selections
 
 import ./lookup { Doubt }
-import ./network { Match, Network, NotASection, Place }
+import ./network { DoubtfulDefault, Match, Network, NotASection, Place }
 import ./outcome { Fact, Failure, Meaning, Note, Outcome }
 import ./pattern { Builder, Pattern }
 import ./syntax {
@@ -53,6 +53,7 @@ spec fn met_no_answer() -> Bool {
     or Value.to_number failed _
     or Value.to_text failed _
     or Network.find failed _
+    or Network.matching_settings failed _
     or any Network.find(_, _, _) returned setting { setting.doubt is not none }
 }
 

@@ -221,6 +221,9 @@ fn Run.expand_devices(
   matches.map(each => reach(each, span, step, []))
 }
 
+const doubtful_default_advice = "this wildcard matches a default that may no longer hold: "
+  + "compare a value instead, or write or negate that line"
+
 fn Run.expand_step(
   edit self,
   outer: Reached,
@@ -236,7 +239,13 @@ fn Run.expand_step(
   if not step.is_wild() { return [Reached { found, captures: outer.captures }] }
 
   :setting(setting) = found.place else panic("only settings are inside a place")
-  matches = @network.matching_settings(setting, pattern, wants_off: step.wants_off)
+  matches = @network.matching_settings(
+    setting, pattern, step.wants_off,
+  ) catch DoubtfulDefault(default) {
+    @cite(Found { span: found.span, place: :setting(default.setting) })
+    fail @give_up(step.span, doubtful_default_advice)
+  }
+
   if matches.is_empty() {
     @cite(found)
     @found_nothing(step.span, "this wildcard matches nothing", outer.found.place, is_optional)

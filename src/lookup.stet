@@ -98,6 +98,21 @@ pub fn Section.split_by_name(
   settings
 }
 
+// Returns each name that a wildcard matches among the default settings that apply, in the order of
+// their file.
+pub fn Section.default_names(self, pattern: Pattern) -> Set<List<Text>> {
+  file = @defaults.config
+  var names = Set<List<Text>>()
+  for id in @default_sections().flat_map(section => lines_about(file, section, pattern)).sorted() {
+    line = file.lines[id]
+    if pattern.matches(line.words) and not line.is_heading() {
+      _ = names.add(copy line.words[..pattern.words.size])
+    }
+  }
+
+  names
+}
+
 fn Section.default_sections(self) -> List<LineId> { @defaults.sections_for(@config.headings(@id)) }
 
 // True if a line is in a section, and sets a setting or turns it off.

@@ -643,11 +643,21 @@ test "a failure isn't mended by removing or changing a line that it doesn't cite
   var rng = random.new(seed)
   drawn = draw_network(edit rng)
   (rules, _) = draw_rules(edit rng, 12)
+
+  // A wildcard tries a default's name as if it were spelled out. So where another line decides that
+  // name, the default isn't cited, and nor is the other line if it keeps the name from being added.
+  behind_wildcards = rules.split_text("rule ")[1..].map(rule => {
+    ["mtu", "peer", "vlan"]
+      .filter(setting => rule.contains("{setting} *") or rule.contains("{setting} <"))
+      .flat_map(setting => drawn.overlaps(setting))
+  })
+
   scenarios.run(main, autostart: false, () => {
     unedited = findings_of(rules, drawn)
     for (citation, edited) in drawn.edits() {
       for index, after in findings_of(rules, edited) {
         before = unedited[index]
+        if behind_wildcards[index].has(citation) { continue }
 
         // A new failure may stop the rule before it gets to an old one.
         if after.failures.any(failure => not before.failures.has(failure)) { continue }

@@ -30,6 +30,9 @@ pub type Place = device(DeviceId) | unknown_device(Text) | setting(Setting)
 // A place that a wildcard matched, with what each of its wildcards stood for.
 pub data Match { place: Place, captures: List<Text> }
 
+// A wildcard matches the name of a default, and that name has no answer.
+pub data DoubtfulDefault { setting: Setting }
+
 // Two files would give their devices the same name.
 pub data NameClash { name: Text, first_file: Text }
 
@@ -118,13 +121,18 @@ pub fn Network.find(self, inside: Place, pattern: Pattern) -> Setting {
   claim if inside.state() is not :written { fails }
 
   (device, id) = @enter(inside, pattern)
+  @setting(device, id, pattern)
+}
+
+fn Network.setting(self, device: DeviceId, id: LineId, pattern: Pattern) -> Setting {
   section = @section(device, id)
   resolution = section.find(pattern)
   name = pattern.words.map(word => word.text())
   Setting { device, section: id, name, resolution, doubt: section.doubt(pattern, resolution) }
 }
 
-// Returns the separate settings in what `find` found for a pattern with wildcards.
+// Returns the separate settings in what `find` found for a pattern with wildcards, and then those
+// that the defaults name, each as if it had been spelled out.
 pub fn Network.matching_settings(
   self,
   found: Setting,
@@ -132,7 +140,16 @@ pub fn Network.matching_settings(
   wants_off: Bool,
 ) -> List<Match> {
   section = @section(found.device, found.section)
-  section.split_by_name(found.resolution, pattern.words.size, wants_off).map((name, resolution) => {
+  var selected = section.split_by_name(found.resolution, pattern.words.size, wants_off)
+  for name in section.default_names(pattern) {
+    setting = @setting(found.device, found.section, pattern.spelled_as(name))
+    if setting.doubt is not none { fail DoubtfulDefault { setting } }
+    if setting.resolution.is_off() == wants_off and not selected.has(name) {
+      selected[name] = setting.resolution
+    }
+  }
+
+  selected.map((name, resolution) => {
     selected_as = pattern.wild_words(name)
     setting = Setting {
       device: found.device,

@@ -56,10 +56,22 @@ test "a wildcard selects what's on, or else what's off" {
   expect selected(text, "", "ntp *", wants_off: true) == "b=b"
 }
 
-test "a wildcard inherits only if the section doesn't mention the setting" {
+test "a wildcard adds the defaults that would be on, or else off, if they were spelled out" {
   expect selected("x", "ntp a\nntp b", "ntp *") == "a=a, b=b"
-  expect selected("ntp c", "ntp a", "ntp *") == "c=c"
+  expect selected("ntp c", "ntp b 1\nntp c\nntp a 1\nntp b 2", "ntp *") == "c=c, b=b, a=a"
+  expect selected("ntp c", "ntp a\nntp b 1", "ntp * $") == "c=c, a=a"
   expect selected(each("no ntp", "no ntp a"), "ntp a", "ntp *") == ""
+  expect selected(each("no ntp", "no ntp a"), "ntp a", "ntp *", wants_off: true) == "a=a"
+  expect selected("ntp c", "no ntp a", "ntp *", wants_off: true) == "a=a"
+}
+
+test "a heading in the defaults gives a wildcard no name" {
+  expect selected("no port", "port 1\n mtu 1", "port *", wants_off: true) == ""
+}
+
+test "a wildcard has no answer if a default may be replaced, or is partly off" {
+  (text, default_text) = each(("speed 1000", "speed auto"), ("no speed auto 10", "speed auto"))
+  expect selected(text, default_text, "speed *", each(false, true)) fails DoubtfulDefault { .. }
 }
 
 test "a wildcard selects devices by their whole names" {

@@ -64,6 +64,11 @@ pub spec fn Pattern.begins_with(self, words: [Text]) -> Bool {
   words.size <= @words.size and every i, word in words { @words[i].parts == [word] }
 }
 
+// Returns the pattern with a name that it matches in place of its words.
+pub fn Pattern.spelled_as(self, name: [Text]) -> Pattern {
+  Pattern { words: name.map(word => Glob { parts: [word] }), is_exact: @is_exact }
+}
+
 // Returns the words before the first wildcard.
 pub fn Pattern.literal_start(self) -> List<Text> {
   claim @begins_with(result)

@@ -210,8 +210,8 @@ fn reported(output: Str, path: Str) -> List<Text> {
 }
 
 // The check has no answer just if there are rivals, and then the report cites one of them.
-fn expect_rivals(output: Str, rivals: [Text]) {
-  expect output.contains("a nearer line may replace") == not rivals.is_empty()
+fn expect_rivals(output: Str, rivals: [Text], message: Str = "a nearer line may replace") {
+  expect output.contains(message) == not rivals.is_empty()
   cited = cited_as(output, "may replace it")
   expect cited.size == min(rivals.size, 1) and cited.all(line => rivals.has(line))
 }
@@ -416,7 +416,16 @@ test "a wildcard's rival is from the nearest section that has one" (
   for word in Word.all { standard.write(source.headings, [word.name, "old"]) }
   for spot in Spot.all {
     output = report_of(device, standard, "for line in device[a]{spot.path}[* old]\n  assert 1 == 1")
-    expect_rivals(output, modeled_rivals(device, standard, spot, ["*", "old"], is_exact: false))
+    rivals = ["*", "x", "y"].map(word => {
+      modeled_rivals(device, standard, spot, [word, "old"], is_exact: false)
+    })
+
+    // If the wildcard has no rival itself, it goes on to try the two defaults' names.
+    if rivals[0].is_empty() and rivals.first_where(lines => not lines.is_empty()) is some(first) {
+      expect_rivals(output, first, "matches a default that may no longer hold")
+    } else {
+      expect_rivals(output, rivals[0])
+    }
   }
 }
 
