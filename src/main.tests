@@ -640,6 +640,15 @@ test "of a condition and its opposite, one passes, or both fail in the same way"
 // So is this: a line that could mend a failure is one that the engineer has to be shown.
 test "a failure isn't mended by removing or changing a line that it doesn't cite" (seed: u64)
     with scenarios {
+  expect_no_uncited_mend(seed)
+}
+
+test "nor where a default only gives a name, or where two failures come to look alike"
+    with scenarios {
+  expect_no_uncited_mend(each(18, 9459026815038123732))
+}
+
+fn expect_no_uncited_mend(seed: u64) {
   var rng = random.new(seed)
   drawn = draw_network(edit rng)
   (rules, _) = draw_rules(edit rng, 12)
@@ -659,8 +668,13 @@ test "a failure isn't mended by removing or changing a line that it doesn't cite
         before = unedited[index]
         if behind_wildcards[index].has(citation) { continue }
 
-        // A new failure may stop the rule before it gets to an old one.
-        if after.failures.any(failure => not before.failures.has(failure)) { continue }
+        // A new failure may stop the rule before it gets to an old one. It may look like another.
+        has_new_failure = after.failures.any(failure => {
+          times_before = before.failures.count(other => other == failure)
+          after.failures.count(other => other == failure) > times_before
+        })
+
+        if has_new_failure { continue }
 
         for failure in before.failures {
           is_cited = failure.citations.any(cited => cited.cut(' ').0 == citation)
