@@ -173,12 +173,22 @@ are split into its members.
 **A wildcard that matches nothing,** in any one place, fails the rule or leaves a note. A `for`,
 `any` or `all` that has no members, because of its wildcards or its `where`, fails the rule, unless
 it's `optional` and the rule has a note. So does a `count` of nothing that has no `where`. That a
-wildcard selects the right members, and misses no device, is only tested.
+wildcard misses no device, and selects the right members from a configuration, is only tested.
+
+**A wildcard and the defaults.** A wildcard tries every default setting that applies and that it
+matches. If that name is on when it's spelled out, a wildcard without `no` selects it or has no
+answer. Only tested: that it never selects as on what was turned off, what `[no ...]` adds, the
+members' order, and when it has no answer.
+
+**A name that's partly off.** If brackets without a wildcard are off only by longer `no` lines, and
+a setting that they'd inherit isn't covered by a nearer `no` line, they have no answer. Which line
+is cited is only tested.
 
 **A check with no answer** fails the rule, whatever it's nested in. That covers reading a value
-that's missing or on several lines, a path through a device or a section that isn't there, and a
-line that was found to be replaced. A condition that has such a part is neither true nor false,
-unless `and` or `or` stopped before it. Finding a replacement is only tested.
+that's missing or on several lines, a path through a device or a section that isn't there, a name
+that's partly off, a line that was found to be replaced, a wildcard that was found to match a
+default with no answer, and brackets that were found to match the rest of a plain line. Finding
+those last three is only tested.
 
 **The report and the exit code.** An assertion that's reached leaves a failure unless its condition
 came out true, and no failure or note is ever removed. Each gets a line in the report. A rule passes
@@ -188,7 +198,8 @@ answer gets the right one, and that the report gives the right verdict, position
 
 **The configuration lines that a failure cites** are only tested, in three ways, on generated files:
 
-- Each setting's state and lines, and any line that may replace it, match a plain model.
+- Each setting's state and lines, and any line that may replace it or that its `no` lines leave on,
+  match a plain model.
 - On generated rules for two devices, each verdict, failure, cited line and note, and the exit code,
   match a model of the language. Those rules nest `let`, `for`, `if`, `where`, `any`, `all`, `count`
   and `{}`. They use `==`, `<`, `in` and `+`, and settings of one or two words.
@@ -196,6 +207,8 @@ answer gets the right one, and that the report gives the right verdict, position
   its packet size, leaves the failure as it was or causes a new one. A rule that checked nothing may
   instead become a SKIP.
 
-Generated files also test that no encoding or line ending hides a line, and that a line that's in a
-file is never `missing`. The parsers' messages, the other comparisons and the report's wording are
-tested by examples, and 100,000 cables by a script.
+Generated files also test that no encoding or line ending hides a line, that a line that's in a file
+is never `missing`, that no name is off while a line that begins with it is on, that a wildcard
+agrees with each default's name when it's spelled out, and when a plain line is an empty section.
+The parsers' messages, the other comparisons and the report's wording are tested by examples, and
+100,000 cables by a script.

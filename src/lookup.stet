@@ -101,16 +101,45 @@ pub fn Section.split_by_name(
 // Returns each name that a wildcard matches among the default settings that apply, in the order of
 // their file.
 pub fn Section.default_names(self, pattern: Pattern) -> Set<List<Text>> {
-  file = @defaults.config
+  spec lines = @defaults.config.lines
+  claim every id in @default_lines(pattern) { result.has(lines[id].words[..pattern.words.size]) }
+
   var names = Set<List<Text>>()
-  for id in @default_sections().flat_map(section => lines_about(file, section, pattern)).sorted() {
-    line = file.lines[id]
-    if pattern.matches(line.words) and not line.is_heading() {
-      _ = names.add(copy line.words[..pattern.words.size])
-    }
+  for id in @default_lines(pattern) {
+    _ = names.add(copy @defaults.config.lines[id].words[..pattern.words.size])
   }
 
   names
+}
+
+fn Section.default_lines(self, pattern: Pattern) -> List<LineId> {
+  spec lines = @defaults.config.lines
+  claim every id in result { Int(id) < lines.size and pattern.matches(lines[id].words) }
+  claim every section in @default_sections() {
+    every id: LineId {
+      if @defaults.config.holds(section, id)
+          and lines[id].children.is_empty()
+          and pattern.matches(lines[id].words) {
+        result.has(id)
+      }
+    }
+  }
+
+  file = @defaults.config
+  var ids = List<LineId>()
+  for at, section in @default_sections() {
+    invariant every i in 0..at {
+      every id: LineId {
+        if is_about(file, @default_sections()[i], id, pattern) { ids.has(id) }
+      }
+    }
+
+    ids.append(lines_about(file, section, pattern))
+  }
+
+  ids.retain(id => pattern.matches(file.lines[id].words) and not file.lines[id].is_heading())
+  ids.sort()
+  ids
 }
 
 fn Section.default_sections(self) -> List<LineId> { @defaults.sections_for(@config.headings(@id)) }
@@ -240,6 +269,8 @@ pub type Doubt =
   | remnant(Citation)  // a farther one that the "no" lines that were found leave on
 
 pub fn Section.doubt(self, pattern: Pattern, resolution: Resolution) -> Doubt? {
+  claim if @remnant(pattern, resolution) is not none { result is not none }
+
   if @rival(pattern, resolution) is some(line) { return :rival(line) }
   :remnant(try @remnant(pattern, resolution))
 }
@@ -282,6 +313,12 @@ fn Section.rival(self, pattern: Pattern, resolution: Resolution) -> Citation? {
 // If a name is only off because of "no" lines that are longer than it, returns a line that they
 // leave on, as `no ip routing vrf red` leaves a default `ip routing`.
 fn Section.remnant(self, pattern: Pattern, resolution: Resolution) -> Citation? {
+  claim (result is not none)
+    == (resolution.is_off()
+      and (every word in pattern.words { not word.is_wild() })
+      and (every no in citations(resolution) { @line(no).words.size > pattern.words.size })
+      and not @is_all_off(@searched(), pattern.literal_start()))
+
   if not resolution.is_off() or pattern.words.any(word => word.is_wild()) { return none }
   if citations(resolution).any(no => @line(no).words.size <= pattern.words.size) { return none }
 
@@ -291,28 +328,83 @@ fn Section.remnant(self, pattern: Pattern, resolution: Resolution) -> Citation? 
 // Returns the first setting that begins with a name, and that no nearer "no" line covers, from the
 // nearest section that has one.
 fn Section.first_left_on(self, sections: [Citation], name: [Text]) -> Citation? {
-  for distance, section in sections {
-    file = @file_of(section)
-    var first: LineId? = none
-    for id in file.starting_with(section.id, name) {
-      line = file.lines[id]
-      if line.is_negation or line.is_heading() { continue }
-      if first is some(earliest) and earliest < id { continue }
-      if not sections[..distance].any(nearer => @turns_off(nearer, line.words)) { first = id }
-    }
+  claim (result is none) == @is_all_off(sections, name)
 
-    if first is some(id) { return Citation { ..section, id } }
+  for distance, section in sections {
+    invariant every far in 0..distance { @is_off_in(sections[far], sections[..far], name) }
+
+    if @first_uncovered(section, sections[..distance], name) is some(id) {
+      return Citation { ..section, id }
+    }
   }
 
   none
 }
 
+// The lines are sorted by their words, so any of them could be the first in the file.
+fn Section.first_uncovered(self, section: Citation, nearer: [Citation], name: [Text]) -> LineId? {
+  claim (result is none) == @is_off_in(section, nearer, name)
+
+  file = @file_of(section)
+  var first: LineId? = none
+  named = file.starting_with(section.id, name)
+  for at, id in named {
+    invariant if first is some(found) { @is_left_on(section, found, nearer, name) }
+    invariant if first is none {
+      every i in 0..at { not @is_left_on(section, named[i], nearer, name) }
+    }
+
+    line = file.lines[id]
+    if line.is_negation or line.is_heading() { continue }
+    if first is some(earliest) and earliest < id { continue }
+    if not nearer.any(each => @turns_off(each, line.words)) { first = id }
+  }
+
+  first
+}
+
 // Returns whether some words begin with those of a "no" line in a section.
 fn Section.turns_off(self, section: Citation, words: [Text]) -> Bool {
+  claim result == is_covered(@file_of(section), section.id, words)
+
   file = @file_of(section)
   for size in 1..=words.size {
     if file.spelled(section.id, words[..size]).any(id => file.lines[id].is_negation) { return true }
   }
 
   false
+}
+
+// True if each setting in these sections that begins with a name is covered in a nearer one.
+spec fn Section.is_all_off(self, sections: [Citation], name: [Text]) -> Bool {
+  every far in 0..sections.size { @is_off_in(sections[far], sections[..far], name) }
+}
+
+spec fn Section.is_off_in(self, section: Citation, nearer: [Citation], name: [Text]) -> Bool {
+  every id: LineId { not @is_left_on(section, id, nearer, name) }
+}
+
+spec fn Section.is_left_on(
+  self,
+  section: Citation,
+  id: LineId,
+  nearer: [Citation],
+  name: [Text],
+) -> Bool {
+  file = @file_of(section)
+  file.holds(section.id, id)
+    and file.lines[id].words.starts_with(name)
+    and not file.lines[id].is_negation
+    and file.lines[id].children.is_empty()
+    and every each in nearer {
+      not is_covered(@file_of(each), each.id, file.lines[id].words)
+    }
+}
+
+spec fn is_covered(config: Config, section: LineId, words: [Text]) -> Bool {
+  any no: LineId {
+    config.holds(section, no)
+      and config.lines[no].is_negation
+      and words.starts_with(config.lines[no].words)
+  }
 }

@@ -119,6 +119,9 @@ fn Network.enter(self, place: Place, wanted: Pattern) -> (DeviceId, LineId) {
 pub fn Network.find(self, inside: Place, pattern: Pattern) -> Setting {
   // Nothing is looked up in a device or a section that isn't there.
   claim if inside.state() is not :written { fails }
+  claim if succeeds {
+    result.doubt == @section(result.device, result.section).doubt(pattern, result.resolution)
+  }
 
   (device, id) = @enter(inside, pattern)
   @setting(device, id, pattern)
@@ -139,17 +142,17 @@ pub fn Network.matching_settings(
   pattern: Pattern,
   wants_off: Bool,
 ) -> List<Match> {
-  section = @section(found.device, found.section)
-  var selected = section.split_by_name(found.resolution, pattern.words.size, wants_off)
-  for name in section.default_names(pattern) {
-    setting = @setting(found.device, found.section, pattern.spelled_as(name))
-    if setting.doubt is not none { fail DoubtfulDefault { setting } }
-    if setting.resolution.is_off() == wants_off and not selected.has(name) {
-      selected[name] = setting.resolution
+  // The harm: a default that's on when its name is spelled out is never skipped.
+  spec inside = @section(found.device, found.section)
+  claim if succeeds and not wants_off {
+    every name in inside.default_names(pattern) {
+      if inside.find(pattern.spelled_as(name)).is_on() {
+        any each in result { each.place is :setting(member) and member.name == name }
+      }
     }
   }
 
-  selected.map((name, resolution) => {
+  @select(found, pattern, wants_off).map((name, resolution) => {
     selected_as = pattern.wild_words(name)
     setting = Setting {
       device: found.device,
@@ -161,6 +164,33 @@ pub fn Network.matching_settings(
 
     Match { place: :setting(setting), captures: pattern.captures(name) }
   })
+}
+
+// Returns the name of each of a wildcard's members, and the lines behind it.
+fn Network.select(
+  self,
+  found: Setting,
+  pattern: Pattern,
+  wants_off: Bool,
+) -> Map<List<Text>, Resolution> {
+  spec inside = @section(found.device, found.section)
+  claim if succeeds and not wants_off {
+    every name in inside.default_names(pattern) {
+      if inside.find(pattern.spelled_as(name)).is_on() { result.has(name) }
+    }
+  }
+
+  section = @section(found.device, found.section)
+  var selected = section.split_by_name(found.resolution, pattern.words.size, wants_off)
+  for name in section.default_names(pattern) {
+    setting = @setting(found.device, found.section, pattern.spelled_as(name))
+    if setting.doubt is not none { fail DoubtfulDefault { setting } }
+    if setting.resolution.is_off() == wants_off and not selected.has(name) {
+      selected[name] = setting.resolution
+    }
+  }
+
+  selected
 }
 
 pub fn Place.state(self) -> State {
