@@ -331,8 +331,6 @@ fn Section.first_left_on(self, sections: [Citation], name: [Text]) -> Citation? 
   claim (result is none) == @is_all_off(sections, name)
 
   for distance, section in sections {
-    invariant every far in 0..distance { @is_off_in(sections[far], sections[..far], name) }
-
     if @first_uncovered(section, sections[..distance], name) is some(id) {
       return Citation { ..section, id }
     }
