@@ -42,6 +42,20 @@ printf 'rule "lines"\n for line in device[*][interface *][*]\n  assert line != "
 timeout 60 "$PROGRAM" lines ring2/*.cfg > out
 grep -qxF 'PASS  lines (100,001 checks)' out
 
+# A wildcard tries 100,000 defaults' names, of which each switch turns off the first 50,000.
+awk 'BEGIN { for (r = 0; r < 100000; r++) print "ip route " r " null" }' > routes
+cat > routing <<'END'
+rule "routes"
+  assert count(route in device[s0][ip route *]) == 50000
+rule "no routes"
+  assert device[s0][ip route] is off
+END
+code=0
+timeout 60 "$PROGRAM" routing ring2/s0.cfg --defaults routes > out || code=$?
+[ "$code" = 1 ]
+grep -qxF 'PASS  routes (1 check)' out
+grep -qF "routes:50001:1: ip route 50000 null  (isn't turned off)" out
+
 awk 'BEGIN {
   print "rule \"deep\""
   for (i = 0; i < 195; i++) { indent = indent " "; print indent "for a" i " in (1)" }
