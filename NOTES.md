@@ -1,19 +1,13 @@
 # Notes
 
 ## Open questions about the spec
-In each of the first eight, a rule passes today where an engineer might expect it to fail.
-3. Should a later line in the same section count as a replacement? After `switchport mode access`
-   and then `switchport mode trunk`, both are on. Giving no answer would also affect every list,
-   such as two NTP servers, unless its brackets end in `$`.
-4. Should a banner's text be skipped? A line of it that begins with `no` turns real settings off.
-   Skipping it means knowing each vendor's delimiters.
-5. Should `interface range Ethernet1-4` and `int Eth1` be expanded, or refused? A `shutdown` under
-   either isn't seen on Ethernet1.
-6. Should `contains` know a switch's own words? `except 10` contains 10, and `all` doesn't.
-8. Should a heading in the defaults that applies nowhere get a note? A misspelled
-   `interface Ethernt*` is ignored in silence. A shared defaults file would get many such notes.
-9. Should `switchport` after `no switchport` bring back the defaults that begin with that word?
-   `[switchport mode]` stays negated, since a default never overrides a `no`.
+1. Should a failure cite the defaults that a wildcard tried and didn't add? Say that a port has
+   `no vlan 2`, and `no vlan` at the top level turns off a default `vlan 1`. `[vlan *]` matches
+   nothing, and cites only the port's line. Likewise, if another line decides a default's name, the
+   failure cites that line, as it would for the name spelled out, and not the default.
+2. Should a `no` in the middle of a line count when I look inside that line? Today it does: on
+   `neighbor 192.0.2.1 no shutdown`, a member of `[neighbor *]` has no answer for `[shutdown]`.
+   Otherwise a default `shutdown` would pass as on there.
 
 ## Rules that must always hold
 1. A default never turns on something that my configuration turned off.
@@ -41,18 +35,15 @@ In each of the first eight, a rule passes today where an engineer might expect i
     fails. It never selects as on what I turned off.
 
 ## Other rules that a user would notice
-- Matching is by exact words and case. Abbreviations such as `int Eth1` and ranges of interfaces
-  aren't expanded, and the text of a multi-line banner is read as ordinary lines.
+- Matching is by exact words and case.
+- `switchport` after `no switchport` doesn't bring back the defaults that begin with that word, so
+  `[switchport mode]` stays negated.
 - A byte-order mark at the start of any line is ignored, so files can be joined with `cat`.
 - Spaces between a line's words count as one, so no setting equals quoted text with two in a row.
-- `mtu 1500` followed by `mtu 9000` in one section is two lines with no single value, since it looks
-  just like two NTP servers. Comparing `[mtu]` then fails, and cites both.
 - A `no` line in the defaults gives a wildcard a name to try, as any other default does. A `$` in
   the wildcard's brackets stays when a name is tried.
 - A line with others nested under it is never inherited, and a heading in the defaults never creates
   a section. Nothing can be looked up inside an inherited setting.
-- Inner brackets match the rest of a plain line with or without a `no` that begins it. So on
-  `neighbor 192.0.2.1 no shutdown`, `[shutdown]` has no answer in a member of `[neighbor *]`.
 - A wildcard selects each name once, so `[neighbor *]` gives one member for all of a neighbor's lines.
 - `any` and `all` have no answer if any one member has none, and `in` has none if any one item is
   missing or on several lines, even if another item is equal.

@@ -156,6 +156,19 @@ so write `[snmp-server community * rw]`. This misses words that come later in th
 `not` binds more tightly than `and`, and `and` more tightly than `or`. Only a selection's path can
 have wildcards, and its last brackets must have one.
 
+## What can give a false pass
+
+- **A later line doesn't replace an earlier one in the same section,** since they look just like two
+  NTP servers. After `switchport mode access` and then `switchport mode trunk`, both are on. Compare
+  the value of `[switchport mode]`, which then fails and shows both.
+- **A banner's text is read as ordinary lines,** so one that begins with `no` can turn real settings
+  off.
+- **Ranges of interfaces and abbreviations are ordinary words.** A `shutdown` under
+  `interface range Ethernet1-4` or `int Eth1` isn't seen on Ethernet1.
+- **So are `all` and `except`.** `except 10` contains 10, and `all` doesn't.
+- **A heading in the defaults that applies nowhere gets no note,** so the lines under a misspelled
+  `interface Ethernt*` are ignored in silence.
+
 ## What's proved, and what's tested
 
 The proofs hold for every input, in runs that don't crash. They begin once the files have been read
@@ -175,10 +188,10 @@ are split into its members.
 it's `optional` and the rule has a note. So does a `count` of nothing that has no `where`. That a
 wildcard misses no device, and selects the right members from a configuration, is only tested.
 
-**A wildcard and the defaults.** A wildcard tries every default setting that applies and that it
-matches. If that name is on when it's spelled out, a wildcard without `no` selects it or has no
-answer. Only tested: that it never selects as on what was turned off, what `[no ...]` adds, the
-members' order, and when it has no answer.
+**A wildcard and the defaults.** If a wildcard without `no` matches a default setting that applies,
+and that name is on when it's spelled out, the wildcard selects it or has no answer. Only tested:
+that it never selects as on what was turned off, what `[no ...]` adds, the members' order, and when
+it has no answer.
 
 **A name that's partly off.** If brackets without a wildcard are off only by longer `no` lines, and
 a setting that they'd inherit isn't covered by a nearer `no` line, they have no answer. Which line

@@ -519,6 +519,21 @@ test "a wildcard has no answer if a default that it matches has none" with scena
     """)
 }
 
+test "two values in one section are both on, and comparing them shows both" with scenarios {
+  rules = """
+    rule "mode"
+      assert device[leaf][switchport mode access] is on and device[leaf][switchport mode trunk] is on
+      assert device[leaf][switchport mode] == "trunk"
+    """
+  with_rules(rules, () => {
+    write_file("leaf.cfg", "switchport mode access\nswitchport mode trunk\n")
+    output = run_command("r leaf.cfg").stdout
+    expect output.starts_with("FAIL  mode (2 checks, 1 failure)\n\n  r:3:10: ")
+    expect output.contains("leaf.cfg:1:1: switchport mode access")
+    expect output.contains("leaf.cfg:2:1: switchport mode trunk")
+  })
+}
+
 test "a device with a space in its name is checked with the rest" with scenarios {
   with_rules("rule \"r\"\n for switch in device[*]\n  assert switch[lldp] is off", () => {
     write_file("core switch.cfg", "lldp")
