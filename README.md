@@ -218,10 +218,11 @@ answer gets the right one, and that the report gives the right verdict, position
   and `{}`. They use `==`, `<`, `in` and `+`, and settings of one or two words.
 - Without a model: if a failure doesn't cite a setting's line, then removing that line, or changing
   its packet size, leaves the failure as it was or causes a new one. A rule that checked nothing may
-  instead become a SKIP.
+  instead become a SKIP. In a rule with a wildcard for a setting, this leaves out each of its
+  defaults whose name another line also sets or turns off, and that other line (see NOTES.md).
 
 Generated files also test that no encoding or line ending hides a line, that a line that's in a file
 is never `missing`, that no name is off while a line that begins with it is on, that a wildcard
 agrees with each default's name when it's spelled out, and when a plain line is an empty section.
 The parsers' messages, the other comparisons and the report's wording are tested by examples, and
-100,000 cables by a script.
+100,000 cables and 100,000 defaults by a script.
