@@ -1,13 +1,7 @@
 # Notes
 
 ## Open questions about the spec
-1. Should a failure cite the defaults that a wildcard tried and didn't add? Say that a port has
-   `no vlan 2`, and `no vlan` at the top level turns off a default `vlan 1`. `[vlan *]` matches
-   nothing, and cites only the port's line. Likewise, if another line decides a default's name, the
-   failure cites that line, as it would for the name spelled out, and not the default.
-2. Should a `no` in the middle of a line count when I look inside that line? Today it does: on
-   `neighbor 192.0.2.1 no shutdown`, a member of `[neighbor *]` has no answer for `[shutdown]`.
-   Otherwise a default `shutdown` would pass as on there.
+None.
 
 ## Rules that must always hold
 1. A default never turns on something that my configuration turned off.
@@ -33,6 +27,10 @@
 13. Where two lines leave a check with no answer, the failure shows me both.
 14. If a default is on when I spell out its name, a wildcard that matches that name selects it or
     fails. It never selects as on what I turned off.
+15. A set has exactly the VLANs that its lines leave, however they're spelled. Giving `vlans()` the
+    text that the report shows for a set gives that same set.
+16. No inherited list brings back a VLAN that I removed, or reaches past my `no` line.
+17. A failure on a set shows me every line that built it.
 
 ## Other rules that a user would notice
 - Matching is by exact words and case.
@@ -42,6 +40,10 @@
 - Spaces between a line's words count as one, so no setting equals quoted text with two in a row.
 - A `no` line in the defaults gives a wildcard a name to try, as any other default does. A `$` in
   the wildcard's brackets stays when a name is tried.
+- A failure doesn't cite the defaults that a wildcard tried and didn't add. If another line decides
+  a default's name, it cites that line, as it would for the name spelled out.
+- A `no` in the middle of a line counts when I look inside that line: on
+  `neighbor 192.0.2.1 no shutdown`, a member of `[neighbor *]` has no answer for `[shutdown]`.
 - A line with others nested under it is never inherited, and a heading in the defaults never creates
   a section. Nothing can be looked up inside an inherited setting.
 - A wildcard selects each name once, so `[neighbor *]` gives one member for all of a neighbor's lines.
@@ -54,6 +56,19 @@
 - Brackets have no answer if braces or a `\` make `no` their first word, as in `[{"no lldp run"}]`.
 - Text that isn't a number is unequal to every number, so `mtu 1500 bytes` passes `!= 1500`.
 - If a `let` has no answer, the rest of its block is skipped. Other failures don't stop a rule.
+- A VLAN's number may have leading zeros, but no sign. Quoted text has no space but the one after
+  `except`.
+- A sum is of numbers until it meets a set, so `1 + 2 + vlans(10)` is `3,10`.
+- A side that's only read as if inside `vlans()` has its lines cited, but its set isn't shown. If it
+  has no answer, the failure points to the whole comparison or sum.
+- A false `==` of sets shows both sides, even if one has `none`. An `in` with several items shows
+  neither.
+- If a setting was read for a set, a failure cites those lines wherever it shows that setting. Of
+  several `no` lines that cover it, the last ends the reading. A line that a longer `no` line
+  removed isn't read or cited, though that `no` line is.
+- Parentheses after a selection's `in` are always a list, so `for x in (vlans("1-3"))` has one
+  member, which is a set. If a list mixes sets with other items, selecting from one of the others
+  has no answer.
 - These are refused, with exit code 2: a file that isn't UTF-8, has a NUL or ends a line with CR
   alone; indentation that mixes tabs and spaces inconsistently; a bare `no`, or lines nested under a
   `no`; a `*` in the defaults outside a heading; a second defaults file; two files with the same
