@@ -26,6 +26,9 @@ pub table NoAnswer | message: Str {
   turned_off       | "a setting that's turned off has no value (test it with \"is on\" first)"
   not_a_number     | "this needs a whole number, of at most 64 bits"
   nothing_to_find  | "the value to look for is empty"
+  not_vlans        | "this isn't a list of VLANs from 1 to 4094"
+  lists_differ     | "two lines give different lists of VLANs (is \"add\" missing?)"
+  only_changes     | "these lines change a list of VLANs, but there's none to start from"
 }
 
 pub spec fn Value.is_unknown(self) -> Bool { self is :missing | :ambiguous }
