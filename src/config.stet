@@ -12,6 +12,7 @@ pub data Line {
   position: Position,
   parent: LineId?,
   children: List<LineId> = [],  // those still in effect, sorted by their words
+  repeats: List<LineId> = [],   // the other lines with its words that it stands for
 }
 
 // The first line has no words, and stands for the top level of the file.
@@ -173,7 +174,10 @@ fn Config.settle(edit self, section: LineId, edit nested: Nested, headings: Head
   var kept = @in_effect(@sorted(settings), edit merges)
   kept.append(@in_effect(@sorted(scopes), edit merges))
   @lines[section].children = @sorted(kept)
-  for (repeat, original) in merges { @move_children(repeat, original, edit nested) }
+  for (repeat, original) in merges {
+    @lines[original].repeats.push(repeat)
+    @move_children(repeat, original, edit nested)
+  }
 }
 
 fn Config.sorted(self, take ids: List<LineId>) -> List<LineId> {
@@ -216,6 +220,9 @@ fn Config.in_effect(self, ids: [LineId], edit merges: List<(LineId, LineId)>) ->
     if repeats.last_where(id => @lines[id].is_negation) is some(negation) {
       negations.push(negation)
       kept.push(negation)
+      for repeat in repeats {
+        if @lines[repeat].is_negation and repeat != negation { merges.push((repeat, negation)) }
+      }
     }
 
     // Ids are in the order of the file.

@@ -45,6 +45,12 @@ test "a no line removes the earlier lines that begin with its words, and no othe
   expect outline("a\n b\nno b\na\n no c\n c\n no c") == "a@1(b@2, no c@7), no b@3"
 }
 
+test "a line keeps its repeats, apart from those that a no line removed" {
+  config = parse("test.cfg", "p\n a\n no a\n a\n no a\n a\n a\np\n a")
+  lines = config.lines[1].children.map(id => [id] + config.lines[id].repeats)
+  expect lines.map(ids => ids.map(id => config.lines[id].position.line)) == [[5, 3], [6, 7, 9]]
+}
+
 test "lines are found by their first words" {
   config = parse("test.cfg", "ip b 2\nipv6\nip a\nhost\nip b\nip bb")
   expect config.starting_with(config.top(), ["ip", "b"]).map(id => Int(id)) == [5, 1]
