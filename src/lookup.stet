@@ -1,8 +1,11 @@
 // Finds a setting in a section of a configuration, or wherever it's inherited from.
+part lookup_vlans
+
 import ./config { Config, Line, LineId }
 import ./defaults { Defaults }
 import ./pattern { Pattern }
 import ./precedence { Mention, Resolution }
+import ./vlan_lists { Entry }
 
 // A section of a device's configuration, with the defaults that stand behind it.
 pub data Section { config: read Config, defaults: read Defaults, id: LineId }

@@ -112,3 +112,32 @@ test "a heading is no remnant, and nor is a line that a section between turns of
 test "a wildcard has no remnant" {
   expect describe("no ip a 1", "ip a", [], each("ip *", "i*")) == "negated off config:1"
 }
+
+// Returns the lines that are cited for the VLANs of `[trunk vlan]` in the section `port`.
+fn lines_read(text: Str, default_text: Str) -> Text {
+  tree = config.parse("config", text)
+  standard = defaults.parse("defaults", default_text)
+  section = section_at(tree, standard, ["port"])
+  reading = section.read_vlans(pattern_of("trunk vlan"))
+  reading.citations().map(citation => section.place_of(citation)).join(" ")
+}
+
+test "VLANs are read outward until a section has more than changes" {
+  standard = "trunk vlan all\nport\n trunk vlan 1"
+  expect lines_read("port\n trunk vlan add 2\ntrunk vlan remove 1", standard)
+    == "defaults:3 config:3 config:2"
+  expect lines_read("port\n trunk vlan add 2\n {each("trunk vlan 3", "trunk vlan x")}", standard)
+    == "config:2 config:3"
+  expect lines_read("port\n trunk vlan add 2\nno trunk vlan 1", standard) == "config:3 config:2"
+}
+
+test "a repeated line is read each time" {
+  text = "port\n trunk vlan add 2\n trunk vlan remove 2\nport\n trunk vlan add 2"
+  expect lines_read(text, "") == "config:2 config:3 config:5"
+}
+
+test "the last no line that covers the setting ends the reading" {
+  text = "port\n no trunk vlan\n no trunk vlan 1\n trunk vlan 2\n no trunk\n trunk vlan add 3"
+  expect lines_read(text, "trunk vlan all") == "config:5 config:6"
+  expect lines_read("port\n trunk vlan add 3\nno trunk", "trunk vlan all") == "config:3 config:2"
+}
