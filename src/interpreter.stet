@@ -1,9 +1,9 @@
 // Runs a rule against the network.
-part interpreter_paths, interpreter_selections
+part interpreter_paths, interpreter_selections, interpreter_vlans
 
 import ./lookup { Doubt }
-import ./network { DoubtfulDefault, Match, Network, NotASection, Place }
-import ./outcome { Fact, Failure, Meaning, Note, Outcome }
+import ./network { DoubtfulDefault, Match, Network, NotASection, Place, Setting }
+import ./outcome { Fact, Failure, Finding, Meaning, Note, Outcome }
 import ./pattern { Builder, Pattern }
 import ./syntax {
   Assertion, Branch, Comparison, Condition, Expression, Path, Rule, Selection, Statement, Step,
@@ -12,6 +12,8 @@ import ./syntax {
 import ./tokens { Span }
 import ./trail { Clues, Trail }
 import ./values { NoAnswer, Value }
+import ./vlan_lists { Entry }
+import ./vlan_set { VlanSet }
 
 // Abandons a statement that has no answer. Its failure is already in the outcome, so neither a
 // `not` in the rule nor a `catch` here can turn it into a pass.
@@ -46,12 +48,14 @@ spec fn Run.has_failed_since(self, earlier: Run) -> Bool {
   @outcome.failures.size > earlier.outcome.failures.size
 }
 
-// True if a value couldn't be compared, added or put in a path, or a path went through something
-// that isn't a section, or led to a setting that a second line puts in doubt.
+// True if a value couldn't be compared, added, read as a set or put in a path, or a path went
+// through something that isn't a section, or led to a setting that a second line puts in doubt.
 spec fn met_no_answer() -> Bool {
   values.compare failed _
     or Value.to_number failed _
     or Value.to_text failed _
+    or Value.to_vlans failed _
+    or vlan_lists.apply failed _
     or Network.find failed _
     or Network.matching_settings failed _
     or any Network.find(_, _, _) returned setting { setting.doubt is not none }
@@ -170,29 +174,29 @@ fn passes(place: Place, wanted: Test) -> Bool {
 fn Run.compare(edit self, comparison: Comparison) -> Bool {
   claim fails == @has_failed_since(old self)
 
-  left = @value_of(comparison.left)
-  var choices = List<Value>()
-  for at, expression in comparison.right {
-    invariant choices.size == at
-    invariant if read_unknown_value() {
-      left.is_unknown() or any right in choices { right.is_unknown() }
-    }
-
-    choices.push(@value_of(expression))
-  }
+  left = @evaluate(comparison.left)
+  var choices = List<Meaning>()
+  for expression in comparison.right { choices.push(@evaluate(expression)) }
 
   var is_true = false
-  for at, right in choices {
-    invariant every i in 0..at { not left.is_unknown() and not choices[i].is_unknown() }
-
-    is_match = values.compare(left, comparison.operator, right) catch NoAnswer(reason) {
-      fail @give_up(comparison.span, reason.message)
-    }
-
-    if is_match { is_true = true }
+  for right in choices {
+    if @compare_pair(left, comparison, right) { is_true = true }
   }
 
   is_true
+}
+
+fn Run.compare_pair(edit self, left: Meaning, comparison: Comparison, right: Meaning) -> Bool {
+  claim fails == @has_failed_since(old self)
+
+  span = comparison.span
+  if comparison.operator.takes_sets() and (left.is_set() or right.is_set()) {
+    return @compare_sets(@to_vlans(left, span), comparison, @to_vlans(right, span))
+  }
+
+  values.compare(@value_of(left), comparison.operator, @value_of(right)) catch NoAnswer(reason) {
+    fail @give_up(span, reason.message)
+  }
 }
 
 fn Run.evaluate(edit self, expression: Expression) -> Meaning {
@@ -202,24 +206,24 @@ fn Run.evaluate(edit self, expression: Expression) -> Meaning {
     :literal(value) => :value(value)
     :name(slot) => @trail.use_name(slot)
     :path(path) => :place(@follow(path))
-    :count(selection, span) => @cite_number(span, @count(selection))
-    :sum(terms, span) => @cite_number(span, @add_up(terms, span))
+    :count(selection, span) => @cite_value(span, :number(@count(selection)))
+    :sum(terms, span) => @cite_value(span, :number(@add_up(terms, span)))
+    :vlans(inner, span) => @cite_value(span, :vlans(@to_vlans(@evaluate(inner), span)))
   }
 }
 
-fn Run.value_of(edit self, expression: Expression) -> Value {
-  claim fails == @has_failed_since(old self)
-  claim if succeeds and read_unknown_value() { result.is_unknown() }
+fn Run.value_of(self, meaning: Meaning) -> Value {
+  claim if read_unknown_value() { result.is_unknown() }
 
-  match @evaluate(expression) {
+  match meaning {
     :place(place) => @network.value_of(place)
     :value(value) => value
   }
 }
 
-fn Run.cite_number(edit self, span: Span, number: Int) -> Meaning {
-  meaning = Meaning.value(:number(number))
-  @trail.cite(Fact { span, meaning })
+fn Run.cite_value(edit self, span: Span, take value: Value) -> Meaning {
+  meaning = Meaning.value(value)
+  @trail.cite(Fact { span, finding: :meaning(meaning) })
   meaning
 }
 
@@ -228,7 +232,8 @@ fn Run.add_up(edit self, terms: [Term], span: Span) -> Int {
 
   var total = 0
   for term in terms {
-    number = @value_of(term.expression).to_number() catch NoAnswer(reason) {
+    operand = @evaluate(term.expression)
+    number = @value_of(operand).to_number() catch NoAnswer(reason) {
       fail @give_up(span, reason.message)
     }
 

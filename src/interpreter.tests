@@ -272,3 +272,42 @@ test "a place with no match is cited only if the answer rests on it" {
   expect cited("assert all({servers}: x == \"a\")") == ["x"]
   expect cited("for {servers}\n assert x == 1") == ["x"]
 }
+
+const trunk = "device[leaf][interface Ethernet2][trunk vlans]"
+
+test "the other side of a set is read as a set" {
+  expect answer(`vlans("30,31,32") == "30-32" and "all" != vlans("1-4093")`) == "true"
+  expect answer("{trunk} contains vlans(\"none\") and vlans(vlans({trunk})) == {trunk}") == "true"
+  expect answer(`vlans("except 10") contains "9-10"`) == "false"
+  expect answer("vlans(10) == {each("0", `"add 10"`, "device[leaf]")}")
+    == NoAnswer.not_vlans.message
+  expect answer("vlans(10) != device[leaf][lldp]") == NoAnswer.turned_off.message
+  expect answer("device[leaf][lldp] contains vlans(10)") == NoAnswer.turned_off.message
+}
+
+test "in reads each item as == would" {
+  expect answer(`vlans(10) in ("20", "10-10")`) == "true"
+  expect answer(`"1,2" in ("1-2", vlans(3))`) == "false"
+  expect cited("assert vlans(10) in (20, 30)") == ["vlans(10)"]
+  expect answer(`vlans(10) in (10, "x")`) == NoAnswer.not_vlans.message
+}
+
+test "a wildcard's member is read as the words that it matched" {
+  lists = "list in device[leaf][interface Ethernet2][trunk vlans *]"
+  expect answer("all({lists}: vlans(list) contains 25)") == "true"
+  expect answer("all(x in device[leaf][m*]: vlans(x) == 1500)") == NoAnswer.not_vlans.message
+}
+
+test "a set has no order, and isn't text" {
+  condition = each(
+    "vlans(1) <= 1",
+    `"x" > vlans(1)`,
+    `vlans(1) matches "*"`,
+    `device[leaf][vlan {vlans(1)}] is on`,
+  )
+  expect answer(condition) == NoAnswer.misplaced_set.message
+}
+
+test "let can name a set, and vlans can be a name" {
+  expect failures("let vlans = vlans({trunk})\nassert vlans == vlans(vlans)").is_empty()
+}

@@ -7,7 +7,7 @@ data Found { span: Span, place: Place, is_named: Bool = false }
 
 fn Run.cite(edit self, found: Found) {
   if not found.is_named {
-    @trail.cite(Fact { span: found.span, meaning: :place(found.place) })
+    @trail.cite(Fact { span: found.span, finding: :meaning(:place(found.place)) })
   }
 }
 
@@ -95,9 +95,8 @@ fn Run.pattern_for(edit self, step: Step) -> Pattern {
 fn Run.text_to_insert(edit self, expression: Expression, span: Span) -> Text {
   claim fails == @has_failed_since(old self)
 
-  text = @value_of(expression).to_text() catch NoAnswer(reason) {
-    fail @give_up(span, reason.message)
-  }
+  meaning = @evaluate(expression)
+  text = @value_of(meaning).to_text() catch NoAnswer(reason) { fail @give_up(span, reason.message) }
 
   if text.is_blank() { fail @give_up(span, "the value in braces is empty") }
   text

@@ -80,7 +80,7 @@ fn Run.enter(edit self, selection: Selection, member: Member) {
 }
 
 fn Run.cite_member(edit self, selection: Selection, member: Member) {
-  @trail.cite(Fact { span: selection.name, meaning: member.meaning })
+  @trail.cite(Fact { span: selection.name, finding: :meaning(member.meaning) })
   @trail.restore(member.clues)
 }
 

@@ -179,6 +179,24 @@ fn expect_leaf1_report(rules: Str, text: Str, default_text: Str, exit_code: u8, 
   expect_leaves_report(rules, [text], default_text, exit_code, expected)
 }
 
+fn expect_cable_report(
+  rules: Str,
+  leaf1: Str,
+  spine1: Str,
+  default_text: Str,
+  exit_code: u8,
+  expected: Str,
+) {
+  scenarios.run(main, autostart: false, () => {
+    write_file("rules", rules)
+    write_file("leaf1.cfg", leaf1)
+    write_file("spine1.cfg", spine1)
+    write_file("defaults", default_text)
+    expect run_command("rules leaf1.cfg spine1.cfg --defaults defaults")
+      == CommandResult { exit_code, stdout: "{expected}\n" }
+  })
+}
+
 test "a default doesn't pass where the port has a longer value" with scenarios {
   rules = """
     rule "auto"
@@ -532,6 +550,268 @@ test "two values in one section are both on, and comparing them shows both" with
     expect output.contains("leaf.cfg:1:1: switchport mode access")
     expect output.contains("leaf.cfg:2:1: switchport mode trunk")
   })
+}
+
+test "a false == of sets shows their lines, and what's only on each side" with scenarios {
+  rules = """
+    rule "ends agree"
+      let near = device[leaf1][interface Ethernet1][switchport trunk allowed vlan]
+      let far = device[spine1][interface Ethernet1][switchport trunk allowed vlan]
+      assert vlans(near) == vlans(far)
+    """
+  leaf1 = """
+    interface Ethernet1
+      switchport trunk allowed vlan 20,10,11
+      switchport trunk allowed vlan add 30-33,40
+      switchport trunk allowed vlan remove 31
+    """
+  spine1 = """
+    interface Ethernet1
+      switchport trunk allowed vlan 10-11,20,30-33
+    """
+  expect_cable_report(rules, leaf1, spine1, "", 1, """
+    FAIL  ends agree (1 check, 1 failure)
+
+      rules:4:10: this is false
+        | assert vlans(near) == vlans(far)
+        |        ^^^^^^^^^^^^^^^^^^^^^^^^^
+        device[leaf1][interface Ethernet1][switchport trunk allowed vlan]: leaf1 > interface Ethernet1 > switchport trunk allowed vlan is written
+          leaf1.cfg:2:3: switchport trunk allowed vlan 20,10,11
+          leaf1.cfg:3:3: switchport trunk allowed vlan add 30-33,40
+          leaf1.cfg:4:3: switchport trunk allowed vlan remove 31
+        vlans(near): 10-11,20,30,32-33,40
+        device[spine1][interface Ethernet1][switchport trunk allowed vlan]: spine1 > interface Ethernet1 > switchport trunk allowed vlan is written
+          spine1.cfg:2:3: switchport trunk allowed vlan 10-11,20,30-33
+        vlans(far): 10-11,20,30-33
+        vlans(near) == vlans(far): only on the left: 40; only on the right: 31
+
+    1 rule on 2 devices: 1 failed
+    """)
+}
+
+test "a forbidden VLAN is found in all, and after a repeated add" with scenarios {
+  rules = """
+    rule "no 666"
+      for port in device[leaf1][interface *]
+        assert not vlans(port[switchport trunk allowed vlan]) contains 666
+    """
+  leaf1 = """
+    interface Ethernet1
+      mtu 9000
+    interface Ethernet2
+      switchport trunk allowed vlan except 666
+    interface Ethernet3
+      switchport trunk allowed vlan remove 666
+    interface Ethernet4
+      switchport trunk allowed vlan remove 1
+    interface Ethernet5
+      switchport trunk allowed vlan 10
+      switchport trunk allowed vlan add 666
+      switchport trunk allowed vlan remove 666
+      switchport trunk allowed vlan add 666
+    """
+  default_text = """
+    interface Ethernet*
+      switchport trunk allowed vlan all
+    """
+  expect_leaf1_report(rules, leaf1, default_text, 1, """
+    FAIL  no 666 (5 checks, 3 failures)
+
+      rules:3:12: this is false
+        | assert not vlans(port[switchport trunk allowed vlan]) contains 666
+        |        ^^^^^^^^^^^^^^^^^^^^^^^^^^^^^^^^^^^^^^^^^^^^^^^^^^^^^^^^^^^
+        port: leaf1 > interface Ethernet1 is written
+          leaf1.cfg:1:1: interface Ethernet1
+        port[switchport trunk allowed vlan]: leaf1 > interface Ethernet1 > switchport trunk allowed vlan is inherited from the defaults
+          leaf1.cfg:1:1: interface Ethernet1  (not set here)
+          defaults:2:3: switchport trunk allowed vlan all  (inherited from here)
+        vlans(port[switchport trunk allowed vlan]): 1-4094
+
+      rules:3:12: this is false
+        | assert not vlans(port[switchport trunk allowed vlan]) contains 666
+        |        ^^^^^^^^^^^^^^^^^^^^^^^^^^^^^^^^^^^^^^^^^^^^^^^^^^^^^^^^^^^
+        port: leaf1 > interface Ethernet4 is written
+          leaf1.cfg:7:1: interface Ethernet4
+        port[switchport trunk allowed vlan]: leaf1 > interface Ethernet4 > switchport trunk allowed vlan is written
+          defaults:2:3: switchport trunk allowed vlan all  (inherited from here)
+          leaf1.cfg:8:3: switchport trunk allowed vlan remove 1
+        vlans(port[switchport trunk allowed vlan]): 2-4094
+
+      rules:3:12: this is false
+        | assert not vlans(port[switchport trunk allowed vlan]) contains 666
+        |        ^^^^^^^^^^^^^^^^^^^^^^^^^^^^^^^^^^^^^^^^^^^^^^^^^^^^^^^^^^^
+        port: leaf1 > interface Ethernet5 is written
+          leaf1.cfg:9:1: interface Ethernet5
+        port[switchport trunk allowed vlan]: leaf1 > interface Ethernet5 > switchport trunk allowed vlan is written
+          leaf1.cfg:10:3: switchport trunk allowed vlan 10
+          leaf1.cfg:11:3: switchport trunk allowed vlan add 666
+          leaf1.cfg:12:3: switchport trunk allowed vlan remove 666
+          leaf1.cfg:13:3: switchport trunk allowed vlan add 666
+        vlans(port[switchport trunk allowed vlan]): 10,666
+
+    1 rule on 1 device: 1 failed
+    """)
+}
+
+test "changes take effect from the farthest section inward" with scenarios {
+  rules = """
+    rule "carries ours"
+      for port in device[leaf1][interface *]
+        assert vlans(port[switchport trunk allowed vlan]) contains "10,20,30"
+    """
+  leaf1 = """
+    switchport trunk allowed vlan remove 20
+    interface Ethernet1
+      switchport trunk allowed vlan add 30
+    interface Ethernet2
+      switchport trunk allowed vlan add 20,30
+    """
+  default_text = """
+    switchport trunk allowed vlan all
+    interface Ethernet*
+      switchport trunk allowed vlan 1,10,20
+    """
+  expect_leaf1_report(rules, leaf1, default_text, 1, """
+    FAIL  carries ours (2 checks, 1 failure)
+
+      rules:3:12: this is false
+        | assert vlans(port[switchport trunk allowed vlan]) contains "10,20,30"
+        |        ^^^^^^^^^^^^^^^^^^^^^^^^^^^^^^^^^^^^^^^^^^^^^^^^^^^^^^^^^^^^^^
+        port: leaf1 > interface Ethernet1 is written
+          leaf1.cfg:2:1: interface Ethernet1
+        port[switchport trunk allowed vlan]: leaf1 > interface Ethernet1 > switchport trunk allowed vlan is written
+          defaults:3:3: switchport trunk allowed vlan 1,10,20  (inherited from here)
+          leaf1.cfg:1:1: switchport trunk allowed vlan remove 20  (inherited from here)
+          leaf1.cfg:3:3: switchport trunk allowed vlan add 30
+        vlans(port[switchport trunk allowed vlan]): 1,10,30
+        vlans(port[switchport trunk allowed vlan]) contains "10,20,30": only on the right: 20
+
+    1 rule on 1 device: 1 failed
+    """)
+}
+
+test "a no line ends the reading of a set, and a longer one leaves no answer" with scenarios {
+  rules = """
+    rule "has 10"
+      for port in device[leaf1][interface *]
+        assert vlans(port[switchport trunk allowed vlan]) contains 10
+    """
+  leaf1 = """
+    interface Ethernet1
+      switchport trunk allowed vlan 20
+      no switchport trunk allowed vlan
+      switchport trunk allowed vlan 10
+    interface Ethernet2
+      switchport trunk allowed vlan 20
+      no switchport trunk allowed vlan
+      switchport trunk allowed vlan add 10
+    interface Ethernet3
+      no switchport
+    interface Ethernet4
+      switchport trunk allowed vlan 10,20
+      no switchport trunk allowed vlan 10
+    """
+  default_text = """
+    interface Ethernet*
+      switchport trunk allowed vlan all
+    """
+  expect_leaf1_report(rules, leaf1, default_text, 1, """
+    FAIL  has 10 (4 checks, 3 failures)
+
+      rules:3:12: these lines change a list of VLANs, but there's none to start from
+        | assert vlans(port[switchport trunk allowed vlan]) contains 10
+        |        ^^^^^^^^^^^^^^^^^^^^^^^^^^^^^^^^^^^^^^^^^^
+        port: leaf1 > interface Ethernet2 is written
+          leaf1.cfg:5:1: interface Ethernet2
+        port[switchport trunk allowed vlan]: leaf1 > interface Ethernet2 > switchport trunk allowed vlan is written
+          leaf1.cfg:7:3: no switchport trunk allowed vlan
+          leaf1.cfg:8:3: switchport trunk allowed vlan add 10
+
+      rules:3:12: a setting that's turned off has no value (test it with "is on" first)
+        | assert vlans(port[switchport trunk allowed vlan]) contains 10
+        |        ^^^^^^^^^^^^^^^^^^^^^^^^^^^^^^^^^^^^^^^^^^
+        port: leaf1 > interface Ethernet3 is written
+          leaf1.cfg:9:1: interface Ethernet3
+        port[switchport trunk allowed vlan]: leaf1 > interface Ethernet3 > switchport trunk allowed vlan is negated
+          leaf1.cfg:10:3: no switchport
+
+      rules:3:12: this isn't a list of VLANs from 1 to 4094
+        | assert vlans(port[switchport trunk allowed vlan]) contains 10
+        |        ^^^^^^^^^^^^^^^^^^^^^^^^^^^^^^^^^^^^^^^^^^
+        port: leaf1 > interface Ethernet4 is written
+          leaf1.cfg:11:1: interface Ethernet4
+        port[switchport trunk allowed vlan]: leaf1 > interface Ethernet4 > switchport trunk allowed vlan is written
+          leaf1.cfg:12:3: switchport trunk allowed vlan 10,20
+          leaf1.cfg:13:3: no switchport trunk allowed vlan 10
+
+    1 rule on 1 device: 1 failed
+    """)
+}
+
+test "a set with no answer says why, even under not" with scenarios {
+  rules = """
+    rule "no 666"
+      for port in device[leaf1][interface *]
+        assert not vlans(port[switchport trunk allowed vlan]) contains 666
+    rule "no order"
+      assert not vlans(10) < 5
+    """
+  leaf1 = """
+    interface Ethernet1
+      switchport trunk allowed vlan 10,20
+      switchport trunk allowed vlan 40
+    interface Ethernet2
+      switchport trunk allowed vlan 10,4095
+    interface Ethernet3
+      switchport trunk allowed vlan add 10
+    interface Ethernet4
+      mtu 9000
+    """
+  expect_leaf1_report(rules, leaf1, "", 1, """
+    FAIL  no 666 (4 checks, 4 failures)
+
+      rules:3:16: two lines give different lists of VLANs (is "add" missing?)
+        | assert not vlans(port[switchport trunk allowed vlan]) contains 666
+        |            ^^^^^^^^^^^^^^^^^^^^^^^^^^^^^^^^^^^^^^^^^^
+        port: leaf1 > interface Ethernet1 is written
+          leaf1.cfg:1:1: interface Ethernet1
+        port[switchport trunk allowed vlan]: leaf1 > interface Ethernet1 > switchport trunk allowed vlan is written
+          leaf1.cfg:2:3: switchport trunk allowed vlan 10,20
+          leaf1.cfg:3:3: switchport trunk allowed vlan 40
+
+      rules:3:16: this isn't a list of VLANs from 1 to 4094
+        | assert not vlans(port[switchport trunk allowed vlan]) contains 666
+        |            ^^^^^^^^^^^^^^^^^^^^^^^^^^^^^^^^^^^^^^^^^^
+        port: leaf1 > interface Ethernet2 is written
+          leaf1.cfg:4:1: interface Ethernet2
+        port[switchport trunk allowed vlan]: leaf1 > interface Ethernet2 > switchport trunk allowed vlan is written
+          leaf1.cfg:5:3: switchport trunk allowed vlan 10,4095
+
+      rules:3:16: these lines change a list of VLANs, but there's none to start from
+        | assert not vlans(port[switchport trunk allowed vlan]) contains 666
+        |            ^^^^^^^^^^^^^^^^^^^^^^^^^^^^^^^^^^^^^^^^^^
+        port: leaf1 > interface Ethernet3 is written
+          leaf1.cfg:6:1: interface Ethernet3
+        port[switchport trunk allowed vlan]: leaf1 > interface Ethernet3 > switchport trunk allowed vlan is written
+          leaf1.cfg:7:3: switchport trunk allowed vlan add 10
+
+      rules:3:16: a missing setting has no value (test it with "is on" first)
+        | assert not vlans(port[switchport trunk allowed vlan]) contains 666
+        |            ^^^^^^^^^^^^^^^^^^^^^^^^^^^^^^^^^^^^^^^^^^
+        port: leaf1 > interface Ethernet4 is written
+          leaf1.cfg:8:1: interface Ethernet4
+        port[switchport trunk allowed vlan]: leaf1 > interface Ethernet4 > switchport trunk allowed vlan is missing
+          leaf1.cfg:8:1: interface Ethernet4  (not set here)
+
+    FAIL  no order (1 check, 1 failure)
+
+      rules:5:14: a set of VLANs can't be used here
+        | assert not vlans(10) < 5
+        |            ^^^^^^^^^^^^^
+        vlans(10): 10
+
+    2 rules on 1 device: 2 failed
+    """)
 }
 
 test "a device with a space in its name is checked with the rest" with scenarios {

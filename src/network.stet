@@ -2,7 +2,7 @@
 import ./config { Config, LineId }
 import ./defaults { Defaults }
 import ./lookup { Doubt, Section }
-import ./pattern { Pattern }
+import ./pattern { Glob, Pattern }
 import ./precedence { Resolution, State }
 import ./values { Value }
 
@@ -20,6 +20,7 @@ pub data Setting {
   device: DeviceId,
   section: LineId,
   name: List<Text>,
+  is_exact: Bool = false,  // it was looked up with "$"
   resolution: Resolution,
   doubt: Doubt? = none,
   selected_as: Text? = none,  // the words that a wildcard matched, if one chose this setting
@@ -131,7 +132,8 @@ fn Network.setting(self, device: DeviceId, id: LineId, pattern: Pattern) -> Sett
   section = @section(device, id)
   resolution = section.find(pattern)
   name = pattern.words.map(word => word.text())
-  Setting { device, section: id, name, resolution, doubt: section.doubt(pattern, resolution) }
+  doubt = section.doubt(pattern, resolution)
+  Setting { device, section: id, name, is_exact: pattern.is_exact, resolution, doubt }
 }
 
 // Returns the separate settings in what `find` found for a pattern with wildcards, and then those
@@ -191,6 +193,11 @@ fn Network.select(
   }
 
   selected
+}
+
+// Returns the pattern that found a setting, if that had no wildcard.
+pub fn Setting.pattern(self) -> Pattern {
+  Pattern { words: @name.map(word => Glob { parts: [word] }), is_exact: @is_exact }
 }
 
 pub fn Place.state(self) -> State {

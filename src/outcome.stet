@@ -1,13 +1,22 @@
 // What came of running one rule.
-import ./network { Place }
+import ./lookup { Citation }
+import ./network { Place, Setting }
 import ./tokens { Span }
 import ./values { Value }
+import ./vlan_set { VlanSet }
 
 // What an expression stands for.
 pub type Meaning = place(Place) | value(Value)
 
-// What a part of the rule stood for.
-pub data Fact { span: Span, meaning: Meaning }
+pub fn Meaning.is_set(self) -> Bool { self is :value(:vlans(_)) }
+
+// What was found out about a part of the rule.
+pub data Fact { span: Span, finding: Finding }
+
+pub type Finding =
+  | meaning(Meaning)  // what it stood for
+  | lines_read(Setting, List<Citation>)  // the lines behind a setting that it read as a set
+  | mismatch(only_left: VlanSet?, only_right: VlanSet)  // why it's a false comparison of sets
 
 pub data Failure { span: Span, message: Text, facts: List<Fact> }
 

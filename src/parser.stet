@@ -226,6 +226,7 @@ fn Parser.any_operand(edit self) -> Expression {
 
   start = @tokens.start()
   if @tokens.eat("count") { return @counted(start) }
+  if @tokens.eat_call("vlans") { return @vlans(start) }
   if @tokens.eat("device") { return :path(@path(:device(@device_step()), start)) }
 
   slot = @known_name()
@@ -238,6 +239,12 @@ fn Parser.any_operand(edit self) -> Expression {
   }
 
   :name(slot)
+}
+
+fn Parser.vlans(edit self, start: Size) -> Expression {
+  inner = @expression()
+  @tokens.demand(")")
+  :vlans(inner, @tokens.span_from(start))
 }
 
 fn Parser.known_name(edit self) -> Size {

@@ -82,3 +82,10 @@ test "a question's names end with it, and its nesting is limited" {
     .starts_with("2:35: nothing is named")
   expect mistake_in_rule("assert " + "count(x in ".repeat(100_000)).ends_with("nests too deeply")
 }
+
+test "vlans has one operand, without a wildcard" {
+  expect mistake_in_rule("assert vlans(1, 2) == 1") == "2:16: expected \")\""
+  expect mistake_in_rule("assert vlans(device[*]) == 1").starts_with("2:21: a wildcard")
+  expect mistake_in_rule("assert vlans == 1").starts_with("2:9: nothing is named \"vlans\"")
+  expect mistake_in_rule("assert " + "vlans(".repeat(100_000)).ends_with("nests too deeply")
+}

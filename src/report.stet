@@ -2,12 +2,15 @@
 import printf
 import scan { LineIndex }
 import ./config { Config, LineId }
-import ./lookup
+import ./lookup { Citation }
 import ./network { Network, Place, Setting }
 import ./outcome { Fact, Failure, Note, Outcome, Verdict }
 import ./precedence { Resolution }
 import ./syntax { Rule }
 import ./tokens { Span }
+
+// The lines behind each setting that a failure read as a set of VLANs.
+type LinesRead = Map<Setting, List<Citation>>
 
 pub type Report { rules_file: Str, rules_text: Str, rules_index: LineIndex, network: read Network }
 
@@ -98,11 +101,17 @@ fn Report.failure(self, failure: Failure) -> Text {
   add_line(edit output, 2, @headline(failure))
   @add_excerpt(edit output, failure.span)
 
+  // A `let` may have found a setting long before it's read as a set.
+  var lines_read: LinesRead = Map()
+  for fact in failure.facts {
+    if fact.finding is :lines_read(setting, lines) { lines_read[setting] = lines }
+  }
+
   // The same path may be written twice, as in a filter and then in the assertion.
   var shown = Set<Text>()
   for fact in failure.facts {
     var entry = ""
-    @add_fact(edit entry, fact)
+    @add_fact(edit entry, fact, lines_read)
     if shown.add(entry) { output.add(entry) }
   }
 
@@ -132,22 +141,28 @@ fn Report.add_excerpt(self, edit output: Text, span: Span) {
   }
 }
 
-fn Report.add_fact(self, edit output: Text, fact: Fact) {
+fn Report.add_fact(self, edit output: Text, fact: Fact, lines_read: LinesRead) {
   label = @rules_text[fact.span.start..fact.span.end].words().list().join(" ")
-  match fact.meaning {
-    :place(place) => @add_place(edit output, label, place)
-    :value(value) => add_line(edit output, 4, "{label}: {value.describe()}")
+  match fact.finding {
+    :meaning(:place(place)) => @add_place(edit output, label, place, lines_read)
+    :meaning(:value(value)) => add_line(edit output, 4, "{label}: {value.describe()}")
+    :lines_read(_, _) => {}  // They're shown under their setting.
+    :mismatch(only_left, only_right) => {
+      left = if only_left is some(set) { "only on the left: {set.text()}; " } else { "" }
+      add_line(edit output, 4, "{label}: {left}only on the right: {only_right.text()}")
+    }
   }
 }
 
-fn Report.add_place(self, edit output: Text, label: Str, place: Place) {
+fn Report.add_place(self, edit output: Text, label: Str, place: Place, lines_read: LinesRead) {
   subject = "{label}: {@network.describe(place)}"
   match place {
     :device(id) => add_line(edit output, 4, "{subject}, in {@network.devices[id].config.file}")
     :unknown_device(_) => add_line(edit output, 4, "{subject} has no configuration")
     :setting(setting) => {
       add_line(edit output, 4, "{subject} is {describe_state(setting.resolution)}")
-      @add_citations(edit output, setting)
+      lines = lines_read.get(setting) else lookup.citations(setting.resolution)
+      @add_citations(edit output, setting, lines)
     }
   }
 }
@@ -162,14 +177,14 @@ fn describe_state(resolution: Resolution) -> Text {
 }
 
 // A setting that isn't in its section is cited by that section, and then by where it came from.
-fn Report.add_citations(self, edit output: Text, setting: Setting) {
+fn Report.add_citations(self, edit output: Text, setting: Setting, lines: [Citation]) {
   section = @network.section(setting.device, setting.section)
-  is_own = setting.resolution.origin is :own
-  if not is_own {
+  if setting.resolution.origin is not :own {
     add_line(edit output, 6, "{cite(section.config, section.id)}  (not set here)")
   }
 
-  for citation in lookup.citations(setting.resolution) {
+  for citation in lines {
+    is_own = not citation.is_default and section.line(citation).parent == section.id
     remark = if is_own { "" } else { "  (inherited from here)" }
     add_line(edit output, 6, cite(section.file_of(citation), citation.id) + remark)
   }

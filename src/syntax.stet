@@ -44,10 +44,11 @@ pub data Comparison { left: Expression, operator: Operator, right: Items, span: 
 
 pub type Expression =
   | literal(Value)
-  | name(Slot)  // one that stands for text or a number
+  | name(Slot)  // one that stands for text, a number or a set
   | path(Path)
   | sum(List<Term>, Span)
   | count(Selection, Span)
+  | vlans(Expression, Span)
 
 pub data Term { is_subtracted: Bool, expression: Expression }
 

@@ -52,6 +52,14 @@ pub fn Tokens.eat(edit self, token: Str) -> Bool {
   @eat_here(token)
 }
 
+// Consumes a word and an opening parenthesis if both come next. The word alone may be a name.
+pub fn Tokens.eat_call(edit self, word: Str) -> Bool {
+  var ahead = self
+  if not (ahead.eat(word) and ahead.eat("(")) { return false }
+  self = ahead
+  true
+}
+
 pub fn Tokens.demand(edit self, token: Str) {
   if not @eat(token) { fail @mistake("expected \"{token}\"") }
 }

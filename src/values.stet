@@ -1,9 +1,12 @@
 // Compares values. A comparison is true or false, or else it fails because it has no answer.
 import ./pattern { Glob }
+import ./vlan_lists
+import ./vlan_set { VlanSet }
 
 pub type Value =
   | text(Text)
   | number(Int)
+  | vlans(VlanSet)
   | off        // a setting that's turned off
   | missing    // a setting that nothing mentions
   | ambiguous  // a setting that's on several lines
@@ -20,6 +23,8 @@ pub table Operator | symbol: Str {
   contains         | "contains"
 }
 
+pub fn Operator.takes_sets(self) -> Bool { self is :equal | :unequal | :contains }
+
 pub table NoAnswer | message: Str {
   missing          | "a missing setting has no value (test it with \"is on\" first)"
   ambiguous        | "a setting that's on several lines has no single value (select them with *)"
@@ -29,6 +34,7 @@ pub table NoAnswer | message: Str {
   not_vlans        | "this isn't a list of VLANs from 1 to 4094"
   lists_differ     | "two lines give different lists of VLANs (is \"add\" missing?)"
   only_changes     | "these lines change a list of VLANs, but there's none to start from"
+  misplaced_set    | "a set of VLANs can't be used here"
 }
 
 pub spec fn Value.is_unknown(self) -> Bool { self is :missing | :ambiguous }
@@ -39,6 +45,7 @@ pub fn Value.to_text(self) -> Text {
   match self {
     :text(text) => text
     :number(number) => "{number}"
+    :vlans(_) => fail NoAnswer.misplaced_set
     :off => fail NoAnswer.turned_off
     :missing => fail NoAnswer.missing
     :ambiguous => fail NoAnswer.ambiguous
@@ -49,6 +56,7 @@ pub fn Value.describe(self) -> Text {
   match self {
     :text(text) => "\"{text}\""
     :number(number) => "{number}"
+    :vlans(set) => set.text()
     :off => "off"
     :missing => "missing"
     :ambiguous => "several values"
@@ -60,6 +68,11 @@ pub fn Value.to_number(self) -> Int {
   @to_text().to_int() else fail NoAnswer.not_a_number
 }
 
+pub fn Value.to_vlans(self) -> VlanSet {
+  if self is :vlans(set) { set } else { vlan_lists.parse_whole(@to_text()) }
+}
+
+// A set has no answer here. The interpreter compares sets, as it can read a setting's lines.
 pub fn compare(left: Value, operator: Operator, right: Value) -> Bool {
   // Nothing is ever concluded about a missing value, not even that it equals another.
   claim if left is :missing | :ambiguous or right is :missing | :ambiguous { fails }
@@ -79,6 +92,7 @@ pub fn compare(left: Value, operator: Operator, right: Value) -> Bool {
 
   claim if succeeds and operator is :equal and (left is :off) != (right is :off) { not result }
 
+  if left is :vlans(_) or right is :vlans(_) { fail NoAnswer.misplaced_set }
   if left is :missing or right is :missing { fail NoAnswer.missing }
   if left is :ambiguous or right is :ambiguous { fail NoAnswer.ambiguous }
   match operator {

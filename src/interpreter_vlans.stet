@@ -1,0 +1,47 @@
+// Reads values as sets of VLANs, and compares them.
+part of interpreter
+
+// Reads something as `vlans()` does. If it has no answer, the failure points to `span`.
+fn Run.to_vlans(edit self, meaning: Meaning, span: Span) -> VlanSet {
+  claim fails == @has_failed_since(old self)
+
+  {
+    match meaning {
+      :place(:setting(setting)) if setting.resolution.is_on() and setting.selected_as is none => {
+        vlan_lists.apply(@read_entries(setting, span))
+      }
+      else => @value_of(meaning).to_vlans()
+    }
+  } catch NoAnswer(reason) {
+    fail @give_up(span, reason.message)
+  }
+}
+
+// Returns what each of a setting's lines says, and adds those lines to the trail.
+fn Run.read_entries(edit self, setting: Setting, span: Span) -> List<Entry> {
+  section = @network.section(setting.device, setting.section)
+  pattern = setting.pattern()
+  reading = section.read_vlans(pattern)
+  @trail.cite(Fact { span, finding: :lines_read(setting, reading.citations()) })
+  reading.lines.map(line => section.entry(line, pattern))
+}
+
+fn Run.compare_sets(edit self, left: VlanSet, comparison: Comparison, right: VlanSet) -> Bool {
+  require comparison.operator.takes_sets()
+
+  only_left = left.difference(right)
+  only_right = right.difference(left)
+  are_equal = only_left.is_empty() and only_right.is_empty()
+  if comparison.operator is :unequal { return not are_equal }
+
+  is_contains = comparison.operator is :contains
+  if are_equal or (is_contains and only_right.is_empty()) { return true }
+
+  // With several items after `in`, the report couldn't say which of them a difference is from.
+  if comparison.right.size == 1 {
+    finding = Finding.mismatch(if is_contains { none } else { only_left }, only_right)
+    @trail.cite(Fact { span: comparison.span, finding })
+  }
+
+  false
+}
