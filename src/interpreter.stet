@@ -207,7 +207,7 @@ fn Run.evaluate(edit self, expression: Expression) -> Meaning {
     :name(slot) => @trail.use_name(slot)
     :path(path) => :place(@follow(path))
     :count(selection, span) => @cite_value(span, :number(@count(selection)))
-    :sum(terms, span) => @cite_value(span, :number(@add_up(terms, span)))
+    :sum(terms, span) => @cite_value(span, @sum(terms, span))
     :vlans(inner, span) => @cite_value(span, :vlans(@to_vlans(@evaluate(inner), span)))
   }
 }
@@ -225,6 +225,32 @@ fn Run.cite_value(edit self, span: Span, take value: Value) -> Meaning {
   meaning = Meaning.value(value)
   @trail.cite(Fact { span, finding: :meaning(meaning) })
   meaning
+}
+
+// It goes from left to right, so any terms before the first set make a plain value.
+fn Run.sum(edit self, terms: [Term], span: Span) -> Value {
+  claim fails == @has_failed_since(old self)
+
+  first_set =
+    terms.find_where(term => @is_set(term.expression)) else return :number(@add_up(terms, span))
+  start: Meaning = if first_set > 1 {
+    :value(:number(@add_up(terms[..first_set], span)))
+  } else {
+    @evaluate(terms[0].expression)
+  }
+
+  var total = @to_vlans(start, span)
+  for term in terms[max(first_set, 1)..] {
+    set = @to_vlans(@evaluate(term.expression), span)
+    total = if term.is_subtracted { total.difference(set) } else { total.union(set) }
+  }
+
+  :vlans(total)
+}
+
+// This doesn't evaluate it, since a sum of numbers has to stop at its first term with no answer.
+fn Run.is_set(self, expression: Expression) -> Bool {
+  expression.is_set(slot => @trail.is_set(slot))
 }
 
 fn Run.add_up(edit self, terms: [Term], span: Span) -> Int {

@@ -311,3 +311,16 @@ test "a set has no order, and isn't text" {
 test "let can name a set, and vlans can be a name" {
   expect failures("let vlans = vlans({trunk})\nassert vlans == vlans(vlans)").is_empty()
 }
+
+test "+ and - of sets go from left to right" {
+  expect answer(`vlans("1-10") - "4-6" + 5 == "1-3,5,7-10"`) == "true"
+  expect answer("{trunk} - vlans(10) == \"20-29\" and vlans(10) - {trunk} == \"none\"") == "true"
+  expect answer(`1 + 2 + vlans(10) + 4 == "3-4,10"`) == "true"
+  expect answer(`"1-2" + 3 + vlans(4) == "1-4"`) == NoAnswer.not_a_number.message
+  expect answer("vlans(1) + 4095 == 1") == NoAnswer.not_vlans.message
+  expect failures("for x in (1, vlans(3))\n assert x + 2 in (\"2-3\", 3)").is_empty()
+}
+
+test "a sum of numbers stops at its first term with no answer" {
+  expect cited("assert device[leaf][speed] + device[core][mtu] == 1") == ["device[leaf][speed]"]
+}

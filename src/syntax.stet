@@ -50,6 +50,16 @@ pub type Expression =
   | count(Selection, Span)
   | vlans(Expression, Span)
 
+// `names_set` says whether the name in a slot stands for a set.
+pub fn Expression.is_set(self, names_set: fn(Slot) -> Bool) -> Bool {
+  match self {
+    :vlans(_, _) => true
+    :name(slot) => names_set(slot)
+    :sum(terms, _) => terms.any(term => term.expression.is_set(names_set))
+    :literal(_) | :path(_) | :count(_, _) => false
+  }
+}
+
 pub data Term { is_subtracted: Bool, expression: Expression }
 
 // How many names were in scope when this one was bound.

@@ -49,6 +49,8 @@ pub fn Trail.use_name(edit self, slot: Size) -> Meaning {
   @bindings[slot].meaning
 }
 
+pub fn Trail.is_set(self, slot: Size) -> Bool { @bindings[slot].meaning.is_set() }
+
 // Returns each fact once, with a name's facts before those that were found through it.
 pub fn Trail.facts(self) -> List<Fact> {
   var facts = Set<Fact>(), expanded = Set<Size>(), pending = @clues.reversed()
