@@ -324,3 +324,31 @@ test "+ and - of sets go from left to right" {
 test "a sum of numbers stops at its first term with no answer" {
   expect cited("assert device[leaf][speed] + device[core][mtu] == 1") == ["device[leaf][speed]"]
 }
+
+test "a selection takes the numbers of any expression that's a set, in ascending order" {
+  source = each(`vlans("3,1")`, "set", "3 + vlans(1)", "{trunk} - vlans(\"all\") + set")
+  outcome = outcome_of("let set = vlans(3) + 1\nfor id in {source}\n assert id < 0")
+  expect outcome.failures.map(failure => failure.facts[0].finding)
+    == [:meaning(:value(:number(1))), :meaning(:value(:number(3)))]
+}
+
+test "any, all and count ask about a set" {
+  expect answer("any(id in vlans({trunk}): id == 25)") == "true"
+  expect answer("all(id in vlans({trunk}): id >= 20)") == "false"
+  expect answer("count(id in vlans({trunk}) where id > 25) == 4") == "true"
+}
+
+test "a question about an empty set has no answer, unless it's optional, and then cites the set" {
+  (before, after) = each(("any(", ": 1 == 1)"), ("not all(", ": 1 == 2)"), ("count(", ") > 0"))
+  empty = "{trunk} - vlans(\"all\")"
+  expect answer("{before}id in {empty}{after}") == "this set is empty{advice}"
+
+  body = "assert {before}id in optional {empty}{after}"
+  expect outcome_of(body).notes.size == 1 and cited(body).has(trunk)
+}
+
+test "selecting from a list's item has no answer if that isn't a set" {
+  body = "for item in (vlans(\"1-2\"), 3)\n for id in item\n  assert id < 3"
+  expect outcome_of(body).checks == 2
+  expect failures(body) == ["item: this isn't a set, so put it inside vlans()"]
+}

@@ -157,7 +157,29 @@ fn Run.candidates(edit self, selection: Selection, edit unmatched: List<Clues>) 
     :path(path) => @expand(path, selection.is_optional, edit unmatched).map(reached => {
       Member { meaning: :place(reached.found.place), captures: reached.captures }
     })
+    :set(expression, span) => @expand_set(expression, span, selection.is_optional, edit unmatched)
   }
+}
+
+fn Run.expand_set(
+  edit self,
+  expression: Expression,
+  span: Span,
+  is_optional: Bool,
+  edit unmatched: List<Clues>,
+) -> List<Member> {
+  // An empty set fails the rule, or leaves a note if it's optional.
+  claim if succeeds and result.is_empty() { is_optional and @outcome.notes.has(span) }
+
+  mark = @trail.mark()
+  :value(:vlans(set)) =
+    @evaluate(expression) else fail @give_up(span, "this isn't a set, so put it inside vlans()")
+  numbers = set.numbers()
+  if numbers.is_empty() { @found_nothing(span, "this set is empty", none, is_optional) }
+
+  clues = @trail.detach(since: mark)
+  if numbers.is_empty() { unmatched.push(clues) }
+  numbers.map(vlan => Member { meaning: :value(:number(vlan)), clues })
 }
 
 // A step that fails in one place is reported, and the path goes on in the others.

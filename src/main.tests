@@ -814,6 +814,132 @@ test "a set with no answer says why, even under not" with scenarios {
     """)
 }
 
+test "lists that are spelled differently are equal as sets" with scenarios {
+  rules = """
+    rule "ends agree"
+      for port in device[leaf1][interface *]
+        assert vlans(port[switchport trunk allowed vlan]) == device[spine1][interface \{port}][switchport trunk allowed vlan]
+    rule "sets"
+      assert vlans("1-10") - "4-6" + 5 == "7-10,5,1-3"
+      assert vlans("none") contains "except 1-4094"
+      assert vlans("all") != "1-4093"
+      assert vlans(10) in ("20", "10-10")
+      assert count(id in vlans("except 1,4094")) == 4092
+    rule "text is as before"
+      let vlans = device[leaf1][interface Ethernet2][switchport trunk allowed vlan]
+      assert vlans != "30-32"
+      assert vlans(vlans) == "30-32"
+    """
+  leaf1 = """
+    interface Ethernet1
+      switchport trunk allowed vlan 10,20
+      switchport trunk allowed vlan add 30-32
+    interface Ethernet2
+      switchport trunk allowed vlan 32,30,31,30-31
+    interface Ethernet3
+      mtu 9000
+    interface Ethernet4
+      switchport trunk allowed vlan except 10
+    interface Ethernet5
+      switchport trunk allowed vlan none
+      switchport trunk allowed vlan add 40,50
+      switchport trunk allowed vlan remove 40
+      switchport trunk allowed vlan add 40,50
+    """
+  spine1 = """
+    interface Ethernet1
+      switchport trunk allowed vlan 10,20,30-32
+    interface Ethernet2
+      switchport trunk allowed vlan 30-32
+      switchport trunk allowed vlan 30,31,32
+    interface Ethernet3
+      switchport trunk allowed vlan 1-4094
+    interface Ethernet4
+      switchport trunk allowed vlan remove 10
+    interface Ethernet5
+      switchport trunk allowed vlan add 7
+      switchport trunk allowed vlan 40,50
+    """
+  default_text = """
+    interface Ethernet*
+      switchport trunk allowed vlan all
+    """
+  expect_cable_report(rules, leaf1, spine1, default_text, 0, """
+    PASS  ends agree (5 checks)
+    PASS  sets (5 checks)
+    PASS  text is as before (2 checks)
+    3 rules on 2 devices: 3 passed
+    """)
+}
+
+test "a loop over a set cites its member, and then the set" with scenarios {
+  rules = """
+    rule "each is routed"
+      for port in device[leaf1][interface Ethernet*]
+        for id in vlans(port[switchport trunk allowed vlan]) - 1
+          assert device[leaf1][interface Vlan\{id}] is written
+    """
+  leaf1 = """
+    interface Ethernet1
+      switchport trunk allowed vlan 30-31,1,10
+    interface Vlan10
+    interface Vlan30
+    """
+  expect_leaf1_report(rules, leaf1, "", 1, """
+    FAIL  each is routed (3 checks, 1 failure)
+
+      rules:4:14: this is false
+        | assert device[leaf1][interface Vlan\{id}] is written
+        |        ^^^^^^^^^^^^^^^^^^^^^^^^^^^^^^^^^^^^^^^^^^^^
+        port: leaf1 > interface Ethernet1 is written
+          leaf1.cfg:1:1: interface Ethernet1
+        id: 31
+        port[switchport trunk allowed vlan]: leaf1 > interface Ethernet1 > switchport trunk allowed vlan is written
+          leaf1.cfg:2:3: switchport trunk allowed vlan 30-31,1,10
+        vlans(port[switchport trunk allowed vlan]): 1,10,30-31
+        vlans(port[switchport trunk allowed vlan]) - 1: 10,30-31
+        device[leaf1][interface Vlan\{id}]: leaf1 > interface Vlan31 is missing
+          leaf1.cfg:1:1: the top level  (not set here)
+
+    1 rule on 1 device: 1 failed
+    """)
+}
+
+test "an empty set is like a wildcard that matches nothing" with scenarios {
+  rules = """
+    rule "needed"
+      for port in device[leaf1][interface *]
+        for id in vlans(port[switchport trunk allowed vlan])
+          assert id < 1000
+    rule "allowed"
+      for port in device[leaf1][interface *]
+        for id in optional vlans(port[switchport trunk allowed vlan])
+          assert id < 1000
+    """
+  leaf1 = """
+    interface Ethernet1
+      switchport trunk allowed vlan 10
+      switchport trunk allowed vlan remove 5-15
+    """
+  expect_leaf1_report(rules, leaf1, "", 1, """
+    FAIL  needed (0 checks, 1 failure)
+
+      rules:3:15: this set is empty (write "optional" if that's allowed)
+        | for id in vlans(port[switchport trunk allowed vlan])
+        |           ^^^^^^^^^^^^^^^^^^^^^^^^^^^^^^^^^^^^^^^^^^
+        port: leaf1 > interface Ethernet1 is written
+          leaf1.cfg:1:1: interface Ethernet1
+        port[switchport trunk allowed vlan]: leaf1 > interface Ethernet1 > switchport trunk allowed vlan is written
+          leaf1.cfg:2:3: switchport trunk allowed vlan 10
+          leaf1.cfg:3:3: switchport trunk allowed vlan remove 5-15
+        vlans(port[switchport trunk allowed vlan]): none
+
+    SKIP  allowed (0 checks)
+      rules:7:24: note: this set is empty
+    2 rules on 1 device: 1 skipped, 1 failed
+    """)
+}
+
 test "a device with a space in its name is checked with the rest" with scenarios {
   with_rules("rule \"r\"\n for switch in device[*]\n  assert switch[lldp] is off", () => {
     write_file("core switch.cfg", "lldp")

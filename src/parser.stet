@@ -16,8 +16,12 @@ const keywords: List<Text> = [
   "device", "for", "where", "optional", "any", "all", "count",
 ]
 
-// A place is a device or a setting, as opposed to text or a number.
-data Name { text: Text, is_place: Bool }
+type Kind =
+  | place      // a device or a setting
+  | plain      // text or a number
+  | maybe_set  // a set, or an item of a list that has one
+
+data Name { text: Text, kind: Kind }
 
 type Parser { tokens: Tokens, names: List<Name> = [] }
 
@@ -95,8 +99,18 @@ fn Parser.binding(edit self) -> Expression {
   @tokens.demand("=")
   expression = @expression()
   @tokens.end_line()
-  @declare(text, start, is_place: expression is :path(_))
+  @declare(text, start, @kind_of([expression]))
   expression
+}
+
+// Returns the kind of a name that stands for each of these in turn.
+fn Parser.kind_of(self, items: [Expression]) -> Kind {
+  if items.all(item => item is :path(_)) { return :place }
+  if items.any(item => @may_be_set(item)) { :maybe_set } else { :plain }
+}
+
+fn Parser.may_be_set(self, expression: Expression) -> Bool {
+  expression.is_set(slot => @names[slot].kind is :maybe_set)
 }
 
 fn Parser.new_name(edit self) -> Text {
@@ -107,12 +121,12 @@ fn Parser.new_name(edit self) -> Text {
   text
 }
 
-fn Parser.declare(edit self, text: Str, offset: Size, is_place: Bool) {
+fn Parser.declare(edit self, text: Str, offset: Size, kind: Kind) {
   if @names.any(name => name.text == text) {
     fail @tokens.mistake_at(offset, "the name \"{text}\" is already in use")
   }
 
-  @names.push(Name { text, is_place })
+  @names.push(Name { text, kind })
 }
 
 fn Parser.branch(edit self, indent: Str) -> Branch {
@@ -195,7 +209,10 @@ fn Parser.list(edit self) -> List<Expression> {
 
 fn Parser.expression(edit self) -> Expression {
   start = @tokens.start()
-  first = @operand()
+  @rest_of_expression(@operand(), start)
+}
+
+fn Parser.rest_of_expression(edit self, take first: Expression, start: Size) -> Expression {
   if not @tokens.is_next("+") and not @tokens.is_next("-") { return first }
 
   var terms: List<Term> = [Term { is_subtracted: false, expression: first }]
@@ -230,7 +247,7 @@ fn Parser.any_operand(edit self) -> Expression {
   if @tokens.eat("device") { return :path(@path(:device(@device_step()), start)) }
 
   slot = @known_name()
-  if @names[slot].is_place {
+  if @names[slot].kind is :place {
     return :path(@path(:name(slot, @tokens.span_from(start)), start))
   }
 

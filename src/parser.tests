@@ -89,3 +89,10 @@ test "vlans has one operand, without a wildcard" {
   expect mistake_in_rule("assert vlans == 1").starts_with("2:9: nothing is named \"vlans\"")
   expect mistake_in_rule("assert " + "vlans(".repeat(100_000)).ends_with("nests too deeply")
 }
+
+test "an expression that can't be a set isn't selected from" {
+  expect mistake_in_rule("let a = 1\nfor x in {each("a", "a + 1", `"1-3"`)}")
+    == "3:11: expected a path or a list"
+  expect mistake_in_rule("for x in {each("device[a][b] + 1", "device[*][b] + vlans(1)")}")
+    == "2:11: a selection's last brackets need a wildcard: * or <name>"
+}

@@ -29,12 +29,13 @@ fn Parser.selection(edit self) -> Selection {
   @tokens.demand("in")
   is_optional = @tokens.eat("optional")
 
-  source: Source = if @tokens.is_next("(") { :list(@list()) } else { :path(@wildcard_path()) }
+  source: Source = if @tokens.is_next("(") { :list(@list()) } else { @wildcard_or_set() }
   match source {
-    :list(items) => @declare(text, start, is_place: items.all(item => item is :path(_)))
+    :list(items) => @declare(text, start, @kind_of(items))
+    :set(_, _) => @declare(text, start, :plain)
     :path(path) => {
       @declare_captures(path)
-      @declare(text, start, is_place: true)
+      @declare(text, start, :place)
     }
   }
 
@@ -44,7 +45,7 @@ fn Parser.selection(edit self) -> Selection {
 fn Parser.declare_captures(edit self, path: Path) {
   for step in path.all_steps() {
     for piece in step.pieces {
-      if piece is :wildcard(some(name)) { @declare(name, step.span.start, is_place: false) }
+      if piece is :wildcard(some(name)) { @declare(name, step.span.start, :plain) }
     }
   }
 }
@@ -57,12 +58,18 @@ fn Parser.filter(edit self) -> Filter? {
 }
 
 // A path that ends with a wildcard only selects things that exist, so it's safe to count them.
-fn Parser.wildcard_path(edit self) -> Path {
+fn Parser.wildcard_or_set(edit self) -> Source {
   start = @tokens.start()
-  :path(path) = @any_operand() else fail @tokens.mistake_at(start, "expected a path or a list")
-  if not (path.all_steps().last() is some(last) and last.is_wild()) {
-    fail @tokens.mistake_at(start, "a selection's last brackets need a wildcard: * or <name>")
+  first = @any_operand()
+  var advice = "expected a path or a list"
+  if first is :path(path) {
+    steps = path.all_steps()
+    if steps.last() is some(last) and last.is_wild() { return :path(path) }
+    advice = "a selection's last brackets need a wildcard: * or <name>"
+    if steps.any(step => step.is_wild()) { fail @tokens.mistake_at(start, advice) }
   }
 
-  path
+  expression = @rest_of_expression(first, start)
+  if not @may_be_set(expression) { fail @tokens.mistake_at(start, advice) }
+  :set(expression, @tokens.span_from(start))
 }

@@ -20,7 +20,7 @@ pub data Selection {
 
 pub data Filter { condition: Condition, span: Span }
 
-pub type Source = path(Path) | list(Items)
+pub type Source = path(Path) | list(Items) | set(Expression, Span)
 pub type Items = List<Expression> where it.size > 0
 
 pub data Branch { condition: Condition, then: List<Statement>, otherwise: List<Statement> }
