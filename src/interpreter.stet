@@ -178,25 +178,25 @@ fn Run.compare(edit self, comparison: Comparison) -> Bool {
   var choices = List<Meaning>()
   for expression in comparison.right { choices.push(@evaluate(expression)) }
 
+  span = comparison.span
   var is_true = false
+  var left_value: Value? = none  // It's read once, and not at all if it's only needed as a set.
   for right in choices {
-    if @compare_pair(left, comparison, right) { is_true = true }
+    if comparison.operator.takes_sets() and (left.is_set() or right.is_set()) {
+      if @compare_sets(@to_vlans(left, span), comparison, @to_vlans(right, span)) { is_true = true }
+      continue
+    }
+
+    value = left_value.take() else @value_of(left)
+    is_match = values.compare(value, comparison.operator, @value_of(right)) catch NoAnswer(reason) {
+      fail @give_up(span, reason.message)
+    }
+
+    left_value = value
+    if is_match { is_true = true }
   }
 
   is_true
-}
-
-fn Run.compare_pair(edit self, left: Meaning, comparison: Comparison, right: Meaning) -> Bool {
-  claim fails == @has_failed_since(old self)
-
-  span = comparison.span
-  if comparison.operator.takes_sets() and (left.is_set() or right.is_set()) {
-    return @compare_sets(@to_vlans(left, span), comparison, @to_vlans(right, span))
-  }
-
-  values.compare(@value_of(left), comparison.operator, @value_of(right)) catch NoAnswer(reason) {
-    fail @give_up(span, reason.message)
-  }
 }
 
 fn Run.evaluate(edit self, expression: Expression) -> Meaning {
