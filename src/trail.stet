@@ -3,7 +3,8 @@
 import ./outcome { Fact, Meaning }
 
 // A use of a name stands for the clues behind that name's value, which saves copying them.
-type Clue = fact(Fact) | name(Size)
+// Facts are shared, since each of a set's members has all of that set's clues.
+type Clue = fact(Frozen<Fact>) | name(Size)
 type Binding { meaning: Meaning, clues: List<Clue> }
 
 // A name's slot is its position among the bindings.
@@ -37,7 +38,7 @@ pub fn Trail.detach(edit self, since: Mark) -> Clues {
 
 pub fn Trail.restore(edit self, detached: Clues) { @clues.extend(detached.clues) }
 
-pub fn Trail.cite(edit self, take fact: Fact) { @clues.push(:fact(fact)) }
+pub fn Trail.cite(edit self, take fact: Fact) { @clues.push(:fact(Frozen.of(fact))) }
 
 // Binds the next name. What was read since the mark is then only cited where the name is used.
 pub fn Trail.bind(edit self, take meaning: Meaning, since: Mark) {
