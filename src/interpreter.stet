@@ -13,7 +13,7 @@ import ./tokens { Span }
 import ./trail { Clues, Trail }
 import ./values { NoAnswer, Value }
 import ./vlan_lists { Entry }
-import ./vlan_set { VlanSet }
+import ./vlan_set { Vlan, VlanSet }
 
 // Abandons a statement that has no answer. Its failure is already in the outcome, so neither a
 // `not` in the rule nor a `catch` here can turn it into a pass.

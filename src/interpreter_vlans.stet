@@ -28,6 +28,13 @@ fn Run.read_entries(edit self, setting: Setting, span: Span) -> List<Entry> {
 
 fn Run.compare_sets(edit self, left: VlanSet, comparison: Comparison, right: VlanSet) -> Bool {
   require comparison.operator.takes_sets()
+  claim result == match comparison.operator {
+    :contains => every vlan: Vlan {
+      if right.has(vlan) { left.has(vlan) }
+    }
+    :unequal => any vlan: Vlan { left.has(vlan) != right.has(vlan) }
+    else => every vlan: Vlan { left.has(vlan) == right.has(vlan) }
+  }
 
   only_left = left.difference(right)
   only_right = right.difference(left)

@@ -67,7 +67,14 @@ pub fn apply(entries: [Entry]) -> VlanSet {
   if entries.has(:unreadable) { fail NoAnswer.not_vlans }
 
   var set = VlanSet.empty(), whole: VlanSet? = none
-  for entry in entries {
+  for at, entry in entries {
+    invariant every vlan: Vlan { set.has(vlan) == leaves(entries[..at], vlan) }
+    invariant every i in 0..at {
+      if entries[i] is :whole(list) { whole == list }
+    }
+
+    invariant if whole is some(list) { entries.has(:whole(list)) }
+
     match entry {
       :whole(list) => {
         if whole is some(earlier) and earlier != list { fail NoAnswer.lists_differ }

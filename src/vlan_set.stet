@@ -5,7 +5,10 @@ pub const last_vlan = 4094
 const word_count = 64
 
 pub type Vlan = Int where 1 <= it <= last_vlan
+
 pub type VlanSet { words: List<u64> } where words.size == word_count
+  // 0 and 4095 aren't VLANs.
+  claim not has_bit(@words[0], 0) and not has_bit(@words[word_count - 1], 63)
 
 pub fn VlanSet.has(self, vlan: Vlan) -> Bool { has_bit(@words[vlan / 64], vlan % 64) }
 
@@ -24,14 +27,12 @@ pub fn VlanSet.empty() -> VlanSet {
 pub fn VlanSet.range(first: Vlan, last: Vlan) -> VlanSet {
   claim every vlan: Vlan { result.has(vlan) == (first <= vlan <= last) }
 
-  below(last + 1).difference(below(first))
-}
-
-// This includes the bit for 0, which isn't a VLAN.
-fn below(end: Size) -> VlanSet {
-  claim every vlan: Vlan { result.has(vlan) == (vlan < end) }
-
-  VlanSet { words: List.filled_by(word_count, at => low_bits(end - 64 * at)) }
+  VlanSet {
+    words: List.filled_by(
+      word_count,
+      at => low_bits(last + 1 - 64 * at) & ~low_bits(first - 64 * at),
+    ),
+  }
 }
 
 fn low_bits(count: Int) -> u64 {
@@ -52,7 +53,11 @@ pub fn VlanSet.difference(self, other: VlanSet) -> VlanSet {
   VlanSet { words: List.filled_by(word_count, at => @words[at] & ~other.words[at]) }
 }
 
-pub fn VlanSet.is_empty(self) -> Bool { @words.all(word => word == 0) }
+pub fn VlanSet.is_empty(self) -> Bool {
+  claim result == every vlan: Vlan { not @has(vlan) }
+
+  @words.all(word => word == 0)
+}
 
 // Returns them in ascending order.
 pub fn VlanSet.numbers(self) -> List<Vlan> {
