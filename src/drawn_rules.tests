@@ -22,10 +22,15 @@ pub type Condition =
   | for_any(Selection, Condition)
   | for_all(Selection, Condition)
 
-pub type Expression = number(Int) | path(Path) | count(Selection) | sum(Expression, Expression)
+pub type Expression =
+  | number(Int)
+  | path(Path)
+  | count(Selection)
+  | sum(Expression, Expression)
+  | vlans(Expression)
 
 pub data Selection { name: Text, source: Source, filter: Condition?, is_optional: Bool }
-pub type Source = path(Path) | list(List<Expression>)
+pub type Source = path(Path) | list(List<Expression>) | set(Expression)
 
 // The root is a name, or else it's "device", and the first step chooses which.
 pub data Path { root: Text, steps: List<Step> = [] }
@@ -54,6 +59,7 @@ pub fn Expression.text(self) -> Text {
     :path(path) => path.text()
     :count(selection) => "count({selection.text()})"
     :sum(left, right) => "{left.text()} + {right.text()}"
+    :vlans(inner) => "vlans({inner.text()})"
   }
 }
 
@@ -64,6 +70,7 @@ fn Selection.text(self) -> Text {
   text += match @source {
     :path(path) => path.text()
     :list(items) => list_text(items)
+    :set(expression) => expression.text()
   }
 
   if @filter is some(filter) { text += " where {filter.text()}" }
@@ -90,14 +97,15 @@ type Kind = device | port | setting | value
 
 type Writer {
   rng: Rng,
+  with_sets: Bool = false,
   lines: List<Text> = [],
   names: List<(Text, Kind)> = [],
   names_made: Int = 0,
 }
 
 // Returns the text of a rules file, and its rules.
-pub fn draw_rules(edit rng: Rng, count: Int) -> (Text, List<DrawnRule>) {
-  var writer = Writer { rng: random.new(rng.next()) }, rules = List<DrawnRule>()
+pub fn draw_rules(edit rng: Rng, count: Int, with_sets: Bool = false) -> (Text, List<DrawnRule>) {
+  var writer = Writer { rng: random.new(rng.next()), with_sets }, rules = List<DrawnRule>()
   for _ in 0..count {
     line = writer.write("", "rule \"r\"")
     rules.push(DrawnRule { line, body: writer.block(" ", depth: 2) })
@@ -206,6 +214,7 @@ fn Writer.value(edit self, depth: Int) -> Expression {
 }
 
 fn Writer.operand(edit self, depth: Int) -> Expression {
+  if @with_sets and @one_in(4) { return @vlans(depth) }
   if depth > 0 and @one_in(3) {
     names_outside = @names.size
     selection = @selection(depth - 1)
@@ -217,6 +226,10 @@ fn Writer.operand(edit self, depth: Int) -> Expression {
   if @one_in(2) { return :number(@rng.between(0, 2)) }
   if @one_in(3) and @known_name(:setting) is some(path) { return :path(path) }
   :path(if @one_in(10) { @path_to(:setting, depth) } else { @port_setting("mtu", depth) })
+}
+
+fn Writer.vlans(edit self, depth: Int) -> Expression {
+  :vlans(@expression_of(if @one_in(3) { :value } else { :setting }, max(depth - 1, 0)))
 }
 
 // Usually returns a name of this kind, if there's one in scope.
@@ -265,7 +278,9 @@ fn Writer.port_setting(edit self, setting: Str, depth: Int) -> Path {
 // Brings the selection's names into scope, so the caller has to drop them when it ends.
 fn Writer.selection(edit self, depth: Int) -> Selection {
   kind = Kind.all[@rng.below(Kind.all.size)]
-  source: Source = if kind is :value or @one_in(8) {
+  source: Source = if kind is :value and @with_sets and @one_in(2) {
+    :set(if @one_in(2) { @vlans(depth) } else { :sum(@operand(depth), @vlans(depth)) })
+  } else if kind is :value or @one_in(8) {
     :list([@expression_of(kind, depth), @expression_of(kind, depth)])
   } else {
     :path(@wildcard_path(kind, depth))

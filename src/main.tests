@@ -1129,8 +1129,8 @@ test "each verdict, failure, citation and note matches the model, and so does th
   var rng = random.new(seed)
   drawn = draw_network(edit rng)
   scenarios.run(main, autostart: false, () => {
-    for count in [1, 1, 2, 8] {
-      (text, rules) = draw_rules(edit rng, count)
+    for (count, with_sets) in [(1, false), (1, false), (2, false), (8, false), (8, true)] {
+      (text, rules) = draw_rules(edit rng, count, with_sets)
       modeled = rules.map(rule => model.findings(rule, drawn))
       ran = check_drawn(text, drawn)
       reports = split_by_rule(ran.stdout)

@@ -15,7 +15,7 @@ pub fn Findings.label(self) -> Str {
   if not @failures.is_empty() { "FAIL" } else if @checks > 0 { "PASS" } else { "SKIP" }
 }
 
-type Value = text(Text) | off | unknown
+type Value = text(Text) | set(Set<Int>) | off | unknown
 
 // What a name or an expression stands for. `inside` is a file and a section that it opens.
 data Thing {
@@ -23,6 +23,7 @@ data Thing {
   citations: List<Text> = [],
   states: List<Text> = [],
   inside: (File, Text)? = none,
+  no_lines: List<Text> = [],  // those beside a setting that's on, which only a set reads
 }
 
 data Scope { line: Int, names: Map<Text, Thing> = Map(), citations: Set<Text> = Set() }
@@ -93,9 +94,8 @@ fn Model.holds(edit self, condition: Condition, edit scope: Scope) -> Bool {
   match condition {
     :state(path, state) => @evaluate(:path(path), edit scope).states.has(state)
     :equal(left, right) => {
-      values = ([left] + right).map(each => @evaluate(each, edit scope).value)
-      if values.has(:unknown) { fail @report(scope, condition.text()) }
-      values[1..].has(values[0])
+      things = ([left] + right).map(each => @evaluate(each, edit scope))
+      things[1..].map(item => @are_equal(things[0], item, condition.text(), edit scope)).has(true)
     }
     :less(left, right) => {
       numbers = [left, right].map(each => number_in(@evaluate(each, edit scope)))
@@ -108,6 +108,28 @@ fn Model.holds(edit self, condition: Condition, edit scope: Scope) -> Bool {
     :for_any(selection, inner) => @has_example(selection, inner, edit scope)
     :for_all(selection, inner) => not @has_example(selection, :opposite(inner), edit scope)
   }
+}
+
+fn Model.are_equal(edit self, left: Thing, right: Thing, part: Str, edit scope: Scope) -> Bool {
+  if left.value is :set(_) or right.value is :set(_) {
+    return @set_in(left, part, edit scope) == @set_in(right, part, edit scope)
+  }
+
+  if left.value is :unknown or right.value is :unknown { fail @report(scope, part) }
+  left.value == right.value
+}
+
+// A drawn list is one small number, and a setting's lines all differ. trunks.tests models the rest.
+fn Model.set_in(edit self, thing: Thing, part: Str, edit scope: Scope) -> Set<Int> {
+  if thing.value is :set(set) { return set }
+  scope.citations.extend(thing.no_lines)
+  number = number_in(thing) else fail @report(scope, part)
+  if number == 0 or not thing.no_lines.is_empty() { fail @report(scope, part) }
+  Set.of([number])
+}
+
+fn Scope.is_set(self, operand: Expression) -> Bool {
+  operand is :vlans(_) or (operand is :path(path) and @names.get(path.root)?.value is some(:set(_)))
 }
 
 // An example is enough to show that there's one, but it takes every line to show that there's none.
@@ -140,6 +162,19 @@ fn plain(text: Str) -> Thing { Thing { value: :text(text) } }
 fn Model.evaluate(edit self, expression: Expression, edit scope: Scope) -> Thing {
   match expression {
     :number(number) => plain("{number}")
+    :vlans(inner) => {
+      thing = @evaluate(inner, edit scope)
+      Thing { value: :set(@set_in(thing, expression.text(), edit scope)) }
+    }
+    :sum(left, right) if scope.is_set(left) or scope.is_set(right) => {
+      var union = Set<Int>()
+      for term in [left, right] {
+        thing = @evaluate(term, edit scope)
+        union.add_all(@set_in(thing, expression.text(), edit scope))
+      }
+
+      Thing { value: :set(union) }
+    }
     :sum(left, right) => {
       total = [left, right].sum(term => {
         number_in(@evaluate(term, edit scope)) else fail @report(scope, expression.text())
@@ -265,9 +300,13 @@ fn Model.setting(self, file: File, section: Str, name: [Text], only: Line? = non
   is_partial = is_off and lines.all(line => line.words.size > name.size)
   left_on: List<Text> = if is_partial { first_left_on(searched, name) } else { [] }
   switch = if is_off { "off" } else { "on" }
+  remark = if distance == 0 { "" } else { " (inherited from here)" }
+  no_lines =
+    mentioning.filter(line => line.is_no != is_off).map(line => "{source}:{line.number}{remark}")
   if distance == 0 {
     return Thing {
       value,
+      no_lines,
       citations: lines.map(line => "{source}:{line.number}") + left_on,
       states: [if is_off { "negated" } else { "written" }, switch],
       inside: if name[0] == "port" and not is_off {
@@ -285,7 +324,7 @@ fn Model.setting(self, file: File, section: Str, name: [Text], only: Line? = non
     break
   }
 
-  Thing { value, citations: citations + left_on, states: ["inherited", switch] }
+  Thing { value, no_lines, citations: citations + left_on, states: ["inherited", switch] }
 }
 
 // Cites the first line that sets a name, of those that no nearer "no" line covers.
@@ -372,6 +411,11 @@ fn Model.candidates(
       thing = @evaluate(item, edit found)
       (thing, found)
     })
+    :set(expression) => {
+      var found = copy scope
+      :set(set) = @evaluate(expression, edit found).value else panic("only sets are drawn here")
+      set.keys().sorted().map(vlan => (plain("{vlan}"), found))
+    }
     :path(path) => {
       var reached: List<(Thing, Scope)> = [(root_of(path, edit scope), scope)]
       for index, step in path.steps {
