@@ -76,8 +76,9 @@ line is its *value*.
 | `no` at the start | With a wildcard, selects what's turned off. Otherwise wildcards select what's on. |
 | `\` | Makes the next character literal. It's needed before any of `[ ] < > { } * $ ? " \`. |
 
-**Selections** give a name to each thing that a wildcard matches, or to each item of a list. As a
-value, the name stands for the words that its last brackets' wildcards matched, such as `Ethernet1`.
+**Selections** give a name to each thing that a wildcard matches, each item of a list, or each VLAN
+in a set. As a value, a wildcard's member stands for the words that its last brackets' wildcards
+matched, such as `Ethernet1`.
 
     rule "Selections"
       for switch in device[*]
@@ -85,7 +86,7 @@ value, the name stands for the words that its last brackets' wildcards matched, 
         assert any(port in switch[interface *]: port[switchport mode] == "trunk")
         for port in switch[interface *] where port[switchport mode] == "trunk"
           for vlan in (10, 20)
-            assert port[switchport trunk allowed vlan] contains vlan
+            assert vlans(port[switchport trunk allowed vlan]) contains vlan
 
 A wildcard selects from the nearest section that mentions it, so lists from enclosing sections
 aren't merged. Then it tries each name that it matches among the default settings that apply, in
@@ -101,7 +102,7 @@ no assertion fails too, or shows as SKIP if it has such a note.
 **Comparisons.** `==` and `!=` compare text, or numbers if either side is a number. `<`, `<=`, `>`,
 `>=`, `+` and `-` need whole numbers. `x in (1500, 9000)` tries each item, `x matches "to *"` has
 wildcards that can span words, and `x contains 25` looks in a list such as `10,20-29`. A setting
-that's off equals only another that's off.
+that's off equals only another that's off. For VLANs, use [a set](#sets-of-vlans).
 
 **A check with no answer fails,** even under `not` or in a `where`. That's so for a value that's
 missing or on several lines, and for a path through a device or a section that isn't there. `and`
@@ -141,7 +142,7 @@ so write `[snmp-server community * rw]`. This misses words that come later in th
                | "let" NAME "=" expression
                | "if" condition block ["else" block]
                | "for" selection block
-    selection  = NAME "in" ["optional"] (path | list) ["where" condition]
+    selection  = NAME "in" ["optional"] (path | list | expression) ["where" condition]
     condition  = condition "or" condition | condition "and" condition | "not" condition
                | "(" condition ")"
                | ("any" | "all") "(" selection ":" condition ")"
@@ -149,12 +150,52 @@ so write `[snmp-server community * rw]`. This misses words that come later in th
                | expression ("==" | "!=" | "<" | "<=" | ">" | ">=" | "contains") expression
                | expression "matches" TEXT | expression "in" list
     expression = operand {("+" | "-") operand}
-    operand    = TEXT | NUMBER | NAME | path | "count" "(" selection ")"
+    operand    = TEXT | NUMBER | NAME | path | "count" "(" selection ")" | "vlans" "(" expression ")"
     path       = ("device" BRACKETS | NAME) {BRACKETS}
     list       = "(" expression {"," expression} ")"
 
 `not` binds more tightly than `and`, and `and` more tightly than `or`. Only a selection's path can
-have wildcards, and its last brackets must have one.
+have wildcards, and its last brackets must have one. A selection's expression has to be a set.
+
+## Sets of VLANs
+
+`vlans(x)` gives a set of VLANs, so `30,31,32` equals `30-32`, and `all` contains 666. `vlans` can
+still be a name.
+
+    rule "Trunks"
+      for port in device[leaf1][interface *] where port[switchport mode] == "trunk"
+        let allowed = vlans(port[switchport trunk allowed vlan])
+        assert allowed contains "10,20" and not allowed contains 666
+        for id in allowed - 1
+          assert device[leaf1][interface Vlan{id}] is written
+
+**Lists.** A LIST is numbers from 1 to 4094 and ranges that don't descend, joined by commas without
+spaces. They may overlap, and come in any order. A *whole list* is a LIST, `all`, `none` or
+`except LIST`, and a *change* is `add LIST` or `remove LIST`. Text, a number or a wildcard's member
+has no answer unless it's a whole list.
+
+**A setting** is looked up as usual, and has no answer if it's missing or off. The deciding
+section's lines for it are read, repeats included. If they're all changes, so are those of the
+section that it would otherwise inherit from, and so on outward and through the defaults. A `no`
+line that covers the whole setting ends the reading: neither earlier lines nor farther sections
+count. The lines take effect from the farthest section inward, and in file order within each. A
+whole list replaces the set. There's no answer, for the first of these reasons that applies, if:
+
+1. a line that's read is a longer `no` line, or is neither a whole list nor a change;
+2. two whole lists that are read have different VLANs, since `add` may be missing;
+3. no whole list is reached.
+
+So `vlans(switch[vlan])` doesn't gather a switch's `vlan` lines. Select those with `switch[vlan *]`.
+
+**Using sets.** If either side of `==`, `!=`, `contains`, `+` or `-` is a set, the other is read as
+if inside `vlans()`. `in` tries `==` on each item, and `contains` means "has all of". `+` is union
+and `-` is difference, from left to right. `for`, `any`, `all` and `count` get a set's numbers in
+ascending order, and an empty set there is like a wildcard that matches nothing. A set has no answer
+in `<`, `<=`, `>`, `>=`, `matches` or braces.
+
+**A failure** cites every line that was read, in the order that they take effect, after any `no`
+line that ended the reading. It shows the set of each `vlans()` and each sum. A false `==` also
+shows what's only on each side, and a false `contains` what's only on the right.
 
 ## What can give a false pass
 
@@ -165,7 +206,8 @@ have wildcards, and its last brackets must have one.
   off.
 - **Ranges of interfaces and abbreviations are ordinary words.** A `shutdown` under
   `interface range Ethernet1-4` or `int Eth1` isn't seen on Ethernet1.
-- **So are `all` and `except`.** `except 10` contains 10, and `all` doesn't.
+- **So are `all` and `except`, without `vlans()`.** As text, `except 10` contains 10, and `all`
+  doesn't.
 - **A heading in the defaults that applies nowhere gets no note,** so the lines under a misspelled
   `interface Ethernt*` are ignored in silence.
 
@@ -184,9 +226,10 @@ matched, which section and words a path asks for, how `*` matches a word, and ho
 are split into its members.
 
 **A wildcard that matches nothing,** in any one place, fails the rule or leaves a note. A `for`,
-`any` or `all` that has no members, because of its wildcards or its `where`, fails the rule, unless
-it's `optional` and the rule has a note. So does a `count` of nothing that has no `where`. That a
-wildcard misses no device, and selects the right members from a configuration, is only tested.
+`any` or `all` that has no members, because of its wildcards, an empty set or its `where`, fails the
+rule, unless it's `optional` and the rule has a note. So does a `count` of nothing that has no
+`where`. That a wildcard misses no device, and selects the right members from a configuration, is
+only tested.
 
 **A wildcard and the defaults.** If a wildcard without `no` matches a default setting that applies,
 and that name is on when it's spelled out, the wildcard selects it or has no answer. Only tested:
@@ -196,6 +239,15 @@ it has no answer.
 **A name that's partly off.** If brackets without a wildcard are off only by longer `no` lines, and
 a setting that they'd inherit isn't covered by a nearer `no` line, they have no answer. Which line
 is cited is only tested.
+
+**Sets of VLANs.** Given what each line that was read says, a set has just the VLANs that those
+lines leave, or has no answer for the first of the three reasons, which fails the rule. A VLAN
+that's removed only comes back by a later line that has it. Sections are read outward until one has
+more than changes, and take effect from the farthest in. Nothing is read from before or beyond a
+`no` line that covers the setting. The union and the difference of two sets are exact, and so are
+`==`, `!=` and `contains` between them. Only tested: how a list's text is read, that a set's text
+gives that set back, that each section's lines and repeats are all read in order, which operands are
+read as sets and how a sum combines them, what's selected from a set, and what a failure shows.
 
 **A check with no answer** fails the rule, whatever it's nested in. That covers reading a value
 that's missing or on several lines, a path through a device or a section that isn't there, a name
@@ -209,13 +261,14 @@ just when it has a check and no failure. If the report can be written, the exit 
 no rule has a failure. Only tested: that the right statements are reached, that a condition with an
 answer gets the right one, and that the report gives the right verdict, position and message.
 
-**The configuration lines that a failure cites** are only tested, in three ways, on generated files:
+**The configuration lines that a failure cites** are only tested, in four ways, on generated files:
 
 - Each setting's state and lines, and any line that may replace it or that its `no` lines leave on,
   match a plain model.
 - On generated rules for two devices, each verdict, failure, cited line and note, and the exit code,
   match a model of the language. Those rules nest `let`, `for`, `if`, `where`, `any`, `all`, `count`
-  and `{}`. They use `==`, `<`, `in` and `+`, and settings of one or two words.
+  and `{}`. They use `==`, `<`, `in`, `+` and `vlans()`, and settings of one or two words.
+- A trunk's set, or why it has none, and its lines in order, match a plain model.
 - Without a model: if a failure doesn't cite a setting's line, then removing that line, or changing
   its packet size, leaves the failure as it was or causes a new one. A rule that checked nothing may
   instead become a SKIP. In a rule with a wildcard for a setting, this leaves out each of its
@@ -225,4 +278,4 @@ Generated files also test that no encoding or line ending hides a line, that a l
 is never `missing`, that no name is off while a line that begins with it is on, that a wildcard
 agrees with each default's name when it's spelled out, and when a plain line is an empty section.
 The parsers' messages, the other comparisons and the report's wording are tested by examples, and
-100,000 cables and 100,000 defaults by a script.
+100,000 cables, defaults and trunks by scripts.

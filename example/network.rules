@@ -17,8 +17,14 @@ rule "Each switch has its own name and two time servers"
 
 rule "Trunks carry the management VLAN, and say where they go"
   for port in device[*][interface Ethernet*] where port[switchport mode] == "trunk"
-    assert port[switchport trunk allowed vlan] contains 10
+    assert vlans(port[switchport trunk allowed vlan]) contains 10
     assert port[description] is written and port[shutdown] is off
+
+rule "Both ends of a trunk carry the same VLANs"
+  for near in device[leaf*][interface Ethernet*] where near[switchport mode] == "trunk"
+    for link in near[description to <peer>:<port>]
+      let far = device[{peer}][interface {port}]
+      assert vlans(near[switchport trunk allowed vlan]) == vlans(far[switchport trunk allowed vlan])
 
 rule "No SNMP community has a well-known name"
   for community in optional device[*][snmp-server community *]

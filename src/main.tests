@@ -1026,8 +1026,9 @@ test "the example's two mistakes are found" with scenarios {
       "FAIL  LLDP is running (3 checks, 1 failure)",
       "PASS  Each switch has its own name and two time servers (6 checks)",
       "PASS  Trunks carry the management VLAN, and say where they go (8 checks)",
+      "PASS  Both ends of a trunk carry the same VLANs (2 checks)",
       "SKIP  No SNMP community has a well-known name (0 checks)",
-      "5 rules on 3 devices: 2 passed, 1 skipped, 2 failed",
+      "6 rules on 3 devices: 3 passed, 1 skipped, 2 failed",
     ]
   })
 }

@@ -6,7 +6,8 @@ interface Ethernet1
   description to spine1:Ethernet1
   mtu 9000
   switchport mode trunk
-  switchport trunk allowed vlan 10,20
+  switchport trunk allowed vlan 10
+  switchport trunk allowed vlan add 20
 interface Ethernet2
   description printer
   switchport access vlan 20
