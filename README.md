@@ -206,8 +206,8 @@ shows what's only on each side, and a false `contains` what's only on the right.
   off.
 - **Ranges of interfaces and abbreviations are ordinary words.** A `shutdown` under
   `interface range Ethernet1-4` or `int Eth1` isn't seen on Ethernet1.
-- **So are `all` and `except`, without `vlans()`.** As text, `except 10` contains 10, and `all`
-  doesn't.
+- **So are `all` and `except`, without `vlans()`.** As text, `except 10` contains 10, and
+  `all` doesn't.
 - **A heading in the defaults that applies nowhere gets no note,** so the lines under a misspelled
   `interface Ethernt*` are ignored in silence.
 

@@ -68,16 +68,19 @@ pub fn apply(entries: [Entry]) -> VlanSet {
 
   var set = VlanSet.empty(), whole: VlanSet? = none
   for at, entry in entries {
+    // The set is what the entries so far leave.
     invariant every vlan: Vlan { set.has(vlan) == leaves(entries[..at], vlan) }
     invariant every i in 0..at {
-      if entries[i] is :whole(list) { whole == list }
+      if entries[i] is :whole(list) {
+        whole is some(latest) and every vlan: Vlan { latest.has(vlan) == list.has(vlan) }
+      }
     }
 
     invariant if whole is some(list) { entries.has(:whole(list)) }
 
     match entry {
       :whole(list) => {
-        if whole is some(earlier) and earlier != list { fail NoAnswer.lists_differ }
+        if whole is some(earlier) and not earlier.has_same(list) { fail NoAnswer.lists_differ }
         whole = list
         set = list
       }
@@ -98,7 +101,9 @@ spec fn Entry.gives(self, vlan: Vlan) -> Bool {
 spec fn whole_lists_agree(entries: [Entry]) -> Bool {
   every a in entries {
     every b in entries {
-      if a is :whole(_) and b is :whole(_) { a == b }
+      if a is :whole(one) and b is :whole(other) {
+        every vlan: Vlan { one.has(vlan) == other.has(vlan) }
+      }
     }
   }
 }

@@ -59,6 +59,12 @@ pub fn VlanSet.is_empty(self) -> Bool {
   @words.all(word => word == 0)
 }
 
+pub fn VlanSet.has_same(self, other: VlanSet) -> Bool {
+  claim result == every vlan: Vlan { @has(vlan) == other.has(vlan) }
+
+  @difference(other).is_empty() and other.difference(self).is_empty()
+}
+
 // Returns them in ascending order.
 pub fn VlanSet.numbers(self) -> List<Vlan> {
   claim every vlan: Vlan { result.has(vlan) == @has(vlan) }
