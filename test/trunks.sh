@@ -27,4 +27,6 @@ timeout 60 "$PROGRAM" rules a b --defaults defaults > out || code=$?
 grep -qxF 'FAIL  ends agree (100,000 checks, 1 failure)' out
 grep -qF 'only on the left: 666; only on the right: none' out
 grep -qxF 'FAIL  no 666 (100,000 checks, 99,999 failures)' out
-[ "$(grep -cxF '    vlans(port[allowed vlan]): 1-4094' out)" = 99999 ]
+
+# Each failure of either rule shows this set.
+[ "$(grep -cxF '    vlans(port[allowed vlan]): 1-4094' out)" = 100000 ]
