@@ -1,7 +1,12 @@
 # Notes
 
 ## Open questions about the spec
-None.
+- **Should `no vlan 11` take 11 out of `vlan 10-12` in `vlans(switch[vlan * $])`?** The set was asked
+  for as the union of what `for` selects, and `for` matches by words, so it selects `vlan 10-12`
+  whole. That union would break rule 18, and rules 1 and 16 if the list is a default. So today the
+  `no` line takes 11 out, and a failure cites it.
+- **Should `vlans()` allow `optional`?** Today it doesn't, so a switch with no `vlan` line, even in
+  the defaults, fails by rule 3. The message is the one that `for` gives, which suggests `optional`.
 
 ## Rules that must always hold
 1. A default never turns on something that my configuration turned off.
@@ -31,6 +36,8 @@ None.
     text that the report shows for a set gives that same set.
 16. No inherited list brings back a VLAN that I removed, or reaches past my `no` line.
 17. A failure on a set shows me every line that built it.
+18. A wildcard's set is the same however I split my VLANs among lines: `vlan 10-11` gives what
+    `vlan 10` and `vlan 11` give.
 
 ## Other rules that a user would notice
 - Matching is by exact words and case.
@@ -69,6 +76,11 @@ None.
 - Parentheses after a selection's `in` are always a list, so `for x in (vlans("1-3"))` has one
   member, which is a set. If a list mixes sets with other items, selecting from one of the others
   has no answer.
+- If the wildcard in a `vlans()` fails in any place, each such place is reported, and no member is
+  read as a list.
+- A `no` line takes nothing out of a wildcard's set if it has more words than the brackets, or if
+  what the wildcard matches in it isn't a whole list. In `vlans(switch[no vlan * $])`, it's a later
+  or nearer line that's on that takes VLANs out.
 - These are refused, with exit code 2: a file that isn't UTF-8, has a NUL or ends a line with CR
   alone; indentation that mixes tabs and spaces inconsistently; a bare `no`, or lines nested under a
   `no`; a `*` in the defaults outside a heading; a second defaults file; two files with the same
