@@ -209,6 +209,7 @@ fn Run.evaluate(edit self, expression: Expression) -> Meaning {
     :count(selection, span) => @cite_value(span, :number(@count(selection)))
     :sum(terms, span) => @cite_value(span, @sum(terms, span))
     :vlans(inner, span) => @cite_value(span, :vlans(@to_vlans(@evaluate(inner), span)))
+    :gathered(path, span) => @cite_value(span, :vlans(@gather(path, span)))
   }
 }
 

@@ -352,3 +352,27 @@ test "selecting from a list's item has no answer if that isn't a set" {
   expect outcome_of(body).checks == 2
   expect failures(body) == ["item: this isn't a set, so put it inside vlans()"]
 }
+
+const trunk_lists = "device[leaf][interface Ethernet2][trunk vlans *]"
+
+test "a wildcard's set is used like any other" {
+  expect answer("vlans({trunk_lists}) == {trunk} and 5 + vlans({trunk_lists}) - 10 == \"5,20-29\"")
+    == "true"
+  expect answer("vlans(vlans({trunk_lists})) in (10, \"10,20-29\")") == "true"
+  expect answer("all(id in vlans({trunk_lists}): id >= 20)") == "false"
+  expect answer("vlans({trunk_lists}) < 1") == NoAnswer.misplaced_set.message
+}
+
+test "a wildcard has no set if it matches nothing in any one place" {
+  path = "device[leaf][interface *][trunk vlans *]"
+  expect answer("vlans({path}) contains 10") == "this wildcard matches nothing{advice}"
+  expect cited("assert vlans({path}) contains 10") == [path]
+  expect answer("vlans(device[core*][vlan *]) == 1") == "this wildcard matches no device{advice}"
+}
+
+test "a wildcard has no set if it has no answer, or a member isn't a whole list" {
+  expect answer("vlans(device[leaf][interface Ethernet2][duplex *]) == 1")
+    == doubtful_default_advice
+  expect answer("vlans({each("device[*]", "device[leaf][ntp server *]")}) == 1")
+    == NoAnswer.not_vlans.message
+}

@@ -26,6 +26,32 @@ fn Run.read_entries(edit self, setting: Setting, span: Span) -> List<Entry> {
   reading.lines.map(line => section.entry(line, pattern))
 }
 
+// Returns the VLANs of all that a path selects. If a member isn't a list, the failure points to
+// `span`.
+fn Run.gather(edit self, path: Path, span: Span) -> VlanSet {
+  claim fails == @has_failed_since(old self)
+
+  failures_before = @outcome.failures.size
+  var unmatched = List<Clues>()
+  members = @expand(path, is_optional: false, edit unmatched)
+  if @outcome.failures.size > failures_before { fail Undecided {} }
+
+  var set = VlanSet.empty(), facts = List<Fact>()
+  for member in members {
+    fact = Fact { span: path.span, finding: :meaning(:place(member.found.place)) }
+    list = @network.value_of(member.found.place).to_vlans() catch NoAnswer(reason) {
+      @trail.cite(fact)
+      fail @give_up(span, reason.message)
+    }
+
+    set = set.union(list)
+    facts.push(fact)
+  }
+
+  for fact in take facts { @trail.cite(fact) }
+  set
+}
+
 fn Run.compare_sets(edit self, left: VlanSet, comparison: Comparison, right: VlanSet) -> Bool {
   require comparison.operator.takes_sets()
   claim result == match comparison.operator {

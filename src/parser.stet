@@ -223,8 +223,9 @@ fn Parser.rest_of_expression(edit self, take first: Expression, start: Size) -> 
   }
 }
 
-fn Parser.operand(edit self) -> Expression {
-  operand = @any_operand()
+fn Parser.operand(edit self) -> Expression { @without_wildcards(@any_operand()) }
+
+fn Parser.without_wildcards(self, take operand: Expression) -> Expression {
   if operand is :path(path) and path.all_steps().first_where(step => step.is_wild()) is some(step) {
     fail @tokens.mistake_at(
       step.span.start,
@@ -259,9 +260,22 @@ fn Parser.any_operand(edit self) -> Expression {
 }
 
 fn Parser.vlans(edit self, start: Size) -> Expression {
-  inner = @expression()
+  inner_start = @tokens.start()
+  first = @any_operand()
+  if first is :path(path) and can_gather(path) and @tokens.eat(")") {
+    return :gathered(path, @tokens.span_from(start))
+  }
+
+  inner = @rest_of_expression(@without_wildcards(first), inner_start)
   @tokens.demand(")")
   :vlans(inner, @tokens.span_from(start))
+}
+
+// A wildcard can't have a name here, since nothing could use it.
+fn can_gather(path: Path) -> Bool {
+  steps = path.all_steps()
+  has_name = steps.any(step => step.pieces.any(piece => piece is :wildcard(some(_))))
+  steps.last() is some(last) and last.is_wild() and not has_name
 }
 
 fn Parser.known_name(edit self) -> Size {

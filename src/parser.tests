@@ -83,11 +83,30 @@ test "a question's names end with it, and its nesting is limited" {
   expect mistake_in_rule("assert " + "count(x in ".repeat(100_000)).ends_with("nests too deeply")
 }
 
-test "vlans has one operand, without a wildcard" {
+test "vlans has one operand" {
   expect mistake_in_rule("assert vlans(1, 2) == 1") == "2:16: expected \")\""
-  expect mistake_in_rule("assert vlans(device[*]) == 1").starts_with("2:21: a wildcard")
   expect mistake_in_rule("assert vlans == 1").starts_with("2:9: nothing is named \"vlans\"")
   expect mistake_in_rule("assert " + "vlans(".repeat(100_000)).ends_with("nests too deeply")
+}
+
+test "a path that's all that's inside vlans may end with a star" {
+  path = each("device[*]", "device[a][vlan * $]", "device[*][port *][no vlan 1*]")
+  expect mistake_in_rule("assert vlans( {path}\n) == 1") == "none"
+}
+
+test "no other wildcard is allowed inside vlans" {
+  (inside, column) = each(
+    ("device[a][vlan <id> $]", 24),
+    ("device[<a>][vlan * $]", 21),
+    ("device[a][<a> *]", 24),
+    ("device[*][vlan]", 21),
+    ("device[a][vlan *] + 1", 24),
+    ("1 + device[a][vlan *]", 28),
+    ("device[a][vlan *], 1", 24),
+    ("device[a][vlan \{device[*]} *]", 37),
+  )
+  expect mistake_in_rule("assert vlans({inside}) == 1")
+    == "2:{column}: a wildcard can match many things, so use for, any, all or count"
 }
 
 test "an expression that can't be a set isn't selected from" {

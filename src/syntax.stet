@@ -49,11 +49,12 @@ pub type Expression =
   | sum(List<Term>, Span)
   | count(Selection, Span)
   | vlans(Expression, Span)
+  | gathered(Path, Span)  // `vlans()` of all that a path's wildcards select
 
 // `names_set` says whether the name in a slot stands for a set.
 pub fn Expression.is_set(self, names_set: fn(Slot) -> Bool) -> Bool {
   match self {
-    :vlans(_, _) => true
+    :vlans(_, _) | :gathered(_, _) => true
     :name(slot) => names_set(slot)
     :sum(terms, _) => terms.any(term => term.expression.is_set(names_set))
     :literal(_) | :path(_) | :count(_, _) => false
