@@ -1,8 +1,9 @@
 // Runs a rule against the network.
 part interpreter_paths, interpreter_selections, interpreter_vlans
 
+import ./config { LineId }
 import ./lookup { Doubt }
-import ./network { DoubtfulDefault, Match, Network, NotASection, Place, Setting }
+import ./network { DeviceId, DoubtfulDefault, Match, Network, NotASection, Place, Setting }
 import ./outcome { Fact, Failure, Finding, Meaning, Note, Outcome }
 import ./pattern { Builder, Pattern }
 import ./syntax {

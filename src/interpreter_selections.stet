@@ -4,6 +4,9 @@ part of interpreter
 // A place that's been reached so far, with the text of each named wildcard on the way.
 data Reached { found: Found, captures: List<Text> }
 
+// All that a path reached, and the words in the last of its brackets that name settings.
+data Expansion { reached: List<Reached>, last_pattern: Pattern? }
+
 // One selected thing, with the clues that led to it alone.
 data Member { meaning: Meaning, captures: List<Text> = [], clues: Clues = Clues.new() }
 
@@ -154,7 +157,7 @@ fn Run.candidates(edit self, selection: Selection, edit unmatched: List<Clues>) 
       meaning = @evaluate(item)
       Member { meaning, clues: @trail.detach(since: mark) }
     })
-    :path(path) => @expand(path, selection.is_optional, edit unmatched).map(reached => {
+    :path(path) => @expand(path, selection.is_optional, edit unmatched).reached.map(reached => {
       Member { meaning: :place(reached.found.place), captures: reached.captures }
     })
     :set(expression, span) => @expand_set(expression, span, selection.is_optional, edit unmatched)
@@ -183,13 +186,8 @@ fn Run.expand_set(
 }
 
 // A step that fails in one place is reported, and the path goes on in the others.
-fn Run.expand(
-  edit self,
-  path: Path,
-  is_optional: Bool,
-  edit unmatched: List<Clues>,
-) -> List<Reached> {
-  claim if succeeds and result.is_empty() { @has_owned_up(old self, is_optional) }
+fn Run.expand(edit self, path: Path, is_optional: Bool, edit unmatched: List<Clues>) -> Expansion {
+  claim if succeeds and result.reached.is_empty() { @has_owned_up(old self, is_optional) }
 
   var frontier: List<Reached> = if path.root is :device(step) and step.is_wild() {
     @expand_devices(Span { ..path.span, end: step.span.end }, step, @pattern_for(step), is_optional)
@@ -197,6 +195,7 @@ fn Run.expand(
     [Reached { found: @start_of(path), captures: [] }]
   }
 
+  var last_pattern: Pattern? = none
   for step in path.steps {
     // A path only dies out at a step that reports it.
     invariant if frontier.is_empty() { @has_owned_up(old self, is_optional) }
@@ -219,9 +218,10 @@ fn Run.expand(
     }
 
     frontier = next
+    last_pattern = pattern
   }
 
-  frontier
+  Expansion { reached: frontier, last_pattern }
 }
 
 fn Run.expand_devices(

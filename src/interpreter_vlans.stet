@@ -33,22 +33,39 @@ fn Run.gather(edit self, path: Path, span: Span) -> VlanSet {
 
   failures_before = @outcome.failures.size
   var unmatched = List<Clues>()
-  members = @expand(path, is_optional: false, edit unmatched)
+  expansion = @expand(path, is_optional: false, edit unmatched)
   if @outcome.failures.size > failures_before { fail Undecided {} }
 
-  var set = VlanSet.empty(), facts = List<Fact>()
-  for member in members {
-    fact = Fact { span: path.span, finding: :meaning(:place(member.found.place)) }
-    list = @network.value_of(member.found.place).to_vlans() catch NoAnswer(reason) {
-      @trail.cite(fact)
+  var set = VlanSet.empty(), by_section = Map<(DeviceId, LineId), VlanSet>(), cited = List<Place>()
+  for member in expansion.reached {
+    place = member.found.place
+    list = @network.value_of(place).to_vlans() catch NoAnswer(reason) {
+      @cite(Found { span: path.span, place })
       fail @give_up(span, reason.message)
     }
 
-    set = set.union(list)
-    facts.push(fact)
+    edit total = if place is :setting(setting) {
+      by_section.get_or_insert((setting.device, setting.section), VlanSet.empty())
+    } else {
+      set
+    }
+
+    total = total.union(list)
+    cited.push(place)
   }
 
-  for fact in take facts { @trail.cite(fact) }
+  // A "no" line only counts in its own place, so another switch may still have that VLAN.
+  for (device, section), selected in by_section {
+    pattern = expansion.last_pattern else panic("only brackets select a setting")
+    wants_off = path.steps[path.steps.size - 1].wants_off
+    sifted = @network.section(device, section).sift(selected, pattern, wants_off)
+    set = set.union(sifted.kept)
+    for (name, resolution) in sifted.overruled_by {
+      cited.push(:setting(Setting { device, section, name, resolution }))
+    }
+  }
+
+  for place in take cited { @cite(Found { span: path.span, place }) }
   set
 }
 

@@ -4,8 +4,9 @@ part lookup_vlans
 import ./config { Config, Line, LineId }
 import ./defaults { Defaults }
 import ./pattern { Pattern }
-import ./precedence { Mention, Resolution }
+import ./precedence { Mention, Origin, Resolution }
 import ./vlan_lists { Entry }
+import ./vlan_set { VlanSet }
 
 // A section of a device's configuration, with the defaults that stand behind it.
 pub data Section { config: read Config, defaults: read Defaults, id: LineId }

@@ -82,14 +82,18 @@ fn Section.read_section(self, section: Citation, pattern: Pattern, with_headings
   found = mention(file, section.id, pattern, with_headings)
   last_no = found.off.filter(id => file.lines[id].words.size <= pattern.words.size).max()
 
-  // A repeat matters here, since `add 10` undoes a `remove 10` between it and the first one.
-  var ids = (found.on + found.off).flat_map(id => [id] + file.lines[id].repeats)
+  var ids = with_repeats(file, found)
   if last_no is some(no) { ids.retain(id => id > no) }
-  ids.sort()
   Reading {
     ended_by: last_no.map(id => Citation { ..section, id }),
     lines: ids.map(id => Citation { ..section, id }),
   }
+}
+
+// Returns a mention's lines in the order of the file. A repeat matters for a set, since `add 10`
+// undoes a `remove 10` between it and the first one.
+fn with_repeats(file: Config, found: Mention) -> List<LineId> {
+  (found.on + found.off).flat_map(id => [id] + file.lines[id].repeats).sorted()
 }
 
 // Returns what a line that was read for a setting says.
@@ -97,4 +101,66 @@ pub fn Section.entry(self, citation: Citation, pattern: Pattern) -> Entry {
   line = @line(citation)
   if line.is_negation { return :unreadable }
   Entry.parse(line.words[pattern.words.size..].join(" "))
+}
+
+// What's left of a wildcard's VLANs, with the name and the line of each setting that took any out.
+pub data Sifted { kept: VlanSet, overruled_by: List<(List<Text>, Resolution)> = [] }
+
+// A wildcard selects by words, so it takes all of `vlan 10-12` in spite of `no vlan 11`. This
+// leaves each selected VLAN to the last line that names it, in the nearest section that has one.
+pub fn Section.sift(self, selected: VlanSet, pattern: Pattern, wants_off: Bool) -> Sifted {
+  var sifted = Sifted { kept: selected }, undecided = selected
+  for distance, section in @searched() {
+    if undecided.is_empty() { break }
+
+    file = @file_of(section)
+    for id in reverse with_repeats(file, mention(file, section.id, pattern, distance == 0)) {
+      line = file.lines[id]
+      rest = undecided.difference(named_by(line, pattern, wants_off))
+      if line.is_negation != wants_off and not rest.has_same(undecided) {
+        sifted.kept = sifted.kept.difference(undecided.difference(rest))
+        sifted.overruled_by.push(
+          (copy line.words, resolution_of(Citation { ..section, id }, line, distance))
+        )
+      }
+
+      undecided = rest
+    }
+  }
+
+  sifted.overruled_by.reverse()
+  sifted
+}
+
+// Returns the VLANs that a line turns on or off, if it's one that a wildcard's pattern is about.
+fn named_by(line: Line, pattern: Pattern, wants_off: Bool) -> VlanSet {
+  // `no vlan 10 name` leaves VLAN 10 on, though `[no vlan *]` does select it.
+  if line.is_negation and line.words.size > pattern.words.size and not wants_off {
+    return VlanSet.empty()
+  }
+
+  // A "no" line that ends before the wildcard, as `no vlan` does, is about all of them.
+  list = Pattern { words: pattern.words.first_items(line.words.size) }.wild_words(line.words)
+  :whole(set) = Entry.parse(if list.is_empty() { "all" } else { list }) else return VlanSet.empty()
+  set
+}
+
+// Returns the state that one line would give its setting, in a section that's some way out.
+fn resolution_of(citation: Citation, line: Line, distance: Int) -> Resolution {
+  origin: Origin = if citation.is_default {
+    :defaults
+  } else if distance > 0 {
+    :enclosing
+  } else {
+    :own
+  }
+
+  Resolution {
+    origin,
+    mention: if line.is_negation {
+      Mention { off: [citation.id] }
+    } else {
+      Mention { on: [citation.id] }
+    },
+  }
 }

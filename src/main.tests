@@ -1126,6 +1126,31 @@ test "a loop goes over a switch's VLANs" with scenarios {
     """)
 }
 
+test "a no line takes its VLANs out of a longer list, written or inherited" with scenarios {
+  rules = "rule \"r\"\n  assert vlans(device[leaf1][vlan * $]) contains \"2,11\""
+  leaf1 = "no vlan 12\nvlan 10-12\nno vlan 11\nno vlan 2\nno vlan 99\n"
+  expect_leaf1_report(rules, leaf1, "vlan 1-3\n", 1, """
+    FAIL  r (1 check, 1 failure)
+
+      rules:2:10: this is false
+        | assert vlans(device[leaf1][vlan * $]) contains "2,11"
+        |        ^^^^^^^^^^^^^^^^^^^^^^^^^^^^^^^^^^^^^^^^^^^^^^
+        device[leaf1][vlan * $]: leaf1 > vlan 10-12 is written
+          leaf1.cfg:2:1: vlan 10-12
+        device[leaf1][vlan * $]: leaf1 > vlan 1-3 is inherited from the defaults
+          leaf1.cfg:1:1: the top level  (not set here)
+          defaults:1:1: vlan 1-3  (inherited from here)
+        device[leaf1][vlan * $]: leaf1 > vlan 11 is negated
+          leaf1.cfg:3:1: no vlan 11
+        device[leaf1][vlan * $]: leaf1 > vlan 2 is negated
+          leaf1.cfg:4:1: no vlan 2
+        vlans(device[leaf1][vlan * $]): 1,3,10,12
+        vlans(device[leaf1][vlan * $]) contains "2,11": only on the right: 2,11
+
+    1 rule on 1 device: 1 failed
+    """)
+}
+
 test "a device with a space in its name is checked with the rest" with scenarios {
   with_rules("rule \"r\"\n for switch in device[*]\n  assert switch[lldp] is off", () => {
     write_file("core switch.cfg", "lldp")
