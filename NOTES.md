@@ -79,8 +79,10 @@
 - If the wildcard in a `vlans()` fails in any place, each such place is reported, and no member is
   read as a list.
 - A `no` line takes nothing out of a wildcard's set if it has more words than the brackets, or if
-  what the wildcard matches in it isn't a whole list. In `vlans(switch[no vlan * $])`, it's a later
-  or nearer line that's on that takes VLANs out.
+  the wildcard doesn't match a whole list in it. In `vlans(switch[no vlan * $])`, it's a later or
+  nearer line that's on that takes VLANs out.
+- Where VLANs were taken out of a wildcard's set, a failure cites the members, and then each other
+  line that had the last word on one of that place's VLANs, in the order that they take effect.
 - These are refused, with exit code 2: a file that isn't UTF-8, has a NUL or ends a line with CR
   alone; indentation that mixes tabs and spaces inconsistently; a bare `no`, or lines nested under a
   `no`; a `*` in the defaults outside a heading; a second defaults file; two files with the same

@@ -60,9 +60,7 @@ fn Run.gather(edit self, path: Path, span: Span) -> VlanSet {
     wants_off = path.steps[path.steps.size - 1].wants_off
     sifted = @network.section(device, section).sift(selected, pattern, wants_off)
     set = set.union(sifted.kept)
-    for (name, resolution) in sifted.overruled_by {
-      cited.push(:setting(Setting { device, section, name, resolution }))
-    }
+    for line in sifted.decided_by { cited.push(@network.set_by(device, section, line, pattern)) }
   }
 
   for place in take cited { @cite(Found { span: path.span, place }) }

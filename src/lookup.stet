@@ -4,7 +4,7 @@ part lookup_vlans
 import ./config { Config, Line, LineId }
 import ./defaults { Defaults }
 import ./pattern { Pattern }
-import ./precedence { Mention, Origin, Resolution }
+import ./precedence { Mention, Resolution }
 import ./vlan_lists { Entry }
 import ./vlan_set { VlanSet }
 

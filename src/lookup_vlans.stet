@@ -103,13 +103,14 @@ pub fn Section.entry(self, citation: Citation, pattern: Pattern) -> Entry {
   Entry.parse(line.words[pattern.words.size..].join(" "))
 }
 
-// What's left of a wildcard's VLANs, with the name and the line of each setting that took any out.
-pub data Sifted { kept: VlanSet, overruled_by: List<(List<Text>, Resolution)> = [] }
+// What's left of a wildcard's VLANs. If any were taken out, `decided_by` has each line that had the
+// last word on a VLAN, in the order that they take effect.
+pub data Sifted { kept: VlanSet, decided_by: List<Citation> }
 
 // A wildcard selects by words, so it takes all of `vlan 10-12` in spite of `no vlan 11`. This
 // leaves each selected VLAN to the last line that names it, in the nearest section that has one.
 pub fn Section.sift(self, selected: VlanSet, pattern: Pattern, wants_off: Bool) -> Sifted {
-  var sifted = Sifted { kept: selected }, undecided = selected
+  var kept = selected, undecided = selected, deciding = List<Citation>()
   for distance, section in @searched() {
     if undecided.is_empty() { break }
 
@@ -117,19 +118,14 @@ pub fn Section.sift(self, selected: VlanSet, pattern: Pattern, wants_off: Bool) 
     for id in reverse with_repeats(file, mention(file, section.id, pattern, distance == 0)) {
       line = file.lines[id]
       rest = undecided.difference(named_by(line, pattern, wants_off))
-      if line.is_negation != wants_off and not rest.has_same(undecided) {
-        sifted.kept = sifted.kept.difference(undecided.difference(rest))
-        sifted.overruled_by.push(
-          (copy line.words, resolution_of(Citation { ..section, id }, line, distance))
-        )
-      }
-
+      decided = undecided.difference(rest)
+      if line.is_negation != wants_off { kept = kept.difference(decided) }
+      if not decided.is_empty() { deciding.push(Citation { ..section, id }) }
       undecided = rest
     }
   }
 
-  sifted.overruled_by.reverse()
-  sifted
+  Sifted { kept, decided_by: if kept.has_same(selected) { [] } else { deciding.reversed() } }
 }
 
 // Returns the VLANs that a line turns on or off, if it's one that a wildcard's pattern is about.
@@ -145,22 +141,12 @@ fn named_by(line: Line, pattern: Pattern, wants_off: Bool) -> VlanSet {
   set
 }
 
-// Returns the state that one line would give its setting, in a section that's some way out.
-fn resolution_of(citation: Citation, line: Line, distance: Int) -> Resolution {
-  origin: Origin = if citation.is_default {
-    :defaults
-  } else if distance > 0 {
-    :enclosing
-  } else {
-    :own
-  }
+// Returns the state that one line would give its setting.
+pub fn Section.resolution_by(self, citation: Citation) -> Resolution {
+  line = @line(citation)
+  var alone = Mention {}
+  if line.is_negation { alone.off.push(citation.id) } else { alone.on.push(citation.id) }
 
-  Resolution {
-    origin,
-    mention: if line.is_negation {
-      Mention { off: [citation.id] }
-    } else {
-      Mention { on: [citation.id] }
-    },
-  }
+  if citation.is_default { return Resolution { origin: :defaults, mention: alone } }
+  Resolution { origin: if line.parent == @id { :own } else { :enclosing }, mention: alone }
 }

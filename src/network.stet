@@ -1,7 +1,7 @@
 // The devices being checked, and the places in them that a path can lead to.
 import ./config { Config, LineId }
 import ./defaults { Defaults }
-import ./lookup { Doubt, Section }
+import ./lookup { Citation, Doubt, Section }
 import ./pattern { Glob, Pattern }
 import ./precedence { Resolution, State }
 import ./values { Value }
@@ -193,6 +193,19 @@ fn Network.select(
   }
 
   selected
+}
+
+// Returns the setting that one line makes in a section, named by as many words as a pattern has.
+pub fn Network.set_by(
+  self,
+  device: DeviceId,
+  id: LineId,
+  line: Citation,
+  pattern: Pattern,
+) -> Place {
+  section = @section(device, id)
+  name = section.line(line).words.first_items(pattern.words.size)
+  :setting(Setting { device, section: id, name, resolution: section.resolution_by(line) })
 }
 
 // Returns the pattern that found a setting, if that had no wildcard.

@@ -1,4 +1,5 @@
 // Tests the set that `vlans()` gathers from a switch's many `vlan` lines.
+import random { Rng }
 import ./fixtures { network_of }
 import ./interpreter
 import ./parser
@@ -56,6 +57,14 @@ test "a no line in an enclosing section takes VLANs out of a default, and is cit
   expect output.contains("a:1:1: no vlan 2  (inherited from here)")
 }
 
+test "a repeat that undoes a part of a no line is cited after it" {
+  config = "vlan 1-2\nvlan 2-3\nno vlan 2,3\nvlan 1-2"
+  output = report_on("device[a][vlan * $]", [("a", config)], "")
+  expect set_in(output) == "1-2"
+  expect output.lines().filter_map(row => row.strip_prefix("      a:"))
+    == ["1:1: vlan 1-2", "2:1: vlan 2-3", "3:1: no vlan 2,3", "4:1: vlan 1-2"]
+}
+
 test "the set of what's turned off leaves out what was turned on again" {
   expect set_of("[no vlan * $]", "no vlan 10-12\nvlan 11") == "10,12"
   expect set_of("[no vlan * $]", "no vlan\nvlan 2", "vlan 1-3") == "1,3"
@@ -64,4 +73,133 @@ test "the set of what's turned off leaves out what was turned on again" {
 
 test "a device stands for its name here too" {
   expect set_in(report_on("device[*]", [("10", ""), ("11", "")], "")) == "10-11"
+}
+
+// A line with no VLANs is a bare `no vlan`.
+data Line { is_no: Bool, vlans: List<Int>, text: Text }
+
+// The sections are the port, the top level, and the same two in the defaults.
+data Drawn { sections: List<List<Line>> }
+
+table Spelling | text: Str | members: Str {
+  one          | "1"       | "1"
+  two          | "2"       | "2"
+  three        | "3"       | "3"
+  low          | "1-2"     | "1 2"
+  high         | "2-4"     | "2 3 4"
+  unsorted     | "4,1"     | "4 1"
+  overlapping  | "3,1-3"   | "3 1 2"
+}
+
+fn draw_line(edit rng: Rng) -> Line {
+  if rng.below(16) == 0 { return Line { is_no: true, vlans: [], text: "no vlan" } }
+  list = Spelling.all[rng.below(Spelling.all.size)]
+  line_of(rng.below(3) == 0, list.members.words().filter_map(word => word.to_int()), list.text)
+}
+
+fn line_of(is_no: Bool, take vlans: List<Int>, list: Str) -> Line {
+  Line { is_no, vlans, text: "{if is_no { "no " } else { "" }}vlan {list}" }
+}
+
+fn draw(edit rng: Rng) -> Drawn {
+  Drawn { sections: List.filled_by(4, _ => List.filled_by(rng.below(6), _ => draw_line(edit rng))) }
+}
+
+// Gives each VLAN a line of its own.
+fn Drawn.split(self) -> Drawn {
+  Drawn {
+    sections: @sections.map(lines => lines.flat_map(line => {
+      if line.vlans.is_empty() {
+        [line]
+      } else {
+        line.vlans.map(id => line_of(line.is_no, [id], "{id}"))
+      }
+    })),
+  }
+}
+
+fn file_of(inner: [Line], outer: [Line]) -> Text {
+  (["port"] + inner.map(line => " {line.text}") + outer.map(line => line.text)).join("\n")
+}
+
+fn Drawn.report(self) -> Text {
+  config = file_of(@sections[0], @sections[1])
+  report_on("device[a][port][vlan * $]", [("a", config)], file_of(@sections[2], @sections[3]))
+}
+
+// A wildcard that matches nothing has no VLANs either.
+fn vlans_in(output: Str) -> Set<Int> {
+  var vlans = Set<Int>()
+  text = set_in(output) else {
+    expect output.contains("this wildcard matches nothing")
+    return vlans
+  }
+
+  for item in text.split(',').filter(item => item != "none") {
+    ends = item.split('-').filter_map(end => end.to_int())
+    for id in ends[0]..=ends[ends.size - 1] { _ = vlans.add(id) }
+  }
+
+  vlans
+}
+
+// The model: it applies each line as a switch would, from the farthest section inward.
+fn Drawn.replayed(self) -> Set<Int> {
+  var vlans = Set<Int>()
+  for line in @sections.reversed().flat_map(lines => lines) {
+    if line.is_no {
+      vlans.retain(id => not line.vlans.is_empty() and not line.vlans.has(id))
+    } else {
+      vlans.extend(line.vlans)
+    }
+  }
+
+  vlans
+}
+
+// A wildcard doesn't merge an enclosing section's lists, so just one of the two has lines here.
+test "a set has what its lines leave, however its VLANs are split among them" (seed: u64) {
+  var rng = random.new(seed)
+  for silent in [0, 1] {
+    var drawn = draw(edit rng)
+    drawn.sections[silent].clear()
+    expect vlans_in(drawn.report()) == drawn.replayed()
+    expect vlans_in(drawn.split().report()) == drawn.replayed()
+  }
+}
+
+// This is the harm: a port's VLAN passes as defined, though it was removed.
+test "no list brings back a VLAN that a later or nearer line removed" (seed: u64) {
+  var rng = random.new(seed)
+  drawn = draw(edit rng)
+  expect drawn.replayed().has_all(vlans_in(drawn.report()))
+}
+
+test "the lines that a failure cites are enough to work out its set" (seed: u64) {
+  var rng = random.new(seed)
+  for _ in 0..10 {
+    drawn = draw(edit rng)
+    output = drawn.report()
+    var cited = Drawn { sections: [] }
+    for at, lines in drawn.sections {
+      file = if at < 2 { "a" } else { "defaults.cfg" }
+      first = if at % 2 == 0 { 2 } else { 2 + drawn.sections[at - 1].size }
+      cited.sections.push([])
+      for index, line in lines {
+        if output.contains(" {file}:{first + index}:") { cited.sections[at].push(line) }
+      }
+    }
+
+    // Beside the port's own lines, one from the top level may be cited, but its list isn't merged
+    // unless a default has its name.
+    var expected = cited.replayed()
+    if not drawn.sections[0].is_empty() {
+      names = (drawn.sections[2] + drawn.sections[3]).map(line => copy line.text.trim_prefix("no "))
+      named = cited.sections[1].filter(line => names.has(line.text))
+      merged = cited.sections[0] + named + cited.sections[2] + cited.sections[3]
+      expected.retain(id => merged.any(line => not line.is_no and line.vlans.has(id)))
+    }
+
+    expect vlans_in(output) == expected
+  }
 }
