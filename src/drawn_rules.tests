@@ -28,6 +28,7 @@ pub type Expression =
   | count(Selection)
   | sum(Expression, Expression)
   | vlans(Expression)
+  | gathered(Path)
 
 pub data Selection { name: Text, source: Source, filter: Condition?, is_optional: Bool }
 pub type Source = path(Path) | list(List<Expression>) | set(Expression)
@@ -60,6 +61,7 @@ pub fn Expression.text(self) -> Text {
     :count(selection) => "count({selection.text()})"
     :sum(left, right) => "{left.text()} + {right.text()}"
     :vlans(inner) => "vlans({inner.text()})"
+    :gathered(path) => "vlans({path.text()})"
   }
 }
 
@@ -229,6 +231,15 @@ fn Writer.operand(edit self, depth: Int) -> Expression {
 }
 
 fn Writer.vlans(edit self, depth: Int) -> Expression {
+  if @one_in(3) {
+    var path = @wildcard_path(:setting, max(depth - 1, 0))
+    for edit step in path.steps {
+      if step.second is some(:wildcard(_)) { step.second = Word.wildcard(none) }
+    }
+
+    return :gathered(path)
+  }
+
   :vlans(@expression_of(if @one_in(3) { :value } else { :setting }, max(depth - 1, 0)))
 }
 

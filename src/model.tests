@@ -129,7 +129,8 @@ fn Model.set_in(edit self, thing: Thing, part: Str, edit scope: Scope) -> Set<In
 }
 
 fn Scope.is_set(self, operand: Expression) -> Bool {
-  operand is :vlans(_) or (operand is :path(path) and @names.get(path.root)?.value is some(:set(_)))
+  operand is :vlans(_) | :gathered(_)
+    or (operand is :path(path) and @names.get(path.root)?.value is some(:set(_)))
 }
 
 // An example is enough to show that there's one, but it takes every line to show that there's none.
@@ -166,6 +167,7 @@ fn Model.evaluate(edit self, expression: Expression, edit scope: Scope) -> Thing
       thing = @evaluate(inner, edit scope)
       Thing { value: :set(@set_in(thing, expression.text(), edit scope)) }
     }
+    :gathered(path) => Thing { value: :set(@gather(path, expression.text(), edit scope)) }
     :sum(left, right) if scope.is_set(left) or scope.is_set(right) => {
       var union = Set<Int>()
       for term in [left, right] {
@@ -200,6 +202,22 @@ fn Model.evaluate(edit self, expression: Expression, edit scope: Scope) -> Thing
       thing
     }
   }
+}
+
+// With one VLAN on each line, no line overrules a member. switches.tests models longer lists.
+fn Model.gather(edit self, path: Path, part: Str, edit scope: Scope) -> Set<Int> {
+  failures_before = @findings.failures.size
+  var union = Set<Int>(), left_out = Set<Text>()
+  selection = Selection { name: "", source: :path(path), filter: none, is_optional: false }
+  members = @candidates(selection, edit scope, edit left_out).map(each => each.0)
+  if @findings.failures.size > failures_before { fail NoAnswer {} }
+
+  for member in members {
+    _ = union.add(number_in(member) else fail @report(scope.citing(member), part))
+  }
+
+  for member in members { scope.citations.extend(member.citations) }
+  union
 }
 
 fn root_of(path: Path, edit scope: Scope) -> Thing {
