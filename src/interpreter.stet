@@ -11,7 +11,7 @@ import ./syntax {
   Term, Test,
 }
 import ./tokens { Span }
-import ./trail { Clues, Trail }
+import ./trail { Clues, Facts, Trail }
 import ./values { NoAnswer, Value }
 import ./vlan_lists { Entry }
 import ./vlan_set { Vlan, VlanSet }
@@ -24,7 +24,8 @@ type Run {
   network: read Network,
   outcome: Outcome = Outcome {},
   trail: Trail = Trail.new(),
-  untested: Set<Fact> = Set(),  // what the branches read, as long as no assertion has been reached
+  // what the branches read, as long as no assertion has been reached
+  untested: Facts = Facts.new(),
 }
   // Once a failure or a note is recorded, nothing that the rule goes on to do removes it.
   claim every method { @outcome.keeps(old @outcome) }
@@ -89,7 +90,7 @@ pub fn run(rule: Rule, network: Network) -> Outcome {
     running.outcome.failures.push(Failure {
       span: rule.span,
       message,
-      facts: running.untested.keys(),
+      facts: running.untested.list(),
     })
   }
 
@@ -130,7 +131,7 @@ fn Run.block(edit self, statements: [Statement]) {
 // The condition's facts stay on the trail, since they're why the statements apply.
 fn Run.branch(edit self, branch: Branch) {
   is_true = @holds(branch.condition)
-  if @outcome.checks == 0 { @untested.extend(@trail.facts()) }
+  if @outcome.checks == 0 { @trail.collect(edit @untested) }
   @block(if is_true { branch.then } else { branch.otherwise })
 }
 

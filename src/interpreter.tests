@@ -376,3 +376,9 @@ test "a wildcard has no set if it has no answer, or a member isn't a whole list"
   expect answer("vlans({each("device[*]", "device[leaf][ntp server *]")}) == 1")
     == NoAnswer.not_vlans.message
 }
+
+test "a rule that checks nothing cites each wildcard's members once" {
+  set = "vlans({trunk_lists})"
+  body = "for id in {set}\n if {set} contains 1\n  assert 1 == 1"
+  expect cited(body).count(part => part == trunk_lists) == 2
+}

@@ -63,7 +63,7 @@ fn Run.gather(edit self, path: Path, span: Span) -> VlanSet {
     for line in sifted.decided_by { cited.push(@network.set_by(device, section, line, pattern)) }
   }
 
-  for place in take cited { @cite(Found { span: path.span, place }) }
+  @trail.cite_all(cited.map(place => Fact { span: path.span, finding: :meaning(:place(place)) }))
   set
 }
 
