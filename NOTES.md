@@ -5,6 +5,10 @@
   for as the union of what `for` selects, and `for` matches by words, so it selects `vlan 10-12`
   whole. That union would break rule 18, and rules 1 and 16 if the list is a default. So today the
   `no` line takes 11 out, and a failure cites it.
+- **Should rule 18 reach into an enclosing section's lists?** A wildcard doesn't merge them, unless
+  a default has the very same name. So on a port with `vlan` lines of its own, and over a default
+  `no vlan 1`, `vlans(port[vlan * $])` takes in a top-level `vlan 1`, but not `vlan 1-2`, just as
+  `for` does. A switch's own set isn't affected.
 - **Should `vlans()` allow `optional`?** Today it doesn't, so a switch with no `vlan` line, even in
   the defaults, fails by rule 3. The message is the one that `for` gives, which suggests `optional`.
 

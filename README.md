@@ -150,12 +150,14 @@ so write `[snmp-server community * rw]`. This misses words that come later in th
                | expression ("==" | "!=" | "<" | "<=" | ">" | ">=" | "contains") expression
                | expression "matches" TEXT | expression "in" list
     expression = operand {("+" | "-") operand}
-    operand    = TEXT | NUMBER | NAME | path | "count" "(" selection ")" | "vlans" "(" expression ")"
+    operand    = TEXT | NUMBER | NAME | path | "count" "(" selection ")"
+               | "vlans" "(" (path | expression) ")"
     path       = ("device" BRACKETS | NAME) {BRACKETS}
     list       = "(" expression {"," expression} ")"
 
-`not` binds more tightly than `and`, and `and` more tightly than `or`. Only a selection's path can
-have wildcards, and its last brackets must have one. A selection's expression has to be a set.
+`not` binds more tightly than `and`, and `and` more tightly than `or`. A path can only have
+wildcards in a selection, or alone inside `vlans()`, and then its last brackets must have one. A
+selection's expression has to be a set.
 
 ## Sets of VLANs
 
@@ -185,7 +187,22 @@ whole list replaces the set. There's no answer, for the first of these reasons t
 2. two whole lists that are read have different VLANs, since `add` may be missing;
 3. no whole list is reached.
 
-So `vlans(switch[vlan])` doesn't gather a switch's `vlan` lines. Select those with `switch[vlan *]`.
+**A wildcard gathers many lines into one set,** such as a switch's `vlan 10` and `vlan 20,30-32`,
+and a default `vlan 1`. The `$` keeps out lines such as `vlan internal order ascending`.
+
+    rule "Each VLAN on a trunk is defined on its switch"
+      for switch in device[*]
+        let defined = vlans(switch[vlan * $])
+        for port in switch[interface *] where port[switchport mode] == "trunk"
+          assert defined contains port[switchport trunk allowed vlan]
+
+The path has to be all that's inside the parentheses, with a `*` in its last brackets and no
+`<name>`. Earlier brackets may have a `*` too, so `vlans(device[*][vlan * $])` is the whole network's
+VLANs. The set is the union of the members that `for` would select, written or inherited. It has no
+answer if a member isn't a whole list, or if the wildcard matches nothing in any one place.
+
+A `no` line takes its VLANs out of an earlier or a farther list on its own switch. So `vlan 10-12`
+and then `no vlan 11` give `10,12`, though `for` selects `vlan 10-12` whole.
 
 **Using sets.** If either side of `==`, `!=`, `contains`, `+` or `-` is a set, the other is read as
 if inside `vlans()`. `in` tries `==` on each item, and `contains` means "has all of". `+` is union
@@ -194,8 +211,10 @@ ascending order, and an empty set there is like a wildcard that matches nothing.
 in `<`, `<=`, `>`, `>=`, `matches` or braces.
 
 **A failure** cites every line that was read, in the order that they take effect, after any `no`
-line that ended the reading. It shows the set of each `vlans()` and each sum. A false `==` also
-shows what's only on each side, and a false `contains` what's only on the right.
+line that ended the reading. For a wildcard, it cites each member and any `no` line that took VLANs
+out, or else just the first member that isn't a list. It shows the set of each `vlans()` and each
+sum. A false `==` also shows what's only on each side, and a false `contains` what's only on the
+right.
 
 ## What can give a false pass
 
@@ -261,7 +280,7 @@ just when it has a check and no failure. If the report can be written, the exit 
 no rule has a failure. Only tested: that the right statements are reached, that a condition with an
 answer gets the right one, and that the report gives the right verdict, position and message.
 
-**The configuration lines that a failure cites** are only tested, in four ways, on generated files:
+**The configuration lines that a failure cites** are only tested, in five ways, on generated files:
 
 - Each setting's state and lines, and any line that may replace it or that its `no` lines leave on,
   match a plain model.
@@ -269,6 +288,8 @@ answer gets the right one, and that the report gives the right verdict, position
   match a model of the language. Those rules nest `let`, `for`, `if`, `where`, `any`, `all`, `count`
   and `{}`. They use `==`, `<`, `in`, `+` and `vlans()`, and settings of one or two words.
 - A trunk's set, or why it has none, and its lines in order, match a plain model.
+- A set that's gathered from `vlan` and `no vlan` lines matches a plain model, however its VLANs are
+  split among them, and the lines that are cited are enough to work it out.
 - Without a model: if a failure doesn't cite a setting's line, then removing that line, or changing
   its packet size, leaves the failure as it was or causes a new one. A rule that checked nothing may
   instead become a SKIP. In a rule with a wildcard for a setting, this leaves out each of its
@@ -278,4 +299,4 @@ Generated files also test that no encoding or line ending hides a line, that a l
 is never `missing`, that no name is off while a line that begins with it is on, that a wildcard
 agrees with each default's name when it's spelled out, and when a plain line is an empty section.
 The parsers' messages, the other comparisons and the report's wording are tested by examples, and
-100,000 cables, defaults and trunks by scripts.
+100,000 cables, defaults, trunks and `vlan` lines by scripts.

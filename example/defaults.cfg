@@ -4,3 +4,4 @@ interface Ethernet*
   mtu 1500
   no shutdown
   switchport mode access
+vlan 1

@@ -26,6 +26,12 @@ rule "Both ends of a trunk carry the same VLANs"
       let far = device[{peer}][interface {port}]
       assert vlans(near[switchport trunk allowed vlan]) == vlans(far[switchport trunk allowed vlan])
 
+rule "Each VLAN on a trunk is defined on its switch"
+  for switch in device[*]
+    let defined = vlans(switch[vlan * $])
+    for port in switch[interface Ethernet*] where port[switchport mode] == "trunk"
+      assert defined contains port[switchport trunk allowed vlan]
+
 rule "No SNMP community has a well-known name"
   for community in optional device[*][snmp-server community *]
     assert not community in ("public", "private")

@@ -1249,8 +1249,9 @@ test "the example's two mistakes are found" with scenarios {
       "PASS  Each switch has its own name and two time servers (6 checks)",
       "PASS  Trunks carry the management VLAN, and say where they go (8 checks)",
       "PASS  Both ends of a trunk carry the same VLANs (2 checks)",
+      "PASS  Each VLAN on a trunk is defined on its switch (4 checks)",
       "SKIP  No SNMP community has a well-known name (0 checks)",
-      "6 rules on 3 devices: 3 passed, 1 skipped, 2 failed",
+      "7 rules on 3 devices: 4 passed, 1 skipped, 2 failed",
     ]
   })
 }

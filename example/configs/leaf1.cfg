@@ -11,3 +11,8 @@ interface Ethernet1
 interface Ethernet2
   description printer
   switchport access vlan 20
+!
+vlan 10
+  name management
+vlan 20
+  name printers

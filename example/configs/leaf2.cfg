@@ -7,3 +7,5 @@ interface Ethernet1
   description to spine1:Ethernet2
   switchport mode trunk
   switchport trunk allowed vlan 10-20
+!
+vlan 10-20

@@ -11,3 +11,7 @@ interface Ethernet2
   description to leaf2:Ethernet1
   switchport mode trunk
   switchport trunk allowed vlan 10-20
+!
+vlan internal order ascending
+vlan 10,20
+vlan 11-19
