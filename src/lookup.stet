@@ -6,7 +6,7 @@ import ./defaults { Defaults }
 import ./pattern { Pattern }
 import ./precedence { Mention, Resolution }
 import ./vlan_lists { Entry }
-import ./vlan_set { VlanSet }
+import ./vlan_set { Vlan, VlanSet }
 
 // A section of a device's configuration, with the defaults that stand behind it.
 pub data Section { config: read Config, defaults: read Defaults, id: LineId }

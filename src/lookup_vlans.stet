@@ -110,12 +110,45 @@ pub data Sifted { kept: VlanSet, decided_by: List<Citation> }
 // A wildcard selects by words, so it takes all of `vlan 10-12` in spite of `no vlan 11`. This
 // leaves each selected VLAN to the last line that names it, in the nearest section that has one.
 pub fn Section.sift(self, selected: VlanSet, pattern: Pattern, wants_off: Bool) -> Sifted {
+  claim every vlan: Vlan {
+    result.kept.has(vlan) == (selected.has(vlan) and @keeps(vlan, 0, pattern, wants_off))
+  }
+
   var kept = selected, undecided = selected, deciding = List<Citation>()
   for distance, section in @searched() {
+    // What's still undecided is up to the sections that are left.
+    invariant every vlan: Vlan {
+      (selected.has(vlan) and @keeps(vlan, 0, pattern, wants_off))
+        == if undecided.has(vlan) {
+          @keeps(vlan, distance, pattern, wants_off)
+        } else {
+          kept.has(vlan)
+        }
+    }
+
+    invariant every vlan: Vlan {
+      if undecided.has(vlan) { kept.has(vlan) }
+    }
+
     if undecided.is_empty() { break }
 
     file = @file_of(section)
-    for id in reverse with_repeats(file, mention(file, section.id, pattern, distance == 0)) {
+    ids = with_repeats(file, mention(file, section.id, pattern, distance == 0))
+    for at, id in reverse ids {
+      invariant every vlan: Vlan {
+        (selected.has(vlan) and @keeps(vlan, 0, pattern, wants_off))
+          == if undecided.has(vlan) {
+            last_word(vlan, file, ids[..at], pattern, wants_off)
+              else @keeps(vlan, distance + 1, pattern, wants_off)
+          } else {
+            kept.has(vlan)
+          }
+      }
+
+      invariant every vlan: Vlan {
+        if undecided.has(vlan) { kept.has(vlan) }
+      }
+
       line = file.lines[id]
       rest = undecided.difference(named_by(line, pattern, wants_off))
       decided = undecided.difference(rest)
@@ -126,6 +159,28 @@ pub fn Section.sift(self, selected: VlanSet, pattern: Pattern, wants_off: Bool) 
   }
 
   Sifted { kept, decided_by: if kept.has_same(selected) { [] } else { deciding.reversed() } }
+}
+
+// From some distance outward, the first section that names a VLAN decides whether it's kept.
+spec fn Section.keeps(self, vlan: Vlan, distance: Int, pattern: Pattern, wants_off: Bool) -> Bool {
+  if not 0 <= distance < @searched().size { return true }
+  section = @searched()[distance]
+  file = @file_of(section)
+  ids = with_repeats(file, mention(file, section.id, pattern, distance == 0))
+  last_word(vlan, file, ids, pattern, wants_off) else @keeps(vlan, distance + 1, pattern, wants_off)
+}
+
+// Whether the last of some lines to name a VLAN leaves it as wanted, or none if none names it.
+spec fn last_word(
+  vlan: Vlan,
+  file: Config,
+  ids: [LineId],
+  pattern: Pattern,
+  wants_off: Bool,
+) -> Bool? {
+  line = try file.lines.get(Int(try ids.last()))
+  if named_by(line, pattern, wants_off).has(vlan) { return line.is_negation == wants_off }
+  last_word(vlan, file, ids[..ids.size - 1], pattern, wants_off)
 }
 
 // Returns the VLANs that a line turns on or off, if it's one that a wildcard's pattern is about.
