@@ -268,6 +268,13 @@ more than changes, and take effect from the farthest in. Nothing is read from be
 gives that set back, that each section's lines and repeats are all read in order, which operands are
 read as sets and how a sum combines them, what's selected from a set, and what a failure shows.
 
+**A wildcard's set of VLANs.** Given which VLANs each matching line names, a place keeps only VLANs
+that were selected there, and the last such line to name one, in the nearest section that has one,
+decides whether it stays. For brackets without `no`, if a matching `no` line in the place's own
+section names a VLAN, only a later line of that configuration can put it back, so a default never
+does. Only tested: that the members' lists and the places' sets are all joined, that repeated lines
+count, that the set is the same however its VLANs are split among lines, and what a failure cites.
+
 **A check with no answer** fails the rule, whatever it's nested in. That covers reading a value
 that's missing or on several lines, a path through a device or a section that isn't there, a name
 that's partly off, a line that was found to be replaced, a wildcard that was found to match a

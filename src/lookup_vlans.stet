@@ -93,6 +93,8 @@ fn Section.read_section(self, section: Citation, pattern: Pattern, with_headings
 // Returns a mention's lines in the order of the file. A repeat matters for a set, since `add 10`
 // undoes a `remove 10` between it and the first one.
 fn with_repeats(file: Config, found: Mention) -> List<LineId> {
+  claim result.is_sorted() and every id in found.on + found.off { result.has(id) }
+
   (found.on + found.off).flat_map(id => [id] + file.lines[id].repeats).sorted()
 }
 
@@ -114,6 +116,14 @@ pub fn Section.sift(self, selected: VlanSet, pattern: Pattern, wants_off: Bool) 
     result.kept.has(vlan) == (selected.has(vlan) and @keeps(vlan, 0, pattern, wants_off))
   }
 
+  // The harm: only a later line of the configuration brings back a VLAN that this section turned
+  // off, so a default never does.
+  claim every vlan: Vlan {
+    every no: LineId {
+      if not wants_off and @leaves_off(no, vlan, pattern) { not result.kept.has(vlan) }
+    }
+  }
+
   var kept = selected, undecided = selected, deciding = List<Citation>()
   for distance, section in @searched() {
     // What's still undecided is up to the sections that are left.
@@ -128,6 +138,14 @@ pub fn Section.sift(self, selected: VlanSet, pattern: Pattern, wants_off: Bool) 
 
     invariant every vlan: Vlan {
       if undecided.has(vlan) { kept.has(vlan) }
+    }
+
+    invariant every vlan: Vlan {
+      every no: LineId {
+        if not wants_off and @leaves_off(no, vlan, pattern) and kept.has(vlan) {
+          distance == 0 and undecided.has(vlan)
+        }
+      }
     }
 
     if undecided.is_empty() { break }
@@ -147,6 +165,15 @@ pub fn Section.sift(self, selected: VlanSet, pattern: Pattern, wants_off: Bool) 
 
       invariant every vlan: Vlan {
         if undecided.has(vlan) { kept.has(vlan) }
+      }
+
+      // A VLAN that's left off stays undecided until its "no" line takes it out.
+      invariant every vlan: Vlan {
+        every no: LineId {
+          if not wants_off and @leaves_off(no, vlan, pattern) and kept.has(vlan) {
+            distance == 0 and undecided.has(vlan) and ids[..at].has(no)
+          }
+        }
       }
 
       line = file.lines[id]
@@ -181,6 +208,16 @@ spec fn last_word(
   line = try file.lines.get(Int(try ids.last()))
   if named_by(line, pattern, wants_off).has(vlan) { return line.is_negation == wants_off }
   last_word(vlan, file, ids[..ids.size - 1], pattern, wants_off)
+}
+
+// True if a "no" line in this section names a VLAN, and no later line of the file turns it on.
+spec fn Section.leaves_off(self, no: LineId, vlan: Vlan, pattern: Pattern) -> Bool {
+  is_about(@config, @id, no, pattern)
+    and @config.lines[no].is_negation
+    and named_by(@config.lines[no], pattern, false).has(vlan)
+    and every at, line in @config.lines {
+      at <= Int(no) or line.is_negation or not named_by(line, pattern, false).has(vlan)
+    }
 }
 
 // Returns the VLANs that a line turns on or off, if it's one that a wildcard's pattern is about.
