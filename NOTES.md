@@ -9,6 +9,9 @@
   a default has the very same name. So on a port with `vlan` lines of its own, and over a default
   `no vlan 1`, `vlans(port[vlan * $])` takes in a top-level `vlan 1`, but not `vlan 1-2`, just as
   `for` does. A switch's own set isn't affected.
+- **What's the set of a switch whose VLANs were all removed?** Rules 3 and 18 clash there, and
+  today rule 3 wins. After `no vlan 10` and `no vlan 11`, `vlan 10-11` is still a member and the set
+  is `none`. But `vlan 10` and `vlan 11` are gone, so with no default the wildcard matches nothing.
 - **Should `vlans()` allow `optional`?** Today it doesn't, so a switch with no `vlan` line, even in
   the defaults, fails by rule 3. The message is the one that `for` gives, which suggests `optional`.
 

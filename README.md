@@ -227,6 +227,8 @@ right.
   `interface range Ethernet1-4` or `int Eth1` isn't seen on Ethernet1.
 - **So are `all` and `except`, without `vlans()`.** As text, `except 10` contains 10, and
   `all` doesn't.
+- **A `$` keeps every longer line out of a wildcard's set,** even `vlan 10 name users`, or a trunk's
+  `add` and `remove` lines. Read a trunk's VLANs without a wildcard.
 - **A heading in the defaults that applies nowhere gets no note,** so the lines under a misspelled
   `interface Ethernt*` are ignored in silence.
 

@@ -45,6 +45,18 @@ test "a no line that's shorter than the brackets takes its list out" {
   expect set_of("[vlan * state up]", "vlan 10-12 state up\nno vlan 11") == "10,12"
 }
 
+test "a wildcard whose members were all removed fails, and doesn't give an empty set" {
+  removals = "no vlan 10\nno vlan 11"
+  expect set_of("[vlan * $]", "vlan 10-11\n{removals}") == "none"
+  expect report_on("device[a][vlan * $]", [("a", "vlan 10\nvlan 11\n{removals}")], "")
+    .contains("this wildcard matches nothing")
+}
+
+test "a $ keeps out longer lines, even those that have VLANs" {
+  config = "vlan 1-3\nvlan 10 name users\nvlan add 20\nvlan remove 2"
+  expect set_of("[vlan * $]", config) == "1-3"
+}
+
 test "a no line on one switch takes nothing from another" {
   files = [("a", "vlan 1-3\nno vlan 2-3"), ("b", "vlan 2")]
   expect set_in(report_on("device[*][vlan * $]", files, "")) == "1-2"
