@@ -235,7 +235,8 @@ right.
 ## What's proved, and what's tested
 
 The proofs hold for every input, in runs that don't crash. They begin once the files have been read
-into sections and rules.
+into sections and rules. A `no` line *covers* a setting whose name begins with its words, so
+`no ntp` covers `ntp server`, but `no vlan 1-5` doesn't cover `vlan 1`.
 
 **A setting's state.** A lookup finds every line in a section that's about the setting, including
 each shorter `no` line that covers it, though a heading only counts in the setting's own section. It
@@ -270,12 +271,19 @@ more than changes, and take effect from the farthest in. Nothing is read from be
 gives that set back, that each section's lines and repeats are all read in order, which operands are
 read as sets and how a sum combines them, what's selected from a set, and what a failure shows.
 
-**A wildcard's set of VLANs.** Given which VLANs each matching line names, a place keeps only VLANs
-that were selected there, and the last such line to name one, in the nearest section that has one,
-decides whether it stays. For brackets without `no`, if a matching `no` line in the place's own
-section names a VLAN, only a later line of that configuration can put it back, so a default never
-does. Only tested: that the members' lists and the places' sets are all joined, that repeated lines
-count, that the set is the same however its VLANs are split among lines, and what a failure cites.
+**A wildcard's set of VLANs.** Just one step is proved: taking out what `no` lines removed. It adds
+no VLAN. The nearest section that names a VLAN decides whether it stays, by the last line there to
+name it. So in a set of what's on, a default never brings back a VLAN that a nearer `no` line names.
+Only tested: which VLANs a line names, that repeated lines count, that `vlans()` joins all the
+members and takes that step, and what a failure cites. A `no` line is ignored if its list isn't
+valid or the brackets don't match it, so `no vlan 1-4095` leaves a default `vlan 1` in the set.
+
+That `[vlan * $]` gives the same set however you split VLANs among lines is only tested. Splitting
+can still matter if `no` lines remove every VLAN, if the lists are in an enclosing section, or if
+the wildcard is narrower, as in `[vlan 1* $]`.
+
+For a name that's partly off, and for both kinds of set, it's only tested that the right sections
+are searched, nearest first.
 
 **A check with no answer** fails the rule, whatever it's nested in. That covers reading a value
 that's missing or on several lines, a path through a device or a section that isn't there, a name
@@ -297,8 +305,8 @@ answer gets the right one, and that the report gives the right verdict, position
   match a model of the language. Those rules nest `let`, `for`, `if`, `where`, `any`, `all`, `count`
   and `{}`. They use `==`, `<`, `in`, `+` and `vlans()`, and settings of one or two words.
 - A trunk's set, or why it has none, and its lines in order, match a plain model.
-- A set that's gathered from `vlan` and `no vlan` lines matches a plain model, however its VLANs are
-  split among them, and the lines that are cited are enough to work it out.
+- A set that's gathered from `vlan` and `no vlan` lines matches a plain model, and the lines that
+  are cited are enough to work it out. That doesn't show that each `no` line is cited.
 - Without a model: if a failure doesn't cite a setting's line, then removing that line, or changing
   its packet size, leaves the failure as it was or causes a new one. A rule that checked nothing may
   instead become a SKIP. In a rule with a wildcard for a setting, this leaves out each of its
