@@ -80,3 +80,97 @@ By reading: the claim about the harm on `Section.sift` excuses any later line th
 the VLAN in, even one that the brackets don't match. For `[vlan * $]`, a line of one word names every
 VLAN, so the claim says nothing about a configuration that ends with `end`. The function's first
 claim still gives the rule.
+
+## 2027-01-07, a second look, outside the sets of VLANs (b3923fe)
+
+Three bugs. The first is a false pass, and the others cost memory or time. As above, `s` is a switch,
+and ` / ` separates a file's lines. `A > B` means that line B is nested under A.
+
+**Tried,** on the built tool:
+- 10,000 drawn networks of two devices and defaults, with six drawn rules each. Nothing crashed, and
+  each cited line and each underline's start was at the position given. No verdict changed with
+  tabs, CR LF, comments or a byte-order mark in the files, or with rules and devices in reverse order.
+- The command line: pipes, links, a folder, a file given twice, odd file names, a report read as a
+  configuration, and a full or closed output. Nothing was wrong.
+- Rules nested 200 and 201 deep, 100,000 rules, a list of 100,000 items, and a configuration of
+  400,000 lines. Each took under 3 s. Networks of up to 500 switches gave bugs 2 and 3.
+- By hand: `no` lines beside plain lines and headings, odd numbers and spaces, and the gaps below.
+
+### Bugs
+
+**1. A default overrides a `no` line that's beside the line being looked into.** The configuration is
+
+    router bgp 65000
+      neighbor 192.0.2.1 remote-as 65001
+      no neighbor 192.0.2.1 send-community
+
+and the defaults are `router bgp * > neighbor * > send-community`.
+
+    rule "r"
+      for n in device[s][router bgp][neighbor *]
+        assert n[send-community] is on
+
+It should fail and cite the `no` line, whether as off or as having no answer. SPEC.md says that a
+default never overrides a negation, as does rule 1 in NOTES.md, and the tool itself finds that
+`[neighbor 192.0.2.1 send-community]` is negated. It passed, with no note and exit code 0. Also:
+- `n[send-community] is off` fails. It cites the default and the `remote-as` line as "not set here",
+  and never the `no` line.
+- With no defaults, `n[send-community] is missing` passes.
+- `n[bfd] is on` passes in spite of `no neighbor 192.0.2.1 bfd`, if `router bgp` has a line `bfd`.
+
+Written as `neighbor 192.0.2.1 no send-community`, alone, the check rightly has no answer.
+
+**2. A rule that passes takes gigabytes if it's written with `all`.** Take 100 switches, each with 48
+ports that have an `ip address` of their own. That's under 300 KB of text.
+
+    rule "No address is used twice"
+      assert all(a in device[*][interface *][ip address *]:
+        count(b in device[*][interface *][ip address *] where b == a) == 1)
+
+It should need about what the same check needs with `for` in place of `all`, which is 13 MB, since
+it prints just two lines. It took 9 GB. 20 switches took 365 MB and 40 took 1.5 GB, so 200 would
+need about 36 GB. That wasn't run.
+
+**3. A loop under a network-wide `if` takes minutes until it reaches its first assertion.** Take 500
+switches, each with 48 ports that have an `mtu`. Only the last port of the last switch has `shutdown`
+and a `description`.
+
+    rule "r"
+      if all(p in device[*][interface *]: p[mtu] is on)
+        for port in device[*][interface *]
+          if port[shutdown] is on
+            assert port[description] is written
+
+It should pass in under a second: with `assert 1 == 1` above the `for`, it takes 0.2 s. It took
+141 s. On 100 switches with no `shutdown`, it took 4.5 s, against 0.1 s.
+
+### For the owner to decide
+
+Each of these was seen, with exit code 0. An owner could want them, but they could hurt.
+
+1. **Should two sections be equal whatever is in them?** `a[ip access-list X] == b[ip access-list X]`
+   compares only the rest of the two headings, which is empty. It passes when one list is
+   `permit ip any any` and the other is `deny ip any any`. Engineers are likely to try this.
+2. **Should invisible characters be refused?** A no-break space is refused in an indent, but anywhere
+   else it's part of a word. With one pasted into the brackets, `s[ip http server] is missing` passes
+   on `ip http server`. Over a default `lldp run`, `s[lldp run] is on` passes on `no lldp run` if
+   that line has a no-break space in it, a zero-width space before it, or a Ctrl-Z after it.
+3. **Should a comment after a setting count as words?** `s[lldp run] is on` passes on
+   `lldp run / no lldp run ! policy`.
+4. **Should one stray space hide a setting?** On `mtu 9000 > description x`, a port's `[mtu]` is the
+   default 1500, since a heading isn't inherited. And a port's `no lldp transmit` that's indented one
+   space more than the line above is nested under that line, so a default turns it on.
+5. **Should a setting that's off have an answer for `contains`?** Today it's false, so
+   `not port[switchport trunk allowed vlan] contains 666` passes on
+   `no switchport trunk allowed vlan`, which on many switches allows every VLAN.
+6. **Should the rest of a heading's line be seen from inside it?** For a member of `[neighbor *]` on
+   `neighbor 192.0.2.1 remote-as 2 > description x`, `[remote-as] is missing` passes. The guard that
+   README.md gives is only for a line with nothing under it.
+7. **Should an empty file be a device?** A backup that failed and left 0 bytes inherits all the
+   defaults, and passes the example's rule that LLDP is running.
+8. **Should a port inherit a section that happens to be empty?** With a top-level
+   `vrf instance MGMT` that has nothing under it, `port[vrf] is on` passes for a port in no VRF.
+9. **Three gaps that are already named still pass.** After `no switchport / switchport`,
+   `[switchport mode] != "access"` passes over a default of `access`. A misspelled heading in the
+   defaults is ignored. And `no ntp server 1.1.1.1` in a section hides a top-level
+   `ntp server 2.2.2.2` from `count(x in optional ...[ntp server *])`, though it's on when spelled out.
