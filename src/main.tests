@@ -400,6 +400,67 @@ test "looking inside a line for the words that follow its name has no answer" wi
     """)
 }
 
+test "a default doesn't pass inside a line if a no line beside it turns that off" with scenarios {
+  rules = """
+    rule "communities"
+      for n in device[leaf1][router bgp][neighbor *]
+        assert n[send-community] is on
+    """
+  leaf1 = """
+    router bgp 65000
+      neighbor 192.0.2.1 remote-as 65001
+      no neighbor 192.0.2.1 send-community
+      neighbor 192.0.2.2 remote-as 65002
+      no neighbor 192.0.2.2 bfd
+    """
+  expect_leaf1_report(rules, leaf1, "router bgp *\n  neighbor *\n    send-community\n", 1, """
+    FAIL  communities (2 checks, 1 failure)
+
+      rules:3:13: a "no" line in the enclosing section may turn this off, so join the two pairs of brackets
+        | assert n[send-community] is on
+        |         ^^^^^^^^^^^^^^^^
+        n: leaf1 > router bgp 65000 > neighbor 192.0.2.1 is written
+          leaf1.cfg:2:3: neighbor 192.0.2.1 remote-as 65001
+        n[send-community]: leaf1 > router bgp 65000 > neighbor 192.0.2.1 remote-as 65001 > send-community is inherited from the defaults
+          leaf1.cfg:2:3: neighbor 192.0.2.1 remote-as 65001  (not set here)
+          defaults:3:5: send-community  (inherited from here)
+          leaf1.cfg:3:3: no neighbor 192.0.2.1 send-community  (may turn it off)
+
+    1 rule on 1 device: 1 failed
+    """)
+}
+
+test "a setting isn't missing under a heading if a no line beside that covers it" with scenarios {
+  rules = """
+    rule "heading"
+      let n = device[leaf1][router bgp][neighbor 192.0.2.1]
+      assert n[remote-as] == 65001
+      assert n[bfd interval] is missing
+    """
+  leaf1 = """
+    router bgp 65000
+      no neighbor 192.0.2.1
+      neighbor 192.0.2.1
+        remote-as 65001
+      no neighbor 192.0.2.1 bfd
+      no neighbor 192.0.2.1 bfd interval 50
+    """
+  expect_leaf1_report(rules, leaf1, "", 1, """
+    FAIL  heading (2 checks, 1 failure)
+
+      rules:4:11: a "no" line in the enclosing section may turn this off, so join the two pairs of brackets
+        | assert n[bfd interval] is missing
+        |         ^^^^^^^^^^^^^^
+        device[leaf1][router bgp][neighbor 192.0.2.1]: leaf1 > router bgp 65000 > neighbor 192.0.2.1 is written
+          leaf1.cfg:3:3: neighbor 192.0.2.1
+        n[bfd interval]: leaf1 > router bgp 65000 > neighbor 192.0.2.1 > bfd interval is missing
+          leaf1.cfg:3:3: neighbor 192.0.2.1  (not set here)
+          leaf1.cfg:5:3: no neighbor 192.0.2.1 bfd  (may turn it off)
+
+    1 rule on 1 device: 1 failed
+    """)
+}
+
 test "a longer no line doesn't turn off a default" with scenarios {
   rules = """
     rule "no routing"
