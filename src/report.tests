@@ -329,6 +329,114 @@ test "a line is an empty section, unless the inner brackets are about the rest o
   }
 }
 
+// Writes a line for a group, which may be a heading, and then "no" lines that begin with its name
+// or with all its words.
+fn ModelFile.write_group(edit self, spot: Spot, group: Group, negated: [Words]) {
+  line = "group a{if group.has_value { " 1" } else { "" }}"
+  @add_text(spot.headings, line)
+  if group.is_heading { @add_text("{spot.headings}{line}/", "nested") }
+  for words in negated {
+    start = if group.is_negated_in_full { line[..] } else { "group a" }
+    @add_text(spot.headings, "no {start} {words.list().join(" ")}")
+  }
+}
+
+data Group { has_value: Bool, is_heading: Bool, is_negated_in_full: Bool }
+
+// This is the harm, and it needs no model: a second pair of brackets gets around a "no" line.
+test "what's negated in one pair of brackets never passes as on, or as missing, in two" (
+  written: List<(Spot, Entry)>,
+  offered: List<(DefaultSpot, Entry)>,
+  spot: Spot,
+  group: Group,
+  negated: List<Words>,
+  asked: Words,
+) {
+  var (device, standard) = files_of(written, offered)
+  device.write_group(spot, group, negated)
+  section = "device[a]{spot.path}"
+  start = if group.has_value and group.is_negated_in_full { "group a 1" } else { "group a" }
+  for inner in Set.of((negated + [asked]).map(words => words.list().join(" "))) {
+    if not passes(device, standard, "{section}[{start} {inner}] is negated") { continue }
+    conditions = [
+      "{section}[group a][{inner}] is on",
+      "{section}[group a][{inner}] is missing",
+      "all(line in {section}[group *]: line[{inner}] is not off)",
+      "count(line in optional {section}[group *][{inner}*]) >= 0",
+    ]
+
+    for condition in conditions { expect not passes(device, standard, condition) }
+  }
+}
+
+// Returns the first "no" line that goes on from one of `starts` with words about `inner`.
+fn modeled_beside(
+  lines: [ModelLine],
+  starts: [[Text]],
+  inner: [Text],
+  is_exact: Bool,
+) -> List<Text> {
+  for line in lines {
+    for start in starts {
+      rest = line.words.strip_prefix(start) else continue
+      is_too_long = is_exact and rest.size > inner.size
+      if not rest.is_empty() and not is_too_long and agrees(inner, rest) {
+        return ["a.cfg:{line.number}"]
+      }
+    }
+  }
+
+  []
+}
+
+test "looking inside a line has no answer just if a no line beside it goes on to the setting" (
+  words: Words,
+  is_heading: Bool,
+  negated: List<(Spot, Words, Words)>,
+  spot: Spot,
+  asked: Words,
+) {
+  // The "no" lines come first, so they don't remove the line itself.
+  var (device, standard) = files_of([], []), beside = List<ModelLine>()
+  for (where_written, first, second) in negated {
+    for no in [first.list(), first.list() + second.list()] {
+      device.add_text(where_written.headings, "no group {no.join(" ")}")
+      line = ModelLine { headings: "", is_no: true, words: no, number: device.text.count("\n") }
+      if where_written == spot { beside.push(line) }
+    }
+  }
+
+  whole = words.list()
+  line = "group {whole.join(" ")}"
+  device.add_text(spot.headings, line)
+  if is_heading { device.add_text("{spot.headings}{line}/", "nested") }
+
+  for size in 0..=whole.size {
+    outer = "device[a]{spot.path}[group {whole[..size].join(" ")}]"
+    for inner in [asked.list(), asked.list() + ["*"]] {
+      for is_exact in [false, true] {
+        path = "{outer}[{inner.join(" ")}{if is_exact { " $" } else { "" }}]"
+        is_wild = inner.has("*")
+        condition = if is_wild { "count(x in optional {path}) == 0" } else { "{path} is missing" }
+        output = report_of(device, standard, "assert {condition}")
+
+        // The rest of a plain line comes first.
+        rest = whole[size..]
+        fits = if is_exact { rest.size == inner.size } else { rest.size >= inner.size }
+        if not is_heading and fits and agrees(inner, rest) {
+          expect output.contains("the next words are on this line")
+          continue
+        }
+
+        expected = modeled_beside(beside, [whole[..size], whole[..]], inner, is_exact)
+        expect cited_as(output, "may turn it off") == expected
+        expect output.contains("join the two pairs of brackets") == not expected.is_empty()
+        expect output.starts_with("PASS") == expected.is_empty()
+      }
+    }
+  }
+}
+
 // Returns the name of each member of a selection, or none if a wildcard has no answer.
 fn members(device: ModelFile, standard: ModelFile, path: Str) -> List<Text>? {
   output = report_of(device, standard, "for member in optional {path}\n  assert 1 == 2")
