@@ -1,6 +1,12 @@
 # Notes
 
 ## Open questions about the spec
+- **Which message wins if a check has two reasons for having no answer?** Checks that had no answer
+  were to keep their messages, and they do where both reasons are about the same brackets, set or
+  comparison. But a check stops at its first part with no answer. So beside
+  `no neighbor 192.0.2.1 bfd`, `n[bfd] == 1` now fails at `[bfd]` and shows that line, as rule 5
+  asks, where it used to say that the value is missing. So does `for x in n[bfd *]`, which used to
+  match nothing.
 - **Should `no vlan 11` take 11 out of `vlan 10-12` in `vlans(switch[vlan * $])`?** The set was asked
   for as the union of what `for` selects, and `for` matches by words, so it selects `vlan 10-12`
   whole. That union would break rule 18, and rules 1 and 16 if the list is a default. So today the
@@ -45,6 +51,8 @@
 17. A failure on a set shows me every line that built it.
 18. A wildcard's set is the same however I split my VLANs among lines: `vlan 10-11` gives what
     `vlan 10` and `vlan 11` give.
+19. Nothing inherited passes as on against a `no` line beside the line that I look into. README.md
+    gives the exact rule, and its limit.
 
 ## Other rules that a user would notice
 - Matching is by exact words and case.

@@ -134,6 +134,18 @@ the inner brackets match the words after its name, as they'd match a line. On
 so write `[snmp-server community * rw]`. This misses words that come later in the line: on
 `snmp-server community s3cret view all rw`, `[rw]` is still missing.
 
+**A `no` line beside a line or a heading may turn off what's inside it.** Looking inside has no
+answer if a `no` line in the same section begins with the line's name, or with all its words, and
+goes on with words that the inner brackets match, or that cover them. That's so wherever the `no`
+line stands, and whatever is nested under the heading. So beside
+`no neighbor 192.0.2.1 send-community`, that member of `[neighbor *]` has no answer for
+`[send-community]`. The report shows the setting, and then the first such `no` line. Join the two
+pairs of brackets, as in `[neighbor {n} send-community]`.
+
+This misses a `no` line that's in another section or in the defaults, or that has other words before
+the setting's. Beside `no neighbor 192.0.2.1 default send-community`, a default `send-community` is
+still on. It also misses one that reaches two levels down, if the brackets between end with `$`.
+
 **The grammar.** `#` starts a comment, and a line goes on while a parenthesis is open.
 
     rule       = "rule" TEXT block
@@ -288,8 +300,8 @@ are searched, nearest first.
 **A check with no answer** fails the rule, whatever it's nested in. That covers reading a value
 that's missing or on several lines, a path through a device or a section that isn't there, a name
 that's partly off, a line that was found to be replaced, a wildcard that was found to match a
-default with no answer, and brackets that were found to match the rest of a plain line. Finding
-those last three is only tested.
+default with no answer, and brackets that were found to match the rest of a plain line, or of a `no`
+line beside the one that they look into. Finding those last four is only tested.
 
 **The report and the exit code.** An assertion that's reached leaves a failure unless its condition
 came out true, and no failure or note is ever removed. Each gets a line in the report. A rule passes
@@ -299,8 +311,8 @@ answer gets the right one, and that the report gives the right verdict, position
 
 **The configuration lines that a failure cites** are only tested, in five ways, on generated files:
 
-- Each setting's state and lines, and any line that may replace it or that its `no` lines leave on,
-  match a plain model.
+- Each setting's state and lines, and any line that may replace it, that may turn it off or that its
+  `no` lines leave on, match a plain model.
 - On generated rules for two devices, each verdict, failure, cited line and note, and the exit code,
   match a model of the language. Those rules nest `let`, `for`, `if`, `where`, `any`, `all`, `count`
   and `{}`. They use `==`, `<`, `in`, `+` and `vlans()`, and settings of one or two words.

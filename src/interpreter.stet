@@ -36,8 +36,9 @@ type Run {
     if met_no_answer() or fails { @has_failed_since(old self) }
   }
 
-  // A wildcard that matches nothing records a failure or a note, whatever it's nested in.
-  claim every method {
+  // A wildcard that matches nothing records a failure or a note, whatever it's nested in. That's
+  // up to whoever asks for its members.
+  claim every method except [members_of] {
     if matched_nothing() { @has_failed_since(old self) or @outcome.notes.size > 0 }
   }
 

@@ -92,6 +92,21 @@ test "a default's value isn't taken to be on when the port may have replaced it"
   expect answer("device[leaf][interface Ethernet2][duplex half] is on").starts_with("a nearer line")
 }
 
+test "a no line beside a section only decides the message if the brackets have no other doubt" {
+  text = "port 1\n speed 100\n no ip a\nno port 1 speed\nno port 1 ip\nno port 1 mtu"
+  network = network_of([("a", text)], "speed auto\nip b")
+  (condition, start) = each(
+    ("device[a][port 1][speed auto] is on", "a nearer line"),
+    ("device[a][port 1][ip] is off", "a \"no\" line turns off only a part"),
+    ("count(x in device[a][port 1][speed *]) == 1", doubtful_default_advice[..]),
+    ("device[a][port 1][speed] == 100", beside_advice[..]),
+    ("device[a][port 1][mtu] == 1500", beside_advice[..]),
+    ("count(x in device[a][port 1][mtu *]) == 1", beside_advice[..]),
+  )
+  outcome = run(parser.parse(rule_text("assert {condition}"))[0], network)
+  expect outcome.failures.map(failure => failure.message.starts_with(start)) == [true]
+}
+
 test "values are compared within a device and across devices" {
   port = "device[leaf][interface Ethernet1]"
   expect answer("{port}[mtu] == device[spine][interface Ethernet7][mtu]") == "true"

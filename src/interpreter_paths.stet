@@ -54,6 +54,9 @@ fn Run.look_inside(edit self, outer: Found, step: Step, pattern: Pattern) -> Fou
 
   found = Found { span: Span { ..outer.span, end: step.span.end }, place: :setting(setting) }
   if setting.doubt is some(doubt) {
+    // A doubt about a wildcard's default comes before a "no" line outside the section.
+    if doubt is :beside(_) and step.is_wild() { _ = @members_of(found, step, pattern) }
+
     @cite(found)
     fail @give_up(step.span, advice_for(doubt, pattern))
   }
@@ -65,8 +68,12 @@ fn advice_for(doubt: Doubt, pattern: Pattern) -> Text {
   match doubt {
     :rival(_) => rival_advice(pattern)
     :remnant(_) => "a \"no\" line turns off only a part of this, so add more words or end it with $"
+    :beside(_) => beside_advice
   }
 }
+
+const beside_advice =
+  "a \"no\" line in the enclosing section may turn this off, so join the two pairs of brackets"
 
 fn rival_advice(pattern: Pattern) -> Text {
   name = Pattern { words: pattern.words[..pattern.words.size - 1] }

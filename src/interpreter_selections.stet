@@ -260,20 +260,21 @@ fn Run.expand_step(
   found = @look_inside(outer.found, step, pattern)
   if not step.is_wild() { return [Reached { found, captures: outer.captures }] }
 
-  :setting(setting) = found.place else panic("only settings are inside a place")
-  matches = @network.matching_settings(
-    setting, pattern, step.wants_off,
-  ) catch DoubtfulDefault(default) {
-    @cite(Found { span: found.span, place: :setting(default.setting) })
-    fail @give_up(step.span, doubtful_default_advice)
-  }
-
+  matches = @members_of(found, step, pattern)
   if matches.is_empty() {
     @cite(found)
     @found_nothing(step.span, "this wildcard matches nothing", outer.found.place, is_optional)
   }
 
   matches.map(each => reach(each, found.span, step, outer.captures))
+}
+
+fn Run.members_of(edit self, found: Found, step: Step, pattern: Pattern) -> List<Match> {
+  :setting(setting) = found.place else panic("only settings are inside a place")
+  @network.matching_settings(setting, pattern, step.wants_off) catch DoubtfulDefault(default) {
+    @cite(Found { span: found.span, place: :setting(default.setting) })
+    fail @give_up(step.span, doubtful_default_advice)
+  }
 }
 
 fn reach(matched: Match, span: Span, step: Step, earlier: [Text]) -> Reached {

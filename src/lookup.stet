@@ -271,12 +271,37 @@ spec fn is_alike(a: [Text], b: [Text]) -> Bool {
 pub type Doubt =
   | rival(Citation)    // a nearer one that may replace the line that was found
   | remnant(Citation)  // a farther one that the "no" lines that were found leave on
+  | beside(Citation)   // a "no" line beside the section's own line, that may turn the setting off
 
 pub fn Section.doubt(self, pattern: Pattern, resolution: Resolution) -> Doubt? {
   claim if @remnant(pattern, resolution) is not none { result is not none }
 
   if @rival(pattern, resolution) is some(line) { return :rival(line) }
   :remnant(try @remnant(pattern, resolution))
+}
+
+// Returns the first "no" line beside this section's own line that goes on to a setting inside it,
+// as `no neighbor a bfd` does beside `neighbor a remote-as 1`. The section was reached by a name,
+// and the "no" line may begin with that, or with all the line's words.
+pub fn Section.negation_beside(self, name: [Text], pattern: Pattern) -> Citation? {
+  line = @config.lines[@id]
+  parent = try line.parent
+  if @config.starting_with(parent, name).size <= 1 { return none }  // Most lines are alone.
+
+  off = negations_after(@config, parent, name, pattern)
+    + negations_after(@config, parent, line.words, pattern)
+  Citation { is_default: false, id: try with_repeats(@config, Mention { off }).first() }
+}
+
+// Returns the "no" lines that begin with some words, and go on with more that are about a setting.
+fn negations_after(
+  config: Config,
+  section: LineId,
+  start: [Text],
+  pattern: Pattern,
+) -> List<LineId> {
+  mention(config, section, pattern.after(start)).off
+    .filter(id => config.lines[id].words.size > start.size)
 }
 
 // Returns the headings of the sections that a setting is looked for in, nearest first.

@@ -25,6 +25,7 @@ fn describe(text: Str, default_text: Str, headings: [Str], name: Str) -> Text {
   match section.doubt(pattern_of(name), found) {
     some(:rival(line)) => description += " rival {section.place_of(line)}"
     some(:remnant(line)) => description += " remnant {section.place_of(line)}"
+    some(:beside(_)) => panic("only a path knows the name that led to a section")
     none => {}
   }
 

@@ -120,12 +120,26 @@ fn Network.enter(self, place: Place, wanted: Pattern) -> (DeviceId, LineId) {
 pub fn Network.find(self, inside: Place, pattern: Pattern) -> Setting {
   // Nothing is looked up in a device or a section that isn't there.
   claim if inside.state() is not :written { fails }
+
+  // The section's own doubt comes first, and then a "no" line beside the line that's looked into.
   claim if succeeds {
-    result.doubt == @section(result.device, result.section).doubt(pattern, result.resolution)
+    section = @section(result.device, result.section)
+    result.doubt
+      == (section.doubt(pattern, result.resolution) else beside(section, inside, pattern))
   }
 
   (device, id) = @enter(inside, pattern)
-  @setting(device, id, pattern)
+  var setting = @setting(device, id, pattern)
+  if setting.doubt is none {
+    setting.doubt = beside(@section(device, id), inside, pattern)
+  }
+
+  setting
+}
+
+fn beside(section: Section, inside: Place, pattern: Pattern) -> Doubt? {
+  :setting(outer) = inside else return none
+  :beside(try section.negation_beside(outer.name, pattern))
 }
 
 fn Network.setting(self, device: DeviceId, id: LineId, pattern: Pattern) -> Setting {

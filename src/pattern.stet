@@ -69,6 +69,11 @@ pub fn Pattern.spelled_as(self, name: [Text]) -> Pattern {
   Pattern { words: name.map(word => Glob { parts: [word] }), is_exact: @is_exact }
 }
 
+// Returns the pattern with some literal words in front of it.
+pub fn Pattern.after(self, start: [Text]) -> Pattern {
+  Pattern { words: @spelled_as(start).words + @words, is_exact: @is_exact }
+}
+
 // Returns the words before the first wildcard.
 pub fn Pattern.literal_start(self) -> List<Text> {
   claim @begins_with(result)

@@ -192,6 +192,7 @@ fn Report.add_citations(self, edit output: Text, setting: Setting, lines: [Citat
   (second, remark) = match setting.doubt {
     some(:rival(line)) => (line, "may replace it")
     some(:remnant(line)) => (line, "isn't turned off")
+    some(:beside(line)) => (line, "may turn it off")
     none => return
   }
 
