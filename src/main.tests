@@ -613,6 +613,62 @@ test "two values in one section are both on, and comparing them shows both" with
   })
 }
 
+test "a section that's named in full can't be compared, even under not" with scenarios {
+  rules = """
+    rule "same list"
+      assert device[leaf1][ip access-list X] == device[leaf2][ip access-list X]
+    rule "no permit"
+      assert not device[leaf1][ip access-list X] matches "*permit*"
+    """
+  texts = ["ip access-list X\n  permit ip any any\n", "ip access-list X\n  deny ip any any\n"]
+  expect_leaves_report(rules, texts, "", 1, """
+    FAIL  same list (1 check, 1 failure)
+
+      rules:2:10: this is a section, so compare the lines under it
+        | assert device[leaf1][ip access-list X] == device[leaf2][ip access-list X]
+        |        ^^^^^^^^^^^^^^^^^^^^^^^^^^^^^^^^^^^^^^^^^^^^^^^^^^^^^^^^^^^^^^^^^^
+        device[leaf1][ip access-list X]: leaf1 > ip access-list X is written
+          leaf1.cfg:1:1: ip access-list X
+        device[leaf2][ip access-list X]: leaf2 > ip access-list X is written
+          leaf2.cfg:1:1: ip access-list X
+
+    FAIL  no permit (1 check, 1 failure)
+
+      rules:4:14: this is a section, so compare the lines under it
+        | assert not device[leaf1][ip access-list X] matches "*permit*"
+        |            ^^^^^^^^^^^^^^^^^^^^^^^^^^^^^^^^^^^^^^^^^^^^^^^^^^
+        device[leaf1][ip access-list X]: leaf1 > ip access-list X is written
+          leaf1.cfg:1:1: ip access-list X
+
+    2 rules on 2 devices: 2 failed
+    """)
+}
+
+test "a heading's value, a plain line and a wildcard's member can be compared" with scenarios {
+  rules = """
+    rule "as before"
+      assert device[leaf1][router bgp] == 65000
+      assert device[leaf1][lldp run] == device[leaf2][lldp run]
+      assert device[leaf1][ip access-list X] is written
+      assert vlans(device[leaf1][vlan * $]) == "10-12"
+      for acl in device[leaf1][ip access-list *]
+        assert acl == "X"
+        assert acl[permit] == device[leaf2][ip access-list \{acl}][permit]
+    """
+  text = """
+    lldp run
+    vlan 10-12
+    no vlan dot1q tag native
+    no vlan 10 name
+    ip access-list X
+      permit ip any any
+    router bgp 65000
+      router-id 192.0.2.9
+    """
+  expected = "PASS  as before (6 checks)\n1 rule on 2 devices: 1 passed"
+  expect_leaves_report(rules, [text, text], "", 0, expected)
+}
+
 test "a false == of sets shows their lines, and what's only on each side" with scenarios {
   rules = """
     rule "ends agree"
