@@ -1,5 +1,6 @@
 import ./fixtures { network_of }
 import ./parser
+import ./values { Operator }
 
 const leaf = """
   mtu 1500
@@ -124,6 +125,52 @@ test "a value that's missing, on several lines or out of range has no answer" {
   expect answer("device[leaf][ntp server] != \"x\"") == NoAnswer.ambiguous.message
   expect answer("device[leaf][lldp] + 1 > 0") == NoAnswer.turned_off.message
   expect answer("9223372036854775807 + 1 > 0") == "this sum doesn't fit in 64 bits"
+}
+
+// Returns the messages of a rule's failures on the device a.
+fn messages_on(text: Str, body: Str) -> List<Text> {
+  run(parser.parse(rule_text(body))[0], network_of([("a", text)])).failures
+    .map(each => each.message)
+}
+
+// This is the harm: a comparison seems to cover a section, and ignores what's in it. A plain line
+// with the same words shows which checks have no answer for another reason.
+test "however a section gets into a comparison, that has no answer" {
+  (start, section) = each(
+    ("", "device[a][list x]"),
+    ("", "device[a][list x $]"),
+    ("", "device[a][outer][list \{\"x\"}]"),
+    ("let named = device[a][list x]\n", "named"),
+    ("for item in (device[a][list x])\n ", "item"),
+  )
+  other = each(
+    "\"\"",
+    "\"x\"",
+    "1",
+    "vlans(1)",
+    "device[a][list x]",
+    "device[a][plain]",
+    "device[a][off]",
+    "device[a][absent]",
+  )
+  var conditions: List<Text> = [
+    "{section} matches \"*\"",
+    "{section} in (1, {other})",
+    "{other} in (\"\", {section})",
+    "any(n in (1): {section} == {other})",
+  ]
+  for operator in Operator.all.filter(operator => operator is not :matches) {
+    conditions.push("{section} {operator.symbol} {other}")
+    conditions.push("{other} {operator.symbol} {section}")
+  }
+
+  flat = "plain\nno off\nlist x\nouter\n list x"
+  nested = "{flat}\n  permit\nlist x\n deny"
+  for condition in conditions {
+    body = "{start}assert {condition} or 1 == 1"
+    reason = messages_on(flat, body).first() else "this is a section, so compare the lines under it"
+    expect messages_on(nested, body) == [reason]
+  }
 }
 
 test "a missing item leaves in with no answer, wherever it is in the list" {
