@@ -53,6 +53,7 @@
     `vlan 10` and `vlan 11` give.
 19. Nothing inherited passes as on against a `no` line beside the line that I look into. README.md
     gives the exact rule, and its limit.
+20. No comparison passes by ignoring what's in a section that I named in full.
 
 ## Other rules that a user would notice
 - Matching is by exact words and case.

@@ -108,6 +108,11 @@ that's off equals only another that's off. For VLANs, use [a set](#sets-of-vlans
 missing or on several lines, and for a path through a device or a section that isn't there. `and`
 and `or` stop as soon as they know, so guard with `port[speed] is on and port[speed] == 1000`.
 
+**A section has no value to compare.** If brackets name all the words of a line that has lines under
+it, as `[ip access-list X]` may, it has no answer in `==`, `!=`, `in`, `matches` or `contains`.
+Compare the lines under it instead. `[router bgp] == 65000` has an answer, and so does a wildcard's
+member, but those compare only the heading's words.
+
 **A nearer line may replace an inherited one,** and the text can't tell a value from a name. Suppose
 that the brackets have two or more words and no `$`, and match the whole of an inherited line that's
 on. The check has no answer if a nearer section has a line that begins with all of that line's words
@@ -301,7 +306,8 @@ are searched, nearest first.
 that's missing or on several lines, a path through a device or a section that isn't there, a name
 that's partly off, a line that was found to be replaced, a wildcard that was found to match a
 default with no answer, and brackets that were found to match the rest of a plain line, or of a `no`
-line beside the one that they look into. Finding those last four is only tested.
+line beside the one that they look into. Finding those last four is only tested, and so is
+refusing to compare a section.
 
 **The report and the exit code.** An assertion that's reached leaves a failure unless its condition
 came out true, and no failure or note is ever removed. Each gets a line in the report. A rule passes

@@ -199,7 +199,16 @@ fn Run.compare(edit self, comparison: Comparison) -> Bool {
     if is_match { is_true = true }
   }
 
+  // This comes last, so that any other reason for having no answer is the one that's given.
+  if @is_whole_section(left) or choices.any(right => @is_whole_section(right)) {
+    fail @give_up(span, "this is a section, so compare the lines under it")
+  }
+
   is_true
+}
+
+fn Run.is_whole_section(self, meaning: Meaning) -> Bool {
+  meaning is :place(place) and @network.is_whole_section(place)
 }
 
 fn Run.evaluate(edit self, expression: Expression) -> Meaning {

@@ -268,6 +268,17 @@ pub fn Network.value_of(self, place: Place) -> Value {
   }
 }
 
+// Returns whether a place is a heading that was named by all its words. Its value is then empty,
+// and says nothing about the lines under it.
+pub fn Network.is_whole_section(self, place: Place) -> Bool {
+  :setting(setting) = place else return false
+  if setting.selected_as is not none or setting.resolution.origin is not :own { return false }
+
+  [id] = setting.resolution.lines() else return false
+  line = @devices[setting.device].config.lines[id]
+  line.is_heading() and line.words.size == setting.name.size
+}
+
 // Names a place, as in `leaf1 > interface Ethernet1 > mtu`.
 pub fn Network.describe(self, place: Place) -> Text {
   match place {
