@@ -1268,6 +1268,45 @@ test "a no line takes its VLANs out of a longer list, written or inherited" with
     """)
 }
 
+test "a mistyped no line leaves a wildcard's set with no answer" with scenarios {
+  rules = """
+    rule "defined"
+      for s in device[*]
+        assert vlans(s[vlan * $]) contains 1
+    """
+  texts = [
+    "no vlan 1-4095\nvlan 10\n",
+    "vlan 50-52\nno vlan 50, 51\nno vlan 0\n",
+    "vlan 100-102\nno vlan 100-4095\n",
+  ]
+  expect_leaves_report(rules, texts, "vlan 1\n", 1, """
+    FAIL  defined (3 checks, 3 failures)
+
+      rules:3:12: this isn't a list of VLANs from 1 to 4094
+        | assert vlans(s[vlan * $]) contains 1
+        |        ^^^^^^^^^^^^^^^^^^
+        s: leaf1, in leaf1.cfg
+        s[vlan * $]: leaf1 > vlan 1-4095 is negated
+          leaf1.cfg:1:1: no vlan 1-4095
+
+      rules:3:12: this isn't a list of VLANs from 1 to 4094
+        | assert vlans(s[vlan * $]) contains 1
+        |        ^^^^^^^^^^^^^^^^^^
+        s: leaf2, in leaf2.cfg
+        s[vlan * $]: leaf2 > vlan 50, is negated
+          leaf2.cfg:2:1: no vlan 50, 51
+
+      rules:3:12: this isn't a list of VLANs from 1 to 4094
+        | assert vlans(s[vlan * $]) contains 1
+        |        ^^^^^^^^^^^^^^^^^^
+        s: leaf3, in leaf3.cfg
+        s[vlan * $]: leaf3 > vlan 100-4095 is negated
+          leaf3.cfg:2:1: no vlan 100-4095
+
+    1 rule on 3 devices: 1 failed
+    """)
+}
+
 test "a device with a space in its name is checked with the rest" with scenarios {
   with_rules("rule \"r\"\n for switch in device[*]\n  assert switch[lldp] is off", () => {
     write_file("core switch.cfg", "lldp")
