@@ -187,6 +187,57 @@ test "no list brings back a VLAN that a later or nearer line removed" (seed: u64
   expect drawn.replayed().has_all(vlans_in(drawn.report()))
 }
 
+// The rest of "no vlan" lines. The first kind look like lists, and the second are about other
+// things.
+const mistyped: List<Text> = ["0", "1-4095", "3-2", "1, 2", "1,", "1-", "2x", "4095 name", "1,,2"]
+const harmless: List<Text> = ["dot1q tag native", "1 name", "1-2 name a", "internal", "x1", "-1"]
+
+fn Drawn.insert_no(edit self, edit rng: Rng, choices: [Text]) {
+  edit lines = @sections[rng.below(@sections.size)]
+  line = line_of(true, [], choices[rng.below(choices.size)])
+  lines.insert(rng.below(lines.size + 1), line)
+}
+
+// Returns each line with its place in its file, as FILE:LINE, in the order that they take effect.
+fn Drawn.in_effect_order(self) -> List<(Text, Line)> {
+  var placed = List<(Text, Line)>()
+  for at, lines in reverse @sections {
+    file = if at < 2 { "a" } else { "defaults.cfg" }
+    first = if at % 2 == 0 { 2 } else { 2 + @sections[at - 1].size }
+    for index, line in lines { placed.push(("{file}:{first + index}", line)) }
+  }
+
+  placed
+}
+
+// Returns the "no" lines that a report cites, as FILE:LINE.
+fn cited_no_lines(output: Str) -> List<Text> {
+  output.lines()
+    .filter(row => row.starts_with("      ") and row.contains(": no "))
+    .map(row => row.trim().split(':').list()[..2].join(":"))
+}
+
+// This is the harm: a VLAN passes as defined, since the line that removes it couldn't be read.
+test "a set has no answer just if a no line's list is mistyped, wherever that stands" (seed: u64) {
+  var rng = random.new(seed)
+  for _ in 0..10 {
+    var drawn = draw(edit rng)
+    drawn.sections[0].push(line_of(false, [9], "9"))  // So the wildcard matches something.
+    set = set_in(drawn.report())
+    for _ in 0..3 { drawn.insert_no(edit rng, harmless) }
+    expect set is not none and set_in(drawn.report()) == set
+
+    for _ in 0..3 {
+      drawn.insert_no(edit rng, mistyped)
+      first = drawn.in_effect_order()
+        .first_where(each => mistyped.has(each.1.text.trim_prefix("no vlan ")))
+      output = drawn.report()
+      expect output.contains("this isn't a list of VLANs") and set_in(output) is none
+      expect cited_no_lines(output) == [first?.0 else panic("one was just inserted")]
+    }
+  }
+}
+
 test "the lines that a failure cites are enough to work out its set" (seed: u64) {
   var rng = random.new(seed)
   for _ in 0..10 {
