@@ -93,10 +93,10 @@
   member, which is a set. If a list mixes sets with other items, selecting from one of the others
   has no answer.
 - If the wildcard in a `vlans()` fails in any place, each such place is reported, and no member is
-  read as a list.
-- A `no` line takes nothing out of a wildcard's set if it has more words than the brackets, or if
-  the wildcard doesn't match a whole list in it. In `vlans(switch[no vlan * $])`, it's a later or
-  nearer line that's on that takes VLANs out.
+  read as a list. Of several places with a mistyped `no` line, only the first is reported.
+- A `no` line takes nothing out of a wildcard's set if it has more words than the brackets. One with
+  fewer words takes its list out, but is ignored if that's mistyped. In
+  `vlans(switch[no vlan * $])`, it's a later or nearer line that's on that takes VLANs out.
 - Where VLANs were taken out of a wildcard's set, a failure cites the members, and then each other
   line that had the last word on one of that place's VLANs, in the order that they take effect.
 - These are refused, with exit code 2: a file that isn't UTF-8, has a NUL or ends a line with CR

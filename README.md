@@ -221,6 +221,12 @@ answer if a member isn't a whole list, or if the wildcard matches nothing in any
 A `no` line takes its VLANs out of an earlier or a farther list on its own switch. So `vlan 10-12`
 and then `no vlan 11` give `10,12`, though `for` selects `vlan 10-12` whole.
 
+A mistyped `no` line, such as `no vlan 100-4095` or `no vlan 50, 51`, leaves the set with no answer.
+That's so if the brackets, `$` aside, match a `no` line, and what their wildcard matches there begins
+with a digit and isn't a whole list. It may stand anywhere in the section, an enclosing one or the
+defaults that apply. `no vlan dot1q tag native` and `no vlan 10 name` do no harm. This misses a
+space after a whole list, so `no vlan 50 51` and `no vlan 50 - 52` are ignored.
+
 **Using sets.** If either side of `==`, `!=`, `contains`, `+` or `-` is a set, the other is read as
 if inside `vlans()`. `in` tries `==` on each item, and `contains` means "has all of". `+` is union
 and `-` is difference, from left to right. `for`, `any`, `all` and `count` get a set's numbers in
@@ -229,9 +235,9 @@ in `<`, `<=`, `>`, `>=`, `matches` or braces.
 
 **A failure** cites every line that was read, in the order that they take effect, after any `no`
 line that ended the reading. For a wildcard, it cites each member and any `no` line that took VLANs
-out, or else just the first member that isn't a list. It shows the set of each `vlans()` and each
-sum. A false `==` also shows what's only on each side, and a false `contains` what's only on the
-right.
+out. If there's no set, it cites just the first member that isn't a list, or else the first mistyped
+`no` line to take effect. It shows the set of each `vlans()` and each sum. A false `==` also shows
+what's only on each side, and a false `contains` what's only on the right.
 
 ## What can give a false pass
 
@@ -292,8 +298,8 @@ read as sets and how a sum combines them, what's selected from a set, and what a
 no VLAN. The nearest section that names a VLAN decides whether it stays, by the last line there to
 name it. So in a set of what's on, a default never brings back a VLAN that a nearer `no` line names.
 Only tested: which VLANs a line names, that repeated lines count, that `vlans()` joins all the
-members and takes that step, and what a failure cites. A `no` line is ignored if its list isn't
-valid or the brackets don't match it, so `no vlan 1-4095` leaves a default `vlan 1` in the set.
+members and takes that step, that a mistyped `no` line leaves no answer, and what a failure cites.
+A `no` line is ignored if the brackets don't match it, so `[vlan 1* $]` doesn't see `no vlan 2`.
 
 That `[vlan * $]` gives the same set however you split VLANs among lines is only tested. Splitting
 can still matter if `no` lines remove every VLAN, if the lists are in an enclosing section, or if

@@ -26,8 +26,8 @@ fn Run.read_entries(edit self, setting: Setting, span: Span) -> List<Entry> {
   reading.lines.map(line => section.entry(line, pattern))
 }
 
-// Returns the VLANs of all that a path selects. If a member isn't a list, the failure points to
-// `span`.
+// Returns the VLANs of all that a path selects. If a member or a "no" line isn't a list, the
+// failure points to `span`.
 fn Run.gather(edit self, path: Path, span: Span) -> VlanSet {
   claim fails == @has_failed_since(old self)
 
@@ -58,7 +58,13 @@ fn Run.gather(edit self, path: Path, span: Span) -> VlanSet {
   for (device, section), selected in by_section {
     pattern = expansion.last_pattern else panic("only brackets select a setting")
     wants_off = path.steps[path.steps.size - 1].wants_off
-    sifted = @network.section(device, section).sift(selected, pattern, wants_off)
+    inside = @network.section(device, section)
+    if inside.mistyped_negation(pattern) is some(line) {
+      @cite(Found { span: path.span, place: @network.set_by(device, section, line, pattern) })
+      fail @give_up(span, NoAnswer.not_vlans.message)
+    }
+
+    sifted = inside.sift(selected, pattern, wants_off)
     set = set.union(sifted.kept)
     for line in sifted.decided_by { cited.push(@network.set_by(device, section, line, pattern)) }
   }

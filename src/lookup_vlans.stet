@@ -105,6 +105,32 @@ pub fn Section.entry(self, citation: Citation, pattern: Pattern) -> Entry {
   Entry.parse(line.words[pattern.words.size..].join(" "))
 }
 
+// Returns the first "no" line to take effect that seems to have a list for a wildcard, but one that
+// can't be read. A "$" doesn't keep it out, since `no vlan 50, 51` has a word too many.
+pub fn Section.mistyped_negation(self, pattern: Pattern) -> Citation? {
+  loose = Pattern { words: pattern.words }
+  @negations(loose).first_where(no => {
+    words = @line(no).words
+    loose.matches(words) and is_mistyped(loose.wild_words(words))
+  })
+}
+
+fn is_mistyped(list: Str) -> Bool {
+  list.get(0) is some('0'..='9') and Entry.parse(list) is not :whole(_)
+}
+
+// Returns the "no" lines about a pattern in every section that's searched, in the order that they
+// take effect. It only matches those, as the top level may have thousands of other such lines.
+fn Section.negations(self, pattern: Pattern) -> List<Citation> {
+  start = pattern.literal_start()
+  @searched().reversed().flat_map(section => {
+    file = @file_of(section)
+    off = candidates(file, section.id, start)
+      .filter(id => file.lines[id].is_negation and pattern.is_mentioned_by(file.lines[id]))
+    with_repeats(file, Mention { off }).map(id => Citation { ..section, id })
+  })
+}
+
 // What's left of a wildcard's VLANs. If any were taken out, `decided_by` has each line that had the
 // last word on a VLAN, in the order that they take effect.
 pub data Sifted { kept: VlanSet, decided_by: List<Citation> }

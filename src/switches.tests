@@ -41,6 +41,22 @@ test "a no line that's longer than the brackets, or has no list, takes nothing o
   expect set_of(each("[vlan *]", "[vlan * $]"), config) == "10-12"
 }
 
+test "a mistyped no line is only blamed if the set would otherwise have an answer" {
+  path = "device[*][vlan * $]"
+  mistyped_first = ("a", "vlan 1\nno vlan 0")
+  expect report_on(path, [mistyped_first, ("b", "vlan 4095")], "").contains("vlan 4095 is written")
+  expect report_on(path, [mistyped_first, ("b", "")], "").contains("this wildcard matches nothing")
+  expect cited_no_lines(report_on(path, [mistyped_first, ("b", "vlan 1\nno vlan 0")], ""))
+    == ["a:2"]
+}
+
+test "a mistyped no line counts without a $, and in the set of what's off, but only if it's matched" {
+  expect set_of("[vlan *]", "vlan 50-52\nno vlan 50, 51") is none
+  expect set_of("[no vlan * $]", "no vlan 10\nno vlan 50, 51") is none
+  expect set_of("[vlan 1* $]", "vlan 10\nno vlan 20-4095") == "10"
+  expect set_of("[vlan * state up]", "vlan 10 state up\nno vlan 10-4095") == "10"
+}
+
 test "a no line that's shorter than the brackets takes its list out" {
   expect set_of("[vlan * state up]", "vlan 10-12 state up\nno vlan 11") == "10,12"
 }
