@@ -1268,6 +1268,33 @@ test "a no line takes its VLANs out of a longer list, written or inherited" with
     """)
 }
 
+test "a no line is cited if it removed a whole line, written or inherited" with scenarios {
+  rules = """
+    rule "defined"
+      for s in device[*]
+        assert vlans(s[vlan * $]) contains "1,11"
+    """
+  leaf1 = "vlan 10\nvlan 11\nno vlan 99\nno vlan 11\nno vlan 1\n"
+  expect_leaf1_report(rules, leaf1, "vlan 1\n", 1, """
+    FAIL  defined (1 check, 1 failure)
+
+      rules:3:12: this is false
+        | assert vlans(s[vlan * $]) contains "1,11"
+        |        ^^^^^^^^^^^^^^^^^^^^^^^^^^^^^^^^^^
+        s: leaf1, in leaf1.cfg
+        s[vlan * $]: leaf1 > vlan 10 is written
+          leaf1.cfg:1:1: vlan 10
+        s[vlan * $]: leaf1 > vlan 11 is negated
+          leaf1.cfg:4:1: no vlan 11
+        s[vlan * $]: leaf1 > vlan 1 is negated
+          leaf1.cfg:5:1: no vlan 1
+        vlans(s[vlan * $]): 10
+        vlans(s[vlan * $]) contains "1,11": only on the right: 1,11
+
+    1 rule on 1 device: 1 failed
+    """)
+}
+
 test "a mistyped no line leaves a wildcard's set with no answer" with scenarios {
   rules = """
     rule "defined"
