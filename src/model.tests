@@ -23,7 +23,8 @@ data Thing {
   citations: List<Text> = [],
   states: List<Text> = [],
   inside: (File, Text)? = none,
-  no_lines: List<Text> = [],  // those beside a setting that's on, which only a set reads
+  no_lines: List<Text> = [],          // those beside a setting that's on, which only a set reads
+  selected_in: (File, Text)? = none,  // where a wildcard found it
 }
 
 data Scope { line: Int, names: Map<Text, Thing> = Map(), citations: Set<Text> = Set() }
@@ -216,8 +217,29 @@ fn Model.gather(edit self, path: Path, part: Str, edit scope: Scope) -> Set<Int>
     _ = union.add(number_in(member) else fail @report(scope.citing(member), part))
   }
 
-  for member in members { scope.citations.extend(member.citations) }
+  for member in members {
+    scope.citations.extend(member.citations)
+    if member.selected_in is some((file, section))
+        and not path.steps[path.steps.size - 1].wants_off {
+      scope.citations.extend(@removals(file, section, path.steps[path.steps.size - 1].first))
+    }
+  }
+
   union
+}
+
+// Cites each "no" line that's the nearest to name a VLAN, if a farther line has that VLAN.
+fn Model.removals(self, file: File, section: Str, setting: Str) -> List<Text> {
+  var citations = List<Text>()
+  searched = @searched(file, section)
+  for vlan in ["1", "2"] {
+    name: List<Text> = [setting, vlan]
+    is_anywhere = searched.any(place => place.1.any(line => line.words == name and not line.is_no))
+    nearest = @setting(file, section, name)
+    if is_anywhere and nearest.states.has("off") { citations.extend(nearest.citations) }
+  }
+
+  citations
 }
 
 fn root_of(path: Path, edit scope: Scope) -> Thing {
@@ -382,7 +404,7 @@ fn Model.matches(edit self, outer: Thing, step: Step, scope: Scope) -> List<Thin
     if is_wanted and matches.all(other => other.value != spelled.value) { matches.push(spelled) }
   }
 
-  matches
+  matches.map(member => Thing { ..member, selected_in: (file, section) })
 }
 
 fn Model.select(

@@ -282,3 +282,34 @@ test "the lines that a failure cites are enough to work out its set" (seed: u64)
     expect vlans_in(output) == expected
   }
 }
+
+// The model: a "no" line is to blame for each VLAN that it's the last line to name, if one before
+// it had that VLAN.
+fn Drawn.to_blame(self) -> List<Text> {
+  lines = @in_effect_order()
+  var places = List<Text>()
+  for at, (place, line) in lines {
+    had = lines[..at].filter(each => not each.1.is_no).flat_map(each => each.1.vlans)
+    has_last_word =
+      had.any(id => line.names(id) and not lines[at + 1..].any(later => later.1.names(id)))
+    if line.is_no and has_last_word { places.push(place) }
+  }
+
+  places
+}
+
+fn Line.names(self, id: Int) -> Bool { @vlans.is_empty() or @vlans.has(id) }
+
+// This is the harm: a VLAN is gone, and the report doesn't show why.
+test "a failure cites just the no lines that took a VLAN out, however the lists are split" (
+  seed: u64,
+) {
+  var rng = random.new(seed)
+  for _ in 0..10 {
+    whole = draw(edit rng)
+    for drawn in [whole, whole.split()] {
+      output = drawn.report()
+      if set_in(output) is not none { expect cited_no_lines(output) == drawn.to_blame() }
+    }
+  }
+}
