@@ -54,6 +54,7 @@
 19. Nothing inherited passes as on against a `no` line beside the line that I look into. README.md
     gives the exact rule, and its limit.
 20. No comparison passes by ignoring what's in a section that I named in full.
+21. A failure on a set shows the `no` line that removed each VLAN.
 
 ## Other rules that a user would notice
 - Matching is by exact words and case.
@@ -99,6 +100,9 @@
   `vlans(switch[no vlan * $])`, it's a later or nearer line that's on that takes VLANs out.
 - Where VLANs were taken out of a wildcard's set, a failure cites the members, and then each other
   line that had the last word on one of that place's VLANs, in the order that they take effect.
+  A longer `no` line is cited if a VLAN went with a line that it covers, as 10 does in `[vlan *]`
+  after `vlan 10 name users` and `no vlan 10 name`. In `vlans(switch[no vlan * $])`, a `vlan 11`
+  that undoes all of `no vlan 11` isn't cited.
 - These are refused, with exit code 2: a file that isn't UTF-8, has a NUL or ends a line with CR
   alone; indentation that mixes tabs and spaces inconsistently; a bare `no`, or lines nested under a
   `no`; a `*` in the defaults outside a heading; a second defaults file; two files with the same

@@ -234,10 +234,11 @@ ascending order, and an empty set there is like a wildcard that matches nothing.
 in `<`, `<=`, `>`, `>=`, `matches` or braces.
 
 **A failure** cites every line that was read, in the order that they take effect, after any `no`
-line that ended the reading. For a wildcard, it cites each member and any `no` line that took VLANs
-out. If there's no set, it cites just the first member that isn't a list, or else the first mistyped
-`no` line to take effect. It shows the set of each `vlans()` and each sum. A false `==` also shows
-what's only on each side, and a false `contains` what's only on the right.
+line that ended the reading. For a wildcard, it cites each member, and each `no` line that has the
+last word on a VLAN that an earlier or a farther line had. If there's no set, it cites just the
+first member that isn't a list, or else the first mistyped `no` line to take effect. It shows the
+set of each `vlans()` and each sum. A false `==` also shows what's only on each side, and a false
+`contains` what's only on the right.
 
 ## What can give a false pass
 
@@ -329,8 +330,8 @@ answer gets the right one, and that the report gives the right verdict, position
   match a model of the language. Those rules nest `let`, `for`, `if`, `where`, `any`, `all`, `count`
   and `{}`. They use `==`, `<`, `in`, `+` and `vlans()`, and settings of one or two words.
 - A trunk's set, or why it has none, and its lines in order, match a plain model.
-- A set that's gathered from `vlan` and `no vlan` lines matches a plain model, and the lines that
-  are cited are enough to work it out. That doesn't show that each `no` line is cited.
+- A set that's gathered from `vlan` and `no vlan` lines matches a plain model, and so do the `no`
+  lines that are cited. The lines that are cited are enough to work it out.
 - Without a model: if a failure doesn't cite a setting's line, then removing that line, or changing
   its packet size, leaves the failure as it was or causes a new one. A rule that checked nothing may
   instead become a SKIP. In a rule with a wildcard for a setting, this leaves out each of its

@@ -13,6 +13,7 @@ pub data Line {
   parent: LineId?,
   children: List<LineId> = [],  // those still in effect, sorted by their words
   repeats: List<LineId> = [],   // the other lines with its words that it stands for
+  removed: List<LineId> = [],   // the settings that it's the last "no" line to cover
 }
 
 // The first line has no words, and stands for the top level of the file.
@@ -170,10 +171,11 @@ fn Config.settle(edit self, section: LineId, edit nested: Nested, headings: Head
     if is_scope { scopes.push(id) } else { settings.push(id) }
   }
 
-  var merges = List<(LineId, LineId)>()
-  var kept = @in_effect(@sorted(settings), edit merges)
-  kept.append(@in_effect(@sorted(scopes), edit merges))
+  var merges = List<(LineId, LineId)>(), removals = List<(LineId, LineId)>()
+  var kept = @in_effect(@sorted(settings), edit merges, edit removals)
+  kept.append(@in_effect(@sorted(scopes), edit merges, edit removals))
   @lines[section].children = @sorted(kept)
+  for (setting, no) in removals { @lines[no].removed.push(setting) }
   for (repeat, original) in merges {
     @lines[original].repeats.push(repeat)
     @move_children(repeat, original, edit nested)
@@ -188,8 +190,14 @@ fn Config.sorted(self, take ids: List<LineId>) -> List<LineId> {
   ids
 }
 
-// Returns the lines that stay. Each that only repeats one of them is paired with it in `merges`.
-fn Config.in_effect(self, ids: [LineId], edit merges: List<(LineId, LineId)>) -> List<LineId> {
+// Returns the lines that stay. Each that only repeats one of them is paired with it in `merges`,
+// and each that a "no" line removes is paired with that in `removals`.
+fn Config.in_effect(
+  self,
+  ids: [LineId],
+  edit merges: List<(LineId, LineId)>,
+  edit removals: List<(LineId, LineId)>,
+) -> List<LineId> {
   proved require are_sorted(@lines, ids)
   claim are_sorted(@lines, result)
 
@@ -226,6 +234,12 @@ fn Config.in_effect(self, ids: [LineId], edit merges: List<(LineId, LineId)>) ->
     }
 
     // Ids are in the order of the file.
+    if negations.max() is some(no) {
+      for id in repeats {
+        if not @lines[id].is_negation and id < no { removals.push((id, no)) }
+      }
+    }
+
     live = repeats.filter(id => not @lines[id].is_negation and negations.all(no => no < id))
     [original, ..] = live else continue
     kept.push(original)

@@ -66,7 +66,9 @@ fn Run.gather(edit self, path: Path, span: Span) -> VlanSet {
 
     sifted = inside.sift(selected, pattern, wants_off)
     set = set.union(sifted.kept)
-    for line in sifted.decided_by { cited.push(@network.set_by(device, section, line, pattern)) }
+    for line in inside.last_words(selected, sifted, pattern, wants_off) {
+      cited.push(@network.set_by(device, section, line, pattern))
+    }
   }
 
   @trail.cite_all(cited.map(place => Fact { span: path.span, finding: :meaning(:place(place)) }))

@@ -131,8 +131,8 @@ fn Section.negations(self, pattern: Pattern) -> List<Citation> {
   })
 }
 
-// What's left of a wildcard's VLANs. If any were taken out, `decided_by` has each line that had the
-// last word on a VLAN, in the order that they take effect.
+// What's left of a wildcard's VLANs. `decided_by` has each line that had the last word on a
+// selected one, in the order that they take effect.
 pub data Sifted { kept: VlanSet, decided_by: List<Citation> }
 
 // A wildcard selects by words, so it takes all of `vlan 10-12` in spite of `no vlan 11`. This
@@ -211,7 +211,89 @@ pub fn Section.sift(self, selected: VlanSet, pattern: Pattern, wants_off: Bool) 
     }
   }
 
-  Sifted { kept, decided_by: if kept.has_same(selected) { [] } else { deciding.reversed() } }
+  Sifted { kept, decided_by: deciding.reversed() }
+}
+
+// If any VLANs were taken out, before or after a wildcard selected its lines, returns each line
+// that took some out or decided a selected one, in the order that they take effect.
+pub fn Section.last_words(
+  self,
+  selected: VlanSet,
+  sifted: Sifted,
+  pattern: Pattern,
+  wants_off: Bool,
+) -> List<Citation> {
+  is_whole = sifted.kept.has_same(selected)
+  if wants_off or @negations(pattern).is_empty() {
+    return if is_whole { [] } else { sifted.decided_by }
+  }
+
+  history = @history(pattern)
+  var cited = @removers(history, selected, pattern)
+  if is_whole and cited.is_empty() { return [] }
+
+  cited.extend(sifted.decided_by)
+  history.filter(line => cited.has(line))
+}
+
+// Returns the lines about a pattern in the order that they take effect, even those that were
+// removed.
+fn Section.history(self, pattern: Pattern) -> List<Citation> {
+  var history = List<Citation>()
+  for distance, section in reverse @searched() {
+    file = @file_of(section)
+    is_own = distance == 0
+    found = mention(file, section.id, pattern, with_headings: is_own)
+    removed = found.off
+      .flat_map(no => file.lines[no].removed)
+      .filter(
+        id => pattern.matches(file.lines[id].words) and (is_own or not file.lines[id].is_heading())
+      )
+    for id in (with_repeats(file, found) + removed).sorted() {
+      history.push(Citation { ..section, id })
+    }
+  }
+
+  history
+}
+
+// Returns the "no" lines that have the last word on a VLAN that a line had, but that wasn't
+// selected.
+fn Section.removers(
+  self,
+  history: [Citation],
+  selected: VlanSet,
+  pattern: Pattern,
+) -> Set<Citation> {
+  var had = VlanSet.empty()
+  for citation in history {
+    line = @line(citation)
+    if not line.is_negation { had = had.union(named_by(line, pattern, wants_off: false)) }
+  }
+
+  var undecided = had.difference(selected), removers = Set<Citation>()
+  var later_nos = Map<List<Text>, Citation>()
+  for citation in reverse history {
+    if undecided.is_empty() { break }
+
+    line = @line(citation)
+    if line.is_negation { _ = later_nos.get_or_insert(line.words, citation) }
+    rest = undecided.difference(named_by(line, pattern, wants_off: false))
+    if rest == undecided { continue }
+
+    undecided = rest
+    if line.is_negation {
+      _ = removers.add(citation)
+      continue
+    }
+
+    // `no vlan 10 name` names no VLAN, but it does remove the line `vlan 10 name users`.
+    for size in 1..=line.words.size {
+      if later_nos.get(line.words[..size]) is some(no) { _ = removers.add(no) }
+    }
+  }
+
+  removers
 }
 
 // From some distance outward, the first section that names a VLAN decides whether it's kept.

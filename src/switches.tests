@@ -93,6 +93,28 @@ test "a repeat that undoes a part of a no line is cited after it" {
     == ["1:1: vlan 1-2", "2:1: vlan 2-3", "3:1: no vlan 2,3", "4:1: vlan 1-2"]
 }
 
+test "a no line that's longer than the brackets is cited only if a VLAN went with the line it removed" {
+  (config, default_text, expected) = each(
+    ("vlan 10 name a\nno vlan 10 name", "", "a:2"),
+    ("no vlan 10 name", "vlan 10 name a", "a:1"),
+    ("no vlan 10\nvlan 10 name a\nno vlan 10 name", "", "a:3"),
+    ("vlan 10 name a\nno vlan 10\nno vlan 10 name", "", "a:2"),
+    ("vlan 10\nvlan 10 name a\nno vlan 10 name", "", ""),
+  )
+  output = report_on("device[a][vlan *]", [("a", "{config}\nvlan 5")], default_text)
+  expect cited_no_lines(output).join(" ") == expected
+}
+
+test "a removed line only had VLANs if the wildcard could have selected it" {
+  (config, expected) = each(
+    ("port\n vlan 5\n vlan 10\n  name a\n no vlan 10", "a:5"),
+    ("port\n vlan 5\n vlan 10 name a\n no vlan 10", ""),
+    ("port\n vlan 5\nvlan 10\n name a\nno vlan 10", ""),
+  )
+  output = report_on("device[a][port][vlan * $]", [("a", config)], "")
+  expect cited_no_lines(output).join(" ") == expected
+}
+
 test "the set of what's turned off leaves out what was turned on again" {
   expect set_of("[no vlan * $]", "no vlan 10-12\nvlan 11") == "10,12"
   expect set_of("[no vlan * $]", "no vlan\nvlan 2", "vlan 1-3") == "1,3"
