@@ -427,9 +427,10 @@ test "a wildcard's set is used like any other" {
 
 test "a wildcard has no set if it matches nothing in any one place" {
   path = "device[leaf][interface *][trunk vlans *]"
-  expect answer("vlans({path}) contains 10") == "this wildcard matches nothing{advice}"
+  expect answer("vlans({path}) contains 10") == "this wildcard matches nothing"
   expect cited("assert vlans({path}) contains 10") == [path]
-  expect answer("vlans(device[core*][vlan *]) == 1") == "this wildcard matches no device{advice}"
+  expect answer("vlans(device[core*][vlan *]) == 1") == "this wildcard matches no device"
+  expect answer("count(id in optional vlans({path})) == 0") == "this wildcard matches nothing"
 }
 
 test "a wildcard has no set if it has no answer, or a member isn't a whole list" {

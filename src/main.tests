@@ -1214,6 +1214,26 @@ test "of a wildcard's members, only the first that isn't a list is cited" with s
     """)
 }
 
+test "a wildcard in vlans() that matches nothing doesn't advise optional" with scenarios {
+  rules = """
+    rule "defined"
+      for s in device[*]
+        assert not vlans(s[vlan * $]) contains 666
+    """
+  expect_leaf1_report(rules, "hostname a\n", "", 1, """
+    FAIL  defined (1 check, 1 failure)
+
+      rules:3:23: this wildcard matches nothing
+        | assert not vlans(s[vlan * $]) contains 666
+        |                   ^^^^^^^^^^
+        s: leaf1, in leaf1.cfg
+        s[vlan * $]: leaf1 > vlan * is missing
+          leaf1.cfg:1:1: the top level  (not set here)
+
+    1 rule on 1 device: 1 failed
+    """)
+}
+
 test "a loop goes over a switch's VLANs" with scenarios {
   rules = """
     rule "each is routed"
