@@ -1607,7 +1607,13 @@ fn read_findings(report: Str, rules: Str) -> Findings {
 
     start = number_after(row, "rules:{line}:") - 1
     part = rules.lines()[line - 1][start..start + rows[index + 2].count("^")]
-    found.failures.push(model.Failure { line, part, problem: problem_in(row), citations: Set() })
+    found.failures.push(model.Failure {
+      line,
+      part,
+      problem: problem_in(row),
+      citations: Set(),
+      advises_optional: row.contains("write \"optional\""),
+    })
   }
 
   found
@@ -1626,7 +1632,11 @@ fn times_noted(row: Str) -> Int {
 fn problem_in(row: Str) -> Problem {
   if row.ends_with("this is false") { return :is_false }
   if row.ends_with("checked nothing") { return :checked_nothing }
-  if row.contains("write \"optional\"") { :found_nothing } else { :no_answer }
+  if row.contains("matches nothing") or row.contains("leaves nothing") {
+    :found_nothing
+  } else {
+    :no_answer
+  }
 }
 
 fn citation_in(row: Str) -> Text? {

@@ -6,7 +6,13 @@ import ./drawn_rules { Condition, DrawnRule, Expression, Path, Selection, Statem
 pub type Problem = is_false | no_answer | found_nothing | checked_nothing
 
 // `part` is what's underlined in the rule's line. A citation is FILE:LINE, and then any remark.
-pub data Failure { line: Int, part: Text, problem: Problem, citations: Set<Text> }
+pub data Failure {
+  line: Int,
+  part: Text,
+  problem: Problem,
+  citations: Set<Text>,
+  advises_optional: Bool = false,
+}
 
 // `notes` has how many times an optional selection was empty, for each line of the rule.
 pub data Findings { checks: Int = 0, failures: List<Failure> = [], notes: Map<Int, Int> = Map() }
@@ -54,9 +60,16 @@ fn Model.report(edit self, scope: Scope, part: Str, problem: Problem = :no_answe
   NoAnswer {}
 }
 
-fn Model.found_nothing(edit self, scope: Scope, part: Str, is_optional: Bool) {
-  if not is_optional { fail @report(scope, part, :found_nothing) }
-  @findings.notes.increment(scope.line)
+fn Model.found_nothing(edit self, scope: Scope, part: Str, selection: Selection) {
+  if selection.is_optional {
+    @findings.notes.increment(scope.line)
+    return
+  }
+
+  // What `vlans()` selects has no name, and nowhere to write "optional".
+  no_answer = @report(scope, part, :found_nothing)
+  @findings.failures[@findings.failures.size - 1].advises_optional = not selection.name.is_empty()
+  fail no_answer
 }
 
 fn Scope.citing(self, thing: Thing) -> Scope {
@@ -428,11 +441,7 @@ fn Model.select(
   is_complete = @findings.failures.size == failures_before
   is_emptied = is_complete and members.is_empty() and not candidates.is_empty()
   if selection.filter is some(filter) and is_emptied and not may_filter_all {
-    @found_nothing(
-      Scope { ..scope, citations: left_out },
-      "where {filter.text()}",
-      selection.is_optional,
-    )
+    @found_nothing(Scope { ..scope, citations: left_out }, "where {filter.text()}", selection)
   }
 
   Selected { members, left_out, is_complete }
@@ -469,7 +478,7 @@ fn Model.candidates(
 
           matches = @matches(outer, step, scope) catch _ { continue }
           if matches.is_empty() {
-            @found_nothing(scope.citing(thing), step.text(), selection.is_optional) catch _ {}
+            @found_nothing(scope.citing(thing), step.text(), selection) catch _ {}
             left_out.extend(thing.citations)
           }
 
