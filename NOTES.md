@@ -7,19 +7,6 @@
   `no neighbor 192.0.2.1 bfd`, `n[bfd] == 1` now fails at `[bfd]` and shows that line, as rule 5
   asks, where it used to say that the value is missing. So does `for x in n[bfd *]`, which used to
   match nothing.
-- **Should `no vlan 11` take 11 out of `vlan 10-12` in `vlans(switch[vlan * $])`?** The set was asked
-  for as the union of what `for` selects, and `for` matches by words, so it selects `vlan 10-12`
-  whole. That union would break rule 18, and rules 1 and 16 if the list is a default. So today the
-  `no` line takes 11 out, and a failure cites it.
-- **Should rule 18 reach into an enclosing section's lists?** A wildcard doesn't merge them, unless
-  a default has the very same name. So on a port with `vlan` lines of its own, and over a default
-  `no vlan 1`, `vlans(port[vlan * $])` takes in a top-level `vlan 1`, but not `vlan 1-2`, just as
-  `for` does. A switch's own set isn't affected.
-- **What's the set of a switch whose VLANs were all removed?** Rules 3 and 18 clash there, and
-  today rule 3 wins. After `no vlan 10` and `no vlan 11`, `vlan 10-11` is still a member and the set
-  is `none`. But `vlan 10` and `vlan 11` are gone, so with no default the wildcard matches nothing.
-- **Should `vlans()` allow `optional`?** Today it doesn't, so a switch with no `vlan` line, even in
-  the defaults, fails by rule 3. The message is the one that `for` gives, which suggests `optional`.
 
 ## Rules that must always hold
 1. A default never turns on something that my configuration turned off.
@@ -50,7 +37,8 @@
 16. No inherited list brings back a VLAN that I removed, or reaches past my `no` line.
 17. A failure on a set shows me every line that built it.
 18. A wildcard's set is the same however I split my VLANs among lines: `vlan 10-11` gives what
-    `vlan 10` and `vlan 11` give.
+    `vlan 10` and `vlan 11` give. But rule 3 comes first, and an enclosing section's lists aren't
+    merged, as the list below says.
 19. Nothing inherited passes as on against a `no` line beside the line that I look into. README.md
     gives the exact rule, and its limit.
 20. No comparison passes by ignoring what's in a section that I named in full.
@@ -93,6 +81,13 @@
 - Parentheses after a selection's `in` are always a list, so `for x in (vlans("1-3"))` has one
   member, which is a set. If a list mixes sets with other items, selecting from one of the others
   has no answer.
+- On a port with `vlan` lines of its own, `vlans(port[vlan * $])` leaves out an enclosing section's
+  lists, as `for` does, unless a default has the very same name. So over a default `no vlan 1`, it
+  takes in a top-level `vlan 1`, but not `vlan 1-2`.
+- After `no vlan 10` and `no vlan 11`, `vlan 10-11` is still a member and the set is `none`. But
+  `vlan 10` and `vlan 11` are gone, so with no default the wildcard matches nothing.
+- `optional` is refused inside `vlans()`, so a wildcard there that matches nothing always fails, and
+  its message doesn't advise that word.
 - If the wildcard in a `vlans()` fails in any place, each such place is reported, and no member is
   read as a list. Of several places with a mistyped `no` line, only the first is reported.
 - A `no` line takes nothing out of a wildcard's set if it has more words than the brackets. One with

@@ -17,6 +17,13 @@ data Selected {
   has_failed: Bool,
 }
 
+// Whether the word "optional" was written. It's refused inside `vlans()`.
+type Optional = written | omitted | refused
+
+fn optional_in(selection: Selection) -> Optional {
+  if selection.is_optional { :written } else { :omitted }
+}
+
 fn Run.repeat(edit self, selection: Selection, body: [Statement]) {
   // A loop never runs zero times in silence.
   claim Run.block called or @has_owned_up(old self, selection.is_optional)
@@ -129,7 +136,7 @@ fn Run.select_some(edit self, selection: Selection) -> Selected {
   filter = selection.filter else return selected
   if selected.members.is_empty() and not selected.rejected.is_empty() and not selected.has_failed {
     for clues in selected.rejected { @trail.restore(clues) }
-    @found_nothing(filter.span, "this filter leaves nothing", none, selection.is_optional)
+    @found_nothing(filter.span, "this filter leaves nothing", none, optional_in(selection))
   }
 
   selected
@@ -139,8 +146,9 @@ spec fn Run.has_owned_up(self, earlier: Run, is_optional: Bool) -> Bool {
   @has_failed_since(earlier) or (is_optional and @outcome.notes.size > 0)
 }
 
-fn Run.found_nothing(edit self, span: Span, message: Str, place: Place?, is_optional: Bool) {
-  if not is_optional {
+fn Run.found_nothing(edit self, span: Span, message: Str, place: Place?, optional: Optional) {
+  if optional is :refused { fail @give_up(span, message) }
+  if optional is :omitted {
     fail @give_up(span, "{message} (write \"optional\" if that's allowed)")
   }
 
@@ -157,10 +165,10 @@ fn Run.candidates(edit self, selection: Selection, edit unmatched: List<Clues>) 
       meaning = @evaluate(item)
       Member { meaning, clues: @trail.detach(since: mark) }
     })
-    :path(path) => @expand(path, selection.is_optional, edit unmatched).reached.map(reached => {
+    :path(path) => @expand(path, optional_in(selection), edit unmatched).reached.map(reached => {
       Member { meaning: :place(reached.found.place), captures: reached.captures }
     })
-    :set(expression, span) => @expand_set(expression, span, selection.is_optional, edit unmatched)
+    :set(expression, span) => @expand_set(expression, span, optional_in(selection), edit unmatched)
   }
 }
 
@@ -168,17 +176,17 @@ fn Run.expand_set(
   edit self,
   expression: Expression,
   span: Span,
-  is_optional: Bool,
+  optional: Optional,
   edit unmatched: List<Clues>,
 ) -> List<Member> {
   // An empty set fails the rule, or leaves a note if it's optional.
-  claim if succeeds and result.is_empty() { is_optional and @outcome.notes.has(span) }
+  claim if succeeds and result.is_empty() { optional is :written and @outcome.notes.has(span) }
 
   mark = @trail.mark()
   :value(:vlans(set)) =
     @evaluate(expression) else fail @give_up(span, "this isn't a set, so put it inside vlans()")
   numbers = set.numbers()
-  if numbers.is_empty() { @found_nothing(span, "this set is empty", none, is_optional) }
+  if numbers.is_empty() { @found_nothing(span, "this set is empty", none, optional) }
 
   clues = @trail.detach(since: mark)
   if numbers.is_empty() { unmatched.push(clues) }
@@ -186,11 +194,11 @@ fn Run.expand_set(
 }
 
 // A step that fails in one place is reported, and the path goes on in the others.
-fn Run.expand(edit self, path: Path, is_optional: Bool, edit unmatched: List<Clues>) -> Expansion {
-  claim if succeeds and result.reached.is_empty() { @has_owned_up(old self, is_optional) }
+fn Run.expand(edit self, path: Path, optional: Optional, edit unmatched: List<Clues>) -> Expansion {
+  claim if succeeds and result.reached.is_empty() { @has_owned_up(old self, optional is :written) }
 
   var frontier: List<Reached> = if path.root is :device(step) and step.is_wild() {
-    @expand_devices(Span { ..path.span, end: step.span.end }, step, @pattern_for(step), is_optional)
+    @expand_devices(Span { ..path.span, end: step.span.end }, step, @pattern_for(step), optional)
   } else {
     [Reached { found: @start_of(path), captures: [] }]
   }
@@ -198,17 +206,17 @@ fn Run.expand(edit self, path: Path, is_optional: Bool, edit unmatched: List<Clu
   var last_pattern: Pattern? = none
   for step in path.steps {
     // A path only dies out at a step that reports it.
-    invariant if frontier.is_empty() { @has_owned_up(old self, is_optional) }
+    invariant if frontier.is_empty() { @has_owned_up(old self, optional is :written) }
 
     pattern = @pattern_for(step)
     var next = List<Reached>()
     for at, outer in frontier {
       invariant if frontier.is_empty() or (at > 0 and next.is_empty()) {
-        @has_owned_up(old self, is_optional)
+        @has_owned_up(old self, optional is :written)
       }
 
       mark = @trail.mark()
-      inside = @expand_step(outer, step, pattern, is_optional) catch Undecided(_) {
+      inside = @expand_step(outer, step, pattern, optional) catch Undecided(_) {
         @trail.go_back(mark)
         continue
       }
@@ -229,15 +237,15 @@ fn Run.expand_devices(
   span: Span,
   step: Step,
   pattern: Pattern,
-  is_optional: Bool,
+  optional: Optional,
 ) -> List<Reached> {
   // A wildcard that matches no device fails the rule, or leaves a note if it's optional.
   claim if fails { @outcome.failures.size > old @outcome.failures.size }
-  claim if succeeds and result.is_empty() { is_optional and @outcome.notes.has(step.span) }
+  claim if succeeds and result.is_empty() { optional is :written and @outcome.notes.has(step.span) }
 
   matches = @network.matching_devices(pattern)
   if matches.is_empty() {
-    @found_nothing(step.span, "this wildcard matches no device", none, is_optional)
+    @found_nothing(step.span, "this wildcard matches no device", none, optional)
   }
 
   matches.map(each => reach(each, span, step, []))
@@ -251,11 +259,11 @@ fn Run.expand_step(
   outer: Reached,
   step: Step,
   pattern: Pattern,
-  is_optional: Bool,
+  optional: Optional,
 ) -> List<Reached> {
   // So does one that matches nothing in any one section.
   claim if fails { @outcome.failures.size > old @outcome.failures.size }
-  claim if succeeds and result.is_empty() { is_optional and @outcome.notes.has(step.span) }
+  claim if succeeds and result.is_empty() { optional is :written and @outcome.notes.has(step.span) }
 
   found = @look_inside(outer.found, step, pattern)
   if not step.is_wild() { return [Reached { found, captures: outer.captures }] }
@@ -263,7 +271,7 @@ fn Run.expand_step(
   matches = @members_of(found, step, pattern)
   if matches.is_empty() {
     @cite(found)
-    @found_nothing(step.span, "this wildcard matches nothing", outer.found.place, is_optional)
+    @found_nothing(step.span, "this wildcard matches nothing", outer.found.place, optional)
   }
 
   matches.map(each => reach(each, found.span, step, outer.captures))
