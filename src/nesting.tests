@@ -7,10 +7,11 @@ import ./parser
 const addresses = "device[a][port *][ip address *]"
 const port_count = 300
 
-// Returns the verdict of a rule on a switch whose ports each have their own address. It fails if
-// that takes more than 5 MB, where keeping a fact for each pair of ports takes over 20.
+// Returns the verdict of a rule on a switch whose ports each have their own address and VLAN. It
+// fails if that takes more than 5 MB, where keeping a fact for each pair of ports takes over 20.
 fn verdict_of(body: Str) -> Text {
-  text = List.filled_by(port_count, port => "port {port}\n ip address 10.{port}\n").join("")
+  var text = ""
+  for port in 1..=port_count { text += "port {port}\n ip address 10.{port}\n vlan {port}\n" }
   network = network_of([("a", text)])
   rule = parser.parse("rule \"r\"\n {body}")[0]
   tasks.isolated(
@@ -21,10 +22,32 @@ fn verdict_of(body: Str) -> Text {
 
 const copies = "count(b in {addresses} where b == a)"
 
-test "for needs little memory to find that no address is used twice" {
-  expect verdict_of("for a in {addresses}\n  assert {copies} == 1") == "passed"
+test "a rule that compares every pair needs little memory, wherever the comparison is" {
+  (body, expected) = each(
+    ("for a in {addresses}\n  assert {copies} == 1", "passed"),
+    ("assert all(a in {addresses}: {copies} == 1)", "passed"),
+    ("assert all(a in {addresses}: {copies} == 2)", "failed"),
+    ("assert any(a in {addresses}: {copies} == 1)", "passed"),
+    ("assert any(a in {addresses}: {copies} == 2)", "failed"),
+    ("assert all(a in {addresses}: all(b in {addresses}: b == a or b != a))", "passed"),
+    ("assert count(a in {addresses} where {copies} == 1) == {port_count}", "passed"),
+    ("assert count(a in {addresses} where {copies} > 1) == 0", "passed"),
+    ("for a in {addresses} where {copies} == 1\n  assert a is on", "passed"),
+    ("for a in optional {addresses} where {copies} > 1\n  assert a is off", "skipped"),
+    ("if all(a in {addresses}: {copies} == 1)\n  assert 1 == 1", "passed"),
+  )
+  expect verdict_of(body) == expected
 }
 
-test "all needs little memory to find that no address is used twice" {
-  expect verdict_of("assert all(a in {addresses}: {copies} == 1)") == "passed"
+test "so does one that reads the same things again for each pair, or for each member" {
+  ports = "device[a][port *]"
+  condition = each(
+    "count(b in {ports} where b[ip address] == a[ip address]) == 1",
+    "count(b in {ports} where b[ip address] != first) > 0",
+    "count(b in {ports} where vlans(b[vlan *]) == vlans(a[vlan *])) == 1",
+    "vlans({ports}[vlan *]) contains a[vlan]",
+    "count(id in vlans({ports}[vlan *]) where id == a[vlan]) == 1",
+  )
+  first = "let first = device[a][port 1][ip address]"
+  expect verdict_of("{first}\n assert all(a in {ports}: {condition})") == "passed"
 }
