@@ -342,3 +342,7 @@ is never `missing`, that no name is off while a line that begins with it is on, 
 agrees with each default's name when it's spelled out, and when a plain line is an empty section.
 The parsers' messages, the other comparisons and the report's wording are tested by examples, and
 100,000 cables, defaults, trunks and `vlan` lines by scripts.
+
+**Memory** is only tested. An `all`, `any` or `where` that compares each member with every other
+keeps one copy of each thing that a failure might cite. It can still grow with the number of pairs
+if each pair has something of its own to show, as a false `==` of two sets does.

@@ -14,6 +14,7 @@ pub data Line {
   children: List<LineId> = [],  // those still in effect, sorted by their words
   repeats: List<LineId> = [],   // the other lines with its words that it stands for
   removed: List<LineId> = [],   // the settings that it's the last "no" line to cover
+  has_negations: Bool = false,  // a "no" line is directly under it
 }
 
 // The first line has no words, and stands for the top level of the file.
@@ -174,6 +175,7 @@ fn Config.settle(edit self, section: LineId, edit nested: Nested, headings: Head
   var merges = List<(LineId, LineId)>(), removals = List<(LineId, LineId)>()
   var kept = @in_effect(@sorted(settings), edit merges, edit removals)
   kept.append(@in_effect(@sorted(scopes), edit merges, edit removals))
+  @lines[section].has_negations = kept.any(id => @lines[id].is_negation)
   @lines[section].children = @sorted(kept)
   for (setting, no) in removals { @lines[no].removed.push(setting) }
   for (repeat, original) in merges {

@@ -52,13 +52,14 @@ fn Run.look_inside(edit self, outer: Found, step: Step, pattern: Pattern) -> Fou
     fail @give_up(outer.span, reason.message)
   }
 
+  doubt = setting.doubt
   found = Found { span: Span { ..outer.span, end: step.span.end }, place: :setting(setting) }
-  if setting.doubt is some(doubt) {
+  if doubt is some(reason) {
     // A doubt about a wildcard's default comes before a "no" line outside the section.
-    if doubt is :beside(_) and step.is_wild() { _ = @members_of(found, step, pattern) }
+    if reason is :beside(_) and step.is_wild() { _ = @members_of(found, step, pattern) }
 
     @cite(found)
-    fail @give_up(step.span, advice_for(doubt, pattern))
+    fail @give_up(step.span, advice_for(reason, pattern))
   }
 
   found

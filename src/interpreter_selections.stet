@@ -165,11 +165,20 @@ fn Run.candidates(edit self, selection: Selection, edit unmatched: List<Clues>) 
       meaning = @evaluate(item)
       Member { meaning, clues: @trail.detach(since: mark) }
     })
-    :path(path) => @expand(path, optional_in(selection), edit unmatched).reached.map(reached => {
-      Member { meaning: :place(reached.found.place), captures: reached.captures }
-    })
+    :path(path) => members_at(@expand(path, optional_in(selection), edit unmatched).reached)
     :set(expression, span) => @expand_set(expression, span, optional_in(selection), edit unmatched)
   }
+}
+
+fn members_at(take all_reached: List<Reached>) -> List<Member> {
+  claim result.size == (old all_reached).size
+
+  var members = List<Member>()
+  for reached in take all_reached {
+    members.push(Member { meaning: :place(reached.found.place), captures: reached.captures })
+  }
+
+  members
 }
 
 fn Run.expand_set(
@@ -248,7 +257,7 @@ fn Run.expand_devices(
     @found_nothing(step.span, "this wildcard matches no device", none, optional)
   }
 
-  matches.map(each => reach(each, span, step, []))
+  reach(matches, span, step, [])
 }
 
 const doubtful_default_advice = "this wildcard matches a default that may no longer hold: "
@@ -274,7 +283,7 @@ fn Run.expand_step(
     @found_nothing(step.span, "this wildcard matches nothing", outer.found.place, optional)
   }
 
-  matches.map(each => reach(each, found.span, step, outer.captures))
+  reach(matches, found.span, step, outer.captures)
 }
 
 fn Run.members_of(edit self, found: Found, step: Step, pattern: Pattern) -> List<Match> {
@@ -285,11 +294,19 @@ fn Run.members_of(edit self, found: Found, step: Step, pattern: Pattern) -> List
   }
 }
 
-fn reach(matched: Match, span: Span, step: Step, earlier: [Text]) -> Reached {
-  var captures = copy earlier
-  for index, wildcard in step.pieces.filter(piece => piece is :wildcard(_)) {
-    if wildcard is :wildcard(some(_)) { captures.push(matched.captures[index]) }
+fn reach(take matches: List<Match>, span: Span, step: Step, earlier: [Text]) -> List<Reached> {
+  claim result.size == (old matches).size
+
+  wildcards = step.pieces.filter(piece => piece is :wildcard(_))
+  var reached = List<Reached>()
+  for matched in take matches {
+    var captures = copy earlier
+    for index, wildcard in wildcards {
+      if wildcard is :wildcard(some(_)) { captures.push(matched.captures[index]) }
+    }
+
+    reached.push(Reached { found: Found { span, place: matched.place }, captures })
   }
 
-  Reached { found: Found { span, place: matched.place }, captures }
+  reached
 }

@@ -286,7 +286,10 @@ pub fn Section.doubt(self, pattern: Pattern, resolution: Resolution) -> Doubt? {
 pub fn Section.negation_beside(self, name: [Text], pattern: Pattern) -> Citation? {
   line = @config.lines[@id]
   parent = try line.parent
-  if @config.starting_with(parent, name).size <= 1 { return none }  // Most lines are alone.
+
+  // Every step of a path comes here, so the usual cases have to be quick.
+  if not @config.lines[parent].has_negations { return none }
+  if @config.starting_with(parent, name).size <= 1 { return none }
 
   off = negations_after(@config, parent, name, pattern)
     + negations_after(@config, parent, line.words, pattern)

@@ -44,7 +44,7 @@ test "so does one that reads the same things again for each pair, or for each me
   condition = each(
     "count(b in {ports} where b[ip address] == a[ip address]) == 1",
     "count(b in {ports} where b[ip address] != first) > 0",
-    "count(b in {ports} where vlans(b[vlan *]) == vlans(a[vlan *])) == 1",
+    "count(b in {ports} where vlans(b[vlan *]) != vlans(a[vlan *])) > 0",
     "vlans({ports}[vlan *]) contains a[vlan]",
     "count(id in vlans({ports}[vlan *]) where id == a[vlan]) == 1",
   )

@@ -168,8 +168,10 @@ pub fn Network.matching_settings(
     }
   }
 
-  @select(found, pattern, wants_off).map((name, resolution) => {
+  var matches = List<Match>()
+  for (name, resolution) in take @select(found, pattern, wants_off).into_list() {
     selected_as = pattern.wild_words(name)
+    captures = pattern.captures(name)
     setting = Setting {
       device: found.device,
       section: found.section,
@@ -178,8 +180,10 @@ pub fn Network.matching_settings(
       selected_as,
     }
 
-    Match { place: :setting(setting), captures: pattern.captures(name) }
-  })
+    matches.push(Match { place: :setting(setting), captures })
+  }
+
+  matches
 }
 
 // Returns the name of each of a wildcard's members, and the lines behind it.
