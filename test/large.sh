@@ -56,6 +56,25 @@ timeout 60 "$PROGRAM" routing ring2/s0.cfg --defaults routes > out || code=$?
 grep -qxF 'PASS  routes (1 check)' out
 grep -qF "routes:50001:1: ip route 50000 null  (isn't turned off)" out
 
+# Each of 50,000 neighbors has a "no" line beside it, and the first has 50,000 more.
+awk 'BEGIN {
+  for (n = 0; n < 50000; n++) {
+    print "neighbor " n " remote-as 1\nno neighbor " n " bfd\nno neighbor 0 filter " n
+  }
+  print "no neighbor 7 send-community"
+}' > peers
+cat > beside <<'END'
+rule "beside"
+  let first = device[peers][neighbor 0]
+  for n in device[peers][neighbor *]
+    assert n[send-community] is missing and first[shutdown] is missing
+END
+code=0
+timeout 60 "$PROGRAM" beside peers > out || code=$?
+[ "$code" = 1 ]
+grep -qxF 'FAIL  beside (50,000 checks, 1 failure)' out
+grep -qF 'peers:150001:1: no neighbor 7 send-community  (may turn it off)' out
+
 awk 'BEGIN {
   print "rule \"deep\""
   for (i = 0; i < 195; i++) { indent = indent " "; print indent "for a" i " in (1)" }

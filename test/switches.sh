@@ -39,3 +39,12 @@ grep -qxF 'FAIL  count (1 check, 1 failure)' out
 
 # The count cites each switch's 4,094 members once, and the "no" line.
 [ "$(grep -cF '    device[*][vlan * $]: ' out)" = 102351 ]
+
+# Every switch then loses all but two of its VLANs, a line at a time, and each "no" line is cited.
+awk 'BEGIN { for (v = 3; v <= 4094; v++) print "no vlan " v }' | tee -a s*.cfg > /dev/null
+printf 'rule "gone"\n assert vlans(device[*][vlan * $]) contains 3\n' > rules
+code=0
+timeout 60 "$PROGRAM" rules s*.cfg --defaults defaults > out || code=$?
+[ "$code" = 1 ]
+grep -qxF '    vlans(device[*][vlan * $]): 1-2' out
+[ "$(grep -cF ' is negated' out)" = 102300 ]
