@@ -277,6 +277,22 @@ test "a set has no answer just if a no line's list is mistyped, wherever that st
 }
 
 test "the lines that a failure cites are enough to work out its set" (seed: u64) {
+  expect_enough_is_cited(seed)
+}
+
+test "so they are where a cited line has the name of a default that was removed" {
+  expect_enough_is_cited(4446119983545587145)
+}
+
+// A bare `no vlan` removes the earlier lines that are on, and their names with them.
+fn names_in(lines: [Line]) -> List<Text> {
+  start = lines.find_last_where(line => line.vlans.is_empty()) else 0
+  (lines[..start].filter(line => line.is_no) + lines[start..]).map(
+    line => copy line.text.trim_prefix("no ")
+  )
+}
+
+fn expect_enough_is_cited(seed: u64) {
   var rng = random.new(seed)
   for _ in 0..10 {
     drawn = draw(edit rng)
@@ -295,7 +311,7 @@ test "the lines that a failure cites are enough to work out its set" (seed: u64)
     // unless a default has its name.
     var expected = cited.replayed()
     if not drawn.sections[0].is_empty() {
-      names = (drawn.sections[2] + drawn.sections[3]).map(line => copy line.text.trim_prefix("no "))
+      names = names_in(drawn.sections[2]) + names_in(drawn.sections[3])
       named = cited.sections[1].filter(line => names.has(line.text))
       merged = cited.sections[0] + named + cited.sections[2] + cited.sections[3]
       expected.retain(id => merged.any(line => not line.is_no and line.vlans.has(id)))
