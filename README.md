@@ -222,10 +222,10 @@ A `no` line takes its VLANs out of an earlier or a farther list on its own switc
 and then `no vlan 11` give `10,12`, though `for` selects `vlan 10-12` whole.
 
 A mistyped `no` line, such as `no vlan 100-4095` or `no vlan 50, 51`, leaves the set with no answer.
-That's so if the brackets, `$` aside, match a `no` line, and what their wildcard matches there begins
-with a digit and isn't a whole list. It may stand anywhere in the section, an enclosing one or the
-defaults that apply. `no vlan dot1q tag native` and `no vlan 10 name` do no harm. This misses a
-space after a whole list, so `no vlan 50 51` and `no vlan 50 - 52` are ignored.
+That's so if the brackets, `$` aside, match a `no` line, and what their wildcard matches there
+begins with a digit and isn't a whole list. It may stand anywhere in the section, an enclosing one
+or the defaults that apply. `no vlan dot1q tag native` and `no vlan 10 name` do no harm. This misses
+a space after a whole list, so `no vlan 50 51` and `no vlan 50 - 52` are ignored.
 
 **Using sets.** If either side of `==`, `!=`, `contains`, `+` or `-` is a set, the other is read as
 if inside `vlans()`. `in` tries `==` on each item, and `contains` means "has all of". `+` is union
@@ -313,8 +313,8 @@ are searched, nearest first.
 that's missing or on several lines, a path through a device or a section that isn't there, a name
 that's partly off, a line that was found to be replaced, a wildcard that was found to match a
 default with no answer, and brackets that were found to match the rest of a plain line, or of a `no`
-line beside the one that they look into. Finding those last four is only tested, and so is
-refusing to compare a section.
+line beside the one that they look into. Finding those last four is only tested, and so is refusing
+to compare a section.
 
 **The report and the exit code.** An assertion that's reached leaves a failure unless its condition
 came out true, and no failure or note is ever removed. Each gets a line in the report. A rule passes
@@ -345,4 +345,5 @@ The parsers' messages, the other comparisons and the report's wording are tested
 
 **Memory** is only tested. An `all`, `any` or `where` that compares each member with every other
 keeps one copy of each thing that a failure might cite. It can still grow with the number of pairs
-if each pair has something of its own to show, as a false `==` of two sets does.
+if each pair has something of its own to show, as a false `==` of two sets does, and more slowly if
+a `where` keeps scattered members.

@@ -9,7 +9,9 @@ trap 'rm -r "$folder"' EXIT
 awk -v folder="$folder" 'BEGIN {
   for (s = 0; s < 100; s++) {
     file = folder "/s" s ".cfg"
-    for (p = 1; p <= 48; p++) print "interface Ethernet" p "\n ip address 10." s "." p ".1/24" > file
+    for (p = 1; p <= 48; p++) {
+      print "interface Ethernet" p "\n ip address 10." s "." p ".1/24" > file
+    }
     close(file)
   }
 }'
