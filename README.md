@@ -41,7 +41,8 @@ Lines take effect in order. A repeated heading reopens its section, and `no ntp`
 along with all that begins with that word, until a later line turns it on again.
 
 A setting is looked for in its own section, then in each enclosing one, and last in the defaults.
-The first of those that mentions it decides, so a default never overrides a `no`.
+The first of those that mentions it decides, so a default never overrides a `no`. A line with others
+nested under it is a *heading*, and is never inherited.
 
 | Test | Means |
 |-|-|
