@@ -3,6 +3,7 @@ import random
 import server/scenarios { CommandResult, run_command, start_command, write_file }
 import ./drawn_networks { DrawnNetwork, draw_network }
 import ./drawn_rules { draw_condition, draw_rules }
+import ./fixtures { file_and_line, is_citation }
 import ./model { Findings, Problem }
 
 const leaf = """
@@ -1641,7 +1642,7 @@ fn problem_in(row: Str) -> Problem {
 
 fn citation_in(row: Str) -> Text? {
   if row.ends_with("has no configuration") { return row.cut_last(':').1?.trim() }
-  if not row.starts_with("      ") { return row.cut_text(", in ").1 }
+  if not is_citation(row) { return row.cut_text(", in ").1 }
   remark = if row.cut_text("  (").1 is some(rest) { " ({rest}" } else { "" }
-  row.trim().split(':').list()[..2].join(":") + remark
+  file_and_line(row) + remark
 }

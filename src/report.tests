@@ -1,8 +1,6 @@
 // Compares the report, on generated files, with a plain model that's written from the spec. The
 // model replays each line in order, and shares no code with the program.
-import ./fixtures { network_of }
-import ./interpreter
-import ./parser
+import ./fixtures { file_and_line, is_citation, report_of }
 
 // With only two words, lines often repeat, extend and negate each other.
 type Word = x | y
@@ -47,6 +45,8 @@ table applicable(spot: Spot) -> List<DefaultSpot> {
 data Entry { is_no: Bool, words: Words }
 data ModelLine { headings: Text, is_no: Bool, words: List<Text>, number: Int }
 data ModelFile { name: Text, text: Text = "", lines: List<ModelLine> = [] }
+
+fn ModelFile.as_files(self) -> List<(Str, Str)> { [(@name, @text)] }
 
 // Adds a line to the text, under a fresh copy of its headings.
 fn ModelFile.add_text(edit self, headings: Str, line: Str) {
@@ -184,15 +184,6 @@ fn modeled_remnant(
   []
 }
 
-fn report_of(device: ModelFile, standard: ModelFile, body: Str) -> Text {
-  network = network_of([(device.name, device.text)], standard.text)
-  text = "rule \"r\"\n {body}"
-  rule = parser.parse(text)[0]
-  Report("r", text, network).rule(rule, interpreter.run(rule, network))
-}
-
-fn file_and_line(citation: Str) -> Text { citation.trim().split(':').list()[..2].join(":") }
-
 fn cited_as(output: Str, remark: Str) -> List<Text> {
   output.lines().filter(line => line.ends_with("({remark})")).map(line => file_and_line(line))
 }
@@ -203,7 +194,7 @@ fn reported(output: Str, path: Str) -> List<Text> {
   for line in output.lines() {
     if line.starts_with("    {path}: ") { found.push(line.cut_text(" is ").1 else "") }
     is_context = line.ends_with(")") and not line.ends_with("(inherited from here)")
-    if line.starts_with("      ") and not is_context { found.push(file_and_line(line)) }
+    if is_citation(line) and not is_context { found.push(file_and_line(line)) }
   }
 
   found
@@ -241,7 +232,7 @@ test "each setting's state and citations match the model" (
     for spot in Spot.all {
       for is_exact in [false, true] {
         path = "device[a]{spot.path}[{name.join(" ")}{if is_exact { " $" } else { "" }}]"
-        output = report_of(device, standard, "assert {path} is on and 1 == 2")
+        output = report_of("assert {path} is on and 1 == 2", device.as_files(), standard.text)
         expect reported(output, path) == modeled(device, standard, spot, name, is_exact)
         expect_rivals(output, modeled_rivals(device, standard, spot, name, is_exact))
         remnant = modeled_remnant(device, standard, spot, name, is_exact)
@@ -253,7 +244,7 @@ test "each setting's state and citations match the model" (
 }
 
 fn passes(device: ModelFile, standard: ModelFile, condition: Str) -> Bool {
-  report_of(device, standard, "assert {condition}").starts_with("PASS")
+  report_of("assert {condition}", device.as_files(), standard.text).starts_with("PASS")
 }
 
 // This is the harm, and it needs no model: a feature passes as off while some of it is running.
@@ -289,7 +280,9 @@ test "a line that's in the file is never missing, however its text gets into the
       "assert {section}[\{\"{text[..1]}\"}{text[1..]}] is missing",
     ]
 
-    for body in bodies { expect report_of(device, standard, body).starts_with("FAIL") }
+    for body in bodies {
+      expect report_of(body, device.as_files(), standard.text).starts_with("FAIL")
+    }
   }
 }
 
@@ -320,10 +313,10 @@ test "a line is an empty section, unless the inner brackets are about the rest o
       ]
 
       for body in bodies {
-        output = report_of(plain, standard, body)
+        output = report_of(body, plain.as_files(), standard.text)
         expect output.starts_with(if is_on_the_line { "FAIL" } else { "PASS" })
         expect output.contains("the next words are on this line") == is_on_the_line
-        expect report_of(heading, standard, body).starts_with("PASS")
+        expect report_of(body, heading.as_files(), standard.text).starts_with("PASS")
       }
     }
   }
@@ -418,7 +411,7 @@ test "looking inside a line has no answer just if a no line beside it goes on to
         path = "{outer}[{inner.join(" ")}{if is_exact { " $" } else { "" }}]"
         is_wild = inner.has("*")
         condition = if is_wild { "count(x in optional {path}) == 0" } else { "{path} is missing" }
-        output = report_of(device, standard, "assert {condition}")
+        output = report_of("assert {condition}", device.as_files(), standard.text)
 
         // The rest of a plain line comes first.
         rest = whole[size..]
@@ -439,7 +432,8 @@ test "looking inside a line has no answer just if a no line beside it goes on to
 
 // Returns the name of each member of a selection, or none if a wildcard has no answer.
 fn members(device: ModelFile, standard: ModelFile, path: Str) -> List<Text>? {
-  output = report_of(device, standard, "for member in optional {path}\n  assert 1 == 2")
+  output =
+    report_of("for member in optional {path}\n  assert 1 == 2", device.as_files(), standard.text)
   if output.starts_with("FAIL") and not output.contains("this is false") { return none }
   output.lines()
     .filter(line => line.starts_with("    member: "))
@@ -523,7 +517,11 @@ test "a wildcard's rival is from the nearest section that has one" (
   var (device, standard) = files_of(written, offered)
   for word in Word.all { standard.write(source.headings, [word.name, "old"]) }
   for spot in Spot.all {
-    output = report_of(device, standard, "for line in device[a]{spot.path}[* old]\n  assert 1 == 1")
+    output = report_of(
+      "for line in device[a]{spot.path}[* old]\n  assert 1 == 1",
+      device.as_files(),
+      standard.text,
+    )
     rivals = ["*", "x", "y"].map(word => {
       modeled_rivals(device, standard, spot, [word, "old"], is_exact: false)
     })
@@ -567,7 +565,7 @@ test "a line whose last word is replaced never passes as on, and both lines are 
       inherited = write_at(edit device, edit standard, far, "{kept} old")
       nearer = write_at(edit device, edit standard, near, replacement)
       for body in bodies {
-        output = report_of(device, standard, body)
+        output = report_of(body, device.as_files(), standard.text)
         expect output.starts_with("FAIL")
         expect cited_as(output, "inherited from here") == [inherited]
         expect cited_as(output, "may replace it") == [nearer]

@@ -1,17 +1,9 @@
 // Tests the set that `vlans()` gathers from a switch's many `vlan` lines.
 import random { Rng }
-import ./fixtures { network_of }
-import ./interpreter
-import ./parser
-import ./report { Report }
+import ./fixtures { cited_rows, file_and_line, report_of }
 
-// Returns the report of a check that fails whatever the set is.
-fn report_on(path: Str, files: [(Str, Str)], default_text: Str) -> Text {
-  network = network_of(files, default_text)
-  text = "rule \"r\"\n assert not vlans({path}) contains \"none\""
-  rule = parser.parse(text)[0]
-  Report("rules", text, network).rule(rule, interpreter.run(rule, network))
-}
+// Returns a check that fails whatever a path's set is, so that the report shows it.
+fn showing(path: Str) -> Text { "assert not vlans({path}) contains \"none\"" }
 
 fn set_in(output: Str) -> Text? {
   row = try output.lines().first_where(line => line.starts_with("    vlans("))
@@ -19,7 +11,7 @@ fn set_in(output: Str) -> Text? {
 }
 
 fn set_of(brackets: Str, config: Str, default_text: Str = "") -> Text? {
-  set_in(report_on("device[a]{brackets}", [("a", config)], default_text))
+  set_in(report_of(showing("device[a]{brackets}"), [("a", config)], default_text))
 }
 
 test "the last line that names a VLAN decides, however the lists are spelled" {
@@ -44,9 +36,11 @@ test "a no line that's longer than the brackets, or has no list, takes nothing o
 test "a mistyped no line is only blamed if the set would otherwise have an answer" {
   path = "device[*][vlan * $]"
   mistyped_first = ("a", "vlan 1\nno vlan 0")
-  expect report_on(path, [mistyped_first, ("b", "vlan 4095")], "").contains("vlan 4095 is written")
-  expect report_on(path, [mistyped_first, ("b", "")], "").contains("this wildcard matches nothing")
-  expect cited_no_lines(report_on(path, [mistyped_first, ("b", "vlan 1\nno vlan 0")], ""))
+  expect report_of(showing(path), [mistyped_first, ("b", "vlan 4095")], "")
+    .contains("vlan 4095 is written")
+  expect report_of(showing(path), [mistyped_first, ("b", "")], "")
+    .contains("this wildcard matches nothing")
+  expect cited_no_lines(report_of(showing(path), [mistyped_first, ("b", "vlan 1\nno vlan 0")], ""))
     == ["a:2"]
 }
 
@@ -64,7 +58,7 @@ test "a no line that's shorter than the brackets takes its list out" {
 test "a wildcard whose members were all removed fails, and doesn't give an empty set" {
   removals = "no vlan 10\nno vlan 11"
   expect set_of("[vlan * $]", "vlan 10-11\n{removals}") == "none"
-  expect report_on("device[a][vlan * $]", [("a", "vlan 10\nvlan 11\n{removals}")], "")
+  expect report_of(showing("device[a][vlan * $]"), [("a", "vlan 10\nvlan 11\n{removals}")], "")
     .contains("this wildcard matches nothing")
 }
 
@@ -75,11 +69,11 @@ test "a $ keeps out longer lines, even those that have VLANs" {
 
 test "a no line on one switch takes nothing from another" {
   files = [("a", "vlan 1-3\nno vlan 2-3"), ("b", "vlan 2")]
-  expect set_in(report_on("device[*][vlan * $]", files, "")) == "1-2"
+  expect set_in(report_of(showing("device[*][vlan * $]"), files, "")) == "1-2"
 }
 
 test "a no line in an enclosing section takes VLANs out of a default, and is cited as inherited" {
-  output = report_on("device[a][port][vlan * $]", [("a", "no vlan 2\nport")], "vlan 1-3")
+  output = report_of(showing("device[a][port][vlan * $]"), [("a", "no vlan 2\nport")], "vlan 1-3")
   expect set_in(output) == "1,3"
   expect output.contains("vlan 2 is inherited from an enclosing section, and turned off")
   expect output.contains("a:1:1: no vlan 2  (inherited from here)")
@@ -87,7 +81,7 @@ test "a no line in an enclosing section takes VLANs out of a default, and is cit
 
 test "a repeat that undoes a part of a no line is cited after it" {
   config = "vlan 1-2\nvlan 2-3\nno vlan 2,3\nvlan 1-2"
-  output = report_on("device[a][vlan * $]", [("a", config)], "")
+  output = report_of(showing("device[a][vlan * $]"), [("a", config)], "")
   expect set_in(output) == "1-2"
   expect output.lines().filter_map(row => row.strip_prefix("      a:"))
     == ["1:1: vlan 1-2", "2:1: vlan 2-3", "3:1: no vlan 2,3", "4:1: vlan 1-2"]
@@ -101,7 +95,7 @@ test "a no line that's longer than the brackets is cited only if a VLAN went wit
     ("vlan 10 name a\nno vlan 10\nno vlan 10 name", "", "a:2"),
     ("vlan 10\nvlan 10 name a\nno vlan 10 name", "", ""),
   )
-  output = report_on("device[a][vlan *]", [("a", "{config}\nvlan 5")], default_text)
+  output = report_of(showing("device[a][vlan *]"), [("a", "{config}\nvlan 5")], default_text)
   expect cited_no_lines(output).join(" ") == expected
 }
 
@@ -111,7 +105,7 @@ test "a removed line only had VLANs if the wildcard could have selected it" {
     ("port\n vlan 5\n vlan 10 name a\n no vlan 10", ""),
     ("port\n vlan 5\nvlan 10\n name a\nno vlan 10", ""),
   )
-  output = report_on("device[a][port][vlan * $]", [("a", config)], "")
+  output = report_of(showing("device[a][port][vlan * $]"), [("a", config)], "")
   expect cited_no_lines(output).join(" ") == expected
 }
 
@@ -122,7 +116,7 @@ test "the set of what's turned off leaves out what was turned on again" {
 }
 
 test "a device stands for its name here too" {
-  expect set_in(report_on("device[*]", [("10", ""), ("11", "")], "")) == "10-11"
+  expect set_in(report_of(showing("device[*]"), [("10", ""), ("11", "")], "")) == "10-11"
 }
 
 // A line with no VLANs is a bare `no vlan`.
@@ -174,7 +168,11 @@ fn file_of(inner: [Line], outer: [Line]) -> Text {
 
 fn Drawn.report(self) -> Text {
   config = file_of(@sections[0], @sections[1])
-  report_on("device[a][port][vlan * $]", [("a", config)], file_of(@sections[2], @sections[3]))
+  report_of(
+    showing("device[a][port][vlan * $]"),
+    [("a", config)],
+    file_of(@sections[2], @sections[3]),
+  )
 }
 
 // A wildcard that matches nothing has no VLANs either.
@@ -250,9 +248,7 @@ fn Drawn.in_effect_order(self) -> List<(Text, Line)> {
 
 // Returns the "no" lines that a report cites, as FILE:LINE.
 fn cited_no_lines(output: Str) -> List<Text> {
-  output.lines()
-    .filter(row => row.starts_with("      ") and row.contains(": no "))
-    .map(row => row.trim().split(':').list()[..2].join(":"))
+  cited_rows(output).filter(row => row.contains(": no ")).map(row => file_and_line(row))
 }
 
 // This is the harm: a VLAN passes as defined, since the line that removes it couldn't be read.

@@ -2,10 +2,7 @@
 // shares no code with the program.
 import random { Rng }
 import ./drawn_networks { pick }
-import ./fixtures { network_of }
-import ./interpreter
-import ./parser
-import ./report { Report }
+import ./fixtures { cited_rows, file_and_line, report_of }
 
 // No list tells the VLANs from 4 to 4094 apart, so the model only has the numbers 1 to 4.
 table Spelling | text: Str        | members: Str {
@@ -138,27 +135,19 @@ const failing_statements: List<Text> = [
   "if vlans(trunk) == trunk\n  assert 1 == 2",
 ]
 
-fn Trunk.report(self, statements: Str) -> Text {
-  network = network_of([("a", @config)], @defaults)
-  text = "rule \"r\"\n let trunk = device[a][port][trunk vlan]\n {statements}"
-  rule = parser.parse(text)[0]
-  Report("rules", text, network).rule(rule, interpreter.run(rule, network))
-}
-
 // Returns each setting's line that a report cites, and whether it's marked as inherited.
 fn citations_in(text: Str) -> List<(Text, Bool)> {
-  text.lines()
-    .filter(row => row.starts_with("      ") and not row.ends_with("(not set here)"))
-    .map(
-      row => (row.trim().split(':').list()[..2].join(":"), row.ends_with("(inherited from here)"))
-    )
+  cited_rows(text)
+    .filter(row => not row.ends_with("(not set here)"))
+    .map(row => (file_and_line(row), row.ends_with("(inherited from here)")))
 }
 
 test "a trunk's set, or why it has none, and the lines that are cited match the model" (seed: u64) {
   var rng = random.new(seed)
   for statements in failing_statements {
     trunk = draw_trunk(edit rng)
-    text = trunk.report(statements)
+    body = "let trunk = device[a][port][trunk vlan]\n {statements}"
+    text = report_of(body, [("a", trunk.config)], trunk.defaults)
     lines = trunk.lines_read() else {
       expect text.contains("has no value") or text.contains("turns off only a part")
       continue
