@@ -18,27 +18,39 @@ const leaf = """
 const spine = "!\ninterface Ethernet7\n description to leaf Ethernet1\n"
 const standard = "lldp\ninterface Ethernet*\n  mtu 1500\n  duplex half\n"
 
-fn with_rules(rules: Str, scene: fn()) {
-  files: List<(Str, [u8])> = [
-    ("r", rules.bytes),
-    ("leaf.cfg", leaf.bytes),
-    ("spine.cfg", spine.bytes),
-    ("std", standard.bytes),
-  ]
+const leaf_and_spine: List<(Text, Text)> = [("leaf.cfg", leaf), ("spine.cfg", spine)]
+
+// Runs a scene on a machine that has these files: `rules`, each configuration, and any `defaults`.
+pub fn with_files(rules: Str, configs: [(Text, Text)], default_text: Str?, scene: fn()) {
+  var files: List<(Str, [u8])> = [("rules", rules.bytes)]
+  for (name, text) in configs { files.push((name, text.bytes)) }
+  if default_text is some(text) { files.push(("defaults", text.bytes)) }
   scenarios.run(main, autostart: false, files: files, scene)
 }
 
-fn expect_report(rules: Str, exit_code: u8, expected: Str) {
-  with_rules(rules, () => {
-    expect run_command("r leaf.cfg spine.cfg --defaults std")
+// Checks configurations, each given as a file's name and its text, and expects the whole report.
+pub fn expect_report(
+  rules: Str,
+  configs: [(Text, Text)],
+  default_text: Str?,
+  exit_code: u8,
+  expected: Str,
+) {
+  names = configs.map(config => config.0).join(" ")
+  option = if default_text is none { "" } else { "--defaults defaults" }
+  with_files(rules, configs, default_text, () => {
+    expect run_command("rules {names} {option}")
       == CommandResult { exit_code, stdout: "{expected}\n" }
   })
 }
 
+fn with_rules(rules: Str, scene: fn()) { with_files(rules, leaf_and_spine, standard, scene) }
+
 const passing_rule = "rule \"ok\"\n  assert device[leaf][lldp] is negated\n"
 
 test "rules that hold exit with 0" with scenarios {
-  expect_report(passing_rule, 0, "PASS  ok (1 check)\n1 rule on 2 devices: 1 passed")
+  expected = "PASS  ok (1 check)\n1 rule on 2 devices: 1 passed"
+  expect_report(passing_rule, leaf_and_spine, standard, 0, expected)
 }
 
 test "a failure cites the rule, and the line behind each state" with scenarios {
@@ -50,10 +62,10 @@ test "a failure cites the rule, and the line behind each state" with scenarios {
       assert device[leaf][interface Ethernet1][duplex half] is on
       assert device[core][ntp] is missing
     """
-  expect_report(rules, 1, """
+  expect_report(rules, leaf_and_spine, standard, 1, """
     FAIL  states (4 checks, 4 failures)
 
-      r:2:10: nothing discovers neighbors
+      rules:2:10: nothing discovers neighbors
         | assert (device[leaf][interface Ethernet1][cdp] is on
         |        ^^^^^^^^^^^^^^^^^^^^^^^^^^^^^^^^^^^^^^^^^^^^^
         | or device[leaf][interface Ethernet1][lldp] is on), "nothing discovers neighbors"
@@ -64,24 +76,24 @@ test "a failure cites the rule, and the line behind each state" with scenarios {
           leaf.cfg:2:1: interface Ethernet1  (not set here)
           leaf.cfg:1:1: no lldp  (inherited from here)
 
-      r:4:10: this is false
+      rules:4:10: this is false
         | assert device[spine][ntp] is on or device[spine][interface Ethernet7][mtu] is written
         |        ^^^^^^^^^^^^^^^^^^^^^^^^^^^^^^^^^^^^^^^^^^^^^^^^^^^^^^^^^^^^^^^^^^^^^^^^^^^^^^
         device[spine][ntp]: spine > ntp is missing
           spine.cfg:1:1: the top level  (not set here)
         device[spine][interface Ethernet7][mtu]: spine > interface Ethernet7 > mtu is inherited from the defaults
           spine.cfg:2:1: interface Ethernet7  (not set here)
-          std:3:3: mtu 1500  (inherited from here)
+          defaults:3:3: mtu 1500  (inherited from here)
 
-      r:5:43: a nearer line may replace the inherited one: if it does, compare the value of [duplex], and if it doesn't, write [duplex half $]
+      rules:5:43: a nearer line may replace the inherited one: if it does, compare the value of [duplex], and if it doesn't, write [duplex half $]
         | assert device[leaf][interface Ethernet1][duplex half] is on
         |                                         ^^^^^^^^^^^^^
         device[leaf][interface Ethernet1][duplex half]: leaf > interface Ethernet1 > duplex half is inherited from the defaults
           leaf.cfg:2:1: interface Ethernet1  (not set here)
-          std:4:3: duplex half  (inherited from here)
+          defaults:4:3: duplex half  (inherited from here)
           leaf.cfg:5:3: duplex full  (may replace it)
 
-      r:6:10: no configuration was given for this device
+      rules:6:10: no configuration was given for this device
         | assert device[core][ntp] is missing
         |        ^^^^^^^^^^^^
         device[core]: core has no configuration
@@ -97,10 +109,10 @@ test "a failure across devices cites both, and where a value was inherited from"
         for link in port[description to <peer> <far>]
           assert port[mtu] == device[\{peer}][interface \{far}][mtu]
     """
-  expect_report(rules, 1, """
+  expect_report(rules, leaf_and_spine, standard, 1, """
     FAIL  cable (1 check, 1 failure)
 
-      r:4:14: this is false
+      rules:4:14: this is false
         | assert port[mtu] == device[\{peer}][interface \{far}][mtu]
         |        ^^^^^^^^^^^^^^^^^^^^^^^^^^^^^^^^^^^^^^^^^^^^^^^^^
         port: leaf > interface Ethernet1 is written
@@ -111,7 +123,7 @@ test "a failure across devices cites both, and where a value was inherited from"
           leaf.cfg:4:3: mtu 9000
         device[\{peer}][interface \{far}][mtu]: spine > interface Ethernet7 > mtu is inherited from the defaults
           spine.cfg:2:1: interface Ethernet7  (not set here)
-          std:3:3: mtu 1500  (inherited from here)
+          defaults:3:3: mtu 1500  (inherited from here)
 
     1 rule on 2 devices: 1 failed
     """)
@@ -119,15 +131,17 @@ test "a failure across devices cites both, and where a value was inherited from"
 
 test "a wildcard that matches nothing is always in the report" with scenarios {
   rules = "rule \"ntp\"\n for server in optional device[*][ntp server *]\n  assert server != \"x\""
-  expect_report(rules, 0, """
+  expect_report(rules, leaf_and_spine, standard, 0, """
     SKIP  ntp (0 checks)
-      r:2:34: note: this wildcard matches nothing in leaf, and in 1 other place
+      rules:2:34: note: this wildcard matches nothing in leaf, and in 1 other place
     1 rule on 2 devices: 1 skipped
     """)
-  expect_report("rule \"lldp\"\n for x in device[leaf][lldp *]\n  assert x is on", 1, """
+
+  required = "rule \"lldp\"\n for x in device[leaf][lldp *]\n  assert x is on"
+  expect_report(required, leaf_and_spine, standard, 1, """
     FAIL  lldp (0 checks, 1 failure)
 
-      r:2:23: this wildcard matches nothing (write "optional" if that's allowed)
+      rules:2:23: this wildcard matches nothing (write "optional" if that's allowed)
         | for x in device[leaf][lldp *]
         |                      ^^^^^^^^
         device[leaf][lldp *]: leaf > lldp * is negated
@@ -139,11 +153,11 @@ test "a wildcard that matches nothing is always in the report" with scenarios {
 
 test "a failure cites where an optional wildcard matched nothing" with scenarios {
   rules = "rule \"lldp\"\n assert count(x in optional device[*][lldp *]) > 0"
-  expect_report(rules, 1, """
+  expect_report(rules, leaf_and_spine, standard, 1, """
     FAIL  lldp (1 check, 1 failure)
-      r:2:38: note: this wildcard matches nothing in leaf, and in 1 other place
+      rules:2:38: note: this wildcard matches nothing in leaf, and in 1 other place
 
-      r:2:9: this is false
+      rules:2:9: this is false
         | assert count(x in optional device[*][lldp *]) > 0
         |        ^^^^^^^^^^^^^^^^^^^^^^^^^^^^^^^^^^^^^^^^^^
         device[*][lldp *]: leaf > lldp * is negated
@@ -160,42 +174,9 @@ test "a path that's written twice is cited once" with scenarios {
   with_rules(
     "rule \"r\"\n assert device[leaf][lldp] is on or device[leaf][lldp] is missing",
     () => {
-      expect run_command("r leaf.cfg").stdout.count("leaf.cfg:1:1: no lldp") == 1
+      expect run_command("rules leaf.cfg").stdout.count("leaf.cfg:1:1: no lldp") == 1
     },
   )
-}
-
-// Checks the switches leaf1, leaf2 and so on, and expects the whole report.
-fn expect_leaves_report(rules: Str, texts: [Str], default_text: Str, exit_code: u8, expected: Str) {
-  names = List.filled_by(texts.size, index => "leaf{index + 1}.cfg")
-  var files: List<(Str, [u8])> = [("rules", rules.bytes), ("defaults", default_text.bytes)]
-  for index, text in texts { files.push((names[index], text.bytes)) }
-  scenarios.run(main, autostart: false, files: files, () => {
-    expect run_command("rules {names.join(" ")} --defaults defaults")
-      == CommandResult { exit_code, stdout: "{expected}\n" }
-  })
-}
-
-fn expect_leaf1_report(rules: Str, text: Str, default_text: Str, exit_code: u8, expected: Str) {
-  expect_leaves_report(rules, [text], default_text, exit_code, expected)
-}
-
-fn expect_cable_report(
-  rules: Str,
-  leaf1: Str,
-  spine1: Str,
-  default_text: Str,
-  exit_code: u8,
-  expected: Str,
-) {
-  scenarios.run(main, autostart: false, () => {
-    write_file("rules", rules)
-    write_file("leaf1.cfg", leaf1)
-    write_file("spine1.cfg", spine1)
-    write_file("defaults", default_text)
-    expect run_command("rules leaf1.cfg spine1.cfg --defaults defaults")
-      == CommandResult { exit_code, stdout: "{expected}\n" }
-  })
 }
 
 test "a default doesn't pass where the port has a longer value" with scenarios {
@@ -205,7 +186,7 @@ test "a default doesn't pass where the port has a longer value" with scenarios {
     """
   text = "interface Ethernet1\n  speed forced 100gfull\n"
   default_text = "interface Ethernet*\n  speed auto\n"
-  expect_leaf1_report(rules, text, default_text, 1, """
+  expect_report(rules, [("leaf1.cfg", text)], default_text, 1, """
     FAIL  auto (1 check, 1 failure)
 
       rules:2:44: a nearer line may replace the inherited one: if it does, compare the value of [speed], and if it doesn't, write [speed auto $]
@@ -234,7 +215,7 @@ test "a filter has no answer where the port has a longer value" with scenarios {
       switchport mode dynamic desirable
     """
   default_text = "interface Ethernet*\n  switchport mode access\n"
-  expect_leaf1_report(rules, text, default_text, 1, """
+  expect_report(rules, [("leaf1.cfg", text)], default_text, 1, """
     FAIL  access ports (1 check, 1 failure)
 
       rules:2:48: a nearer line may replace the inherited one: if it does, compare the value of [switchport mode], and if it doesn't, write [switchport mode access $]
@@ -258,7 +239,7 @@ test "not doesn't hide a longer value that replaces an enclosing section's" with
     """
   text = "transport input ssh\nline vty\n  transport input telnet ssh\n"
   default_text = ""
-  expect_leaf1_report(rules, text, default_text, 1, """
+  expect_report(rules, [("leaf1.cfg", text)], default_text, 1, """
     FAIL  ssh (1 check, 1 failure)
 
       rules:2:37: a nearer line may replace the inherited one: if it does, compare the value of [transport input], and if it doesn't, write [transport input ssh $]
@@ -280,7 +261,7 @@ test "a more specific default with a longer value may replace a general one" wit
     """
   text = "interface Ethernet1\n"
   default_text = "speed auto\ninterface Ethernet*\n  speed forced 100gfull\n"
-  expect_leaf1_report(rules, text, default_text, 1, """
+  expect_report(rules, [("leaf1.cfg", text)], default_text, 1, """
     FAIL  auto (1 check, 1 failure)
 
       rules:2:44: a nearer line may replace the inherited one: if it does, compare the value of [speed], and if it doesn't, write [speed auto $]
@@ -312,7 +293,7 @@ test "a value outside the brackets, or a name that ends with $, has an answer" w
       switchport access vlan 20
     """
   default_text = "lldp run\ninterface Ethernet*\n  speed auto\n  switchport mode access\n"
-  expect_leaf1_report(rules, text, default_text, 0, """
+  expect_report(rules, [("leaf1.cfg", text)], default_text, 0, """
     PASS  value (3 checks)
     PASS  name (1 check)
     2 rules on 1 device: 2 passed
@@ -343,7 +324,7 @@ test "a no line, a heading, a shorter line and a line beside the default replace
     interface Ethernet*
       switchport nonegotiate
     """
-  expect_leaf1_report(rules, text, default_text, 0, """
+  expect_report(rules, [("leaf1.cfg", text)], default_text, 0, """
     PASS  not replaced (4 checks)
     1 rule on 1 device: 1 passed
     """)
@@ -357,7 +338,7 @@ test "a port's own heading in the defaults beats a later one that adds a star" w
     """
   text = "interface Ethernet1\ninterface Ethernet10\n"
   default_text = "interface Ethernet1\n  mtu 9000\ninterface Ethernet1*\n  mtu 1500\n"
-  expect_leaf1_report(rules, text, default_text, 1, """
+  expect_report(rules, [("leaf1.cfg", text)], default_text, 1, """
     FAIL  packet size (2 checks, 1 failure)
 
       rules:3:12: this is false
@@ -387,7 +368,7 @@ test "looking inside a line for the words that follow its name has no answer" wi
     line vty 0 4
     """
   default_text = "line vty\n  transport input ssh\n"
-  expect_leaf1_report(rules, text, default_text, 1, """
+  expect_report(rules, [("leaf1.cfg", text)], default_text, 1, """
     FAIL  read only (2 checks, 1 failure)
 
       rules:3:12: the next words are on this line, and not nested under it, so put them in the same brackets
@@ -414,7 +395,8 @@ test "a default doesn't pass inside a line if a no line beside it turns that off
       neighbor 192.0.2.2 remote-as 65002
       no neighbor 192.0.2.2 bfd
     """
-  expect_leaf1_report(rules, leaf1, "router bgp *\n  neighbor *\n    send-community\n", 1, """
+  default_text = "router bgp *\n  neighbor *\n    send-community\n"
+  expect_report(rules, [("leaf1.cfg", leaf1)], default_text, 1, """
     FAIL  communities (2 checks, 1 failure)
 
       rules:3:13: a "no" line in the enclosing section may turn this off, so join the two pairs of brackets
@@ -446,7 +428,7 @@ test "a setting isn't missing under a heading if a no line beside that covers it
       no neighbor 192.0.2.1 bfd
       no neighbor 192.0.2.1 bfd interval 50
     """
-  expect_leaf1_report(rules, leaf1, "", 1, """
+  expect_report(rules, [("leaf1.cfg", leaf1)], "", 1, """
     FAIL  heading (2 checks, 1 failure)
 
       rules:4:11: a "no" line in the enclosing section may turn this off, so join the two pairs of brackets
@@ -472,7 +454,7 @@ test "a longer no line doesn't turn off a default" with scenarios {
     """
   text = "no ip routing vrf MGMT\n"
   default_text = "ip routing\n"
-  expect_leaf1_report(rules, text, default_text, 1, """
+  expect_report(rules, [("leaf1.cfg", text)], default_text, 1, """
     FAIL  no routing (1 check, 1 failure)
 
       rules:2:23: a "no" line turns off only a part of this, so add more words or end it with $
@@ -508,7 +490,7 @@ test "a name is off only if no lines cover all that it would inherit" with scena
       no lldp
     """
   default_text = "cdp run\nlldp run\nip http server\n"
-  expect_leaf1_report(rules, text, default_text, 1, """
+  expect_report(rules, [("leaf1.cfg", text)], default_text, 1, """
     FAIL  partly off (1 check, 1 failure)
 
       rules:2:48: a "no" line turns off only a part of this, so add more words or end it with $
@@ -531,7 +513,7 @@ test "a switch's own community doesn't hide a default one from a wildcard" with 
     """
   text = "snmp-server community s3cret ro\nno snmp-server community private\n"
   default_text = "snmp-server community public ro\nsnmp-server community private rw\n"
-  expect_leaf1_report(rules, text, default_text, 1, """
+  expect_report(rules, [("leaf1.cfg", text)], default_text, 1, """
     FAIL  well-known names (2 checks, 1 failure)
 
       rules:3:12: this is false
@@ -564,7 +546,7 @@ test "a wildcard adds each default once, as on or as off, and no enclosing secti
       ip helper-address 192.0.2.2
     """
   default_text = "snmp-server community public ro\nsnmp-server community private rw\n"
-  expect_leaves_report(rules, [leaf1, leaf2], default_text, 0, """
+  expect_report(rules, [("leaf1.cfg", leaf1), ("leaf2.cfg", leaf2)], default_text, 0, """
     PASS  turned off (2 checks)
     PASS  each name once (1 check)
     PASS  enclosing lists (1 check)
@@ -583,7 +565,7 @@ test "a wildcard has no answer if a default that it matches has none" with scena
   leaf1 = "hostname leaf1\nsnmp-server community s3cret\n"
   leaf2 = "no snmp-server community\nsnmp-server community s3cret\n"
   default_text = "snmp-server community public\nsnmp-server community private\n"
-  expect_leaves_report(rules, [leaf1, leaf2], default_text, 1, """
+  expect_report(rules, [("leaf1.cfg", leaf1), ("leaf2.cfg", leaf2)], default_text, 1, """
     FAIL  two readings (1 check, 1 failure)
 
       rules:2:38: this wildcard matches a default that may no longer hold: compare a value instead, or write or negate that line
@@ -607,8 +589,8 @@ test "two values in one section are both on, and comparing them shows both" with
     """
   with_rules(rules, () => {
     write_file("leaf.cfg", "switchport mode access\nswitchport mode trunk\n")
-    output = run_command("r leaf.cfg").stdout
-    expect output.starts_with("FAIL  mode (2 checks, 1 failure)\n\n  r:3:10: ")
+    output = run_command("rules leaf.cfg").stdout
+    expect output.starts_with("FAIL  mode (2 checks, 1 failure)\n\n  rules:3:10: ")
     expect output.contains("leaf.cfg:1:1: switchport mode access")
     expect output.contains("leaf.cfg:2:1: switchport mode trunk")
   })
@@ -621,8 +603,9 @@ test "a section that's named in full can't be compared, even under not" with sce
     rule "no permit"
       assert not device[leaf1][ip access-list X] matches "*permit*"
     """
-  texts = ["ip access-list X\n  permit ip any any\n", "ip access-list X\n  deny ip any any\n"]
-  expect_leaves_report(rules, texts, "", 1, """
+  leaf1 = "ip access-list X\n  permit ip any any\n"
+  leaf2 = "ip access-list X\n  deny ip any any\n"
+  expect_report(rules, [("leaf1.cfg", leaf1), ("leaf2.cfg", leaf2)], "", 1, """
     FAIL  same list (1 check, 1 failure)
 
       rules:2:10: this is a section, so compare the lines under it
@@ -667,7 +650,7 @@ test "a heading's value, a plain line and a wildcard's member can be compared" w
       router-id 192.0.2.9
     """
   expected = "PASS  as before (6 checks)\n1 rule on 2 devices: 1 passed"
-  expect_leaves_report(rules, [text, text], "", 0, expected)
+  expect_report(rules, [("leaf1.cfg", text), ("leaf2.cfg", text)], "", 0, expected)
 }
 
 test "a false == of sets shows their lines, and what's only on each side" with scenarios {
@@ -687,7 +670,7 @@ test "a false == of sets shows their lines, and what's only on each side" with s
     interface Ethernet1
       switchport trunk allowed vlan 10-11,20,30-33
     """
-  expect_cable_report(rules, leaf1, spine1, "", 1, """
+  expect_report(rules, [("leaf1.cfg", leaf1), ("spine1.cfg", spine1)], "", 1, """
     FAIL  ends agree (1 check, 1 failure)
 
       rules:4:10: this is false
@@ -732,7 +715,7 @@ test "a forbidden VLAN is found in all, and after a repeated add" with scenarios
     interface Ethernet*
       switchport trunk allowed vlan all
     """
-  expect_leaf1_report(rules, leaf1, default_text, 1, """
+  expect_report(rules, [("leaf1.cfg", leaf1)], default_text, 1, """
     FAIL  no 666 (5 checks, 3 failures)
 
       rules:3:12: this is false
@@ -789,7 +772,7 @@ test "changes take effect from the farthest section inward" with scenarios {
     interface Ethernet*
       switchport trunk allowed vlan 1,10,20
     """
-  expect_leaf1_report(rules, leaf1, default_text, 1, """
+  expect_report(rules, [("leaf1.cfg", leaf1)], default_text, 1, """
     FAIL  carries ours (2 checks, 1 failure)
 
       rules:3:12: this is false
@@ -833,7 +816,7 @@ test "a no line ends the reading of a set, and a longer one leaves no answer" wi
     interface Ethernet*
       switchport trunk allowed vlan all
     """
-  expect_leaf1_report(rules, leaf1, default_text, 1, """
+  expect_report(rules, [("leaf1.cfg", leaf1)], default_text, 1, """
     FAIL  has 10 (4 checks, 3 failures)
 
       rules:3:12: these lines change a list of VLANs, but there's none to start from
@@ -885,7 +868,7 @@ test "a set with no answer says why, even under not" with scenarios {
     interface Ethernet4
       mtu 9000
     """
-  expect_leaf1_report(rules, leaf1, "", 1, """
+  expect_report(rules, [("leaf1.cfg", leaf1)], "", 1, """
     FAIL  no 666 (4 checks, 4 failures)
 
       rules:3:16: two lines give different lists of VLANs (is "add" missing?)
@@ -982,7 +965,7 @@ test "lists that are spelled differently are equal as sets" with scenarios {
     interface Ethernet*
       switchport trunk allowed vlan all
     """
-  expect_cable_report(rules, leaf1, spine1, default_text, 0, """
+  expect_report(rules, [("leaf1.cfg", leaf1), ("spine1.cfg", spine1)], default_text, 0, """
     PASS  ends agree (5 checks)
     PASS  sets (5 checks)
     PASS  text is as before (2 checks)
@@ -1003,7 +986,7 @@ test "a loop over a set cites its member, and then the set" with scenarios {
     interface Vlan10
     interface Vlan30
     """
-  expect_leaf1_report(rules, leaf1, "", 1, """
+  expect_report(rules, [("leaf1.cfg", leaf1)], "", 1, """
     FAIL  each is routed (3 checks, 1 failure)
 
       rules:4:14: this is false
@@ -1039,7 +1022,7 @@ test "an empty set is like a wildcard that matches nothing" with scenarios {
       switchport trunk allowed vlan 10
       switchport trunk allowed vlan remove 5-15
     """
-  expect_leaf1_report(rules, leaf1, "", 1, """
+  expect_report(rules, [("leaf1.cfg", leaf1)], "", 1, """
     FAIL  needed (0 checks, 1 failure)
 
       rules:3:15: this set is empty (write "optional" if that's allowed)
@@ -1089,7 +1072,7 @@ test "a switch's vlan lines, and the defaults', make one set" with scenarios {
     interface Ethernet1
       switchport trunk allowed vlan 30-32,40
     """
-  expect_leaves_report(rules, [leaf1, leaf2], "vlan 1\n", 0, """
+  expect_report(rules, [("leaf1.cfg", leaf1), ("leaf2.cfg", leaf2)], "vlan 1\n", 0, """
     PASS  defined (2 checks)
     PASS  sets (4 checks)
     2 rules on 2 devices: 2 passed
@@ -1115,7 +1098,7 @@ test "a failure cites each of a wildcard's lists, and then their set" with scena
       switchport trunk allowed vlan 10,30-33
       switchport trunk allowed vlan add 40
     """
-  expect_leaf1_report(rules, leaf1, "vlan 1\n", 1, """
+  expect_report(rules, [("leaf1.cfg", leaf1)], "vlan 1\n", 1, """
     FAIL  defined (2 checks, 1 failure)
 
       rules:5:14: this is false
@@ -1149,7 +1132,7 @@ test "two switches' VLANs are compared without a loop" with scenarios {
     """
   leaf1 = "vlan 10-12\nvlan 20\n"
   leaf2 = "vlan 11\nvlan 10\n  name users\nvlan 20-21\n"
-  expect_leaves_report(rules, [leaf1, leaf2], "", 1, """
+  expect_report(rules, [("leaf1.cfg", leaf1), ("leaf2.cfg", leaf2)], "", 1, """
     FAIL  the pair agrees (1 check, 1 failure)
 
       rules:2:10: this is false
@@ -1180,7 +1163,7 @@ test "one set can have the whole network's VLANs" with scenarios {
     """
   leaf1 = "vlan 10\n"
   leaf2 = "hostname leaf2\nvlan 600-700\n"
-  expect_leaves_report(rules, [leaf1, leaf2], "", 1, """
+  expect_report(rules, [("leaf1.cfg", leaf1), ("leaf2.cfg", leaf2)], "", 1, """
     FAIL  no 666 (1 check, 1 failure)
 
       rules:2:10: this is false
@@ -1202,7 +1185,7 @@ test "of a wildcard's members, only the first that isn't a list is cited" with s
       assert not vlans(device[leaf1][vlan *]) contains 666
     """
   leaf1 = "vlan 10\nvlan internal order ascending\nvlan 4095\n"
-  expect_leaf1_report(rules, leaf1, "", 1, """
+  expect_report(rules, [("leaf1.cfg", leaf1)], "", 1, """
     FAIL  no 666 (1 check, 1 failure)
 
       rules:2:14: this isn't a list of VLANs from 1 to 4094
@@ -1221,7 +1204,7 @@ test "a wildcard in vlans() that matches nothing doesn't advise optional" with s
       for s in device[*]
         assert not vlans(s[vlan * $]) contains 666
     """
-  expect_leaf1_report(rules, "hostname a\n", "", 1, """
+  expect_report(rules, [("leaf1.cfg", "hostname a\n")], "", 1, """
     FAIL  defined (1 check, 1 failure)
 
       rules:3:23: this wildcard matches nothing
@@ -1243,7 +1226,7 @@ test "a loop goes over a switch's VLANs" with scenarios {
           assert switch[interface Vlan\{id}] is written
     """
   leaf1 = "vlan 30-31\nvlan 1,10\ninterface Vlan10\ninterface Vlan30\n"
-  expect_leaf1_report(rules, leaf1, "", 1, """
+  expect_report(rules, [("leaf1.cfg", leaf1)], "", 1, """
     FAIL  each is routed (3 checks, 1 failure)
 
       rules:4:14: this is false
@@ -1267,7 +1250,7 @@ test "a loop goes over a switch's VLANs" with scenarios {
 test "a no line takes its VLANs out of a longer list, written or inherited" with scenarios {
   rules = "rule \"r\"\n  assert vlans(device[leaf1][vlan * $]) contains \"2,11\""
   leaf1 = "no vlan 12\nvlan 10-12\nno vlan 11\nno vlan 2\nno vlan 99\n"
-  expect_leaf1_report(rules, leaf1, "vlan 1-3\n", 1, """
+  expect_report(rules, [("leaf1.cfg", leaf1)], "vlan 1-3\n", 1, """
     FAIL  r (1 check, 1 failure)
 
       rules:2:10: this is false
@@ -1296,7 +1279,7 @@ test "a no line is cited if it removed a whole line, written or inherited" with 
         assert vlans(s[vlan * $]) contains "1,11"
     """
   leaf1 = "vlan 10\nvlan 11\nno vlan 99\nno vlan 11\nno vlan 1\n"
-  expect_leaf1_report(rules, leaf1, "vlan 1\n", 1, """
+  expect_report(rules, [("leaf1.cfg", leaf1)], "vlan 1\n", 1, """
     FAIL  defined (1 check, 1 failure)
 
       rules:3:12: this is false
@@ -1322,12 +1305,12 @@ test "a mistyped no line leaves a wildcard's set with no answer" with scenarios 
       for s in device[*]
         assert vlans(s[vlan * $]) contains 1
     """
-  texts = [
-    "no vlan 1-4095\nvlan 10\n",
-    "vlan 50-52\nno vlan 50, 51\nno vlan 0\n",
-    "vlan 100-102\nno vlan 100-4095\n",
+  configs: List<(Text, Text)> = [
+    ("leaf1.cfg", "no vlan 1-4095\nvlan 10\n"),
+    ("leaf2.cfg", "vlan 50-52\nno vlan 50, 51\nno vlan 0\n"),
+    ("leaf3.cfg", "vlan 100-102\nno vlan 100-4095\n"),
   ]
-  expect_leaves_report(rules, texts, "vlan 1\n", 1, """
+  expect_report(rules, configs, "vlan 1\n", 1, """
     FAIL  defined (3 checks, 3 failures)
 
       rules:3:12: this isn't a list of VLANs from 1 to 4094
@@ -1358,7 +1341,7 @@ test "a mistyped no line leaves a wildcard's set with no answer" with scenarios 
 test "a device with a space in its name is checked with the rest" with scenarios {
   with_rules("rule \"r\"\n for switch in device[*]\n  assert switch[lldp] is off", () => {
     write_file("core switch.cfg", "lldp")
-    ran = run_command(`r leaf.cfg "core switch.cfg"`)
+    ran = run_command(`rules leaf.cfg "core switch.cfg"`)
     expect ran.exit_code == 1 and ran.stdout.contains("core switch.cfg:1:1: lldp")
   })
 }
@@ -1371,13 +1354,13 @@ test "bad input exits with 2, and no rule is run" with scenarios {
   with_rules(passing_rule, () => {
     write_file("bad", "a\n no")
     write_file("leaf.txt", "")
-    expect run_command("r x") == refusal("x: no such file or folder")
+    expect run_command("rules x") == refusal("x: no such file or folder")
     expect run_command("bad leaf.cfg") == refusal("bad:1:1: expected \"rule\"")
-    expect run_command(each("r leaf.cfg bad", "r leaf.cfg -d bad"))
+    expect run_command(each("rules leaf.cfg bad", "rules leaf.cfg -d bad"))
       == refusal("bad:2:2: expected a setting after \"no\"")
-    expect run_command("r leaf.cfg leaf.txt")
+    expect run_command("rules leaf.cfg leaf.txt")
       == refusal("leaf.cfg and leaf.txt both name the device leaf")
-    expect run_command("r").exit_code == 2
+    expect run_command("rules").exit_code == 2
   })
 }
 
@@ -1387,15 +1370,16 @@ test "a named wildcard in vlans() is refused, and so is a star outside it" with 
     ("vlans(10) == device[leaf][vlan * $]", 35),
   )
   with_rules("rule \"r\"\n  assert {condition}", () => {
-    expect run_command("r leaf.cfg")
-      == refusal("r:2:{column}: a wildcard can match many things, so use for, any, all or count")
+    expect run_command("rules leaf.cfg") == refusal(
+      "rules:2:{column}: a wildcard can match many things, so use for, any, all or count"
+    )
   })
 }
 
 test "a change that's joined on with its byte-order mark takes effect" with scenarios {
   with_rules(passing_rule, () => {
     write_file("leaf.cfg", "no lldp\n\u{feff}lldp\n")
-    ran = run_command("r leaf.cfg")
+    ran = run_command("rules leaf.cfg")
     expect ran.exit_code == 1 and ran.stdout.contains("leaf.cfg:2:1: lldp")
   })
 }
@@ -1403,21 +1387,21 @@ test "a change that's joined on with its byte-order mark takes effect" with scen
 test "UTF-16 is refused even without a byte-order mark" with scenarios {
   with_rules("rule \"r\"\n assert device[leaf][cdp] is missing", () => {
     write_file("leaf.cfg", "c\u{0}d\u{0}p\u{0}\n\u{0}")
-    expect run_command("r leaf.cfg") == refusal("leaf.cfg:1:2: this isn't UTF-8 text")
+    expect run_command("rules leaf.cfg") == refusal("leaf.cfg:1:2: this isn't UTF-8 text")
   })
 }
 
 test "a lone CR can't hide an assertion in a comment" with scenarios {
   with_rules("rule \"r\"\n assert 1 == 1\n # why\r assert 1 == 2\n", () => {
-    expect run_command("r leaf.cfg")
-      == refusal("r:3:1: lines have to end with LF or CR LF, and not with CR alone")
+    expect run_command("rules leaf.cfg")
+      == refusal("rules:3:1: lines have to end with LF or CR LF, and not with CR alone")
   })
 }
 
 test "a second defaults file is refused, and doesn't replace the first" with scenarios {
   with_rules(passing_rule, () => {
     write_file("site", "")
-    ran = run_command("r leaf.cfg --defaults std {each("--defaults", "-d")} site")
+    ran = run_command("rules leaf.cfg --defaults defaults {each("--defaults", "-d")} site")
     expect ran.exit_code == 2 and ran.stdout.is_empty() and ran.stderr.contains("was given twice")
   })
 }
@@ -1425,13 +1409,13 @@ test "a second defaults file is refused, and doesn't replace the first" with sce
 test "a configuration can't send control codes to the terminal" with scenarios {
   with_rules(passing_rule, () => {
     write_file("leaf.cfg", "lldp \u{1b}[2J")
-    expect run_command("r leaf.cfg").stdout.contains("leaf.cfg:1:1: lldp \u{fffd}[2J\n")
+    expect run_command("rules leaf.cfg").stdout.contains("leaf.cfg:1:1: lldp \u{fffd}[2J\n")
   })
 }
 
 test "a reader that goes away ends the tool with 141" with scenarios {
   with_rules(passing_rule, () => {
-    process = start_command("r leaf.cfg")
+    process = start_command("rules leaf.cfg")
     process.close_output()
     expect process.wait_for_exit(1m) == 141
   })
