@@ -1470,13 +1470,13 @@ test "of a condition and its opposite, one passes, or both fail in the same way"
   })
 }
 
-// So is this: a line that could mend a failure is one that the engineer has to be shown.
+// This is the harm: a line that could mend a failure is one that the engineer has to be shown.
 test "a failure isn't mended by removing or changing a line that it doesn't cite" (seed: u64)
     with scenarios {
   expect_no_uncited_mend(seed)
 }
 
-test "nor where a default only gives a name, or where two failures come to look alike"
+test "no uncited line mends a failure where a default only gives a name, or two failures look alike"
     with scenarios {
   expect_no_uncited_mend(each(18, 9459026815038123732))
 }

@@ -115,7 +115,7 @@ test "the set of what's turned off leaves out what was turned on again" {
   expect set_of("[no vlan *]", "vlan 10-11\nno vlan 10 name") == "10"
 }
 
-test "a device stands for its name here too" {
+test "a device stands for its name in a wildcard's set" {
   expect set_in(report_of(showing("device[*]"), [("10", ""), ("11", "")], "")) == "10-11"
 }
 
@@ -276,7 +276,7 @@ test "the lines that a failure cites are enough to work out its set" (seed: u64)
   expect_enough_is_cited(seed)
 }
 
-test "so they are where a cited line has the name of a default that was removed" {
+test "the cited lines are enough to work out a set if one has a removed default's name" {
   expect_enough_is_cited(4446119983545587145)
 }
 

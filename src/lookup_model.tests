@@ -1,5 +1,5 @@
-// Compares the report, on generated files, with a plain model that's written from the spec. The
-// model replays each line in order, and shares no code with the program.
+// Compares lookups, as the report shows them on generated files, with a plain model that's written
+// from the spec. The model replays each line in order, and shares no code with the program.
 import ./fixtures { file_and_line, is_citation, report_of }
 
 // With only two words, lines often repeat, extend and negate each other.
@@ -286,7 +286,8 @@ test "a line that's in the file is never missing, however its text gets into the
   }
 }
 
-// So is this: a rule that forbids some words passes, because they're in a second pair of brackets.
+// This is the harm: a rule that forbids some words passes, because they're in a second pair of
+// brackets.
 test "a line is an empty section, unless the inner brackets are about the rest of it" (
   name: Words,
   rest: Entry,

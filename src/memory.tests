@@ -39,7 +39,7 @@ test "a rule that compares every pair needs little memory, wherever the comparis
   expect verdict_of(body) == expected
 }
 
-test "so does one that reads the same things again for each pair, or for each member" {
+test "a rule that reads the same things again for each pair or member needs little memory" {
   ports = "device[a][port *]"
   condition = each(
     "count(b in {ports} where b[ip address] == a[ip address]) == 1",
