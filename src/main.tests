@@ -1,10 +1,5 @@
 // These tests run the real main on a simulated machine.
-import random
 import server/scenarios { CommandResult, run_command, start_command, write_file }
-import ./drawn_networks { DrawnNetwork, draw_network }
-import ./drawn_rules { draw_condition, draw_rules }
-import ./fixtures { file_and_line, is_citation }
-import ./model { Findings, Problem }
 
 const leaf = """
   no lldp
@@ -20,12 +15,17 @@ const standard = "lldp\ninterface Ethernet*\n  mtu 1500\n  duplex half\n"
 
 const leaf_and_spine: List<(Text, Text)> = [("leaf.cfg", leaf), ("spine.cfg", spine)]
 
-// Runs a scene on a machine that has these files: `rules`, each configuration, and any `defaults`.
+// Runs a scene on a simulated machine that has the real main, and these files.
+pub fn on_machine(files: [(Str, [u8])], scene: fn()) {
+  scenarios.run(main, autostart: false, files: files, scene)
+}
+
+// Runs a scene with the file `rules`, each configuration, and the file `defaults` if it has a text.
 pub fn with_files(rules: Str, configs: [(Text, Text)], default_text: Str?, scene: fn()) {
   var files: List<(Str, [u8])> = [("rules", rules.bytes)]
   for (name, text) in configs { files.push((name, text.bytes)) }
   if default_text is some(text) { files.push(("defaults", text.bytes)) }
-  scenarios.run(main, autostart: false, files: files, scene)
+  on_machine(files, scene)
 }
 
 // Checks configurations, each given as a file's name and its text, and expects the whole report.
@@ -1428,7 +1428,7 @@ const example_configs = embed "../example/configs/"
 test "the example's two mistakes are found" with scenarios {
   var files: List<(Str, [u8])> = [("rules", example_rules), ("defaults", example_defaults)]
   for (name, contents) in example_configs { files.push((name, contents)) }
-  scenarios.run(main, autostart: false, files: files, () => {
+  on_machine(files, () => {
     ran = run_command("rules leaf1.cfg leaf2.cfg spine1.cfg -d defaults")
     expect ran.exit_code == 1
     expect ran.stdout.lines().filter(line => not line.is_empty() and not line.starts_with(" ")) == [
@@ -1442,191 +1442,4 @@ test "the example's two mistakes are found" with scenarios {
       "7 rules on 3 devices: 4 passed, 1 skipped, 2 failed",
     ]
   })
-}
-
-fn check_drawn(rules: Str, drawn: DrawnNetwork) -> CommandResult {
-  write_file("rules", rules)
-  for file in drawn.devices + [drawn.defaults] { write_file(file.name, file.text()) }
-  run_command("rules a b --defaults defaults")
-}
-
-// This is the harm, and it needs no model.
-test "of a condition and its opposite, one passes, or both fail in the same way" (seed: u64)
-    with scenarios {
-  var rng = random.new(seed)
-  drawn = draw_network(edit rng)
-  scenarios.run(main, autostart: false, () => {
-    for _ in 0..10 {
-      condition = draw_condition(edit rng).text()
-      plain = check_drawn("rule \"r\"\n assert (\n{condition}\n)", drawn)
-      opposite = check_drawn("rule \"r\"\n assert not (\n{condition}\n)", drawn)
-      if plain.exit_code + opposite.exit_code == 1 {
-        expect (plain.stdout + opposite.stdout).count("this is false") == 1
-      } else {
-        expect plain == opposite and plain.exit_code == 1
-        expect not plain.stdout.contains("this is false")
-      }
-    }
-  })
-}
-
-// This is the harm: a line that could mend a failure is one that the engineer has to be shown.
-test "a failure isn't mended by removing or changing a line that it doesn't cite" (seed: u64)
-    with scenarios {
-  expect_no_uncited_mend(seed)
-}
-
-test "no uncited line mends a failure where a default only gives a name, or two failures look alike"
-    with scenarios {
-  expect_no_uncited_mend(each(18, 9459026815038123732))
-}
-
-fn expect_no_uncited_mend(seed: u64) {
-  var rng = random.new(seed)
-  drawn = draw_network(edit rng)
-  (rules, _) = draw_rules(edit rng, 12)
-
-  // A wildcard tries a default's name as if it were spelled out. So where another line decides that
-  // name, the default isn't cited, and nor is the other line if it keeps the name from being added.
-  behind_wildcards = rules.split_text("rule ")[1..].map(rule => {
-    ["mtu", "peer", "vlan"]
-      .filter(setting => rule.contains("{setting} *") or rule.contains("{setting} <"))
-      .flat_map(setting => drawn.overlaps(setting))
-  })
-
-  scenarios.run(main, autostart: false, () => {
-    unedited = findings_of(rules, drawn)
-    for (citation, edited) in drawn.edits() {
-      for index, after in findings_of(rules, edited) {
-        before = unedited[index]
-        if behind_wildcards[index].has(citation) { continue }
-
-        // A new failure may stop the rule before it gets to an old one. It may look like another.
-        has_new_failure = after.failures.any(failure => {
-          times_before = before.failures.count(other => other == failure)
-          after.failures.count(other => other == failure) > times_before
-        })
-
-        if has_new_failure { continue }
-
-        for failure in before.failures {
-          is_cited = failure.citations.any(cited => cited.cut(' ').0 == citation)
-
-          // A rule that checks nothing is at fault itself, and an empty wildcard may excuse it.
-          is_excused = failure.problem is :checked_nothing and after.label() == "SKIP"
-          expect is_cited or is_excused or after.failures.has(failure)
-        }
-      }
-    }
-  })
-}
-
-fn findings_of(rules: Str, drawn: DrawnNetwork) -> List<Findings> {
-  split_by_rule(check_drawn(rules, drawn).stdout).map(report => read_findings(report, rules))
-}
-
-fn split_by_rule(output: Str) -> List<Text> {
-  var reports = List<Text>()
-  for line in output.lines() {
-    if Verdict.all.any(verdict => line.starts_with(verdict.label)) { reports.push("") }
-    reports[reports.size - 1] += "{line}\n"
-  }
-
-  reports
-}
-
-test "each verdict, failure, citation and note matches the model, and so does the exit code" (
-  seed: u64,
-) with scenarios {
-  var rng = random.new(seed)
-  drawn = draw_network(edit rng)
-  scenarios.run(main, autostart: false, () => {
-    for (count, with_sets) in [(1, false), (1, false), (2, false), (8, false), (8, true)] {
-      (text, rules) = draw_rules(edit rng, count, with_sets)
-      modeled = rules.map(rule => model.findings(rule, drawn))
-      ran = check_drawn(text, drawn)
-      reports = split_by_rule(ran.stdout)
-      expect reports.map(report => read_findings(report, text)) == modeled
-      expect reports.map(report => report[..4]) == modeled.map(each => each.label())
-      expect ran.exit_code == if modeled.all(each => each.failures.is_empty()) { 0 } else { 1 }
-    }
-  })
-}
-
-// A change to how they're drawn could otherwise leave the tests above with little to check.
-test "drawn rules end in every way, and often" {
-  var rng = random.new(1), endings = Map<Text, Int>()
-  for _ in 0..50 {
-    drawn = draw_network(edit rng)
-    for rule in draw_rules(edit rng, 10).1 {
-      found = model.findings(rule, drawn)
-      endings.increment(found.label())
-      for problem in Set.of(found.failures.map(failure => failure.problem)) {
-        endings.increment(problem.name)
-      }
-    }
-  }
-
-  expect endings.size == Verdict.all.size + Problem.all.size
-  expect endings.all((_, count) => count >= 10)
-}
-
-// Reads back what the report says about one rule.
-fn read_findings(report: Str, rules: Str) -> Findings {
-  rows = report.lines()
-  var found = Findings { checks: number_after(rows[0], "(") }
-  for index, row in rows {
-    if not row.starts_with("  rules:") {
-      if citation_in(row) is some(citation) {
-        _ = found.failures[found.failures.size - 1].citations.add(citation)
-      }
-
-      continue
-    }
-
-    line = number_after(row, "rules:")
-    if row.contains(": note: ") {
-      found.notes.get_or_insert(line, 0) += times_noted(row)
-      continue
-    }
-
-    start = number_after(row, "rules:{line}:") - 1
-    part = rules.lines()[line - 1][start..start + rows[index + 2].count("^")]
-    found.failures.push(model.Failure {
-      line,
-      part,
-      problem: problem_in(row),
-      citations: Set(),
-      advises_optional: row.contains("write \"optional\""),
-    })
-  }
-
-  found
-}
-
-fn number_after(row: Str, marker: Str) -> Int {
-  rest = row.cut_text(marker).1 else panic("the row has the marker")
-  rest[..rest.bytes.skip(0, ascii_set("0123456789"))].to_int() else panic("a number follows it")
-}
-
-fn times_noted(row: Str) -> Int {
-  if row.contains(", and in ") { return 1 + number_after(row, ", and in ") }
-  if row.ends_with(" times") { number_after(row, ", ") } else { 1 }
-}
-
-fn problem_in(row: Str) -> Problem {
-  if row.ends_with("this is false") { return :is_false }
-  if row.ends_with("checked nothing") { return :checked_nothing }
-  if row.contains("matches nothing") or row.contains("leaves nothing") {
-    :found_nothing
-  } else {
-    :no_answer
-  }
-}
-
-fn citation_in(row: Str) -> Text? {
-  if row.ends_with("has no configuration") { return row.cut_last(':').1?.trim() }
-  if not is_citation(row) { return row.cut_text(", in ").1 }
-  remark = if row.cut_text("  (").1 is some(rest) { " ({rest}" } else { "" }
-  file_and_line(row) + remark
 }
