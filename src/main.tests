@@ -79,6 +79,14 @@ test "bad input exits with 2, and no rule is run" with scenarios {
   })
 }
 
+test "files in different folders can't name the same device" with scenarios {
+  configs: List<(Text, Text)> = [("old/s.cfg", "hostname s\n"), ("new/s.cfg", "hostname s\n")]
+  with_files("rule \"r\"\n  assert 1 == 1\n", configs, none, () => {
+    expect run_command("rules old/s.cfg new/s.cfg")
+      == refusal("old/s.cfg and new/s.cfg both name the device s")
+  })
+}
+
 test "a named wildcard in vlans() is refused, and so is a star outside it" with scenarios {
   (condition, column) = each(
     ("vlans(device[leaf][vlan <id> $]) == 10", 28),

@@ -273,3 +273,186 @@ test "a heading's value, a plain line and a wildcard's member can be compared" w
   expected = "PASS  as before (6 checks)\n1 rule on 2 devices: 1 passed"
   expect_report(rules, [("leaf1.cfg", text), ("leaf2.cfg", text)], "", 0, expected)
 }
+
+test "a cable's failure cites each end's inherited value, or the device that isn't there"
+    with scenarios {
+  rules = """
+    rule "cables"
+      for near in device[leaf*][interface *]
+        for link in near[description to <peer>:<port>]
+          let far = device[\{peer}][interface \{port}]
+          assert near[mtu] == far[mtu], "the two ends differ"
+    """
+  leaf1 = """
+    interface Ethernet1
+      description to spine1:Ethernet7
+    interface Ethernet2
+      description to spine2:Ethernet7
+    """
+  spine1 = """
+    mtu 9000
+    interface Ethernet7
+      description to leaf1:Ethernet1
+    """
+  default_text = "interface Ethernet*\n  mtu 1500\n"
+  expect_report(rules, [("leaf1.cfg", leaf1), ("spine1.cfg", spine1)], default_text, 1, """
+    FAIL  cables (1 check, 2 failures)
+
+      rules:5:14: the two ends differ
+        | assert near[mtu] == far[mtu], "the two ends differ"
+        |        ^^^^^^^^^^^^^^^^^^^^^
+        near: leaf1 > interface Ethernet1 is written
+          leaf1.cfg:1:1: interface Ethernet1
+        link: leaf1 > interface Ethernet1 > description to spine1:Ethernet7 is written
+          leaf1.cfg:2:3: description to spine1:Ethernet7
+        near[mtu]: leaf1 > interface Ethernet1 > mtu is inherited from the defaults
+          leaf1.cfg:1:1: interface Ethernet1  (not set here)
+          defaults:2:3: mtu 1500  (inherited from here)
+        device[\{peer}][interface \{port}]: spine1 > interface Ethernet7 is written
+          spine1.cfg:2:1: interface Ethernet7
+        far[mtu]: spine1 > interface Ethernet7 > mtu is inherited from an enclosing section
+          spine1.cfg:2:1: interface Ethernet7  (not set here)
+          spine1.cfg:1:1: mtu 9000  (inherited from here)
+
+      rules:4:17: no configuration was given for this device
+        | let far = device[\{peer}][interface \{port}]
+        |           ^^^^^^^^^^^^^^
+        near: leaf1 > interface Ethernet2 is written
+          leaf1.cfg:3:1: interface Ethernet2
+        link: leaf1 > interface Ethernet2 > description to spine2:Ethernet7 is written
+          leaf1.cfg:4:3: description to spine2:Ethernet7
+        device[\{peer}]: spine2 has no configuration
+
+    1 rule on 2 devices: 1 failed
+    """)
+}
+
+test "an else cites its condition, and so does a rule that reaches no assertion" with scenarios {
+  rules = """
+    rule "else"
+      if device[s][lldp] is on
+        assert 1 == 2
+      else
+        assert device[s][cdp] is on
+    rule "never"
+      if device[s][lldp] is on
+        assert 1 == 1
+    """
+  text = "hostname s\nno lldp\n"
+  expect_report(rules, [("s.cfg", text)], none, 1, """
+    FAIL  else (1 check, 1 failure)
+
+      rules:5:12: this is false
+        | assert device[s][cdp] is on
+        |        ^^^^^^^^^^^^^^^^^^^^
+        device[s][lldp]: s > lldp is negated
+          s.cfg:2:1: no lldp
+        device[s][cdp]: s > cdp is missing
+          s.cfg:1:1: the top level  (not set here)
+
+    FAIL  never (0 checks, 1 failure)
+
+      rules:6:1: no assertion was reached, so this rule checked nothing
+        | rule "never"
+        | ^^^^^^^^^^^^
+        device[s][lldp]: s > lldp is negated
+          s.cfg:2:1: no lldp
+
+    2 rules on 1 device: 2 failed
+    """)
+}
+
+test "selecting nothing gives a note, advises optional, or in vlans() does neither" with scenarios {
+  rules = """
+    rule "written"
+      for x in optional device[core*]
+        assert x is on
+    rule "left out"
+      for x in device[*] where x[lldp] is on
+        assert x is on
+    rule "refused"
+      assert vlans(device[core*][vlan * $]) contains 1
+    """
+  text = "no lldp\n"
+  expect_report(rules, [("s.cfg", text)], none, 1, """
+    SKIP  written (0 checks)
+      rules:2:27: note: this wildcard matches no device
+    FAIL  left out (0 checks, 1 failure)
+
+      rules:5:22: this filter leaves nothing (write "optional" if that's allowed)
+        | for x in device[*] where x[lldp] is on
+        |                    ^^^^^^^^^^^^^^^^^^^
+        x: s, in s.cfg
+        x[lldp]: s > lldp is negated
+          s.cfg:1:1: no lldp
+
+    FAIL  refused (1 check, 1 failure)
+
+      rules:8:22: this wildcard matches no device
+        | assert vlans(device[core*][vlan * $]) contains 1
+        |                    ^^^^^^^
+
+    3 rules on 1 device: 1 skipped, 2 failed
+    """)
+}
+
+test "two sections' lines are compared with a lone star, which selects defaults too"
+    with scenarios {
+  rules = """
+    rule "lines of a list"
+      let mine = device[a][ip access-list X]
+      let theirs = device[b][ip access-list X]
+      assert count(line in mine[*]) == 3
+      for line in mine[*] where line is written
+        assert mine[\{line}] == theirs[\{line}]
+    """
+  a = """
+    ip access-list X
+      10 permit tcp any any
+      20 deny ip any any
+    """
+  b = """
+    ip access-list X
+      10 permit tcp any any
+      20 deny ip any any
+    """
+  default_text = "vlan 1\n"
+  expect_report(rules, [("a.cfg", a), ("b.cfg", b)], default_text, 0, """
+    PASS  lines of a list (3 checks)
+    1 rule on 2 devices: 1 passed
+    """)
+}
+
+// There are enough ports for the trail to pack each member's clues.
+test "a false all cites what a long count read once, and in order" with scenarios {
+  rules = """
+    rule "unique"
+      assert all(a in device[s][port *][ip *]: count(b in device[s][port *][ip *] where b == a) == 1)
+    """
+  var text = "", others = ""
+  for port in 1..=40 {
+    text += "port {port}\n  ip 10.0.0.{if port == 30 { 7 } else { port }}\n"
+    if port is 7 | 30 { continue }
+    others += "\n    b: s > port {port} > ip 10.0.0.{port} is written"
+    others += "\n      s.cfg:{2 * port}:3: ip 10.0.0.{port}"
+  }
+
+  expect_report(rules, [("s.cfg", text)], none, 1, """
+    FAIL  unique (1 check, 1 failure)
+
+      rules:2:10: this is false
+        | assert all(a in device[s][port *][ip *]: count(b in device[s][port *][ip *] where b == a) == 1)
+        |        ^^^^^^^^^^^^^^^^^^^^^^^^^^^^^^^^^^^^^^^^^^^^^^^^^^^^^^^^^^^^^^^^^^^^^^^^^^^^^^^^^^^^^^^^
+        a: s > port 7 > ip 10.0.0.7 is written
+          s.cfg:14:3: ip 10.0.0.7
+        b: s > port 7 > ip 10.0.0.7 is written
+          s.cfg:14:3: ip 10.0.0.7
+        b: s > port 30 > ip 10.0.0.7 is written
+          s.cfg:60:3: ip 10.0.0.7{others}
+        count(b in device[s][port *][ip *] where b == a): 2
+        a: s > port 30 > ip 10.0.0.7 is written
+          s.cfg:60:3: ip 10.0.0.7
+
+    1 rule on 1 device: 1 failed
+    """)
+}

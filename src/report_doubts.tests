@@ -330,3 +330,39 @@ test "a wildcard has no answer if a default that it matches has none" with scena
     2 rules on 2 devices: 1 passed, 1 failed
     """)
 }
+
+test "a wildcard's doubtful default is shown in place of a no line beside the section"
+    with scenarios {
+  rules = """
+    rule "reasons"
+      assert count(x in device[s][port 1][speed *]) == 1
+      assert device[s][port 1][mtu] == 1500
+    """
+  text = """
+    port 1
+      speed 100
+    no port 1 speed
+    no port 1 mtu
+    """
+  default_text = "speed auto\n"
+  expect_report(rules, [("s.cfg", text)], default_text, 1, """
+    FAIL  reasons (2 checks, 2 failures)
+
+      rules:2:38: this wildcard matches a default that may no longer hold: compare a value instead, or write or negate that line
+        | assert count(x in device[s][port 1][speed *]) == 1
+        |                                    ^^^^^^^^^
+        device[s][port 1][speed *]: s > port 1 > speed auto is inherited from the defaults
+          s.cfg:1:1: port 1  (not set here)
+          defaults:1:1: speed auto  (inherited from here)
+          s.cfg:2:3: speed 100  (may replace it)
+
+      rules:3:27: a "no" line in the enclosing section may turn this off, so join the two pairs of brackets
+        | assert device[s][port 1][mtu] == 1500
+        |                         ^^^^^
+        device[s][port 1][mtu]: s > port 1 > mtu is missing
+          s.cfg:1:1: port 1  (not set here)
+          s.cfg:4:1: no port 1 mtu  (may turn it off)
+
+    1 rule on 1 device: 1 failed
+    """)
+}

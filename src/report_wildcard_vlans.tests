@@ -298,3 +298,42 @@ test "a mistyped no line leaves a wildcard's set with no answer" with scenarios 
     1 rule on 3 devices: 1 failed
     """)
 }
+
+test "a line that undoes part of a no line is cited, and so is a longer no line" with scenarios {
+  rules = """
+    rule "sets"
+      assert vlans(device[a][no vlan * $]) contains 11
+      assert vlans(device[b][vlan *]) contains 10
+    """
+  a = "no vlan 10-12\nvlan 11\n"
+  b = """
+    vlan 5
+    vlan 10 name users
+    no vlan 10 name
+    """
+  expect_report(rules, [("a.cfg", a), ("b.cfg", b)], none, 1, """
+    FAIL  sets (2 checks, 2 failures)
+
+      rules:2:10: this is false
+        | assert vlans(device[a][no vlan * $]) contains 11
+        |        ^^^^^^^^^^^^^^^^^^^^^^^^^^^^^^^^^^^^^^^^^
+        device[a][no vlan * $]: a > vlan 10-12 is negated
+          a.cfg:1:1: no vlan 10-12
+        device[a][no vlan * $]: a > vlan 11 is written
+          a.cfg:2:1: vlan 11
+        vlans(device[a][no vlan * $]): 10,12
+        vlans(device[a][no vlan * $]) contains 11: only on the right: 11
+
+      rules:3:10: this is false
+        | assert vlans(device[b][vlan *]) contains 10
+        |        ^^^^^^^^^^^^^^^^^^^^^^^^^^^^^^^^^^^^
+        device[b][vlan *]: b > vlan 5 is written
+          b.cfg:1:1: vlan 5
+        device[b][vlan *]: b > vlan 10 is negated
+          b.cfg:3:1: no vlan 10 name
+        vlans(device[b][vlan *]): 5
+        vlans(device[b][vlan *]) contains 10: only on the right: 10
+
+    1 rule on 2 devices: 1 failed
+    """)
+}
