@@ -7,8 +7,8 @@ import ./network { DeviceId, DoubtfulDefault, Match, Network, NotASection, Place
 import ./outcome { Fact, Failure, Finding, Meaning, Note, Outcome }
 import ./pattern { Builder, Pattern }
 import ./syntax {
-  Assertion, Branch, Comparison, Condition, Expression, Path, Rule, Selection, Statement, Step,
-  Term, Test,
+  Assertion, Branch, Comparison, Condition, Expression, IfEmpty, Path, Rule, Selection, Statement,
+  Step, Term, Test,
 }
 import ./tokens { Span }
 import ./trail { Clues, Facts, Trail }

@@ -17,16 +17,9 @@ data Selected {
   has_failed: Bool,
 }
 
-// Whether the word "optional" was written. It's refused inside `vlans()`.
-type Optional = written | omitted | refused
-
-fn optional_in(selection: Selection) -> Optional {
-  if selection.is_optional { :written } else { :omitted }
-}
-
 fn Run.repeat(edit self, selection: Selection, body: [Statement]) {
   // A loop never runs zero times in silence.
-  claim Run.block called or @has_owned_up(old self, selection.is_optional)
+  claim Run.block called or @has_owned_up(old self, selection.if_empty)
 
   for member in @select_some(selection).members {
     mark = @trail.mark()
@@ -40,7 +33,7 @@ fn Run.repeat(edit self, selection: Selection, body: [Statement]) {
 // can't hide one that has no answer. It cites the examples, or everything if there are none.
 fn Run.finds_example(edit self, selection: Selection, condition: Condition, wanted: Bool) -> Bool {
   claim fails == @has_failed_since(old self)
-  claim Run.holds(_, condition) called or @has_owned_up(old self, selection.is_optional)
+  claim Run.holds(_, condition) called or @has_owned_up(old self, selection.if_empty)
 
   selected = @select_some(selection)
   if selected.has_failed { fail Undecided {} }
@@ -65,7 +58,7 @@ fn Run.finds_example(edit self, selection: Selection, condition: Condition, want
 fn Run.count(edit self, selection: Selection) -> Int {
   claim fails == @has_failed_since(old self)
   claim if succeeds and result == 0 and selection.filter is none {
-    selection.is_optional and @outcome.notes.size > 0
+    selection.if_empty is :leave_note and @outcome.notes.size > 0
   }
 
   selected = @select(selection)
@@ -99,7 +92,7 @@ fn Run.select(edit self, selection: Selection) -> Selected {
   claim if succeeds { result.has_failed == @has_failed_since(old self) }
   claim if succeeds and selection.filter is none { result.rejected.is_empty() }
   claim if succeeds and result.members.is_empty() and result.rejected.is_empty() {
-    @has_owned_up(old self, selection.is_optional)
+    @has_owned_up(old self, selection.if_empty)
   }
 
   failures_before = @outcome.failures.size
@@ -125,7 +118,7 @@ fn Run.select_some(edit self, selection: Selection) -> Selected {
   claim if succeeds { result.has_failed == @has_failed_since(old self) }
 
   // However it comes to have no members, the rule fails, or else it's optional and there's a note.
-  claim if succeeds and result.members.is_empty() { @has_owned_up(old self, selection.is_optional) }
+  claim if succeeds and result.members.is_empty() { @has_owned_up(old self, selection.if_empty) }
 
   // If it's the filter that left nothing, the note is at the filter.
   claim if succeeds and result.members.is_empty() and not result.rejected.is_empty() {
@@ -136,28 +129,29 @@ fn Run.select_some(edit self, selection: Selection) -> Selected {
   filter = selection.filter else return selected
   if selected.members.is_empty() and not selected.rejected.is_empty() and not selected.has_failed {
     for clues in selected.rejected { @trail.restore(clues) }
-    @found_nothing(filter.span, "this filter leaves nothing", none, optional_in(selection))
+    @found_nothing(filter.span, "this filter leaves nothing", none, selection.if_empty)
   }
 
   selected
 }
 
-spec fn Run.has_owned_up(self, earlier: Run, is_optional: Bool) -> Bool {
-  @has_failed_since(earlier) or (is_optional and @outcome.notes.size > 0)
+spec fn Run.has_owned_up(self, earlier: Run, if_empty: IfEmpty) -> Bool {
+  @has_failed_since(earlier) or (if_empty is :leave_note and @outcome.notes.size > 0)
 }
 
-fn Run.found_nothing(edit self, span: Span, message: Str, place: Place?, optional: Optional) {
-  if optional is :refused { fail @give_up(span, message) }
-  if optional is :omitted {
-    fail @give_up(span, "{message} (write \"optional\" if that's allowed)")
+fn Run.found_nothing(edit self, span: Span, message: Str, place: Place?, if_empty: IfEmpty) {
+  match if_empty {
+    :fail_plainly => fail @give_up(span, message)
+    :fail_with_advice => fail @give_up(span, "{message} (write \"optional\" if that's allowed)")
+    :leave_note => {
+      first_place = place.map(inside => @network.describe(inside))
+      @outcome.notes.get_or_insert(span, Note { message, times: 0, first_place }).times += 1
+    }
   }
-
-  first_place = place.map(inside => @network.describe(inside))
-  @outcome.notes.get_or_insert(span, Note { message, times: 0, first_place }).times += 1
 }
 
 fn Run.candidates(edit self, selection: Selection, edit unmatched: List<Clues>) -> List<Member> {
-  claim if succeeds and result.is_empty() { @has_owned_up(old self, selection.is_optional) }
+  claim if succeeds and result.is_empty() { @has_owned_up(old self, selection.if_empty) }
 
   match selection.source {
     :list(items) => items.map(item => {
@@ -165,8 +159,8 @@ fn Run.candidates(edit self, selection: Selection, edit unmatched: List<Clues>) 
       meaning = @evaluate(item)
       Member { meaning, clues: @trail.detach(since: mark) }
     })
-    :path(path) => members_at(@expand(path, optional_in(selection), edit unmatched).reached)
-    :set(expression, span) => @expand_set(expression, span, optional_in(selection), edit unmatched)
+    :path(path) => members_at(@expand(path, selection.if_empty, edit unmatched).reached)
+    :set(expression, span) => @expand_set(expression, span, selection.if_empty, edit unmatched)
   }
 }
 
@@ -185,17 +179,17 @@ fn Run.expand_set(
   edit self,
   expression: Expression,
   span: Span,
-  optional: Optional,
+  if_empty: IfEmpty,
   edit unmatched: List<Clues>,
 ) -> List<Member> {
   // An empty set fails the rule, or leaves a note if it's optional.
-  claim if succeeds and result.is_empty() { optional is :written and @outcome.notes.has(span) }
+  claim if succeeds and result.is_empty() { if_empty is :leave_note and @outcome.notes.has(span) }
 
   mark = @trail.mark()
   :value(:vlans(set)) =
     @evaluate(expression) else fail @give_up(span, "this isn't a set, so put it inside vlans()")
   numbers = set.numbers()
-  if numbers.is_empty() { @found_nothing(span, "this set is empty", none, optional) }
+  if numbers.is_empty() { @found_nothing(span, "this set is empty", none, if_empty) }
 
   clues = @trail.detach(since: mark)
   if numbers.is_empty() { unmatched.push(clues) }
@@ -203,11 +197,11 @@ fn Run.expand_set(
 }
 
 // A step that fails in one place is reported, and the path goes on in the others.
-fn Run.expand(edit self, path: Path, optional: Optional, edit unmatched: List<Clues>) -> Expansion {
-  claim if succeeds and result.reached.is_empty() { @has_owned_up(old self, optional is :written) }
+fn Run.expand(edit self, path: Path, if_empty: IfEmpty, edit unmatched: List<Clues>) -> Expansion {
+  claim if succeeds and result.reached.is_empty() { @has_owned_up(old self, if_empty) }
 
   var frontier: List<Reached> = if path.root is :device(step) and step.is_wild() {
-    @expand_devices(Span { ..path.span, end: step.span.end }, step, @pattern_for(step), optional)
+    @expand_devices(Span { ..path.span, end: step.span.end }, step, @pattern_for(step), if_empty)
   } else {
     [Reached { found: @start_of(path), captures: [] }]
   }
@@ -215,17 +209,17 @@ fn Run.expand(edit self, path: Path, optional: Optional, edit unmatched: List<Cl
   var last_pattern: Pattern? = none
   for step in path.steps {
     // A path only dies out at a step that reports it.
-    invariant if frontier.is_empty() { @has_owned_up(old self, optional is :written) }
+    invariant if frontier.is_empty() { @has_owned_up(old self, if_empty) }
 
     pattern = @pattern_for(step)
     var next = List<Reached>()
     for at, outer in frontier {
       invariant if frontier.is_empty() or (at > 0 and next.is_empty()) {
-        @has_owned_up(old self, optional is :written)
+        @has_owned_up(old self, if_empty)
       }
 
       mark = @trail.mark()
-      inside = @expand_step(outer, step, pattern, optional) catch Undecided(_) {
+      inside = @expand_step(outer, step, pattern, if_empty) catch Undecided(_) {
         @trail.go_back(mark)
         continue
       }
@@ -246,15 +240,17 @@ fn Run.expand_devices(
   span: Span,
   step: Step,
   pattern: Pattern,
-  optional: Optional,
+  if_empty: IfEmpty,
 ) -> List<Reached> {
   // A wildcard that matches no device fails the rule, or leaves a note if it's optional.
   claim if fails { @outcome.failures.size > old @outcome.failures.size }
-  claim if succeeds and result.is_empty() { optional is :written and @outcome.notes.has(step.span) }
+  claim if succeeds and result.is_empty() {
+    if_empty is :leave_note and @outcome.notes.has(step.span)
+  }
 
   matches = @network.matching_devices(pattern)
   if matches.is_empty() {
-    @found_nothing(step.span, "this wildcard matches no device", none, optional)
+    @found_nothing(step.span, "this wildcard matches no device", none, if_empty)
   }
 
   reach(matches, span, step, [])
@@ -268,11 +264,13 @@ fn Run.expand_step(
   outer: Reached,
   step: Step,
   pattern: Pattern,
-  optional: Optional,
+  if_empty: IfEmpty,
 ) -> List<Reached> {
   // So does one that matches nothing in any one section.
   claim if fails { @outcome.failures.size > old @outcome.failures.size }
-  claim if succeeds and result.is_empty() { optional is :written and @outcome.notes.has(step.span) }
+  claim if succeeds and result.is_empty() {
+    if_empty is :leave_note and @outcome.notes.has(step.span)
+  }
 
   found = @look_inside(outer.found, step, pattern)
   if not step.is_wild() { return [Reached { found, captures: outer.captures }] }
@@ -280,7 +278,7 @@ fn Run.expand_step(
   matches = @members_of(found, step, pattern)
   if matches.is_empty() {
     @cite(found)
-    @found_nothing(step.span, "this wildcard matches nothing", outer.found.place, optional)
+    @found_nothing(step.span, "this wildcard matches nothing", outer.found.place, if_empty)
   }
 
   reach(matches, found.span, step, outer.captures)

@@ -33,7 +33,7 @@ fn Run.gather(edit self, path: Path, span: Span) -> VlanSet {
 
   failures_before = @outcome.failures.size
   var unmatched = List<Clues>()
-  expansion = @expand(path, optional: :refused, edit unmatched)
+  expansion = @expand(path, if_empty: :fail_plainly, edit unmatched)
   if @outcome.failures.size > failures_before { fail Undecided {} }
 
   var set = VlanSet.empty(), by_section = Map<(DeviceId, LineId), VlanSet>(), cited = List<Place>()

@@ -2,8 +2,8 @@
 part parser_paths, parser_selections
 
 import ./syntax {
-  Assertion, Branch, Comparison, Condition, Expression, Filter, Path, Piece, Root, Rule, Selection,
-  Source, Statement, Step, Term, Test,
+  Assertion, Branch, Comparison, Condition, Expression, Filter, IfEmpty, Path, Piece, Root, Rule,
+  Selection, Source, Statement, Step, Term, Test,
 }
 import ./tokens { Tokens }
 import ./values { Operator }

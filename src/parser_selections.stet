@@ -27,7 +27,7 @@ fn Parser.selection(edit self) -> Selection {
   text = @new_name()
   name = @tokens.span_from(start)
   @tokens.demand("in")
-  is_optional = @tokens.eat("optional")
+  if_empty: IfEmpty = if @tokens.eat("optional") { :leave_note } else { :fail_with_advice }
 
   source: Source = if @tokens.is_next("(") { :list(@list()) } else { @wildcard_or_set() }
   match source {
@@ -39,7 +39,7 @@ fn Parser.selection(edit self) -> Selection {
     }
   }
 
-  Selection { name, source, filter: @filter(), is_optional }
+  Selection { name, source, filter: @filter(), if_empty }
 }
 
 fn Parser.declare_captures(edit self, path: Path) {

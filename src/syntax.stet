@@ -11,12 +11,13 @@ pub type Statement =
   | repetition(Selection, List<Statement>)
 
 // It binds the names of its path's wildcards, from left to right, and then its own.
-pub data Selection {
-  name: Span,
-  source: Source,
-  filter: Filter?,
-  is_optional: Bool,  // selecting nothing gets a note, and not a failure
-}
+pub data Selection { name: Span, source: Source, filter: Filter?, if_empty: IfEmpty }
+
+// What happens where a wildcard, a set or a filter gives nothing.
+pub type IfEmpty =
+  | leave_note        // the rule says "optional"
+  | fail_with_advice  // it could have said so
+  | fail_plainly      // it couldn't, as this is inside `vlans()`
 
 pub data Filter { condition: Condition, span: Span }
 
