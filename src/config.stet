@@ -71,7 +71,14 @@ pub fn Config.outward_from(self, section: LineId) -> List<LineId> {
 
 // Returns the words of the headings that lead to a section, from the top level in.
 pub fn Config.headings(self, section: LineId) -> List<[Text]> {
-  @outward_from(section).reversed()[1..].map(id => @lines[id].words[..])
+  var headings = List<[Text]>(), current = section
+  while @lines[current].parent is some(parent) {
+    headings.push(@lines[current].words)
+    current = parent
+  }
+
+  headings.reverse()
+  headings
 }
 
 // Returns the lines in a section that begin with these words, shortest first.

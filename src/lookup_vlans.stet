@@ -14,17 +14,17 @@ pub fn Reading.citations(self) -> List<Citation> {
 pub fn Section.read_vlans(self, pattern: Pattern) -> Reading {
   // The nearest sections are read, the farthest of them first, up to one that has more than
   // changes.
-  claim any count in 0..=@searched().size {
+  claim any count in 0..=@layers().size {
     result.lines == @lines_in_nearest(count, pattern)
       and (every i in 0..count - 1 { @reads_on(@read_at(i, pattern), pattern) })
-      and (count == @searched().size
+      and (count == @layers().size
         or (count > 0 and not @reads_on(@read_at(count - 1, pattern), pattern)))
   }
 
   // The harm: no line reaches past a "no" line that covers the setting.
-  claim every at, section in @searched() {
+  claim every at, layer in @layers() {
     every no: LineId {
-      if @ends_reading(section, no, pattern) {
+      if ends_reading(layer, no, pattern) {
         every line in result.lines {
           any i in 0..at + 1 {
             @read_at(i, pattern).lines.has(line) and (i < at or line.id > no)
@@ -35,14 +35,14 @@ pub fn Section.read_vlans(self, pattern: Pattern) -> Reading {
   }
 
   var lines = List<Citation>()
-  for distance, section in @searched() {
+  for distance, layer in @layers() {
     invariant lines == @lines_in_nearest(distance, pattern)
     invariant every i in 0..distance { @reads_on(@read_at(i, pattern), pattern) }
     invariant every line in lines {
       any i in 0..distance { @read_at(i, pattern).lines.has(line) }
     }
 
-    here = @read_section(section, pattern, with_headings: distance == 0)
+    here = read_layer(layer, pattern)
     lines = here.lines + lines
     if not @reads_on(here, pattern) { return Reading { ended_by: here.ended_by, lines } }
   }
@@ -51,8 +51,8 @@ pub fn Section.read_vlans(self, pattern: Pattern) -> Reading {
 }
 
 spec fn Section.read_at(self, distance: Int, pattern: Pattern) -> Reading {
-  section = @searched().get(distance) else return Reading {}
-  @read_section(section, pattern, distance == 0)
+  layer = @layers().get(distance) else return Reading {}
+  read_layer(layer, pattern)
 }
 
 spec fn Section.lines_in_nearest(self, count: Int, pattern: Pattern) -> [Citation] {
@@ -60,42 +60,29 @@ spec fn Section.lines_in_nearest(self, count: Int, pattern: Pattern) -> [Citatio
   @read_at(count - 1, pattern).lines + @lines_in_nearest(count - 1, pattern)
 }
 
-spec fn Section.ends_reading(self, section: Citation, no: LineId, pattern: Pattern) -> Bool {
-  file = @file_of(section)
-  file.holds(section.id, no)
-    and file.lines[no].is_negation
-    and pattern.begins_with(file.lines[no].words)
+spec fn ends_reading(layer: Layer, no: LineId, pattern: Pattern) -> Bool {
+  layer.file.holds(layer.id, no)
+    and layer.file.lines[no].is_negation
+    and pattern.begins_with(layer.file.lines[no].words)
 }
 
 fn Section.reads_on(self, here: Reading, pattern: Pattern) -> Bool {
   here.ended_by is none and here.lines.all(line => @entry(line, pattern).is_change())
 }
 
-fn Section.read_section(self, section: Citation, pattern: Pattern, with_headings: Bool) -> Reading {
+fn read_layer(layer: Layer, pattern: Pattern) -> Reading {
   claim every no: LineId {
-    if @ends_reading(section, no, pattern) {
+    if ends_reading(layer, no, pattern) {
       result.ended_by is not none and every line in result.lines { line.id > no }
     }
   }
 
-  file = @file_of(section)
-  found = mention(file, section.id, pattern, with_headings)
-  last_no = found.off.filter(id => file.lines[id].words.size <= pattern.words.size).max()
+  found = layer.mention(pattern)
+  last_no = found.off.filter(id => layer.file.lines[id].words.size <= pattern.words.size).max()
 
-  var ids = with_repeats(file, found)
+  var ids = layer.with_repeats(found.on + found.off)
   if last_no is some(no) { ids.retain(id => id > no) }
-  Reading {
-    ended_by: last_no.map(id => Citation { ..section, id }),
-    lines: ids.map(id => Citation { ..section, id }),
-  }
-}
-
-// Returns a mention's lines in the order of the file. A repeat matters for a set, since `add 10`
-// undoes a `remove 10` between it and the first one.
-fn with_repeats(file: Config, found: Mention) -> List<LineId> {
-  claim result.is_sorted() and every id in found.on + found.off { result.has(id) }
-
-  (found.on + found.off).flat_map(id => [id] + file.lines[id].repeats).sorted()
+  Reading { ended_by: last_no.map(id => layer.cite(id)), lines: ids.map(id => layer.cite(id)) }
 }
 
 // Returns what a line that was read for a setting says.
@@ -123,11 +110,11 @@ fn is_mistyped(list: Str) -> Bool {
 // take effect. It only matches those, as the top level may have thousands of other such lines.
 fn Section.negations(self, pattern: Pattern) -> List<Citation> {
   start = pattern.literal_start()
-  @searched().reversed().flat_map(section => {
-    file = @file_of(section)
-    off = candidates(file, section.id, start)
+  @layers().reversed().flat_map(layer => {
+    file = layer.file
+    off = layer.candidates(start)
       .filter(id => file.lines[id].is_negation and pattern.is_mentioned_by(file.lines[id]))
-    with_repeats(file, Mention { off }).map(id => Citation { ..section, id })
+    layer.with_repeats(off).map(id => layer.cite(id))
   })
 }
 
@@ -151,7 +138,7 @@ pub fn Section.sift(self, selected: VlanSet, pattern: Pattern, wants_off: Bool) 
   }
 
   var kept = selected, undecided = selected, deciding = List<Citation>()
-  for distance, section in @searched() {
+  for distance, layer in @layers() {
     // What's still undecided is up to the sections that are left.
     invariant every vlan: Vlan {
       (selected.has(vlan) and @keeps(vlan, 0, pattern, wants_off))
@@ -176,8 +163,8 @@ pub fn Section.sift(self, selected: VlanSet, pattern: Pattern, wants_off: Bool) 
 
     if undecided.is_empty() { break }
 
-    file = @file_of(section)
-    ids = with_repeats(file, mention(file, section.id, pattern, distance == 0))
+    file = layer.file
+    ids = layer.with_repeats(layer.lines_about(pattern))
     for at, id in reverse ids {
       invariant every vlan: Vlan {
         (selected.has(vlan) and @keeps(vlan, 0, pattern, wants_off))
@@ -206,7 +193,7 @@ pub fn Section.sift(self, selected: VlanSet, pattern: Pattern, wants_off: Bool) 
       rest = undecided.difference(named_by(line, pattern, wants_off))
       decided = undecided.difference(rest)
       if line.is_negation != wants_off { kept = kept.difference(decided) }
-      if not decided.is_empty() { deciding.push(Citation { ..section, id }) }
+      if not decided.is_empty() { deciding.push(layer.cite(id)) }
       undecided = rest
     }
   }
@@ -240,17 +227,14 @@ pub fn Section.last_words(
 // removed.
 fn Section.history(self, pattern: Pattern) -> List<Citation> {
   var history = List<Citation>()
-  for distance, section in reverse @searched() {
-    file = @file_of(section)
-    is_own = distance == 0
-    found = mention(file, section.id, pattern, with_headings: is_own)
+  for layer in reverse @layers() {
+    file = layer.file
+    found = layer.mention(pattern)
     removed = found.off
       .flat_map(no => file.lines[no].removed)
-      .filter(
-        id => pattern.matches(file.lines[id].words) and (is_own or not file.lines[id].is_heading())
-      )
-    for id in (with_repeats(file, found) + removed).sorted() {
-      history.push(Citation { ..section, id })
+      .filter(id => pattern.matches(file.lines[id].words) and layer.counts(file.lines[id]))
+    for id in (layer.with_repeats(found.on + found.off) + removed).sorted() {
+      history.push(layer.cite(id))
     }
   }
 
@@ -298,10 +282,10 @@ fn Section.removers(
 
 // From some distance outward, the first section that names a VLAN decides whether it's kept.
 spec fn Section.keeps(self, vlan: Vlan, distance: Int, pattern: Pattern, wants_off: Bool) -> Bool {
-  if not 0 <= distance < @searched().size { return true }
-  section = @searched()[distance]
-  file = @file_of(section)
-  ids = with_repeats(file, mention(file, section.id, pattern, distance == 0))
+  if not 0 <= distance < @layers().size { return true }
+  layer = @layers()[distance]
+  file = layer.file
+  ids = layer.with_repeats(layer.lines_about(pattern))
   last_word(vlan, file, ids, pattern, wants_off) else @keeps(vlan, distance + 1, pattern, wants_off)
 }
 
@@ -320,7 +304,8 @@ spec fn last_word(
 
 // True if a "no" line in this section names a VLAN, and no later line of the file turns it on.
 spec fn Section.leaves_off(self, no: LineId, vlan: Vlan, pattern: Pattern) -> Bool {
-  is_about(@config, @id, no, pattern)
+  @config.holds(@id, no)
+    and pattern.is_about(@config.lines[no])
     and @config.lines[no].is_negation
     and named_by(@config.lines[no], pattern, false).has(vlan)
     and every at, line in @config.lines {

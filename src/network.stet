@@ -1,7 +1,8 @@
 // The devices being checked, and the places in them that a path can lead to.
 import ./config { Config, LineId }
 import ./defaults { Defaults }
-import ./lookup { Citation, Doubt, Section }
+import ./layers { Citation }
+import ./lookup { Doubt, Section }
 import ./pattern { Glob, Pattern }
 import ./precedence { Resolution, State }
 import ./values { Value }

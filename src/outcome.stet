@@ -1,5 +1,5 @@
 // What came of running one rule.
-import ./lookup { Citation }
+import ./layers { Citation }
 import ./network { Place, Setting }
 import ./tokens { Span }
 import ./values { Value }

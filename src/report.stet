@@ -2,7 +2,8 @@
 import printf
 import scan { LineIndex }
 import ./config { Config, LineId }
-import ./lookup { Citation }
+import ./layers { Citation }
+import ./lookup
 import ./network { Network, Place, Setting }
 import ./outcome { Fact, Failure, Note, Outcome, Verdict }
 import ./precedence { Resolution }
