@@ -3,7 +3,7 @@ part interpreter_paths, interpreter_selections, interpreter_vlans
 
 import ./config { LineId }
 import ./lookup { Doubt }
-import ./network { DeviceId, DoubtfulDefault, Match, Network, NotASection, Place, Setting }
+import ./network { DeviceId, Match, Network, Place, Setting, Unanswered }
 import ./outcome { Fact, Failure, Finding, Meaning, Note, Outcome }
 import ./pattern { Builder, Pattern }
 import ./syntax {
@@ -36,9 +36,8 @@ type Run {
     if met_no_answer() or fails { @has_failed_since(old self) }
   }
 
-  // A wildcard that matches nothing records a failure or a note, whatever it's nested in. That's
-  // up to whoever asks for its members.
-  claim every method except [members_of] {
+  // A wildcard that matches nothing records a failure or a note, whatever it's nested in.
+  claim every method {
     if matched_nothing() { @has_failed_since(old self) or @outcome.notes.size > 0 }
   }
 
@@ -61,12 +60,11 @@ spec fn met_no_answer() -> Bool {
     or vlan_lists.apply failed _
     or Network.find failed _
     or Network.matching_settings failed _
-    or any Network.find(_, _, _) returned setting { setting.doubt is not none }
 }
 
 spec fn matched_nothing() -> Bool {
   any Network.matching_devices(_, _) returned matches { matches.is_empty() }
-    or any Network.matching_settings(_, _, _, _) returned matches { matches.is_empty() }
+    or any Network.matching_settings(_, _, _, _) returned matching { matching.matches.is_empty() }
 }
 
 spec fn read_unknown_value() -> Bool {

@@ -1,4 +1,5 @@
 import ./fixtures { network_of }
+import ./network { NotASection }
 import ./parser
 import ./values { Operator }
 

@@ -39,30 +39,45 @@ fn Run.named_place(edit self, slot: Size) -> Place {
   place
 }
 
-// Takes one step along a path.
+// Takes one step along a path, through brackets with no wildcard.
 fn Run.look_inside(edit self, outer: Found, step: Step, pattern: Pattern) -> Found {
-  // "no" is never a part of a setting's name, so the lookup would miss the very line that's meant.
-  if pattern.words[0].parts == ["no"] {
-    @cite(outer)
-    fail @give_up(step.span, syntax.negation_advice)
+  answered = @network.find(outer.place, pattern) catch reason {
+    fail @give_up_inside(outer, step, pattern, reason)
   }
 
-  setting = @network.find(outer.place, pattern) catch NotASection(reason) {
-    @cite(outer)
-    fail @give_up(outer.span, reason.message)
+  outer.then(step, take answered.setting)
+}
+
+fn Found.then(self, step: Step, take setting: Setting) -> Found {
+  Found { span: Span { ..@span, end: step.span.end }, place: :setting(setting) }
+}
+
+// Records why a step has no answer, and cites the place that shows it.
+fn Run.give_up_inside(
+  edit self,
+  outer: Found,
+  step: Step,
+  pattern: Pattern,
+  reason: Unanswered,
+) -> Undecided {
+  match reason {
+    :begins_with_no => {
+      @cite(outer)
+      @give_up(step.span, syntax.negation_advice)
+    }
+    :not_a_section(kind) => {
+      @cite(outer)
+      @give_up(outer.span, kind.message)
+    }
+    :doubted(setting, doubt) => {
+      @cite(outer.then(step, setting))
+      @give_up(step.span, advice_for(doubt, pattern))
+    }
+    :doubted_default(setting) => {
+      @cite(outer.then(step, setting))
+      @give_up(step.span, doubtful_default_advice)
+    }
   }
-
-  doubt = setting.doubt
-  found = Found { span: Span { ..outer.span, end: step.span.end }, place: :setting(setting) }
-  if doubt is some(reason) {
-    // A doubt about a wildcard's default comes before a "no" line outside the section.
-    if reason is :beside(_) and step.is_wild() { _ = @members_of(found, step, pattern) }
-
-    @cite(found)
-    fail @give_up(step.span, advice_for(reason, pattern))
-  }
-
-  found
 }
 
 fn advice_for(doubt: Doubt, pattern: Pattern) -> Text {
@@ -72,6 +87,9 @@ fn advice_for(doubt: Doubt, pattern: Pattern) -> Text {
     :beside(_) => beside_advice
   }
 }
+
+const doubtful_default_advice = "this wildcard matches a default that may no longer hold: "
+  + "compare a value instead, or write or negate that line"
 
 const beside_advice =
   "a \"no\" line in the enclosing section may turn this off, so join the two pairs of brackets"

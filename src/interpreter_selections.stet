@@ -256,9 +256,6 @@ fn Run.expand_devices(
   reach(matches, span, step, [])
 }
 
-const doubtful_default_advice = "this wildcard matches a default that may no longer hold: "
-  + "compare a value instead, or write or negate that line"
-
 fn Run.expand_step(
   edit self,
   outer: Reached,
@@ -272,24 +269,21 @@ fn Run.expand_step(
     if_empty is :leave_note and @outcome.notes.has(step.span)
   }
 
-  found = @look_inside(outer.found, step, pattern)
-  if not step.is_wild() { return [Reached { found, captures: outer.captures }] }
+  if not pattern.is_wild() {
+    return [Reached { found: @look_inside(outer.found, step, pattern), captures: outer.captures }]
+  }
 
-  matches = @members_of(found, step, pattern)
-  if matches.is_empty() {
+  matching = @network.matching_settings(outer.found.place, pattern, step.wants_off) catch reason {
+    fail @give_up_inside(outer.found, step, pattern, reason)
+  }
+
+  found = outer.found.then(step, take matching.found)
+  if matching.matches.is_empty() {
     @cite(found)
     @found_nothing(step.span, "this wildcard matches nothing", outer.found.place, if_empty)
   }
 
-  reach(matches, found.span, step, outer.captures)
-}
-
-fn Run.members_of(edit self, found: Found, step: Step, pattern: Pattern) -> List<Match> {
-  :setting(setting) = found.place else panic("only settings are inside a place")
-  @network.matching_settings(setting, pattern, step.wants_off) catch DoubtfulDefault(default) {
-    @cite(Found { span: found.span, place: :setting(default.setting) })
-    fail @give_up(step.span, doubtful_default_advice)
-  }
+  reach(take matching.matches, found.span, step, outer.captures)
 }
 
 fn reach(take matches: List<Match>, span: Span, step: Step, earlier: [Text]) -> List<Reached> {

@@ -42,11 +42,10 @@ pub fn Layer.mention(self, pattern: Pattern) -> Mention {
   claim @is_whole(result, pattern)
   claim result.is_silent() == @is_silent(pattern)
 
-  lines = @lines_about(pattern)
-  Mention {
-    on: lines.filter(id => not @file.lines[id].is_negation),
-    off: lines.filter(id => @file.lines[id].is_negation),
-  }
+  var on = @lines_about(pattern)
+  off = on.filter(id => @file.lines[id].is_negation)
+  on.retain(id => not @file.lines[id].is_negation)
+  Mention { on, off }
 }
 
 // Returns them in the order of the file.

@@ -22,10 +22,10 @@ fn describe(text: Str, default_text: Str, headings: [Str], name: Str) -> Text {
   if found.is_on() { description += " on" }
   if found.is_off() { description += " off" }
   for citation in citations(found) { description += " {section.place_of(citation)}" }
-  match section.doubt(pattern_of(name), found) {
+  match section.inherited_doubt(pattern_of(name), found) {
     some(:rival(line)) => description += " rival {section.place_of(line)}"
     some(:remnant(line)) => description += " remnant {section.place_of(line)}"
-    some(:beside(_)) => panic("only a path knows the name that led to a section")
+    some(:beside(_)) => panic("that isn't about what's inherited")
     none => {}
   }
 

@@ -1,4 +1,4 @@
-// Finds a second line that leaves a lookup with no answer.
+// Decides whether brackets have an answer in a section, and if not, which reason is given.
 part of lookup
 
 // A second line that leaves a lookup with no answer.
@@ -7,7 +7,80 @@ pub type Doubt =
   | remnant(Citation)  // a farther one that the "no" lines that were found leave on
   | beside(Citation)   // a "no" line beside the section's own line, that may turn the setting off
 
-pub fn Section.doubt(self, pattern: Pattern, resolution: Resolution) -> Doubt? {
+// What a default's name gives when it's spelled out.
+pub data Spelled { name: List<Text>, resolution: Resolution }
+
+pub type Answer =
+  | sure(Resolution, defaults: List<Spelled>)  // with each default that a wildcard matches
+  | doubted(Resolution, Doubt)
+  | doubted_default(Spelled, Doubt)  // the first that a wildcard matches to have a doubt
+
+// Looks up brackets in a section that was reached by a name. If there are several reasons to doubt
+// them, the first of these wins:
+// 1. a rival, or else a remnant, of what the brackets found;
+// 2. the same of a default that their wildcard matches;
+// 3. a "no" line beside the section's own line.
+pub fn Section.answer(self, reached_by: [Text], pattern: Pattern) -> Answer {
+  spec found = @find(pattern)
+  claim if @inherited_doubt(pattern, found) is some(doubt) {
+    result == :doubted(found, doubt)
+  } else if pattern.is_wild() and @doubts_a_default(pattern) {
+    result is :doubted_default(_, _)
+  } else if @negation_beside(reached_by, pattern) is some(line) {
+    result == :doubted(found, :beside(line))
+  } else {
+    result is :sure(resolution, _) and resolution == found
+  }
+
+  claim if pattern.is_wild() and result is :sure(_, tried) { @has_every_default(tried, pattern) }
+
+  resolution = @find(pattern)
+  if @inherited_doubt(pattern, resolution) is some(doubt) { return :doubted(resolution, doubt) }
+
+  var tried = List<Spelled>()
+  if pattern.is_wild() and @try_defaults(pattern, edit tried) is some((default, doubt)) {
+    return :doubted_default(default, doubt)
+  }
+
+  if @negation_beside(reached_by, pattern) is some(line) {
+    return :doubted(resolution, :beside(line))
+  }
+
+  :sure(resolution, tried)
+}
+
+// Spells out each default's name that a wildcard matches, and adds it to `tried`. It stops at the
+// first that has a doubt, and returns that.
+fn Section.try_defaults(self, pattern: Pattern, edit tried: List<Spelled>) -> (Spelled, Doubt)? {
+  claim (result is not none) == @doubts_a_default(pattern)
+  claim if result is none { @has_every_default(tried, pattern) }
+
+  for name in @default_names(pattern) {
+    literal = pattern.spelled_as(name)
+    default = Spelled { name, resolution: @find(literal) }
+    if @inherited_doubt(literal, default.resolution) is some(doubt) { return (default, doubt) }
+    tried.push(default)
+  }
+
+  none
+}
+
+spec fn Section.doubts_a_default(self, pattern: Pattern) -> Bool {
+  any name in @default_names(pattern) {
+    @inherited_doubt(pattern.spelled_as(name), @find(pattern.spelled_as(name))) is not none
+  }
+}
+
+spec fn Section.has_every_default(self, tried: [Spelled], pattern: Pattern) -> Bool {
+  every name in @default_names(pattern) {
+    any default in tried {
+      default.name == name and default.resolution == @find(pattern.spelled_as(name))
+    }
+  }
+}
+
+// Returns a doubt about what a setting inherits, or would inherit but for its "no" lines.
+fn Section.inherited_doubt(self, pattern: Pattern, resolution: Resolution) -> Doubt? {
   claim if @remnant(pattern, resolution) is not none { result is not none }
 
   if @rival(pattern, resolution) is some(line) { return :rival(line) }
@@ -17,7 +90,7 @@ pub fn Section.doubt(self, pattern: Pattern, resolution: Resolution) -> Doubt? {
 // Returns the first "no" line beside this section's own line that goes on to a setting inside it,
 // as `no neighbor a bfd` does beside `neighbor a remote-as 1`. The section was reached by a name,
 // and the "no" line may begin with that, or with all the line's words.
-pub fn Section.negation_beside(self, name: [Text], pattern: Pattern) -> Citation? {
+fn Section.negation_beside(self, name: [Text], pattern: Pattern) -> Citation? {
   line = @config.lines[@id]
   parent = try line.parent
 
@@ -73,7 +146,7 @@ fn Section.remnant(self, pattern: Pattern, resolution: Resolution) -> Citation? 
       and (every no in citations(resolution) { @line(no).words.size > pattern.words.size })
       and not is_all_off(@layers(), pattern.literal_start()))
 
-  if not resolution.is_off() or pattern.words.any(word => word.is_wild()) { return none }
+  if not resolution.is_off() or pattern.is_wild() { return none }
   if citations(resolution).any(no => @line(no).words.size <= pattern.words.size) { return none }
 
   first_left_on(@layers(), pattern.literal_start())

@@ -2,7 +2,7 @@
 import ./config { Config, LineId }
 import ./defaults { Defaults }
 import ./layers { Citation }
-import ./lookup { Doubt, Section }
+import ./lookup { Doubt, Section, Spelled }
 import ./pattern { Glob, Pattern }
 import ./precedence { Resolution, State }
 import ./values { Value }
@@ -32,8 +32,18 @@ pub type Place = device(DeviceId) | unknown_device(Text) | setting(Setting)
 // A place that a wildcard matched, with what each of its wildcards stood for.
 pub data Match { place: Place, captures: List<Text> }
 
-// A wildcard matches the name of a default, and that name has no answer.
-pub data DoubtfulDefault { setting: Setting }
+// What brackets found, and what each default's name gives if their wildcard matches it.
+pub data Lookup { setting: Setting, defaults: List<Spelled> }
+
+// What a wildcard found as a whole, and the separate settings that it selects.
+pub data Matching { found: Setting, matches: List<Match> }
+
+// Why brackets have no answer in a place. Each setting here has its doubt.
+pub type Unanswered =
+  | begins_with_no
+  | not_a_section(NotASection)
+  | doubted(Setting, Doubt)
+  | doubted_default(Setting)  // one that their wildcard matches
 
 // Two files would give their devices the same name.
 pub data NameClash { name: Text, first_file: Text }
@@ -118,59 +128,76 @@ fn Network.enter(self, place: Place, wanted: Pattern) -> (DeviceId, LineId) {
   }
 }
 
-pub fn Network.find(self, inside: Place, pattern: Pattern) -> Setting {
+pub fn Network.find(self, inside: Place, pattern: Pattern) -> Lookup {
   // Nothing is looked up in a device or a section that isn't there.
   claim if inside.state() is not :written { fails }
 
-  // The section's own doubt comes first, and then a "no" line beside the line that's looked into.
+  // The section's own answer decides whether there's a doubt, and which.
   claim if succeeds {
-    section = @section(result.device, result.section)
-    result.doubt
-      == (section.doubt(pattern, result.resolution) else beside(section, inside, pattern))
+    section = @section(result.setting.device, result.setting.section)
+    result.setting.doubt is none
+      and section.answer(inside.name(), pattern)
+        == :sure(result.setting.resolution, result.defaults)
   }
 
-  (device, id) = @enter(inside, pattern)
-  var setting = @setting(device, id, pattern)
-  if setting.doubt is none {
-    setting.doubt = beside(@section(device, id), inside, pattern)
+  claim if fails Unanswered.doubted(setting, doubt) {
+    section = @section(setting.device, setting.section)
+    setting.doubt == doubt
+      and section.answer(inside.name(), pattern) == :doubted(setting.resolution, doubt)
   }
 
-  setting
+  // "no" is never a part of a setting's name, so the lookup would miss the very line that's meant.
+  if pattern.words[0].parts == ["no"] { fail Unanswered.begins_with_no }
+
+  (device, id) = @enter(inside, pattern) catch reason { fail Unanswered.not_a_section(reason) }
+  match take @section(device, id).answer(inside.name(), pattern) {
+    :sure(resolution, tried) => {
+      Lookup { setting: setting_of(device, id, pattern, resolution), defaults: tried }
+    }
+    :doubted(resolution, doubt) => {
+      fail Unanswered.doubted(setting_of(device, id, pattern, resolution, doubt), doubt)
+    }
+    :doubted_default(default, doubt) => {
+      literal = pattern.spelled_as(default.name)
+      fail Unanswered.doubted_default(setting_of(device, id, literal, default.resolution, doubt))
+    }
+  }
 }
 
-fn beside(section: Section, inside: Place, pattern: Pattern) -> Doubt? {
-  :setting(outer) = inside else return none
-  :beside(try section.negation_beside(outer.name, pattern))
-}
-
-fn Network.setting(self, device: DeviceId, id: LineId, pattern: Pattern) -> Setting {
-  section = @section(device, id)
-  resolution = section.find(pattern)
+fn setting_of(
+  device: DeviceId,
+  section: LineId,
+  pattern: Pattern,
+  take resolution: Resolution,
+  doubt: Doubt? = none,
+) -> Setting {
   name = pattern.words.map(word => word.text())
-  doubt = section.doubt(pattern, resolution)
-  Setting { device, section: id, name, is_exact: pattern.is_exact, resolution, doubt }
+  Setting { device, section, name, is_exact: pattern.is_exact, resolution, doubt }
 }
 
-// Returns the separate settings in what `find` found for a pattern with wildcards, and then those
-// that the defaults name, each as if it had been spelled out.
+// Selects the separate settings in what a wildcard finds, and then those that the defaults name,
+// each as if it had been spelled out.
 pub fn Network.matching_settings(
   self,
-  found: Setting,
+  inside: Place,
   pattern: Pattern,
   wants_off: Bool,
-) -> List<Match> {
+) -> Matching {
+  require pattern.is_wild()
+
   // The harm: a default that's on when its name is spelled out is never skipped.
-  spec inside = @section(found.device, found.section)
   claim if succeeds and not wants_off {
-    every name in inside.default_names(pattern) {
-      if inside.find(pattern.spelled_as(name)).is_on() {
-        any each in result { each.place is :setting(member) and member.name == name }
+    searched = @section(result.found.device, result.found.section)
+    every name in searched.default_names(pattern) {
+      if searched.find(pattern.spelled_as(name)).is_on() {
+        any each in result.matches { each.place is :setting(member) and member.name == name }
       }
     }
   }
 
+  Lookup { setting: found, defaults: tried } = take @find(inside, pattern)
   var matches = List<Match>()
-  for (name, resolution) in take @select(found, pattern, wants_off).into_list() {
+  for (name, resolution) in take @select(found, tried, wants_off).into_list() {
     selected_as = pattern.wild_words(name)
     captures = pattern.captures(name)
     setting = Setting {
@@ -184,30 +211,27 @@ pub fn Network.matching_settings(
     matches.push(Match { place: :setting(setting), captures })
   }
 
-  matches
+  Matching { found, matches }
 }
 
 // Returns the name of each of a wildcard's members, and the lines behind it.
 fn Network.select(
   self,
   found: Setting,
-  pattern: Pattern,
+  take tried: List<Spelled>,
   wants_off: Bool,
 ) -> Map<List<Text>, Resolution> {
-  spec inside = @section(found.device, found.section)
-  claim if succeeds and not wants_off {
-    every name in inside.default_names(pattern) {
-      if inside.find(pattern.spelled_as(name)).is_on() { result.has(name) }
+  claim if not wants_off {
+    every default in old tried {
+      if default.resolution.is_on() { result.has(default.name) }
     }
   }
 
   section = @section(found.device, found.section)
-  var selected = section.split_by_name(found.resolution, pattern.words.size, wants_off)
-  for name in section.default_names(pattern) {
-    setting = @setting(found.device, found.section, pattern.spelled_as(name))
-    if setting.doubt is not none { fail DoubtfulDefault { setting } }
-    if setting.resolution.is_off() == wants_off and not selected.has(name) {
-      selected[name] = setting.resolution
+  var selected = section.split_by_name(found.resolution, found.name.size, wants_off)
+  for default in take tried {
+    if default.resolution.is_off() == wants_off and not selected.has(default.name) {
+      selected[default.name] = default.resolution
     }
   }
 
@@ -230,6 +254,11 @@ pub fn Network.set_by(
 // Returns the pattern that found a setting, if that had no wildcard.
 pub fn Setting.pattern(self) -> Pattern {
   Pattern { words: @name.map(word => Glob { parts: [word] }), is_exact: @is_exact }
+}
+
+// Returns the words that a setting was looked up by. A device has none.
+fn Place.name(self) -> [Text] {
+  if self is :setting(setting) { setting.name } else { [] }
 }
 
 pub fn Place.state(self) -> State {

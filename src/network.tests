@@ -3,7 +3,7 @@ import ./fixtures { network_of, pattern_of }
 
 fn Network.follow(self, device: Str, steps: [Str]) -> Place {
   var place = @find_device(device)
-  for step in steps { place = :setting(@find(place, pattern_of(step))) }
+  for step in steps { place = :setting(@find(place, pattern_of(step)).setting) }
   place
 }
 
@@ -27,18 +27,18 @@ test "a path leads through sections" {
 test "only a section that exists has settings, whatever the defaults say" {
   network = network_of([("a.cfg", "port 1\nport 2\nno port 3")], "port 5\nmtu 1")
   expect network.follow("a", ["port 1", "mtu"]).state() == :inherited
-  expect network.follow("b", ["mtu"]) fails :unknown_device
-  expect network.follow("a", ["port", "mtu"]) fails :several
-  expect network.follow("a", ["port 3", "mtu"]) fails :turned_off
-  expect network.follow("a", ["port 4", "mtu"]) fails :missing
-  expect network.follow("a", ["port 5", "mtu"]) fails :inherited
+  expect network.follow("b", ["mtu"]) fails :not_a_section(:unknown_device)
+  expect network.follow("a", ["port", "mtu"]) fails :not_a_section(:several)
+  expect network.follow("a", ["port 3", "mtu"]) fails :not_a_section(:turned_off)
+  expect network.follow("a", ["port 4", "mtu"]) fails :not_a_section(:missing)
+  expect network.follow("a", ["port 5 $", "mtu"]) fails :not_a_section(:inherited)
+  expect network.follow("a", ["port 5", "mtu"]) fails :doubted(_, :rival(_))
 }
 
 // Returns the value and the captures of each setting that a wildcard matches at the top level.
 fn selected(text: Str, default_text: Str, wildcard: Str, wants_off: Bool = false) -> Text {
   network = network_of([("a", text)], default_text)
-  found = network.find(network.find_device("a"), pattern_of(wildcard))
-  network.matching_settings(found, pattern_of(wildcard), wants_off)
+  network.matching_settings(network.find_device("a"), pattern_of(wildcard), wants_off).matches
     .map(each => {
       "{network.value_of(each.place).to_text()}={each.captures.join("+")}"
     })
@@ -71,7 +71,7 @@ test "a heading in the defaults gives a wildcard no name" {
 
 test "a wildcard has no answer if a default may be replaced, or is partly off" {
   (text, default_text) = each(("speed 1000", "speed auto"), ("no speed auto 10", "speed auto"))
-  expect selected(text, default_text, "speed *", each(false, true)) fails DoubtfulDefault { .. }
+  expect selected(text, default_text, "speed *", each(false, true)) fails :doubted_default(_)
 }
 
 test "a wildcard selects devices by their whole names" {

@@ -46,6 +46,8 @@ pub fn Glob.matches(self, text: Str) -> Bool {
   @capture(text) is not none
 }
 
+pub fn Pattern.is_wild(self) -> Bool { @words.any(word => word.is_wild()) }
+
 pub fn Pattern.text(self) -> Text { @words.map(word => word.text()).join(" ") }
 
 // Returns one glob for all the words, in which a wildcard can match spaces too.
