@@ -1,5 +1,5 @@
 // Finds a setting in a section of a configuration, or wherever it's inherited from.
-part lookup_doubts, lookup_vlans
+part lookup_doubts, lookup_vlans, lookup_wildcard_vlans
 
 import ./config { Config, Line, LineId }
 import ./defaults { Defaults }
