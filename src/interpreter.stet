@@ -2,7 +2,7 @@
 part interpreter_paths, interpreter_selections, interpreter_vlans
 
 import ./config { LineId }
-import ./lookup { Doubt }
+import ./lookup { Doubt, MistypedList }
 import ./network { DeviceId, Match, Network, Place, Setting, Unanswered }
 import ./outcome { Fact, Failure, Finding, Meaning, Note, Outcome }
 import ./pattern { Builder, Pattern }

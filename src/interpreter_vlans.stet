@@ -59,16 +59,13 @@ fn Run.gather(edit self, path: Path, span: Span) -> VlanSet {
     pattern = expansion.last_pattern else panic("only brackets select a setting")
     wants_off = path.steps[path.steps.size - 1].wants_off
     inside = @network.section(device, section)
-    if inside.mistyped_negation(pattern) is some(line) {
+    left = inside.vlans_left(selected, pattern, wants_off) catch MistypedList { line } {
       @cite(Found { span: path.span, place: @network.set_by(device, section, line, pattern) })
       fail @give_up(span, NoAnswer.not_vlans.message)
     }
 
-    sifted = inside.sift(selected, pattern, wants_off)
-    set = set.union(sifted.kept)
-    for line in inside.last_words(selected, sifted, pattern, wants_off) {
-      cited.push(@network.set_by(device, section, line, pattern))
-    }
+    set = set.union(left.vlans)
+    for line in left.cited { cited.push(@network.set_by(device, section, line, pattern)) }
   }
 
   @trail.cite_all(cited.map(place => Fact { span: path.span, finding: :meaning(:place(place)) }))

@@ -1,22 +1,48 @@
 // Works out a wildcard's set of VLANs in one section, and the lines that a failure cites for it.
+//
+// A wildcard selects by words, so it takes all of `vlan 10-12` in spite of `no vlan 11`. So each
+// selected VLAN is then left to the line that has the *last word* on it, which is the last line to
+// name it in the nearest layer that has one.
 part of lookup
 
-// Returns the first "no" line to take effect that seems to have a list for a wildcard, but one that
-// can't be read. A "$" doesn't keep it out, since `no vlan 50, 51` has a word too many.
-pub fn Section.mistyped_negation(self, pattern: Pattern) -> Citation? {
+// `cited` has the lines that explain why VLANs are gone, in the order that they take effect.
+pub data VlansLeft { vlans: VlanSet, cited: List<Citation> }
+
+// A "no" line seems to have a list for the wildcard, but one that can't be read.
+pub data MistypedList { line: Citation }
+
+// Returns what's left of the VLANs that a wildcard's members have. It fails with the first mistyped
+// line to take effect.
+pub fn Section.vlans_left(self, selected: VlanSet, pattern: Pattern, wants_off: Bool) -> VlansLeft {
+  // A "$" doesn't keep a mistyped line out, since `no vlan 50, 51` has a word too many.
   loose = Pattern { words: pattern.words }
-  @negations(loose).first_where(no => {
-    words = @line(no).words
-    loose.matches(words) and is_mistyped(loose.wild_words(words))
-  })
+  negations = @negations(loose)
+  if negations.first_where(no => is_mistyped(@line(no), loose)) is some(line) {
+    fail MistypedList { line }
+  }
+
+  // A "no" line may also have removed a whole line, which the wildcard then never selected. Finding
+  // those takes the whole history, which is only worth reading if there is a "no" line.
+  seeks_removers = not wants_off and negations.any(no => pattern.is_mentioned_by(@line(no)))
+  sifted = @sift(selected, pattern, wants_off, with_history: seeks_removers)
+  removers = if seeks_removers { @removers(sifted.history, selected, pattern) } else { Set() }
+  VlansLeft { vlans: sifted.kept, cited: explain(sifted, selected, removers) }
 }
 
-fn is_mistyped(list: Str) -> Bool {
-  list.get(0) is some('0'..='9') and Entry.parse(list) is not :whole(_)
+// If any VLANs were taken out, before or after the wildcard selected its lines, returns each line
+// that removed some or decided a selected one.
+fn explain(sifted: Sifted, selected: VlanSet, take removers: Set<Citation>) -> List<Citation> {
+  if removers.is_empty() {
+    return if sifted.kept.has_same(selected) { [] } else { sifted.deciders }
+  }
+
+  var cited = removers
+  cited.extend(sifted.deciders)
+  sifted.history.filter(line => cited.has(line))
 }
 
-// Returns the "no" lines about a pattern in every section that's searched, in the order that they
-// take effect. It only matches those, as the top level may have thousands of other such lines.
+// Returns the "no" lines about a pattern in every layer, in the order that they take effect. It
+// matches no other lines, as the top level may have thousands that `sift` never needs to read.
 fn Section.negations(self, pattern: Pattern) -> List<Citation> {
   start = pattern.literal_start()
   @layers().reversed().flat_map(layer => {
@@ -27,13 +53,45 @@ fn Section.negations(self, pattern: Pattern) -> List<Citation> {
   })
 }
 
-// What's left of a wildcard's VLANs. `decided_by` has each line that had the last word on a
-// selected one, in the order that they take effect.
-pub data Sifted { kept: VlanSet, decided_by: List<Citation> }
+fn is_mistyped(no: Line, pattern: Pattern) -> Bool {
+  if not pattern.matches(no.words) { return false }
+  list = pattern.wild_words(no.words)
+  list.get(0) is some('0'..='9') and Entry.parse(list) is not :whole(_)
+}
 
-// A wildcard selects by words, so it takes all of `vlan 10-12` in spite of `no vlan 11`. This
-// leaves each selected VLAN to the last line that names it, in the nearest section that has one.
-pub fn Section.sift(self, selected: VlanSet, pattern: Pattern, wants_off: Bool) -> Sifted {
+// Finds the last word on some VLANs, from lines that it's given in reverse order of effect.
+type Sieve { undecided: VlanSet, kept: VlanSet }
+
+fn Sieve.new(vlans: VlanSet) -> Sieve { Sieve { undecided: vlans, kept: vlans } }
+
+fn Sieve.is_done(self) -> Bool { @undecided.is_empty() }
+
+// Lets a line decide the undecided VLANs that it names, and returns whether there were any.
+fn Sieve.decide(edit self, line: Line, pattern: Pattern, wants_off: Bool) -> Bool {
+  rest = @undecided.difference(named_by(line, pattern, wants_off))
+  if rest == @undecided { return false }
+
+  if line.is_negation != wants_off { @kept = @kept.difference(@undecided.difference(rest)) }
+  @undecided = rest
+  true
+}
+
+// Both lists are in the order that their lines take effect.
+data Sifted {
+  kept: VlanSet,
+  deciders: List<Citation>,  // each line that had the last word on a selected VLAN
+  history: List<Citation>,   // if asked for, all the lines about the pattern, even removed ones
+}
+
+// Leaves each selected VLAN to its last word. Unless the history is wanted, it reads no layer once
+// they're all decided.
+fn Section.sift(
+  self,
+  selected: VlanSet,
+  pattern: Pattern,
+  wants_off: Bool,
+  with_history: Bool,
+) -> Sifted {
   claim every vlan: Vlan {
     result.kept.has(vlan) == (selected.has(vlan) and @keeps(vlan, 0, pattern, wants_off))
   }
@@ -46,112 +104,76 @@ pub fn Section.sift(self, selected: VlanSet, pattern: Pattern, wants_off: Bool) 
     }
   }
 
-  var kept = selected, undecided = selected, deciding = List<Citation>()
+  var sieve = Sieve(selected), deciders = List<Citation>(), history = List<Citation>()
   for distance, layer in @layers() {
-    // What's still undecided is up to the sections that are left.
+    // What's still undecided is up to the layers that are left.
     invariant every vlan: Vlan {
       (selected.has(vlan) and @keeps(vlan, 0, pattern, wants_off))
-        == if undecided.has(vlan) {
+        == if sieve.undecided.has(vlan) {
           @keeps(vlan, distance, pattern, wants_off)
         } else {
-          kept.has(vlan)
+          sieve.kept.has(vlan)
         }
     }
 
     invariant every vlan: Vlan {
-      if undecided.has(vlan) { kept.has(vlan) }
+      if sieve.undecided.has(vlan) { sieve.kept.has(vlan) }
     }
 
     invariant every vlan: Vlan {
       every no: LineId {
-        if not wants_off and @leaves_off(no, vlan, pattern) and kept.has(vlan) {
-          distance == 0 and undecided.has(vlan)
+        if not wants_off and @leaves_off(no, vlan, pattern) and sieve.kept.has(vlan) {
+          distance == 0 and sieve.undecided.has(vlan)
         }
       }
     }
 
-    if undecided.is_empty() { break }
+    if sieve.is_done() and not with_history { break }
 
-    file = layer.file
     ids = layer.with_repeats(layer.lines_about(pattern))
+    if with_history { history = with_removed(layer, ids, pattern) + history }
     for at, id in reverse ids {
       invariant every vlan: Vlan {
         (selected.has(vlan) and @keeps(vlan, 0, pattern, wants_off))
-          == if undecided.has(vlan) {
-            last_word(vlan, file, ids[..at], pattern, wants_off)
+          == if sieve.undecided.has(vlan) {
+            last_word(vlan, layer.file, ids[..at], pattern, wants_off)
               else @keeps(vlan, distance + 1, pattern, wants_off)
           } else {
-            kept.has(vlan)
+            sieve.kept.has(vlan)
           }
       }
 
       invariant every vlan: Vlan {
-        if undecided.has(vlan) { kept.has(vlan) }
+        if sieve.undecided.has(vlan) { sieve.kept.has(vlan) }
       }
 
       // A VLAN that's left off stays undecided until its "no" line takes it out.
       invariant every vlan: Vlan {
         every no: LineId {
-          if not wants_off and @leaves_off(no, vlan, pattern) and kept.has(vlan) {
-            distance == 0 and undecided.has(vlan) and ids[..at].has(no)
+          if not wants_off and @leaves_off(no, vlan, pattern) and sieve.kept.has(vlan) {
+            distance == 0 and sieve.undecided.has(vlan) and ids[..at].has(no)
           }
         }
       }
 
-      line = file.lines[id]
-      rest = undecided.difference(named_by(line, pattern, wants_off))
-      decided = undecided.difference(rest)
-      if line.is_negation != wants_off { kept = kept.difference(decided) }
-      if not decided.is_empty() { deciding.push(layer.cite(id)) }
-      undecided = rest
+      if sieve.is_done() { break }
+      if sieve.decide(layer.file.lines[id], pattern, wants_off) { deciders.push(layer.cite(id)) }
     }
   }
 
-  Sifted { kept, decided_by: deciding.reversed() }
+  Sifted { kept: sieve.kept, deciders: deciders.reversed(), history }
 }
 
-// If any VLANs were taken out, before or after a wildcard selected its lines, returns each line
-// that took some out or decided a selected one, in the order that they take effect.
-pub fn Section.last_words(
-  self,
-  selected: VlanSet,
-  sifted: Sifted,
-  pattern: Pattern,
-  wants_off: Bool,
-) -> List<Citation> {
-  is_whole = sifted.kept.has_same(selected)
-  if wants_off or @negations(pattern).is_empty() {
-    return if is_whole { [] } else { sifted.decided_by }
-  }
-
-  history = @history(pattern)
-  var cited = @removers(history, selected, pattern)
-  if is_whole and cited.is_empty() { return [] }
-
-  cited.extend(sifted.decided_by)
-  history.filter(line => cited.has(line))
+// Returns some lines of a layer along with those that they removed, in the order of the file.
+fn with_removed(layer: Layer, ids: [LineId], pattern: Pattern) -> List<Citation> {
+  file = layer.file
+  removed = ids
+    .flat_map(id => file.lines[id].removed)
+    .filter(id => layer.counts(file.lines[id]) and pattern.matches(file.lines[id].words))
+  (ids + removed).sorted().map(id => layer.cite(id))
 }
 
-// Returns the lines about a pattern in the order that they take effect, even those that were
-// removed.
-fn Section.history(self, pattern: Pattern) -> List<Citation> {
-  var history = List<Citation>()
-  for layer in reverse @layers() {
-    file = layer.file
-    found = layer.mention(pattern)
-    removed = found.off
-      .flat_map(no => file.lines[no].removed)
-      .filter(id => pattern.matches(file.lines[id].words) and layer.counts(file.lines[id]))
-    for id in (layer.with_repeats(found.on + found.off) + removed).sorted() {
-      history.push(layer.cite(id))
-    }
-  }
-
-  history
-}
-
-// Returns the "no" lines that have the last word on a VLAN that a line had, but that wasn't
-// selected.
+// Returns the "no" lines to blame for the VLANs that a line had, but that weren't selected.
 fn Section.removers(
   self,
   history: [Citation],
@@ -164,17 +186,14 @@ fn Section.removers(
     if not line.is_negation { had = had.union(named_by(line, pattern, wants_off: false)) }
   }
 
-  var undecided = had.difference(selected), removers = Set<Citation>()
+  var sieve = Sieve(had.difference(selected)), removers = Set<Citation>()
   var later_nos = Map<List<Text>, Citation>()
   for citation in reverse history {
-    if undecided.is_empty() { break }
+    if sieve.is_done() { break }
 
     line = @line(citation)
     if line.is_negation { _ = later_nos.get_or_insert(line.words, citation) }
-    rest = undecided.difference(named_by(line, pattern, wants_off: false))
-    if rest == undecided { continue }
-
-    undecided = rest
+    if not sieve.decide(line, pattern, wants_off: false) { continue }
     if line.is_negation {
       _ = removers.add(citation)
       continue
@@ -189,13 +208,13 @@ fn Section.removers(
   removers
 }
 
-// From some distance outward, the first section that names a VLAN decides whether it's kept.
+// From some distance outward, the first layer that names a VLAN decides whether it's kept.
 spec fn Section.keeps(self, vlan: Vlan, distance: Int, pattern: Pattern, wants_off: Bool) -> Bool {
   if not 0 <= distance < @layers().size { return true }
   layer = @layers()[distance]
-  file = layer.file
   ids = layer.with_repeats(layer.lines_about(pattern))
-  last_word(vlan, file, ids, pattern, wants_off) else @keeps(vlan, distance + 1, pattern, wants_off)
+  last_word(vlan, layer.file, ids, pattern, wants_off)
+    else @keeps(vlan, distance + 1, pattern, wants_off)
 }
 
 // Whether the last of some lines to name a VLAN leaves it as wanted, or none if none names it.
