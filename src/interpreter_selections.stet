@@ -4,9 +4,6 @@ part of interpreter
 // A place that's been reached so far, with the text of each named wildcard on the way.
 data Reached { found: Found, captures: List<Text> }
 
-// All that a path reached, and the words in the last of its brackets that name settings.
-data Expansion { reached: List<Reached>, last_pattern: Pattern? }
-
 // One selected thing, with the clues that led to it alone.
 data Member { meaning: Meaning, captures: List<Text> = [], clues: Clues = Clues.new() }
 
@@ -159,7 +156,7 @@ fn Run.candidates(edit self, selection: Selection, edit unmatched: List<Clues>) 
       meaning = @evaluate(item)
       Member { meaning, clues: @trail.detach(since: mark) }
     })
-    :path(path) => members_at(@expand(path, selection.if_empty, edit unmatched).reached)
+    :path(path) => members_at(@expand(path, path.steps, selection.if_empty, edit unmatched))
     :set(expression, span) => @expand_set(expression, span, selection.if_empty, edit unmatched)
   }
 }
@@ -196,64 +193,73 @@ fn Run.expand_set(
   numbers.map(vlan => Member { meaning: :value(:number(vlan)), clues })
 }
 
-// A step that fails in one place is reported, and the path goes on in the others.
-fn Run.expand(edit self, path: Path, if_empty: IfEmpty, edit unmatched: List<Clues>) -> Expansion {
-  claim if succeeds and result.reached.is_empty() { @has_owned_up(old self, if_empty) }
+// Returns all that a path reaches by some of its first steps, or by all of them.
+fn Run.expand(
+  edit self,
+  path: Path,
+  steps: [Step],
+  if_empty: IfEmpty,
+  edit unmatched: List<Clues>,
+) -> List<Reached> {
+  claim if succeeds and result.is_empty() { @has_owned_up(old self, if_empty) }
 
-  var frontier: List<Reached> = if path.root is :device(step) and step.is_wild() {
-    @expand_devices(Span { ..path.span, end: step.span.end }, step, @pattern_for(step), if_empty)
-  } else {
-    [Reached { found: @start_of(path), captures: [] }]
-  }
-
-  var last_pattern: Pattern? = none
-  for step in path.steps {
+  var frontier = @expand_root(path, if_empty)
+  for step in steps {
     // A path only dies out at a step that reports it.
     invariant if frontier.is_empty() { @has_owned_up(old self, if_empty) }
 
-    pattern = @pattern_for(step)
-    var next = List<Reached>()
-    for at, outer in frontier {
-      invariant if frontier.is_empty() or (at > 0 and next.is_empty()) {
-        @has_owned_up(old self, if_empty)
-      }
-
-      mark = @trail.mark()
-      inside = @expand_step(outer, step, pattern, if_empty) catch Undecided(_) {
-        @trail.go_back(mark)
-        continue
-      }
-
-      if inside.is_empty() { unmatched.push(@trail.detach(since: mark)) }
-      next.append(inside)
-    }
-
-    frontier = next
-    last_pattern = pattern
+    frontier = @expand_each(frontier, step, @pattern_for(step), if_empty, edit unmatched)
   }
 
-  Expansion { reached: frontier, last_pattern }
+  frontier
 }
 
-fn Run.expand_devices(
+fn Run.expand_root(edit self, path: Path, if_empty: IfEmpty) -> List<Reached> {
+  // A wildcard that matches no device fails the rule, or leaves a note if it's optional.
+  claim fails == @has_failed_since(old self)
+  claim if succeeds and result.is_empty() {
+    if_empty is :leave_note and path.root is :device(step) and @outcome.notes.has(step.span)
+  }
+
+  if path.root is :device(step) and step.is_wild() {
+    pattern = @pattern_for(step)
+    matches = @network.matching_devices(pattern)
+    if matches.is_empty() {
+      @found_nothing(step.span, "this wildcard matches no device", none, if_empty)
+    }
+
+    return reach(matches, Span { ..path.span, end: step.span.end }, step, [])
+  }
+
+  [Reached { found: @start_of(path), captures: [] }]
+}
+
+// Takes a step from each place. One that fails is reported, and the path goes on in the others.
+fn Run.expand_each(
   edit self,
-  span: Span,
+  frontier: [Reached],
   step: Step,
   pattern: Pattern,
   if_empty: IfEmpty,
+  edit unmatched: List<Clues>,
 ) -> List<Reached> {
-  // A wildcard that matches no device fails the rule, or leaves a note if it's optional.
-  claim if fails { @outcome.failures.size > old @outcome.failures.size }
-  claim if succeeds and result.is_empty() {
-    if_empty is :leave_note and @outcome.notes.has(step.span)
+  claim if result.is_empty() and not frontier.is_empty() { @has_owned_up(old self, if_empty) }
+
+  var next = List<Reached>()
+  for at, outer in frontier {
+    invariant if at > 0 and next.is_empty() { @has_owned_up(old self, if_empty) }
+
+    mark = @trail.mark()
+    inside = @expand_step(outer, step, pattern, if_empty) catch Undecided(_) {
+      @trail.go_back(mark)
+      continue
+    }
+
+    if inside.is_empty() { unmatched.push(@trail.detach(since: mark)) }
+    next.append(inside)
   }
 
-  matches = @network.matching_devices(pattern)
-  if matches.is_empty() {
-    @found_nothing(step.span, "this wildcard matches no device", none, if_empty)
-  }
-
-  reach(matches, span, step, [])
+  next
 }
 
 fn Run.expand_step(
@@ -263,7 +269,7 @@ fn Run.expand_step(
   pattern: Pattern,
   if_empty: IfEmpty,
 ) -> List<Reached> {
-  // So does one that matches nothing in any one section.
+  // A wildcard that matches nothing in a section fails the rule, or leaves a note if it's optional.
   claim if fails { @outcome.failures.size > old @outcome.failures.size }
   claim if succeeds and result.is_empty() {
     if_empty is :leave_note and @outcome.notes.has(step.span)

@@ -31,35 +31,28 @@ fn Run.read_entries(edit self, setting: Setting, span: Span) -> List<Entry> {
 fn Run.gather(edit self, path: Path, span: Span) -> VlanSet {
   claim fails == @has_failed_since(old self)
 
+  last = path.steps.last() else return @gather_devices(path, span)
   failures_before = @outcome.failures.size
   var unmatched = List<Clues>()
-  expansion = @expand(path, if_empty: :fail_plainly, edit unmatched)
+  outer = @expand(path, path.steps[..path.steps.size - 1], :fail_plainly, edit unmatched)
+  pattern = @pattern_for(last)
+  members = @expand_each(outer, last, pattern, :fail_plainly, edit unmatched)
   if @outcome.failures.size > failures_before { fail Undecided {} }
 
-  var set = VlanSet.empty(), by_section = Map<(DeviceId, LineId), VlanSet>(), cited = List<Place>()
-  for member in expansion.reached {
+  var by_section = Map<(DeviceId, LineId), VlanSet>(), cited = List<Place>()
+  for member in members {
     place = member.found.place
-    list = @network.value_of(place).to_vlans() catch NoAnswer(reason) {
-      @cite(Found { span: path.span, place })
-      fail @give_up(span, reason.message)
-    }
-
-    edit total = if place is :setting(setting) {
-      by_section.get_or_insert((setting.device, setting.section), VlanSet.empty())
-    } else {
-      set
-    }
-
-    total = total.union(list)
+    :setting(setting) = place else panic("only settings are inside a place")
+    edit total = by_section.get_or_insert((setting.device, setting.section), VlanSet.empty())
+    total = total.union(@list_in(place, path, span))
     cited.push(place)
   }
 
   // A "no" line only counts in its own place, so another switch may still have that VLAN.
+  var set = VlanSet.empty()
   for (device, section), selected in by_section {
-    pattern = expansion.last_pattern else panic("only brackets select a setting")
-    wants_off = path.steps[path.steps.size - 1].wants_off
     inside = @network.section(device, section)
-    left = inside.vlans_left(selected, pattern, wants_off) catch MistypedList { line } {
+    left = inside.vlans_left(selected, pattern, last.wants_off) catch MistypedList { line } {
       @cite(Found { span: path.span, place: @network.set_by(device, section, line, pattern) })
       fail @give_up(span, NoAnswer.not_vlans.message)
     }
@@ -68,8 +61,33 @@ fn Run.gather(edit self, path: Path, span: Span) -> VlanSet {
     for line in left.cited { cited.push(@network.set_by(device, section, line, pattern)) }
   }
 
-  @trail.cite_all(cited.map(place => Fact { span: path.span, finding: :meaning(:place(place)) }))
+  @cite_places(path.span, cited)
   set
+}
+
+// Each device stands for its name, as in `vlans(device[*])`.
+fn Run.gather_devices(edit self, path: Path, span: Span) -> VlanSet {
+  claim fails == @has_failed_since(old self)
+
+  var set = VlanSet.empty()
+  devices = @expand_root(path, :fail_plainly).map(member => member.found.place)
+  for place in devices { set = set.union(@list_in(place, path, span)) }
+  @cite_places(path.span, devices)
+  set
+}
+
+// Reads a wildcard's member as a whole list. If it isn't one, the failure cites no other member.
+fn Run.list_in(edit self, member: Place, path: Path, span: Span) -> VlanSet {
+  claim fails == @has_failed_since(old self)
+
+  @network.value_of(member).to_vlans() catch NoAnswer(reason) {
+    @cite(Found { span: path.span, place: member })
+    fail @give_up(span, reason.message)
+  }
+}
+
+fn Run.cite_places(edit self, span: Span, places: [Place]) {
+  @trail.cite_all(places.map(place => Fact { span, finding: :meaning(:place(place)) }))
 }
 
 fn Run.compare_sets(edit self, left: VlanSet, comparison: Comparison, right: VlanSet) -> Bool {
