@@ -62,6 +62,9 @@ pub fn Layer.lines_about(self, pattern: Pattern) -> List<LineId> {
 // `add 10` undoes a `remove 10` between it and the first one.
 pub fn Layer.with_repeats(self, ids: [LineId]) -> List<LineId> {
   claim result.is_sorted() and every id in ids { result.has(id) }
+  claim every id in result {
+    any first in ids { id == first or @file.lines[first].repeats.has(id) }
+  }
 
   ids.flat_map(id => [id] + @file.lines[id].repeats).sorted()
 }

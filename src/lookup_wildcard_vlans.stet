@@ -230,15 +230,25 @@ spec fn last_word(
   last_word(vlan, file, ids[..ids.size - 1], pattern, wants_off)
 }
 
-// True if a "no" line in this section names a VLAN, and no later line of the file turns it on.
+// True if a "no" line in this section names a VLAN, and no later line there turns it on. Only a
+// line that the brackets match can do that, or a repeat of one.
 spec fn Section.leaves_off(self, no: LineId, vlan: Vlan, pattern: Pattern) -> Bool {
-  @config.holds(@id, no)
-    and pattern.is_about(@config.lines[no])
+  own = Layer { file: @config, id: @id, origin: :own }
+  own.is_about(no, pattern)
     and @config.lines[no].is_negation
     and named_by(@config.lines[no], pattern, false).has(vlan)
-    and every at, line in @config.lines {
-      at <= Int(no) or line.is_negation or not named_by(line, pattern, false).has(vlan)
+    and every later: LineId {
+      if later > no and is_or_repeats_a_match(own, later, pattern) {
+        @config.lines[later].is_negation
+          or not named_by(@config.lines[later], pattern, false).has(vlan)
+      }
     }
+}
+
+spec fn is_or_repeats_a_match(layer: Layer, id: LineId, pattern: Pattern) -> Bool {
+  Int(id) < layer.file.lines.size and any first: LineId {
+    layer.is_about(first, pattern) and (id == first or layer.file.lines[first].repeats.has(id))
+  }
 }
 
 // Returns the VLANs that a line turns on or off, if it's one that a wildcard's pattern is about.
