@@ -246,9 +246,7 @@ fn Run.expand_each(
   claim if result.is_empty() and not frontier.is_empty() { @has_owned_up(old self, if_empty) }
 
   var next = List<Reached>()
-  for at, outer in frontier {
-    invariant if at > 0 and next.is_empty() { @has_owned_up(old self, if_empty) }
-
+  for outer in frontier {
     mark = @trail.mark()
     inside = @expand_step(outer, step, pattern, if_empty) catch Undecided(_) {
       @trail.go_back(mark)

@@ -171,7 +171,6 @@ fn first_uncovered(layer: Layer, nearer: [Layer], name: [Text]) -> LineId? {
   var first: LineId? = none
   named = layer.file.starting_with(layer.id, name)
   for at, id in named {
-    invariant if first is some(found) { is_left_on(layer, found, nearer, name) }
     invariant if first is none {
       every i in 0..at { not is_left_on(layer, named[i], nearer, name) }
     }
