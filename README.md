@@ -256,6 +256,30 @@ set of each `vlans()` and each sum. A false `==` also shows what's only on each 
   `add` and `remove` lines. Read a trunk's VLANs without a wildcard.
 - **A heading in the defaults that applies nowhere gets no note,** so the lines under a misspelled
   `interface Ethernt*` are ignored in silence.
+- **A range without quotes is a subtraction,** so `not x contains 100-200` looks for -100, and
+  passes on `100-200`. Write `"100-200"`.
+- **Without `vlans()`, `contains` is false on a setting that's off,** so
+  `not port[switchport trunk allowed vlan] contains 666` passes on
+  `no switchport trunk allowed vlan`.
+- **An empty file is a device that inherits every default,** so a failed backup can pass.
+- **A `no` line can be hidden** by an invisible character, by a stray space of indent that nests it
+  under the line above, or by a trailing `! comment`, which counts as more words.
+- **A top-level section with nothing under it is a plain setting,** so ports inherit it. Beside an
+  empty `vrf instance MGMT`, `port[vrf] is on` passes for a port in no VRF.
+- **The rest of a heading's own line isn't seen from inside it.** If `neighbor 192.0.2.1 remote-as 2`
+  has lines under it, `[remote-as]` is missing for that member of `[neighbor *]`.
+- **A wildcard with `$` lets in a default that the port replaced.** Over a default
+  `switchport access vlan 1`, `[switchport access vlan * $]` selects both 1 and 10 on a port that's
+  in VLAN 10.
+
+## What can be slow
+
+- **A network-wide set is gathered again on each turn of a loop,** so put
+  `vlans(device[*][vlan * $])` in a `let` above the loop.
+- **A loop under a network-wide `if` is slow until the rule reaches its first assertion.** An
+  assertion above the loop avoids that.
+- **Each failure repeats all of a set's members,** so a rule that fails for every VLAN of a large
+  set can print a gigabyte.
 
 ## What's proved, and what's tested
 
