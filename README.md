@@ -1,13 +1,21 @@
 # netassert
 
-Checks network switch configurations against rules, within and across devices, and traces each
-failure to the rule and to the configuration lines behind it.
+netassert is a command that checks network switch configurations before a change goes out. You write
+rules in a small language, such as "both ends of a cable agree on packet size", and it checks them
+within one device or across many. Each failure shows the line of the rule and the configuration
+lines behind it, including where an inherited value came from.
+
+## Running it
+
+Build it, and then give it a file of rules, a configuration file for each device, and optionally a
+file of the defaults that apply where a configuration says nothing. These commands check the example
+in this folder, which has three switches and two mistakes.
 
     stet build -o netassert
     ./netassert example/network.rules example/configs/*.cfg --defaults example/defaults.cfg
 
-It exits with 0 if no rule fails, 1 if one does, 2 if a file can't be read or has a mistake, and 3
-if the report couldn't be written. The example's first rule is
+The example's first rule takes each Ethernet port of each leaf switch, reads the far end of its
+cable from its description, and compares the two packet sizes.
 
     rule "Both ends of a cable agree on packet size"
       for near in device[leaf*][interface Ethernet*]
@@ -15,7 +23,11 @@ if the report couldn't be written. The example's first rule is
           let far = device[{peer}][interface {port}]
           assert near[mtu] == far[mtu], "the two ends differ"
 
-and its failure reads
+The report has a verdict for each rule. Here the first fails because leaf2's port takes 1500 from
+the defaults, while spine1's takes 9000 from the top of its file.
+
+    FAIL  Both ends of a cable agree on packet size (2 checks, 1 failure)
+      example/network.rules:5:30: note: this wildcard matches nothing in leaf1 > interface Ethernet2
 
       example/network.rules:7:14: the two ends differ
         | assert near[mtu] == far[mtu], "the two ends differ"
@@ -32,6 +44,48 @@ and its failure reads
         far[mtu]: spine1 > interface Ethernet2 > mtu is inherited from an enclosing section
           example/configs/spine1.cfg:10:1: interface Ethernet2  (not set here)
           example/configs/spine1.cfg:2:1: mtu 9000  (inherited from here)
+
+    FAIL  LLDP is running (3 checks, 1 failure)
+
+      example/network.rules:11:12: this is false
+        | assert switch[lldp run $] is on
+        |        ^^^^^^^^^^^^^^^^^^^^^^^^
+        switch: leaf2, in example/configs/leaf2.cfg
+        switch[lldp run $]: leaf2 > lldp run is negated
+          example/configs/leaf2.cfg:2:1: no lldp run
+
+    PASS  Each switch has its own name and two time servers (6 checks)
+    PASS  Trunks carry the management VLAN, and say where they go (8 checks)
+    PASS  Both ends of a trunk carry the same VLANs (2 checks)
+    PASS  Each VLAN on a trunk is defined on its switch (4 checks)
+    SKIP  No SNMP community has a well-known name (0 checks)
+      example/network.rules:36:38: note: this wildcard matches nothing in leaf1, and in 2 other places
+    7 rules on 3 devices: 4 passed, 1 skipped, 2 failed
+
+The command exits with 0 if no rule fails, with 1 if one does, with 2 if a file can't be read or has
+a mistake, and with 3 if the report couldn't be written.
+
+## What's proved, and what's only tested
+
+The compiler proves these for every input, once the files have been read into sections and rules:
+
+- The nearest section that mentions a setting decides its state, so a default never overrides a `no`
+  line that covers the setting, in its section or in one around it.
+- A wildcard that matches nothing fails the rule, or leaves a note in the report.
+- Comparing a missing value, or looking inside a device or a section that isn't there, fails the
+  rule, even under `not`.
+- Given what each line that was read says, a setting's set of VLANs has just those that the lines
+  leave.
+- Every failure is in the report. If that can be written, the exit code is 0 just when no rule has a
+  failure.
+
+Much else is only tested, in large part against plain models on generated files. That includes how
+files and rules are read, what a wildcard selects, whether a condition gets the right answer, and
+which lines a failure cites. [The last section](#the-proofs-and-tests-in-detail) draws the line
+exactly. Before you rely on a rule, also read
+[what can give a false pass](#what-can-give-a-false-pass).
+
+The sections that follow give the rules of the configurations and of the language.
 
 ## Configurations
 
@@ -111,8 +165,20 @@ and `or` stop as soon as they know, so guard with `port[speed] is on and port[sp
 
 **A section has no value to compare.** If brackets name all the words of a line that has lines under
 it, as `[ip access-list X]` may, it has no answer in `==`, `!=`, `in`, `matches` or `contains`.
-Compare the lines under it instead. `[router bgp] == 65000` has an answer, and so does a wildcard's
-member, but those compare only the heading's words.
+`[router bgp] == 65000` has an answer, and so does a wildcard's member, but those compare only the
+heading's words. Compare the lines under it instead:
+
+    rule "Both switches have the same access list"
+      let mine = device[leaf1][ip access-list X]
+      let theirs = device[leaf2][ip access-list X]
+      for line in mine[*] where line is written
+        assert theirs[{line}] is written and mine[{line}] == theirs[{line}]
+      for line in theirs[*] where line is written
+        assert mine[{line}] is written
+
+A lone `[*]` also selects the top-level defaults, so it needs `where line is written`. Each `line`
+stands for a line's first word, such as the `10` of `10 permit tcp any any`, so the check has no
+answer if two lines begin alike. It doesn't compare the lines' order, `no` lines or deeper levels.
 
 **A nearer line may replace an inherited one,** and the text can't tell a value from a name. Suppose
 that the brackets have two or more words and no `$`, and match the whole of an inherited line that's
@@ -266,8 +332,8 @@ set of each `vlans()` and each sum. A false `==` also shows what's only on each 
   under the line above, or by a trailing `! comment`, which counts as more words.
 - **A top-level section with nothing under it is a plain setting,** so ports inherit it. Beside an
   empty `vrf instance MGMT`, `port[vrf] is on` passes for a port in no VRF.
-- **The rest of a heading's own line isn't seen from inside it.** If `neighbor 192.0.2.1 remote-as 2`
-  has lines under it, `[remote-as]` is missing for that member of `[neighbor *]`.
+- **The rest of a heading's own line isn't seen from inside it.** If there are lines under
+  `neighbor 192.0.2.1 remote-as 2`, `[remote-as]` is missing for that member of `[neighbor *]`.
 - **A wildcard with `$` lets in a default that the port replaced.** Over a default
   `switchport access vlan 1`, `[switchport access vlan * $]` selects both 1 and 10 on a port that's
   in VLAN 10.
@@ -281,7 +347,7 @@ set of each `vlans()` and each sum. A false `==` also shows what's only on each 
 - **Each failure repeats all of a set's members,** so a rule that fails for every VLAN of a large
   set can print a gigabyte.
 
-## What's proved, and what's tested
+## The proofs and tests in detail
 
 The proofs hold for every input, in runs that don't crash. They begin once the files have been read
 into sections and rules. A `no` line *covers* a setting whose name begins with its words, so

@@ -8,7 +8,7 @@ rule "Both ends of a cable agree on packet size"
 
 rule "LLDP is running"
   for switch in device[*]
-    assert switch[lldp run] is on
+    assert switch[lldp run $] is on
 
 rule "Each switch has its own name and two time servers"
   for switch in device[*]

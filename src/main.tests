@@ -147,12 +147,25 @@ test "a reader that goes away ends the tool with 141" with scenarios {
 const example_rules: [u8] = embed "../example/network.rules"
 const example_defaults: [u8] = embed "../example/defaults.cfg"
 const example_configs = embed "../example/configs/"
+const readme: [u8] = embed "../README.md"
 
-test "the example's two mistakes are found" with scenarios {
-  var files: List<(Str, [u8])> = [("rules", example_rules), ("defaults", example_defaults)]
-  for (name, contents) in example_configs { files.push((name, contents)) }
+// Returns whether README.md has some lines as an indented block.
+fn readme_shows(text: Str) -> Bool {
+  readme.contains(
+    text.lines().map(line => if line.is_empty() { "" } else { "    {line}" }).join("\n")
+  )
+}
+
+test "the example's two mistakes are found, and README.md shows that report" with scenarios {
+  names = example_configs.map(config => "example/configs/{config.0}")
+  var files: List<(Str, [u8])> = [
+    ("example/network.rules", example_rules),
+    ("example/defaults.cfg", example_defaults),
+  ]
+  for at, (_, contents) in example_configs { files.push((names[at], contents)) }
   on_machine(files, () => {
-    ran = run_command("rules leaf1.cfg leaf2.cfg spine1.cfg -d defaults")
+    ran = run_command("example/network.rules {names.join(" ")} -d example/defaults.cfg")
+    expect readme_shows(ran.stdout)
     expect ran.exit_code == 1
     expect ran.stdout.lines().filter(line => not line.is_empty() and not line.starts_with(" ")) == [
       "FAIL  Both ends of a cable agree on packet size (2 checks, 1 failure)",
@@ -164,5 +177,30 @@ test "the example's two mistakes are found" with scenarios {
       "SKIP  No SNMP community has a well-known name (0 checks)",
       "7 rules on 3 devices: 4 passed, 1 skipped, 2 failed",
     ]
+  })
+}
+
+test "README.md's rule for two sections fails if either has a line that the other lacks"
+    with scenarios {
+  rules = """
+    rule "Both switches have the same access list"
+      let mine = device[leaf1][ip access-list X]
+      let theirs = device[leaf2][ip access-list X]
+      for line in mine[*] where line is written
+        assert theirs[\{line}] is written and mine[\{line}] == theirs[\{line}]
+      for line in theirs[*] where line is written
+        assert mine[\{line}] is written
+    """
+  expect readme_shows(rules)
+
+  lists: List<Text> = [" 10 permit a", " 10 permit b", " 10 permit a\n 20 deny b"]
+  (mine, theirs) = (lists[each(0..3)], lists[each(0..3)])
+  configs: List<(Text, Text)> = [
+    ("leaf1", "ip access-list X\n{mine}"),
+    ("leaf2", "ip access-list X\n{theirs}"),
+  ]
+  with_files(rules, configs, "vlan 1", () => {
+    expect run_command("rules leaf1 leaf2 -d defaults").exit_code
+      == if mine == theirs { 0 } else { 1 }
   })
 }
