@@ -136,7 +136,7 @@ fn Section.sift(
       invariant every vlan: Vlan {
         (selected.has(vlan) and @keeps(vlan, 0, pattern, wants_off))
           == if sieve.undecided.has(vlan) {
-            last_word(vlan, layer.file, ids[..at], pattern, wants_off)
+            last_word_keeps(vlan, layer.file, ids[..at], pattern, wants_off)
               else @keeps(vlan, distance + 1, pattern, wants_off)
           } else {
             sieve.kept.has(vlan)
@@ -213,12 +213,12 @@ spec fn Section.keeps(self, vlan: Vlan, distance: Int, pattern: Pattern, wants_o
   if not 0 <= distance < @layers().size { return true }
   layer = @layers()[distance]
   ids = layer.with_repeats(layer.lines_about(pattern))
-  last_word(vlan, layer.file, ids, pattern, wants_off)
+  last_word_keeps(vlan, layer.file, ids, pattern, wants_off)
     else @keeps(vlan, distance + 1, pattern, wants_off)
 }
 
 // Whether the last of some lines to name a VLAN leaves it as wanted, or none if none names it.
-spec fn last_word(
+spec fn last_word_keeps(
   vlan: Vlan,
   file: Config,
   ids: [LineId],
@@ -227,7 +227,7 @@ spec fn last_word(
 ) -> Bool? {
   line = try file.lines.get(Int(try ids.last()))
   if named_by(line, pattern, wants_off).has(vlan) { return line.is_negation == wants_off }
-  last_word(vlan, file, ids[..ids.size - 1], pattern, wants_off)
+  last_word_keeps(vlan, file, ids[..ids.size - 1], pattern, wants_off)
 }
 
 // True if a "no" line in this section names a VLAN, and no later line there turns it on. Only a
