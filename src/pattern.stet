@@ -12,7 +12,10 @@ pub fn Glob.parse(text: Str) -> Glob { Glob { parts: text.split('*').map(part =>
 
 pub fn Glob.is_wild(self) -> Bool { @parts.size > 1 }
 
-pub fn Glob.text(self) -> Text { @parts.join("*") }
+// Every lookup names its setting by this, and a copy is quicker than a join.
+pub fn Glob.text(self) -> Text {
+  if @is_wild() { @parts.join("*") } else { @parts[0] }
+}
 
 // Returns what each wildcard stands for, or none if the text doesn't match. From the left, each
 // wildcard takes as little as it can.
